@@ -1,0 +1,26 @@
+# Notes
+
+## Open questions
+- **Is there one class, or several?** The brief speaks of one lecturer, so a server holds one class. Anyone who joins is a student in it, and all of its lecturers share its problems and see every attempt.
+- **Does "fully simplified" include the last column?** Here it does: it's the reduced row echelon form of the whole table. So a system with no solution ends with a row that says 0 = 1, with zeros above that 1.
+- **Can "every valid move" have a limit?** A server can't take numbers of any length. So a move of the student's own is refused if it would leave a number of over 300 digits in the table. A hinted move is never refused, so she can always finish.
+- **Is hiding a problem a change to it?** Here it isn't. A lecturer who finds a mistake in a started problem can hide it and publish a corrected copy. Those who have started it keep it, as it was.
+
+## Rules that always hold
+Who may do what:
+- A visitor can only join, sign in or reset a password.
+- A student sees the published problems and any that she has started. She works on her own attempts, and nothing else.
+- A lecturer writes, publishes, hides and deletes problems, sees who has finished, and replays any attempt. A lecturer can't start a problem or act in anyone's attempt.
+- An admin is a lecturer who can also give out roles.
+
+The mathematics:
+- Every valid move is accepted: swapping two rows, scaling a row by anything but 0, or adding any multiple of one row to another. It needn't be the hinted move, or a useful one.
+- Arithmetic is exact. 2/4, 1/2 and 0.5 are the same number, and 0.333 isn't 1/3.
+- A table is accepted only if every cell is right. Otherwise every wrong cell is pointed to, and no right one is.
+- Following the hints from any accepted step reaches the fully simplified table.
+- An attempt is finished exactly when its table is fully simplified.
+
+The record:
+- No student can see another's attempt, or tell whether there is one.
+- Once someone has started a problem, nobody can change its title, its instructions or its numbers, or delete it.
+- Every accepted move, slip, hint and undo is recorded, in order, and the record is never changed or removed.

@@ -74,20 +74,21 @@ pub fn Fraction.digits(self) -> Int {
 
 // ## Arithmetic
 
-pub fn Fraction.plus(self, other: Fraction) -> Fraction {
-  claim result.is_ratio(
-    @top() * other.bottom() + other.top() * @bottom(),
-    @bottom() * other.bottom(),
-  )
-
-  top = @numerator.mul(other.denominator).add(other.numerator.mul(@denominator))
-  Fraction.ratio(top, @denominator.mul(other.denominator))
-}
-
 pub fn Fraction.times(self, other: Fraction) -> Fraction {
   claim result.is_ratio(@top() * other.top(), @bottom() * other.bottom())
 
   Fraction.ratio(@numerator.mul(other.numerator), @denominator.mul(other.denominator))
+}
+
+// This number plus `factor` times `other`.
+pub fn Fraction.plus_multiple(self, factor: Fraction, other: Fraction) -> Fraction {
+  spec top = factor.top() * other.top()
+  spec bottom = factor.bottom() * other.bottom()
+  claim result.is_ratio(@top() * bottom + top * @bottom(), @bottom() * bottom)
+
+  product = factor.numerator.mul(other.numerator)
+  under = factor.denominator.mul(other.denominator)
+  Fraction.ratio(@numerator.mul(under).add(product.mul(@denominator)), @denominator.mul(under))
 }
 
 pub fn Fraction.negated(self) -> Fraction {

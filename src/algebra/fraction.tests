@@ -42,7 +42,8 @@ test "a number can be as long as the limit, and no longer" {
 test "arithmetic agrees with plain integers" (a: Small, b: Small) {
   (p, q, r, s) = (Int(a.top), Int(a.bottom), Int(b.top), Int(b.bottom))
   (x, y) = (a.fraction(), b.fraction())
-  expect x.plus(y).text() == in_lowest_terms(p * s + r * q, q * s)
+  expect x.plus_multiple(number("-2/3"), y).text()
+    == in_lowest_terms(3 * p * s - 2 * r * q, 3 * q * s)
   expect x.times(y).text() == in_lowest_terms(p * r, q * s)
   expect x.negated().text() == in_lowest_terms(-p, q)
   expect x.equals(y) == (p * s == r * q)
@@ -50,9 +51,9 @@ test "arithmetic agrees with plain integers" (a: Small, b: Small) {
 }
 
 test "nothing is rounded, however small the difference" {
-  expect number("0.1").plus(number("0.2")).equals(number("3/10"))
+  expect number("0.1").plus_multiple(number("2"), number("0.1")).equals(number("3/10"))
   tiny = number("1/1000000000000000000000000000000")
-  nearly_one = number("1").plus(tiny)
-  expect not nearly_one.is_one() and nearly_one.plus(tiny.negated()).is_one()
+  nearly_one = number("1").plus_multiple(number("1"), tiny)
+  expect not nearly_one.is_one() and nearly_one.plus_multiple(number("-1"), tiny).is_one()
   expect tiny.times(tiny).text() == "1/1{"0".repeat(60)}"
 }

@@ -65,6 +65,7 @@ pub fn Fraction.equals(self, other: Fraction) -> Bool {
   @numerator.mul(other.denominator).sub(other.numerator.mul(@denominator)).is_zero()
 }
 
+pub fn Fraction.is_whole(self) -> Bool { @denominator.to_int() == 1 }
 pub fn Fraction.is_negative(self) -> Bool { @numerator.negative }
 
 // The length of its numerator or its denominator, whichever is longer.
@@ -107,7 +108,7 @@ pub fn Fraction.reciprocal(self) -> Fraction {
 // ## As text
 
 pub fn Fraction.text(self) -> Text {
-  if @denominator.to_int() == 1 { "{@numerator}" } else { "{@numerator}/{@denominator}" }
+  if @is_whole() { "{@numerator}" } else { "{@numerator}/{@denominator}" }
 }
 
 // This keeps a request from tying up the server. Hints never lead to a number that's so long.

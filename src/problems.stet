@@ -6,5 +6,6 @@ import ./state { State }
 pub data ListedProblem { key id: Text, title: Text }
 
 export query list(user: User, db: State) -> List<ListedProblem> {
-  access.problems(db, user).map(((id, problem)) => ListedProblem { id, title: problem.title })
+  access.problems(db, user)
+    .map(((id, problem)) => ListedProblem { id, title: problem.exercise.title })
 }

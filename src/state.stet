@@ -3,6 +3,7 @@
 import server/members
 import server/saved_state
 import server/store
+import ./algebra/matrix { Matrix }
 import ./roles { Role }
 
 // A form shows the message that follows each `where`.
@@ -12,7 +13,13 @@ pub type UserName = Text
 pub type Title = Text
   where not it.is_blank() and it.char_count() <= 80, "Enter a title of up to 80 characters."
 
-pub data Problem { title: Title, is_published: Bool = false }
+pub type Instructions = Text
+  where it.char_count() <= 1_000, "Keep the instructions to 1,000 characters."
+
+// All that a student is asked to do.
+pub data Exercise { title: Title, instructions: Instructions, matrix: Matrix }
+
+pub data Problem { exercise: Exercise, is_published: Bool = false }
 
 pub type State {
   // By user id. Show these to others, and not email addresses.

@@ -1,9 +1,18 @@
 // These tests break each rule in `State.rules` on purpose. The mutations never do, so nothing else
 // would notice if a rule were weakened or removed.
 
+import ./algebra/matrix { matrix_of }
+
+fn problem(title: Title, table: Str = "2 4 10; 3 5 13") -> Problem {
+  Problem {
+    exercise: Exercise { title, instructions: "", matrix: matrix_of(table) },
+    is_published: true,
+  }
+}
+
 fn sample_state() -> State {
   var sample = State {}
-  sample.problems.insert("fresh", Problem { title: "Fresh", is_published: true })
+  sample.problems.insert("fresh", problem("Fresh"))
   sample
 }
 
@@ -23,7 +32,7 @@ test "only a lecturer can set someone else's name" {
 
 test "only a lecturer can change the problems" {
   role = each(Role.student, Role.lecturer, Role.admin)
-  another = Problem { title: "Another" }
+  another = problem("Another")
   may = role != :student
   expect is_allowed("lee", role, db => db.problems.put("new", another)) == may
   expect is_allowed("lee", role, db => db.problems.put("fresh", another)) == may

@@ -1,0 +1,105 @@
+// How lecturers write, publish and delete problems.
+import calls { Edit, Seen }
+import server/backend { Staff, Tx }
+import ../share/equations { Grid }
+import ./access
+import ./algebra/hints
+import ./algebra/solution { Solution }
+import ./state { Exercise, Problem, State }
+import ./typed
+import ./algebra/matrix { Matrix }
+
+// A problem as it's written and shown.
+pub data Wording { title: state.Title, instructions: state.Instructions, rows: Grid }
+
+pub fn Wording.new(exercise: Exercise) -> Wording {
+  Wording {
+    title: exercise.title,
+    instructions: exercise.instructions,
+    rows: exercise.matrix.texts(),
+  }
+}
+
+pub data ManagedProblem { key id: Text, wording: Wording, is_published: Bool }
+
+fn ManagedProblem.new(id: Str, problem: Problem) -> ManagedProblem {
+  ManagedProblem { id, wording: Wording(problem.exercise), is_published: problem.is_published }
+}
+
+export query one(lecturer: Staff, db: State, id: Text) -> ManagedProblem {
+  ManagedProblem(id, access.managed_problem(db, lecturer, id))
+}
+
+// What a lecturer is told about a table while they type it.
+pub data Preview { equations: List<Text>, solution: Solution, hinted_moves: Int }
+
+// This is none until the table is one that could be saved.
+export query preview(_: Staff, rows: Grid) -> Preview? {
+  matrix = system(rows) catch _ { return none }
+  Preview {
+    equations: matrix.texts().map(row => equations.equation(row)),
+    solution: solution.solve(matrix),
+    hinted_moves: hints.follow_hints(matrix).size,
+  }
+}
+
+// A new problem is hidden, so that nobody can start it before it has been checked.
+export mutation add(_: Staff, edit db: State, edit tx: Tx, wording: Wording) -> Text {
+  id = tx.new_id()
+  db.problems.insert(id, Problem { exercise: exercise_from(wording) })
+  id
+}
+
+export mutation update(
+  lecturer: Staff,
+  edit db: State,
+  id: Text,
+  change: Edit<Wording>,
+) -> Wording {
+  problem = access.managed_problem(db, lecturer, id)
+  exercise = exercise_from(change.over(Wording(problem.exercise)))
+  db.problems.put(id, Problem { ..problem, exercise })
+  Wording(exercise)
+}
+
+export mutation set_published(
+  lecturer: Staff,
+  edit db: State,
+  seen: Seen<ManagedProblem>,
+  is_published: Bool,
+) {
+  id = seen.value.id
+  problem = access.managed_problem(db, lecturer, id)
+  seen.check_unchanged(ManagedProblem(id, problem))
+  db.problems.put(id, Problem { ..problem, is_published })
+}
+
+export mutation delete(lecturer: Staff, edit db: State, seen: Seen<ManagedProblem>) {
+  id = seen.value.id
+  seen.check_unchanged(ManagedProblem(id, access.managed_problem(db, lecturer, id)))
+  db.problems.remove(id)
+}
+
+fn exercise_from(wording: Wording) -> Exercise {
+  Exercise {
+    title: wording.title,
+    instructions: wording.instructions,
+    matrix: system(wording.rows),
+  }
+}
+
+// Students work these by hand.
+const max_digits = 6
+
+fn system(rows: Grid) -> Matrix {
+  matrix = typed.table(rows)
+  if matrix.has_number_over(max_digits) {
+    fail calls.invalid("Keep each numerator and denominator to {max_digits} digits.")
+  }
+
+  if hints.is_simplified(matrix) {
+    fail calls.invalid("That table is already fully simplified, so there'd be nothing to do.")
+  }
+
+  matrix
+}

@@ -3,6 +3,15 @@
 /* The build works out the page's colors from this one. `stet doc PAGE-PARTS.look` has the other settings, and the classes. */
 @palette { color: #3f4fb5; gray: warm }
 
+:root {
+  --font-math: "STIX Two Text", "Cambria", "Iowan Old Style", "Noto Serif", Georgia, serif;
+  --font-heading: var(--font-math);
+}
+
+.math { font-family: var(--font-math); font-variant-numeric: lining-nums }
+.back-link { display: inline-flex; align-items: center; gap: .125rem; width: fit-content; text-decoration: none }
+.back-link + header { margin-top: .5rem }
+.instructions { white-space: pre-line; overflow-wrap: anywhere }
 .short-form { max-width: 28rem }
 
 .sign-in { width: 100%; max-width: 24rem; margin-inline: auto }
@@ -12,3 +21,4 @@
 .sign-in-again > .row { order: -1 }
 .sign-in-again::backdrop { background: var(--background) }
 fieldset[name=code] { display: contents }
+.statement { --gap: 1.5rem 3.5rem }

@@ -31,13 +31,13 @@ export query one(lecturer: Staff, db: State, id: Text) -> ManagedProblem {
 }
 
 // What a lecturer is told about a table while they type it.
-pub data Preview { equations: List<Text>, solution: Solution, hinted_moves: Int }
+pub data Preview { rows: Grid, solution: Solution, hinted_moves: Int }
 
 // This is none until the table is one that could be saved.
 export query preview(_: Staff, rows: Grid) -> Preview? {
   matrix = system(rows) catch _ { return none }
   Preview {
-    equations: matrix.texts().map(row => equations.equation(row)),
+    rows: matrix.texts(),
     solution: solution.solve(matrix),
     hinted_moves: hints.follow_hints(matrix).size,
   }

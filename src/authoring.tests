@@ -1,3 +1,4 @@
+import test_tabs { BrowserTab, css }
 import server/scenarios { TestClient, anonymous }
 import ./account { joined, signed_in }
 import ./algebra/matrix { cells }
@@ -86,5 +87,63 @@ test "a student can't write problems, or have the preview solve one" with scenar
     expect ann.send(Server.authoring.delete(as_seen(lee, id))) fails e and e.kind is :forbidden
     expect ann.send(Server.authoring.preview(cells("2 4"))) fails e and e.kind is :forbidden
     expect anonymous().send(Server.problems.list()) fails e and e.kind is :signed_out
+  })
+}
+
+// ## Through the page
+
+// Types the rows of a table such as "1 2 3; ; 4 5 6", and skips any that's blank.
+pub fn type_table(tab: BrowserTab, table: Str) {
+  for row, texts in cells(table) {
+    for column, text in texts { tab.type(equations.cell_name(row, column, texts.size), text) }
+  }
+}
+
+// Reads back the table that has this label, as in "1 2 3; 4 5 6".
+pub fn shown_table(tab: BrowserTab, label: Str) -> Text {
+  body: Text = `table[aria-label="` + label + `"] tbody`
+  numbers = tab.texts(css("{body} td")).map(text => text.replace("−", "-").replace(" ", ""))
+  width = numbers.size / tab.count(css("{body} tr"))
+  numbers.chunks(width).map(row => row.join(" ")).join("; ")
+}
+
+test "a lecturer writes a problem, checks its answer and publishes it" with scenarios, test_tabs {
+  play(() => {
+    tab = signed_in("admin").open_tab("/")
+    tab.click("New problem")
+    tab.type("Title", "Three planes")
+    type_table(tab, "2 1 8; -3 -1 -11")
+    tab.click("Add an unknown")
+    tab.click("Add an equation")
+    expect tab.texts(css("output")) == ["3 equations", "3 unknowns"]
+    expect tab.value("row 1, right side") == "8" and tab.value("row 1, column z") == ""
+    tab.click("Save")
+    expect tab.is_visible("In row 1, column z, enter a number such as 3, -2/5 or 0.25.")
+
+    type_table(tab, "2 1 -1 8; -3 -1 2 -11; -1 0.5 1 -3/2")
+    expect tab.texts(css(".equations li"))
+      == ["2x + y − z = 8", "−3x − y + 2z = −11", "−x + (1/2)y + z = −3/2"]
+    expect tab.texts(css(".answer li")) == ["x = 2", "y = 3", "z = −1"]
+    expect tab.is_visible("Following the hints takes 9 moves.")
+    tab.click("Save")
+    expect shown_table(tab, "Starting table") == "2 1 -1 8; -3 -1 2 -11; -1 1/2 1 -3/2"
+    tab.click("Publish")
+    expect joined("ann").send(Server.problems.list()).size == 1
+  })
+}
+
+test "a lecturer makes a problem smaller, and then deletes it" with scenarios, test_tabs {
+  play(() => {
+    lee = signed_in("admin")
+    tab = lee.open_tab("/problems/{published(lee, "Warm-up", "2 4 10; 3 5 13")}")
+    tab.click("Edit")
+    tab.click("Remove an unknown")
+    tab.click("Remove an equation")
+    expect tab.is_disabled("Remove an unknown") and tab.is_disabled("Remove an equation")
+    tab.click("Save")
+    expect shown_table(tab, "Starting table") == "2 10"
+    tab.click("Delete")
+    tab.click("Delete it")
+    expect tab.address() == "/" and lee.send(Server.problems.list()).is_empty()
   })
 }

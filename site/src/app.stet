@@ -4,8 +4,10 @@ import calls { CallError }
 import site
 import ./layout { Lobby }
 import ./account_screen
+import ./editor_screens
 import ./home_screen
 import ./people_screen
+import ./problem_screen
 import ./reset_screens
 import ./sign_in { SignInForm }
 

@@ -2,6 +2,7 @@
 import avatar { Avatar }
 import icons { Icon }
 import router
+import widgets/dialog
 import ../../src/account
 import ./sign_in { SignInAgain }
 
@@ -57,6 +58,12 @@ pub view Shell(children: view()) in Layout {
     </header>
     <main class="flow">children()</main>
   </div>
+  <dialog.ConfirmDialog/>
+}
+
+// A link up to the screen that this one was reached from.
+pub view BackLink(children: view(), ...a) {
+  <a class="back-link" ...><Icon name={icons.chevron_left}/>children()</a>
 }
 
 // An input and its label. If what's typed is refused, Stet puts the reason after the label, inside

@@ -1,0 +1,4 @@
+.steppers { --gap: .75rem 2rem }
+.stepper { --gap: .5rem }
+.stepper output { min-width: 6rem; text-align: center }
+.preview { align-self: start }

@@ -1,0 +1,155 @@
+// Where a lecturer writes a problem, or changes one.
+import editing { Draft }
+import icons { Icon }
+import router
+import ../../share/equations { cell_name, max_equations, max_unknowns }
+import ../../src/authoring { Wording }
+import ./layout { BackLink, Field, Shell }
+import ./maths
+import ./maths { Answer, MatrixFrame, NumberInput }
+
+view NewProblem() at "/new-problem" in Shell {
+  var draft =
+    Draft<Wording>.blank().preset((edit new) => { new.rows.set(List.filled(2, blank_row(3))) })
+
+  <title>"New problem"</title>
+  <BackLink href="/">"Problems"</BackLink>
+  <header><h1>"New problem"</h1></header>
+  <form
+    edits={edit @draft}
+    key={1}
+    on.submit={
+      id = await Server.authoring.add(form)
+      router.push("/problems/{id}")
+    }
+  >
+    <WordingFields wording={edit @draft}/>
+    <footer>
+      <button class="primary">"Save"</button>
+      <button type="button" on.click={router.push("/")}>"Cancel"</button>
+      <small class="muted">"Students won't see it until you publish it."</small>
+    </footer>
+  </form>
+}
+
+view EditProblem(id: Text) at "/problems/{id}/edit" in Shell {
+  live problem = await Server.authoring.one(id)
+  var draft = Draft.of(@problem.wording)
+
+  <title>"Edit {@problem.wording.title}"</title>
+  <BackLink href="/problems/{id}">{@problem.wording.title}</BackLink>
+  <header><h1>"Edit problem"</h1></header>
+  <form
+    edits={edit @draft}
+    key={id}
+    on.submit={
+      await Server.authoring.update(id, form)
+      router.push("/problems/{id}")
+    }
+  >
+    <WordingFields wording={edit @draft}/>
+    <footer>
+      <button class="primary">"Save"</button>
+      <button type="button" on.click={router.push("/problems/{id}")}>"Cancel"</button>
+    </footer>
+  </form>
+}
+
+view WordingFields(edit wording: Draft<Wording>) {
+  <div class="columns">
+    <div class="wide stack">
+      <Field label="Title" value={edit @wording.title} required autocomplete="off"/>
+      <label>
+        "Instructions (optional)"
+        <textarea value={edit @wording.instructions}></textarea>
+      </label>
+      <TableFields wording={edit @wording}/>
+    </div>
+    <Preview rows={@wording.rows.map(row => row.map(cell => Text(cell.text())))}/>
+  </div>
+}
+
+fn blank_row(width: Size) -> List<Text> { List.filled(width, Text("")) }
+
+view TableFields(edit wording: Draft<Wording>) {
+  live height = @wording.rows.size
+  live width = @wording.rows[0].size
+
+  // The right-hand sides stay in the last column as unknowns come and go.
+  fn add_unknown() {
+    for edit row in @wording.rows { row.insert(row.size - 1, Draft.of(Text(""))) }
+  }
+
+  fn remove_unknown() {
+    for edit row in @wording.rows { _ = row.remove(row.size - 2) }
+  }
+
+  <div class="card stack">
+    <div class="row steppers">
+      <Stepper
+        noun="equation"
+        count={@height}
+        most={max_equations}
+        on.add={@wording.rows.push(Draft.of(blank_row(@width)))}
+        on.remove={_ = @wording.rows.pop()}
+      />
+      <Stepper
+        noun="unknown"
+        count={@width - 1}
+        most={max_unknowns}
+        on.add={add_unknown()}
+        on.remove={remove_unknown()}
+      />
+    </div>
+    <MatrixFrame label="The system" height={@height} width={@width}>
+      view cell(row, column) {
+        <NumberInput
+          aria-label={cell_name(row, column, @width)}
+          value={edit @wording.rows[row][column]}
+        />
+      }
+    </MatrixFrame>
+    <small class="muted">"Enter whole numbers, fractions such as -2/5, or decimals."</small>
+  </div>
+}
+
+view Stepper(noun: Str, count: Int, most: Int, on.add, on.remove) {
+  <div class="row stepper">
+    <button
+      type="button"
+      class="icon small"
+      aria-label="Remove an {noun}"
+      disabled={count <= 1}
+      on.click={on.remove()}
+    >
+      <Icon name={icons.minus}/>
+    </button>
+    <output>{count.with_noun(noun, "{noun}s")}</output>
+    <button
+      type="button"
+      class="icon small"
+      aria-label="Add an {noun}"
+      disabled={count >= most}
+      on.click={on.add()}
+    >
+      <Icon name={icons.plus}/>
+    </button>
+  </div>
+}
+
+view Preview(rows: equations.Grid) {
+  live reply = Server.authoring.preview(rows)
+
+  <aside class="card stack preview" aria-label="Preview">
+    <h2>"Preview"</h2>
+    if @reply is some(some(preview)) {
+      <maths.Equations rows={preview.rows}/>
+      <Answer solution={preview.solution}/>
+      <p class="muted">
+        "Following the hints takes {preview.hinted_moves.with_noun("move", "moves")}."
+      </p>
+    } else {
+      <p class="muted">"Fill in every cell to see the equations and their solution."</p>
+    }
+  </aside>
+}

@@ -1,0 +1,38 @@
+.signed { display: inline-flex; align-items: center; gap: .1em; max-width: 14rem; overflow-wrap: anywhere }
+.fraction { position: relative; display: inline-grid; font-size: .82em; line-height: 1.15; text-align: center }
+.fraction > :last-child { border-top: 1px solid; padding-inline: .15em }
+
+.matrix { --bracket: 2px solid var(--foreground); max-width: 100%; overflow-x: auto; font-size: 1.2rem }
+.matrix table { display: table; width: auto; border: 0; border-collapse: separate; border-spacing: 0; font-size: inherit }
+.matrix tr { background: none }
+.matrix :is(th, td) { padding: 0 .4em; border: 0; background: none; text-align: center; vertical-align: middle }
+.matrix th { height: auto; color: var(--muted-foreground); font-size: .8em; font-weight: 400 }
+.matrix thead th { font-size: .9em; font-style: italic }
+.matrix tbody th { padding-inline: 0 .6em }
+.matrix tbody td { position: relative; min-width: 2.6em; height: 2.5em }
+.matrix .marked td { background: color-mix(in oklab, var(--primary) 11%, transparent) }
+.matrix .marked th { color: var(--primary-text); font-weight: 700 }
+
+/* The brackets are the borders of the outer cells, with a short stroke in each corner. */
+.matrix tbody td:first-of-type { border-left: var(--bracket) }
+.matrix tbody td:last-child { border-left: 1px solid var(--muted-foreground); border-right: var(--bracket) }
+.matrix tbody td:is(:first-of-type, :last-child)::before { content: ""; position: absolute; inset-block: 0; width: .4em; pointer-events: none }
+.matrix tbody td:first-of-type::before { left: 0 }
+.matrix tbody td:last-child::before { right: 0 }
+.matrix tbody tr:first-child td::before { border-top: var(--bracket) }
+.matrix tbody tr:last-child td::before { border-bottom: var(--bracket) }
+
+.number-input { width: auto; min-width: 3.2em; max-width: 12em; padding-inline: .3em; field-sizing: content; font-size: .95em; text-align: center }
+@supports not (field-sizing: content) { .number-input { width: 4em } }
+
+.equations { display: grid; gap: .2em; margin: 0; padding: 0; list-style: none; font-size: 1.15rem }
+.equations li { margin: 0 }
+.answer { display: grid; gap: .25rem }
+.answer ul { display: flex; flex-wrap: wrap; gap: .25rem 1.5rem; margin: 0; padding: 0; list-style: none; font-size: 1.15rem; overflow-wrap: anywhere }
+.answer li { margin: 0 }
+
+@media (max-width: 40rem) {
+  .matrix { font-size: 1.05rem }
+  .matrix :is(th, td) { padding-inline: .2em }
+  .number-input { min-width: 2.7em }
+}

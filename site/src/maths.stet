@@ -1,0 +1,76 @@
+// Draws numbers, tables and equations as they'd look in a textbook.
+import ../../share/equations { column_name, Grid, typeset }
+import ../../src/algebra/solution { Solution }
+
+// A fraction is stacked, but it's still read out and copied as 1/2.
+pub view Number(text: Str) {
+  (top, below) = text.cut('/')
+
+  if below is some(bottom) {
+    <span class="signed">
+      if top.starts_with("-") { "−" }
+      <span class="fraction">
+        <span>{top.strip_prefix("-") else top}</span>
+        <span class="sr-only">"/"</span>
+        <span>{bottom}</span>
+      </span>
+    </span>
+  } else {
+    <span class="signed">{typeset(text)}</span>
+  }
+}
+
+// The brackets, the headings and the bar before the last column. The caller draws each cell, and
+// the rows that are `marked` are tinted.
+pub view MatrixFrame(
+  label: Str,
+  height: Size,
+  width: Size,
+  marked: [Size] = [],
+  cell: view(Size, Size),
+) {
+  <div class="matrix math">
+    <table aria-label={label}>
+      <thead>
+        <tr>
+          <td></td>
+          for column in 0..width { <th scope="col">{column_name(column, width)}</th> }
+        </tr>
+      </thead>
+      <tbody>
+        for row in 0..height {
+          <tr class.marked={marked.has(row)}>
+            <th scope="row">"R{row + 1}"</th>
+            for column in 0..width { <td>cell(row, column)</td> }
+          </tr>
+        }
+      </tbody>
+    </table>
+  </div>
+}
+
+pub view Matrix(label: Str, rows: Grid, marked: [Size] = []) {
+  <MatrixFrame label={label} height={rows.size} width={rows[0].size} marked={marked}>
+    view cell(row, column) { <Number text={rows[row][column]}/> }
+  </MatrixFrame>
+}
+
+// A phone's numeric keypad has no minus sign or slash, so this asks for the whole keyboard.
+pub view NumberInput(...input) {
+  <input class="number-input math" autocomplete="off" autocapitalize="off" spellcheck="false" .../>
+}
+
+pub view Equations(rows: Grid) {
+  <ul class="equations math" aria-label="Equations">
+    for i, row in rows key i { <li>{equations.equation(row)}</li> }
+  </ul>
+}
+
+pub view Answer(solution: Solution) {
+  <div class="answer">
+    <strong>{solution.outcome.summary}</strong>
+    <ul class="math">
+      for i, line in solution.lines key i { <li>{line}</li> }
+    </ul>
+  </div>
+}

@@ -1,0 +1,63 @@
+// A lecturer's view of one problem.
+import calls
+import icons { Icon }
+import router
+import widgets/dialog
+import ../../src/authoring { ManagedProblem }
+import ./layout { BackLink, Shell }
+import ./maths { Equations, Matrix }
+
+view ProblemScreen(id: Text) at "/problems/{id}" in Shell {
+  live problem = await Server.authoring.one(id)
+  live wording = @problem.wording
+
+  <title>{@wording.title}</title>
+  <BackLink href="/">"Problems"</BackLink>
+  <header>
+    <hgroup>
+      <h1>{@wording.title}</h1>
+      <p>
+        if @problem.is_published {
+          "Published. Students can start it."
+        } else {
+          "Hidden. Students can't start it."
+        }
+      </p>
+    </hgroup>
+    <Actions problem={@problem}/>
+  </header>
+  if not @wording.instructions.is_blank() {
+    <p class="instructions">{@wording.instructions}</p>
+  }
+  <div class="card row statement">
+    <Equations rows={@wording.rows}/>
+    <Matrix label="Starting table" rows={@wording.rows}/>
+  </div>
+}
+
+view Actions(problem: ManagedProblem) {
+  live decision = calls.deciding_on(problem)
+
+  <div class="row">
+    <a class="button ghost" href="/problems/{problem.id}/edit"><Icon name={icons.pencil}/>"Edit"</a>
+    <button
+      class="ghost"
+      on.click={
+        question: Text = "Delete “{problem.wording.title}”?"
+        if await dialog.confirm(question, accept: "Delete it", is_destructive: true) {
+          await Server.authoring.delete(@decision.seen)
+          router.push("/")
+        }
+      }
+    >
+      <Icon name={icons.trash}/>
+      "Delete"
+    </button>
+    <button
+      class.primary={not problem.is_published}
+      on.click={await Server.authoring.set_published(@decision.seen, not problem.is_published)}
+    >
+      if problem.is_published { "Hide" } else { "Publish" }
+    </button>
+  </div>
+}

@@ -12,6 +12,7 @@
 .back-link { display: inline-flex; align-items: center; gap: .125rem; width: fit-content; text-decoration: none }
 .back-link + header { margin-top: .5rem }
 .instructions { white-space: pre-line; overflow-wrap: anywhere }
+.wide-form { max-width: none }
 .short-form { max-width: 28rem }
 
 .sign-in { width: 100%; max-width: 24rem; margin-inline: auto }

@@ -16,6 +16,7 @@ view NewProblem() at "/new-problem" in Shell {
   <BackLink href="/">"Problems"</BackLink>
   <header><h1>"New problem"</h1></header>
   <form
+    class="wide-form"
     edits={edit @draft}
     key={1}
     on.submit={
@@ -40,6 +41,7 @@ view EditProblem(id: Text) at "/problems/{id}/edit" in Shell {
   <BackLink href="/problems/{id}">{@problem.wording.title}</BackLink>
   <header><h1>"Edit problem"</h1></header>
   <form
+    class="wide-form"
     edits={edit @draft}
     key={id}
     on.submit={

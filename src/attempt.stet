@@ -1,0 +1,97 @@
+// One student's work on one problem, and how each thing that she submits is judged.
+import ./algebra/hints { Hint, Step }
+import ./algebra/matrix { Matrix }
+import ./algebra/moves { Flaw, Move }
+
+pub type Action =
+  | moved(move: Move, matrix: Matrix)
+  | slipped(move: Move, typed: Matrix)
+  | hinted(hint: Hint)
+  | undid(back_to: Matrix)
+
+pub data Event { at: Moment, action: Action }
+
+pub data Tally { moves: Int = 0, slips: Int = 0, hints: Int = 0, undos: Int = 0 }
+
+// What her events add up to, so that a class list needn't read them all.
+pub data Attempt { matrix: Matrix, started_at: Moment, last_at: Moment, tally: Tally = Tally {} }
+
+pub fn Attempt.new(matrix: Matrix, now: Moment) -> Attempt {
+  Attempt { matrix, started_at: now, last_at: now }
+}
+
+pub fn Attempt.is_finished(self) -> Bool { hints.is_simplified(@matrix) }
+
+// This goes up whenever her table changes, so it tells whether a screen is out of date.
+pub fn Attempt.turn(self) -> Int { @tally.moves + @tally.undos }
+
+pub fn Attempt.event_count(self) -> Int { @turn() + @tally.slips + @tally.hints }
+
+pub fn Attempt.after(self, event: Event) -> Attempt {
+  // A slip or a hint never changes her table.
+  claim if event.action is :slipped(_, _) | :hinted(_) { result.matrix == @matrix }
+
+  var next = Attempt { ..self, last_at: event.at }
+  match event.action {
+    :moved(_, matrix) => (next.matrix, next.tally.moves) = (matrix, @tally.moves + 1)
+    :undid(matrix) => (next.matrix, next.tally.undos) = (matrix, @tally.undos + 1)
+    :slipped(_, _) => next.tally.slips += 1
+    :hinted(_) => next.tally.hints += 1
+  }
+
+  next
+}
+
+// The accepted steps that she hasn't undone.
+pub fn route(events: [Event]) -> List<Step> {
+  var steps = List<Step>()
+  for event in events {
+    if event.action is :moved(move, matrix) { steps.push(Step { move, matrix }) }
+    if event.action is :undid(_) { _ = steps.pop() }
+  }
+
+  steps
+}
+
+// The slips and hints since her table last changed.
+pub fn this_turn(events: [Event]) -> List<Action> {
+  last_change = events.find_last_where(event => event.action is :moved(_, _) | :undid(_))
+  events[last_change.map(at => at + 1) else 0..].map(event => event.action)
+}
+
+// ## Judging a move
+
+pub const max_digits = 300
+
+pub type Refusal = invalid(Flaw) | wrong_shape | too_long
+
+// Gives `:moved` or `:slipped`. It fails if there's no arithmetic to check.
+pub fn judge(matrix: Matrix, move: Move, typed: Matrix) -> Action fails Refusal {
+  // Every valid move is judged, whether or not it's the hinted one, unless its numbers are too
+  // long.
+  claim succeeds
+    == (move.is_valid_for(matrix)
+      and typed.has_shape_of(matrix)
+      and (is_hinted(matrix, move) or not move.applied_to(matrix).has_number_over(max_digits)))
+
+  // It's accepted exactly when every cell is right, and what's kept is then the right table.
+  claim if succeeds {
+    right = move.applied_to(matrix)
+    is_right = every row in 0..matrix.height() {
+      every column in 0..matrix.width() { right.rows[row][column].equals(typed.rows[row][column]) }
+    }
+
+    result == if is_right { Action.moved(move, right) } else { Action.slipped(move, typed) }
+  }
+
+  // A student who follows a hint is never turned away.
+  claim if hints.next_hint(matrix)?.move == move and typed.has_shape_of(matrix) { succeeds }
+
+  if move.flaw(matrix) is some(flaw) { fail Refusal.invalid(flaw) }
+  if not typed.has_shape_of(matrix) { fail Refusal.wrong_shape }
+  right = move.applied_to(matrix)
+  if right.has_number_over(max_digits) and not is_hinted(matrix, move) { fail Refusal.too_long }
+  if right.differences(typed).is_empty() { :moved(move, right) } else { :slipped(move, typed) }
+}
+
+fn is_hinted(matrix: Matrix, move: Move) -> Bool { hints.next_hint(matrix)?.move == move }

@@ -1,0 +1,59 @@
+import ./algebra/fraction { Fraction, number }
+import ./algebra/hints { AnyMove, AnyTable }
+import ./algebra/matrix { Cell, matrix_of }
+
+test "a move that leads away from the answer is accepted, in any spelling" {
+  move = Move.scale(0, number("3/2"))
+  expect judge(matrix_of("1 0 3; 0 2 4"), move, matrix_of("1.5 0 18/4; 0 2 4"))
+    == Action.moved(move, matrix_of("3/2 0 9/2; 0 2 4"))
+}
+
+test "a rounded fraction is a slip, and so is the table of a different move" {
+  typed = matrix_of(each("1 0.333333333333333333; 1 1", "1 1; 3 1", "3 1; 1 1"))
+  expect judge(matrix_of("3 1; 1 1"), Move.scale(0, number("1/3")), typed) is :slipped(_, _)
+}
+
+test "one wrong cell is caught, wherever it is" (table: AnyTable, chosen: AnyMove, at: (u8, u8)) {
+  matrix = table.matrix()
+  move = chosen.on(matrix) else return
+  cell = Cell { row: at.0 % matrix.height(), column: at.1 % matrix.width() }
+  var typed = move.applied_to(matrix)
+  expect judge(matrix, move, typed) is :moved(_, _)
+  typed.rows[cell.row][cell.column] =
+    typed.rows[cell.row][cell.column].plus_multiple(number("1/1000"), number("1/1000"))
+  expect judge(matrix, move, typed) is :slipped(_, _)
+  expect move.applied_to(matrix).differences(typed) == [cell]
+}
+
+test "only a hinted move may go past the limit on digits" {
+  longest = "9".repeat(max_digits)
+  matrix = matrix_of("1/{longest} 2; 0 1")
+  expect judge(matrix, Move.swap(0, 1), matrix_of("0 1; 1/{longest} 2")) is :moved(_, _)
+  expect judge(matrix, Move.scale(0, number("1/10")), matrix) fails :too_long
+
+  hinted = Move.scale(0, number(longest))
+  expect hinted.applied_to(matrix).has_number_over(max_digits)
+  expect judge(matrix, hinted, hinted.applied_to(matrix)) is :moved(_, _)
+}
+
+test "an undo takes a step off the route, but not off the tally" {
+  (start, swap, halve) = (matrix_of("2 4; 1 3"), Move.swap(0, 1), Move.scale(0, number("1/2")))
+  hint = hints.next_hint(start) else panic("it isn't simplified")
+  actions: List<Action> = [
+    :hinted(hint),
+    :moved(swap, matrix_of("1 3; 2 4")),
+    :undid(start),
+    :moved(halve, matrix_of("1 2; 1 3")),
+    :slipped(swap, start),
+    :slipped(halve, start),
+  ]
+  events = actions.map(action => Event { at: Moment.epoch() + 5m, action })
+  var attempt = Attempt(start, Moment.epoch())
+  for event in events { attempt = attempt.after(event) }
+
+  expect attempt.tally == Tally { moves: 2, slips: 2, hints: 1, undos: 1 }
+  expect attempt.matrix == matrix_of("1 2; 1 3") and attempt.last_at - attempt.started_at == 5m
+  expect route(events) == [Step { move: halve, matrix: matrix_of("1 2; 1 3") }]
+  expect this_turn(events) == actions[4..] and this_turn(events[..1]) == actions[..1]
+  expect this_turn(events[..3]).is_empty()
+}

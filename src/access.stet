@@ -2,17 +2,62 @@
 // test the user themselves.
 import calls
 import server/backend { Staff, User }
+import server/private_rows { Private }
+import ./attempt { Attempt }
 import ./roles { Role }
 import ./state { Problem, State }
 
-fn is_lecturer(user: User) -> Bool { user.role >= Role.lecturer.rank() }
+// ## Students
 
-// The problems that `user` may see, with their ids, oldest first.
-pub fn problems(db: State, user: User) -> List<(Text, Problem)> {
-  db.problems.all().to_list().filter(((_, problem)) => problem.is_published or is_lecturer(user))
+pub fn check_is_student(user: User) {
+  if user.role >= Role.lecturer.rank() {
+    fail calls.forbidden("Only students can work on a problem.")
+  }
 }
+
+// Returns none if the row is someone else's.
+pub fn own<T>(user: User, stored: Private<T>) -> read T? {
+  from stored
+
+  claim (result is not none) == (stored.owner == user.id)
+
+  stored.read(private_rows.read_as(user.id))
+}
+
+// A problem, and the user's attempt at it if she has started.
+pub data Assignment { id: Text, problem: Problem, attempt: Attempt? }
+
+// Oldest first.
+pub fn assignments(db: State, user: User) -> List<Assignment> {
+  db.problems.all().keys().filter_map(id => find_assignment(db, user, id))
+}
+
+// She can't tell a hidden problem from one that doesn't exist.
+pub fn assignment(db: State, user: User, id: Str) -> Assignment {
+  find_assignment(db, user, id) else fail calls.not_found("That problem isn't available.")
+}
+
+fn find_assignment(db: State, user: User, id: Str) -> Assignment? {
+  problem = try db.problems.get(id)
+  stored = db.attempts.get((id, user.id))
+  if stored is some(row) { return Assignment { id, problem, attempt: own(user, row) } }
+  if problem.is_published { Assignment { id, problem, attempt: none } } else { none }
+}
+
+// ## Lecturers
 
 // Every lecturer may read and manage every problem.
 pub fn managed_problem(db: State, _lecturer: Staff, id: Str) -> Problem {
   db.problems.get(id) else fail calls.not_found("That problem has been deleted.")
+}
+
+// A problem that may still be changed or deleted.
+pub fn unstarted_problem(db: State, lecturer: Staff, id: Str) -> Problem {
+  if db.is_started(id) {
+    fail calls.forbidden(
+      "Someone has started this problem, so it can't be changed or deleted. You can hide it, and make a copy."
+    )
+  }
+
+  managed_problem(db, lecturer, id)
 }

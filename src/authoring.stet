@@ -20,14 +20,19 @@ pub fn Wording.new(exercise: Exercise) -> Wording {
   }
 }
 
-pub data ManagedProblem { key id: Text, wording: Wording, is_published: Bool }
+pub data ManagedProblem { key id: Text, wording: Wording, is_published: Bool, is_started: Bool }
 
-fn ManagedProblem.new(id: Str, problem: Problem) -> ManagedProblem {
-  ManagedProblem { id, wording: Wording(problem.exercise), is_published: problem.is_published }
+fn ManagedProblem.new(db: State, id: Str, problem: Problem) -> ManagedProblem {
+  ManagedProblem {
+    id,
+    wording: Wording(problem.exercise),
+    is_published: problem.is_published,
+    is_started: db.is_started(id),
+  }
 }
 
 export query one(lecturer: Staff, db: State, id: Text) -> ManagedProblem {
-  ManagedProblem(id, access.managed_problem(db, lecturer, id))
+  ManagedProblem(db, id, access.managed_problem(db, lecturer, id))
 }
 
 // What a lecturer is told about a table while they type it.
@@ -56,7 +61,7 @@ export mutation update(
   id: Text,
   change: Edit<Wording>,
 ) -> Wording {
-  problem = access.managed_problem(db, lecturer, id)
+  problem = access.unstarted_problem(db, lecturer, id)
   exercise = exercise_from(change.over(Wording(problem.exercise)))
   db.problems.put(id, Problem { ..problem, exercise })
   Wording(exercise)
@@ -70,13 +75,23 @@ export mutation set_published(
 ) {
   id = seen.value.id
   problem = access.managed_problem(db, lecturer, id)
-  seen.check_unchanged(ManagedProblem(id, problem))
+  seen.check_unchanged(ManagedProblem(db, id, problem))
   db.problems.put(id, Problem { ..problem, is_published })
+}
+
+// This is the way to correct a problem that has been started. Returns the copy's id.
+export mutation duplicate(lecturer: Staff, edit db: State, edit tx: Tx, id: Text) -> Text {
+  copy_id = tx.new_id()
+  db.problems.insert(copy_id, Problem {
+    exercise: access.managed_problem(db, lecturer, id).exercise,
+  })
+
+  copy_id
 }
 
 export mutation delete(lecturer: Staff, edit db: State, seen: Seen<ManagedProblem>) {
   id = seen.value.id
-  seen.check_unchanged(ManagedProblem(id, access.managed_problem(db, lecturer, id)))
+  seen.check_unchanged(ManagedProblem(db, id, access.unstarted_problem(db, lecturer, id)))
   db.problems.remove(id)
 }
 

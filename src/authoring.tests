@@ -28,7 +28,7 @@ test "students see a problem only while it's published" with scenarios {
     expect as_seen(lee, id).value.wording.rows == cells("2 1/2 3; 1 1 1")
     expect ann.send(Server.problems.list()).is_empty()
     lee.send(Server.authoring.set_published(as_seen(lee, id), true))
-    expect ann.send(Server.problems.list()).map(it => it.title) == ["Warm-up"]
+    expect ann.send(Server.problems.list()).map(it => it.wording.title) == ["Warm-up"]
     lee.send(Server.authoring.set_published(as_seen(lee, id), false))
     expect ann.send(Server.problems.list()).is_empty()
   })

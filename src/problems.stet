@@ -1,11 +1,43 @@
-// The problems that the lecturers have set.
-import server/backend { User }
+// The problems that a student has been set, and starting one.
+import calls { Seen }
+import server/backend { Tx, User }
+import server/private_rows { Private }
 import ./access
+import ./attempt { Attempt }
+import ./authoring { Wording }
 import ./state { State }
 
-pub data ListedProblem { key id: Text, title: Text }
+pub table Status | label: Str {
+  not_started    | "Not started"
+  working        | "In progress"
+  finished       | "Finished"
+}
+
+pub fn Status.of(attempt: Attempt?) -> Status {
+  started = attempt else return :not_started
+  if started.is_finished() { :finished } else { :working }
+}
+
+pub data ListedProblem { key id: Text, wording: Wording, status: Status }
 
 export query list(user: User, db: State) -> List<ListedProblem> {
-  access.problems(db, user)
-    .map(((id, problem)) => ListedProblem { id, title: problem.exercise.title })
+  access.assignments(db, user).map(it => ListedProblem {
+    id: it.id,
+    wording: Wording(it.problem.exercise),
+    status: Status.of(it.attempt),
+  })
+}
+
+// Starting locks the problem. Starting again, as from a second tab, changes nothing.
+export mutation start(user: User, edit db: State, edit tx: Tx, id: Text, seen: Seen<Wording>) {
+  access.check_is_student(user)
+  assignment = access.assignment(db, user, id)
+  if assignment.attempt is not none { return }
+  exercise = assignment.problem.exercise
+  seen.check_unchanged(
+    Wording(exercise),
+    message: "Your lecturer has just changed this problem. Read it again before you start.",
+  )
+
+  db.attempts.insert((id, tx.user_id), Private(tx.user_id, Attempt(exercise.matrix, tx.now)))
 }

@@ -1,9 +1,11 @@
 // What the server saves, and the rules that it follows. Rows are held in memory, and each change is
 // synced to a log on disk before the reply is sent.
 import server/members
+import server/private_rows { Private }
 import server/saved_state
 import server/store
 import ./algebra/matrix { Matrix }
+import ./attempt { Attempt }
 import ./roles { Role }
 
 // A form shows the message that follows each `where`.
@@ -25,9 +27,14 @@ pub type State {
   // By user id. Show these to others, and not email addresses.
   pub names: store.Table<Text, UserName> = store.Table(),
   pub problems: store.Table<Text, Problem> = store.Table(),  // by id, so oldest first
+
+  // By problem and student. Each row's owner is the student.
+  pub attempts: store.Table<(Text, Text), Private<Attempt>> = store.Table(),
 }
 
 pub State is store.Tables
+
+pub fn State.is_started(self, problem_id: Str) -> Bool { @attempts.count_under(problem_id) > 0 }
 
 pub const database = saved_state.Database<State>.new()
 
@@ -49,13 +56,35 @@ pub State is saved_state.Stored {
 
   // This runs after every change. If a rule is broken, nothing is saved.
   fn rules(before: State, after: State, edit tx: saved_state.Tx) {
-    State { names, problems } = after
+    State { names, problems, attempts } = after
     is_lecturer = tx.role >= Role.lecturer.rank()
 
     only_own_name = names.all_changes(before.names, (member_id, _, _) => member_id == tx.user_id)
     tx.guard_rule("only a lecturer can set someone else's name", only_own_name or is_lecturer)
 
     only_lecturers = problems.all_changes(before.problems, (_, _, _) => is_lecturer)
-    tx.guard_rule("only a lecturer can change the problems", only_lecturers)
+    kept_lecturers = tx.keeps_rule("only a lecturer can change the problems", only_lecturers)
+    proved require kept_lecturers
+
+    started_stay = problems.all_changes(before.problems, (id, old_problem, new_problem) => {
+      previous = old_problem else return true
+      attempts.count_under(id) == 0 or new_problem?.exercise == previous.exercise
+    })
+
+    kept_started = tx.keeps_rule("a started problem is never changed or deleted", started_stay)
+    proved require kept_started
+
+    only_own_attempts = attempts.all_changes(before.attempts, ((_, student_id), _, new_attempt) => {
+      student_id == tx.user_id and new_attempt?.owner == student_id
+    })
+
+    kept_attempts = tx.keeps_rule(
+      "only its student can change an attempt, and nobody can remove it",
+      only_own_attempts,
+    )
+    proved require kept_attempts
+
+    only_students = attempts.all_changes(before.attempts, (_, _, _) => not is_lecturer)
+    tx.guard_rule("a lecturer can't work on a problem", only_students)
   }
 }

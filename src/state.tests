@@ -10,9 +10,16 @@ fn problem(title: Title, table: Str = "2 4 10; 3 5 13") -> Problem {
   }
 }
 
+fn fresh_attempt(owner: Str) -> Private<Attempt> {
+  Private(owner, Attempt(matrix_of("2 4 10; 3 5 13"), Moment.epoch()))
+}
+
+// Ann has started one of the two problems.
 fn sample_state() -> State {
   var sample = State {}
   sample.problems.insert("fresh", problem("Fresh"))
+  sample.problems.insert("started", problem("Started"))
+  sample.attempts.insert(("started", "ann"), fresh_attempt("ann"))
   sample
 }
 
@@ -37,4 +44,27 @@ test "only a lecturer can change the problems" {
   expect is_allowed("lee", role, db => db.problems.put("new", another)) == may
   expect is_allowed("lee", role, db => db.problems.put("fresh", another)) == may
   expect is_allowed("lee", role, db => db.problems.remove("fresh")) == may
+}
+
+test "a started problem can be hidden, but not changed or deleted" {
+  hidden = Problem { ..problem("Started"), is_published: false }
+  expect is_allowed("lee", :admin, db => db.problems.put("started", hidden))
+  changed = each(problem("Renamed"), problem("Started", "2 4 10; 3 5 14"))
+  expect not is_allowed("lee", :admin, db => db.problems.put("started", changed))
+  expect not is_allowed("lee", :admin, db => db.problems.remove("started"))
+}
+
+test "only its student can change an attempt, and nobody can remove it" {
+  expect is_allowed("bo", :student, db => db.attempts.put(("fresh", "bo"), fresh_attempt("bo")))
+  (key, owner) = each(("bo", "cy"), ("cy", "bo"), ("cy", "cy"))
+  expect not is_allowed("bo", :student, db => db.attempts.put(("fresh", key), fresh_attempt(owner)))
+  expect not is_allowed(each("ann", "bo"), :student, db => db.attempts.remove(("started", "ann")))
+}
+
+test "a lecturer can't work on a problem" {
+  expect not is_allowed(
+    "lee",
+    :lecturer,
+    db => db.attempts.put(("fresh", "lee"), fresh_attempt("lee")),
+  )
 }

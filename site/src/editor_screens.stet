@@ -40,6 +40,9 @@ view EditProblem(id: Text) at "/problems/{id}/edit" in Shell {
   <title>"Edit {@problem.wording.title}"</title>
   <BackLink href="/problems/{id}">{@problem.wording.title}</BackLink>
   <header><h1>"Edit problem"</h1></header>
+  if @problem.is_started {
+    <p class="alert warning">"Someone has started this problem, so it's locked."</p>
+  }
   <form
     class="wide-form"
     edits={edit @draft}

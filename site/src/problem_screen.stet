@@ -16,13 +16,7 @@ view ProblemScreen(id: Text) at "/problems/{id}" in Shell {
   <header>
     <hgroup>
       <h1>{@wording.title}</h1>
-      <p>
-        if @problem.is_published {
-          "Published. Students can start it."
-        } else {
-          "Hidden. Students can't start it."
-        }
-      </p>
+      <p>{status(@problem.is_published, @problem.is_started)}</p>
     </hgroup>
     <Actions problem={@problem}/>
   </header>
@@ -39,19 +33,33 @@ view Actions(problem: ManagedProblem) {
   live decision = calls.deciding_on(problem)
 
   <div class="row">
-    <a class="button ghost" href="/problems/{problem.id}/edit"><Icon name={icons.pencil}/>"Edit"</a>
+    if not problem.is_started {
+      <a class="button ghost" href="/problems/{problem.id}/edit">
+        <Icon name={icons.pencil}/>"Edit"
+      </a>
+      <button
+        class="ghost"
+        on.click={
+          question: Text = "Delete “{problem.wording.title}”?"
+          if await dialog.confirm(question, accept: "Delete it", is_destructive: true) {
+            await Server.authoring.delete(@decision.seen)
+            router.push("/")
+          }
+        }
+      >
+        <Icon name={icons.trash}/>
+        "Delete"
+      </button>
+    }
     <button
       class="ghost"
       on.click={
-        question: Text = "Delete “{problem.wording.title}”?"
-        if await dialog.confirm(question, accept: "Delete it", is_destructive: true) {
-          await Server.authoring.delete(@decision.seen)
-          router.push("/")
-        }
+        id = await Server.authoring.duplicate(problem.id)
+        router.push("/problems/{id}/edit")
       }
     >
-      <Icon name={icons.trash}/>
-      "Delete"
+      <Icon name={icons.copy_plus}/>
+      "Make a copy"
     </button>
     <button
       class.primary={not problem.is_published}
@@ -60,4 +68,11 @@ view Actions(problem: ManagedProblem) {
       if problem.is_published { "Hide" } else { "Publish" }
     </button>
   </div>
+}
+
+table status(is_published: Bool, is_started: Bool) -> Str {
+  false | false => "Hidden. Students won't see it until you publish it."
+  true  | false => "Published. You can edit it until someone starts."
+  true  | true  => "Published, and locked because someone has started it."
+  false | true  => "Hidden from all but those who have started it, and locked."
 }

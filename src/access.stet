@@ -3,7 +3,7 @@
 import calls
 import server/backend { Staff, User }
 import server/private_rows { Private }
-import ./attempt { Attempt }
+import ./attempt { Attempt, Event }
 import ./roles { Role }
 import ./state { Problem, State }
 
@@ -42,6 +42,20 @@ fn find_assignment(db: State, user: User, id: Str) -> Assignment? {
   stored = db.attempts.get((id, user.id))
   if stored is some(row) { return Assignment { id, problem, attempt: own(user, row) } }
   if problem.is_published { Assignment { id, problem, attempt: none } } else { none }
+}
+
+// Oldest first.
+pub fn own_events(db: State, user: User, problem_id: Str) -> List<Event> {
+  db.events.all().under((problem_id, user.id)).values().filter_map(row => copy own(user, row))
+}
+
+// An attempt that the user may add to.
+pub fn open_attempt(db: State, user: User, problem_id: Str) -> Attempt {
+  check_is_student(user)
+  attempt =
+    assignment(db, user, problem_id).attempt else fail calls.invalid("Start the problem first.")
+  if attempt.is_finished() { fail calls.invalid("You've already finished this problem.") }
+  attempt
 }
 
 // ## Lecturers

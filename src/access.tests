@@ -1,10 +1,13 @@
 import server/access_test { Customer }
-import server/scenarios { anonymous }
+import server/scenarios { TestClient, anonymous }
 import server/two_worlds
 import ./account { joined, signed_in }
-import ./authoring { published }
+import ./authoring { as_seen, published, wording }
 import ./main { play }
 import ./people { invited }
+import ./problems { starting }
+import ./working { add, scale, Solver, swap, warm_up }
+import ./reset
 
 // This fails if a user can see or change what's another's, or use what's only for staff. It finds
 // each export by itself, so keep it when you replace the example. If the app is meant to share
@@ -14,14 +17,35 @@ test "each route keeps users apart" with scenarios {
   access_test.run(play, set_up_users, [
     :shared("/_calls/account/join"),
     :shared("/_calls/reset/*"),
-    :shared("/_calls/problems/list"),
+
+    // The whole class is set the same problems. The test below checks that attempts stay apart.
+    :shared_reply("/_calls/problems/list"),
+    :shared_input("/_calls/problems/start", "id"),
+    :shared_input("/_calls/working/*", "id"),
   ])
 }
 
-// The test above lets a `:shared` route send anything. This one plays a scene twice, changing only
-// a secret, and fails if any route then sends an outsider something different. Copy it for each
-// thing that your app hides, such as a private title or a bid.
-test "only staff can tell what a member's email address is" with scenarios {
+// These play a scene twice, changing only a secret, and fail if any route then sends an outsider
+// something different.
+test "no student can tell whether another has started, or what she has done" with scenarios {
+  set_time_limit(5m)
+  two_worlds.run(play, worlds => {
+    (lee, ann, bo, cy) = (signed_in("admin"), joined("ann"), joined("bo"), joined("cy"))
+    (shared_id, other_id) = (published(lee, "Warm-up", warm_up), published(lee, "Other", "2 4"))
+    classmate = Solver(bo, shared_id)
+    _ = worlds.secretly(owner: ann, outsiders: [bo, cy, anonymous()], () => {
+      try_everything(Solver(ann, shared_id))
+      Solver(ann, shared_id).finish()
+      ann.post_call(starting(ann, other_id))
+    })
+
+    try_everything(classmate)
+    Solver(bo, other_id).finish()
+    for outsider in [bo, cy, anonymous()] { try_hard_calls(outsider) }
+  })
+}
+
+test "only a lecturer can tell what a member's email address is" with scenarios {
   set_time_limit(5m)
   two_worlds.run(play, worlds => {
     (admin, (bo, _)) = (signed_in("admin"), invited("bo"))
@@ -31,7 +55,23 @@ test "only staff can tell what a member's email address is" with scenarios {
       () => admin.post_call(Server.people.invite("Ann", "ann@example.com", :student)),
       () => admin.post_call(Server.people.invite("Ann", "amy@example.com", :student)),
     )
+    for outsider in [bo, anonymous()] { try_hard_calls(outsider) }
   })
+}
+
+fn try_everything(solver: Solver) {
+  _ = solver.ask()
+  solver.submit(swap(1, 2), warm_up)
+  solver.submit(swap(1, 2), "3 5 13; 2 4 10")
+  solver.undo()
+  solver.submit(scale(1, "1/2"), "1 2 5; 3 5 13")
+  solver.submit(add("-3", 1, to: 2), "1 2 5; 0 -1 -2")
+}
+
+// The tests can't make up a table or a code by themselves.
+fn try_hard_calls(outsider: TestClient) {
+  expect outsider.send(Server.authoring.add(wording("Mine", warm_up))) fails _
+  expect outsider.send(Server.reset.set_password("a-guess", "a-password")) fails _
 }
 
 // List what a lower role may use after `except`, so that a route that's added later is refused too.
@@ -47,7 +87,10 @@ fn set_up_users(name: Str) -> Customer {
   expect signed_out.post("/_calls/sign_out", "").status() == 204
   ((clerk, _), (leaver, leaver_id)) =
     (invited("clerk-{name}", :lecturer), invited("left-{name}", :lecturer))
-  _ = published(clerk, "Warm-up", "2 4 10; 3 5 13")
+  try_everything(Solver(user, published(clerk, "Warm-up", warm_up)))
+  clerk.send(
+    Server.authoring.set_published(as_seen(clerk, published(clerk, "Spare", "2 4")), false)
+  )
   Customer {
     people: [user],
     staff: [copy admin, copy clerk],  // They may see every user's data.

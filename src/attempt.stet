@@ -53,6 +53,13 @@ pub fn route(events: [Event]) -> List<Step> {
   steps
 }
 
+// Where an undo goes back to, or none if there's no step to undo.
+pub fn table_before_last_step(start: Matrix, events: [Event]) -> Matrix? {
+  var steps = route(events)
+  _ = try steps.pop()
+  steps.last()?.matrix else start
+}
+
 // The slips and hints since her table last changed.
 pub fn this_turn(events: [Event]) -> List<Action> {
   last_change = events.find_last_where(event => event.action is :moved(_, _) | :undid(_))

@@ -17,8 +17,8 @@ import ./people
 import ./routes
 import ./state { database }
 
-// Only this can look inside a saved attempt.
-claim never uses private_rows.read_as except [access.own]
+// Only these can look inside a saved attempt or its events.
+claim never uses private_rows.read_as except [access.own, state.State.rules]
 
 fn main() {
   system.private_file_modes()  // so that this machine's other users can't read what it saves

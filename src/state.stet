@@ -5,7 +5,7 @@ import server/private_rows { Private }
 import server/saved_state
 import server/store
 import ./algebra/matrix { Matrix }
-import ./attempt { Attempt }
+import ./attempt { Attempt, Event }
 import ./roles { Role }
 
 // A form shows the message that follows each `where`.
@@ -30,6 +30,9 @@ pub type State {
 
   // By problem and student. Each row's owner is the student.
   pub attempts: store.Table<(Text, Text), Private<Attempt>> = store.Table(),
+
+  // By problem, student and a number that counts from 0.
+  pub events: store.Table<(Text, Text, Int), Private<Event>> = store.Table(),
 }
 
 pub State is store.Tables
@@ -56,7 +59,7 @@ pub State is saved_state.Stored {
 
   // This runs after every change. If a rule is broken, nothing is saved.
   fn rules(before: State, after: State, edit tx: saved_state.Tx) {
-    State { names, problems, attempts } = after
+    State { names, problems, attempts, events } = after
     is_lecturer = tx.role >= Role.lecturer.rank()
 
     only_own_name = names.all_changes(before.names, (member_id, _, _) => member_id == tx.user_id)
@@ -86,5 +89,43 @@ pub State is saved_state.Stored {
 
     only_students = attempts.all_changes(before.attempts, (_, _, _) => not is_lecturer)
     tx.guard_rule("a lecturer can't work on a problem", only_students)
+
+    only_added = events.all_changes(before.events, ((_, student_id, _), old_event, new_event) => {
+      old_event is none and student_id == tx.user_id and new_event?.owner == student_id
+    })
+
+    kept_record =
+      tx.keeps_rule("a student adds to her own record, and nobody rewrites it", only_added)
+    proved require kept_record
+
+    is_earned = attempts.all_changes(before.attempts, ((problem_id, student_id), _, _) => {
+      follows_record(before, after, problem_id, student_id)
+    })
+
+    tx.guard_rule("an attempt changes only by a step that's right, and is recorded", is_earned)
   }
+}
+
+// Whether the attempt begins at its problem's table, or else moves on by one new and sound event.
+fn follows_record(before: State, after: State, problem_id: Str, student_id: Str) -> Bool {
+  reader = private_rows.read_as(student_id)
+  start = after.problems.get(problem_id)?.exercise.matrix else return false
+  stored = after.attempts.get((problem_id, student_id)) else return false
+  current = stored.read(reader) else return false
+  stored_before = before.attempts.get((problem_id, student_id))
+    else return current == Attempt(start, current.started_at)
+  previous = stored_before.read(reader) else return false
+
+  rows = after.events.all().under((problem_id, student_id)).values()
+  var earlier = rows.filter_map(row => copy row.read(reader))
+  event = earlier.pop() else return false
+  earlier.size == previous.event_count()
+    and current == previous.after(event)
+    and match event.action {
+      :moved(move, matrix) => {
+        move.flaw(previous.matrix) is none and matrix == move.applied_to(previous.matrix)
+      }
+      :undid(matrix) => attempt.table_before_last_step(start, earlier) == matrix
+      :slipped(_, _) | :hinted(_) => true
+    }
 }

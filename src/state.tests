@@ -1,7 +1,9 @@
 // These tests break each rule in `State.rules` on purpose. The mutations never do, so nothing else
 // would notice if a rule were weakened or removed.
 
+import ./algebra/fraction { number }
 import ./algebra/matrix { matrix_of }
+import ./attempt { Action }
 
 fn problem(title: Title, table: Str = "2 4 10; 3 5 13") -> Problem {
   Problem {
@@ -14,12 +16,22 @@ fn fresh_attempt(owner: Str) -> Private<Attempt> {
   Private(owner, Attempt(matrix_of("2 4 10; 3 5 13"), Moment.epoch()))
 }
 
-// Ann has started one of the two problems.
+// Adds an event to Ann's attempt, with none of the checks that a mutation makes.
+fn force(edit db: State, action: Action) {
+  stored = db.attempts.get(("started", "ann")) else panic("she has started")
+  current = stored.read(private_rows.read_as("ann")) else panic("it's hers")
+  event = Event { at: Moment.epoch(), action }
+  db.attempts.put(("started", "ann"), Private("ann", current.after(event)))
+  db.events.put(("started", "ann", current.event_count()), Private("ann", event))
+}
+
+// Ann has started one of the two problems, and swapped its rows.
 fn sample_state() -> State {
   var sample = State {}
   sample.problems.insert("fresh", problem("Fresh"))
   sample.problems.insert("started", problem("Started"))
   sample.attempts.insert(("started", "ann"), fresh_attempt("ann"))
+  force(edit sample, :moved(:swap(0, 1), matrix_of("3 5 13; 2 4 10")))
   sample
 }
 
@@ -66,5 +78,35 @@ test "a lecturer can't work on a problem" {
     "lee",
     :lecturer,
     db => db.attempts.put(("fresh", "lee"), fresh_attempt("lee")),
+  )
+}
+
+test "a student adds to her own record, and nobody rewrites it" {
+  slip = Action.slipped(:swap(0, 1), matrix_of("1 1 1; 1 1 1"))
+  row = Private("ann", Event { at: Moment.epoch(), action: slip })
+  expect is_allowed("ann", :student, db => force(edit db, slip))
+  expect not is_allowed("bo", :student, db => db.events.put(("started", "ann", 1), row))
+  expect not is_allowed("ann", :student, db => db.events.put(("started", "ann", 0), row))
+  expect not is_allowed("ann", :student, db => db.events.remove(("started", "ann", 0)))
+}
+
+test "an attempt changes only by a step that's right" {
+  (action, is_sound) = each(
+    (Action.moved(:scale(1, number("1/2")), matrix_of("3 5 13; 1 2 5")), true),
+    (Action.moved(:scale(1, number("1/2")), matrix_of("3 5 13; 1 2 6")), false),
+    (Action.moved(:scale(1, number("0")), matrix_of("3 5 13; 0 0 0")), false),
+    (Action.undid(matrix_of("2 4 10; 3 5 13")), true),
+    (Action.undid(matrix_of("1 0 1; 0 1 2")), false),
+  )
+  expect is_allowed("ann", :student, db => force(edit db, action)) == is_sound
+}
+
+test "an attempt can't begin at the answer, or change with nothing recorded" {
+  solved = Private("bo", Attempt(matrix_of("1 0 1; 0 1 2"), Moment.epoch()))
+  expect not is_allowed("bo", :student, db => db.attempts.put(("fresh", "bo"), solved))
+  expect not is_allowed(
+    "ann",
+    :student,
+    db => db.attempts.put(("started", "ann"), fresh_attempt("ann")),
   )
 }

@@ -1,8 +1,10 @@
 // Turns what people have typed into numbers, or refuses it in words that say where to look.
 import calls
 import ../share/equations { cell_name, Grid, max_equations, max_unknowns }
+import ../share/notation { NamedMove }
 import ./algebra/fraction { Fraction }
 import ./algebra/matrix { Matrix }
+import ./algebra/moves { Move }
 
 const examples = "a number such as 3, -2/5 or 0.25"
 
@@ -23,6 +25,17 @@ pub fn table(cells: Grid) -> Matrix {
   })
 
   Matrix { rows }
+}
+
+pub fn move(named: NamedMove) -> Move {
+  if named.kind is :swap { return :swap(named.row, named.other) }
+  factor =
+    Fraction.parse(named.factor) else fail calls.invalid("For the multiplier, enter {examples}.")
+  if named.kind is :scale {
+    :scale(named.row, factor)
+  } else {
+    :add(named.row, factor, named.other)
+  }
 }
 
 fn number(text: Str, place: Str) -> Fraction {

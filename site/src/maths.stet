@@ -39,7 +39,7 @@ pub view MatrixFrame(
       </thead>
       <tbody>
         for row in 0..height {
-          <tr class.marked={marked.has(row)}>
+          <tr class.marked={marked.any(it => it == row)}>
             <th scope="row">"R{row + 1}"</th>
             for column in 0..width { <td>cell(row, column)</td> }
           </tr>

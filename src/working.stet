@@ -1,0 +1,116 @@
+// A student's work on a problem: her moves, her hints and her undos.
+import calls { Seen }
+import server/backend { Tx, User }
+import server/private_rows { Private }
+import ../share/equations { Grid }
+import ../share/notation { NamedMove }
+import ./access
+import ./algebra/hints
+import ./algebra/matrix { Matrix }
+import ./algebra/solution { Solution }
+import ./attempt { Action, Attempt, Event, Tally }
+import ./authoring { Wording }
+import ./coaching { ShownHint, ShownSlip, ShownStep }
+import ./state { State }
+import ./typed
+
+// `progress` is none until she starts.
+pub data Worksheet { wording: Wording, progress: Progress? }
+
+// `hint` and `slip` are about the table that she's on, and `solution` comes once she has finished.
+pub data Progress {
+  turn: Int,
+  rows: Grid,
+  steps: List<ShownStep>,
+  tally: Tally,
+  hint: ShownHint? = none,
+  slip: ShownSlip? = none,
+  solution: Solution? = none,
+}
+
+export query sheet(user: User, db: State, id: Text) -> Worksheet {
+  assignment = access.assignment(db, user, id)
+  Worksheet {
+    wording: Wording(assignment.problem.exercise),
+    progress: assignment.attempt.map(it => progress_of(it, access.own_events(db, user, id))),
+  }
+}
+
+fn progress_of(current: Attempt, events: [Event]) -> Progress {
+  var progress = Progress {
+    turn: current.turn(),
+    rows: current.matrix.texts(),
+    steps: attempt.route(events).map(step => ShownStep(step)),
+    tally: current.tally,
+    solution: if current.is_finished() { solution.solve(current.matrix) } else { none },
+  }
+
+  actions = attempt.this_turn(events)
+  if actions.first_where(it => it is :hinted(_)) is some(:hinted(hint)) {
+    progress.hint = coaching.explain_hint(current.matrix, hint)
+  }
+
+  if actions.last_where(it => it is :slipped(_, _)) is some(:slipped(move, table)) {
+    progress.slip = coaching.explain_slip(current.matrix, move, table)
+  }
+
+  progress
+}
+
+// Returns the slip, or none if the step was accepted. A slip isn't a refusal, since it's recorded.
+export mutation submit(
+  user: User,
+  edit db: State,
+  edit tx: Tx,
+  id: Text,
+  turn: Seen<Int>,
+  move: NamedMove,
+  rows: Grid,
+) -> ShownSlip? {
+  current = attempt_at(db, user, id, turn)
+  action = attempt.judge(
+    current.matrix,
+    typed.move(move),
+    typed.table(rows),
+  ) catch attempt.Refusal(refusal) {
+    fail calls.invalid(coaching.explain_refusal(refusal))
+  }
+
+  record_once(edit db, edit tx, user, id, current, action)
+  :slipped(made, table) = action else return none
+  coaching.explain_slip(current.matrix, made, table)
+}
+
+// This is a mutation because a hint is recorded before it's shown.
+export mutation ask_for_hint(user: User, edit db: State, edit tx: Tx, id: Text, turn: Seen<Int>) {
+  current = attempt_at(db, user, id, turn)
+  hint = hints.next_hint(current.matrix) else panic("an unfinished table has a hint")
+  record_once(edit db, edit tx, user, id, current, :hinted(hint))
+}
+
+export mutation undo(user: User, edit db: State, edit tx: Tx, id: Text, turn: Seen<Int>) {
+  current = attempt_at(db, user, id, turn)
+  start = access.assignment(db, user, id).problem.exercise.matrix
+  back_to = attempt.table_before_last_step(start, access.own_events(db, user, id))
+    else fail calls.invalid("There's no step to undo.")
+  record_once(edit db, edit tx, user, id, current, :undid(back_to))
+}
+
+// Work from a screen that's behind would be judged against the wrong table.
+fn attempt_at(db: State, user: User, id: Str, turn: Seen<Int>) -> Attempt {
+  current = access.open_attempt(db, user, id)
+  turn.check_unchanged(
+    current.turn(),
+    message: "Your table has changed in another window. Go on from the one that's shown now.",
+  )
+
+  current
+}
+
+// The same hint or slip at the same step isn't held against her twice.
+fn record_once(edit db: State, edit tx: Tx, user: User, id: Str, current: Attempt, action: Action) {
+  if attempt.this_turn(access.own_events(db, user, id)).has(action) { return }
+  event = Event { at: tx.now, action }
+  db.attempts.put((id, tx.user_id), Private(tx.user_id, current.after(event)))
+  db.events.insert((id, tx.user_id, current.event_count()), Private(tx.user_id, event))
+}

@@ -5,6 +5,7 @@
 
 :root {
   --font-math: "STIX Two Text", "Cambria", "Iowan Old Style", "Noto Serif", Georgia, serif;
+  --hint: light-dark(#b45309, #fbbf24);
   --font-heading: var(--font-math);
 }
 
@@ -23,3 +24,15 @@
 .sign-in-again::backdrop { background: var(--background) }
 fieldset[name=code] { display: contents }
 .statement { --gap: 1.5rem 3.5rem }
+
+.before-and-after { display: flex; flex-wrap: wrap; align-items: center; gap: .75rem 1.25rem }
+
+/* What the coach says: a hint, a slip or a finish. */
+.note { display: flex; flex-wrap: wrap; align-items: start; gap: .5rem .75rem; padding: .75rem 1rem; border-radius: var(--radius); background: color-mix(in oklab, var(--tone) 11%, var(--card)) }
+.note > svg { flex: none; margin-top: .15rem; color: var(--tone); font-size: 1.15rem }
+.note > div { flex: 1 1 12rem; min-width: 0; overflow-wrap: anywhere }
+.note > button { align-self: center }
+.note :is(p, ul, li) { margin: 0; padding: 0; list-style: none }
+.hint { --tone: var(--hint) }
+.slip { --tone: var(--destructive) }
+.done { --tone: var(--success) }

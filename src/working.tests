@@ -1,9 +1,10 @@
-import calls { ExportCall }
+import calls { Edit, ExportCall }
 import tasks
-import server/scenarios { TestClient, kill, start }
+import test_tabs { BrowserTab, css }
+import server/scenarios { TestClient, becomes_true, kill, start, wait }
 import ./account { joined, signed_in }
 import ./algebra/matrix { cells, matrix_of }
-import ./authoring { published }
+import ./authoring { published, shown_table, type_table, wording }
 import ./main { play }
 import ./problems { starting }
 
@@ -162,5 +163,123 @@ test "a step is saved once, even if the server crashes or its disk fails" with s
     start([])
     expect ann.progress().tally == Tally { moves: 1 }
     expect ann.progress().rows == cells("2/3 4/3 10/3; 3 5 13")
+  })
+}
+
+// ## Through the page
+
+fn name_move(tab: BrowserTab, move: NamedMove) {
+  tab.click(move.kind.label)
+  tab.type("Row to change", "row {move.row + 1}")
+  if move.kind != :scale { tab.type("Other row", "row {move.other + 1}") }
+  if move.kind != :swap { tab.type("Multiplier", move.factor) }
+}
+
+pub fn take_step(tab: BrowserTab, move: NamedMove, table: Str) {
+  name_move(tab, move)
+  type_table(tab, table)
+  tab.click("Check my step")
+}
+
+fn is_marked(tab: BrowserTab, cell: Str) -> Bool { tab.attribute(cell, "aria-invalid") == "true" }
+
+test "a student solves a problem her own way" with scenarios, test_tabs {
+  play(() => {
+    id = published(signed_in("admin"), "Warm-up", warm_up)
+    tab = joined("ann").open_tab("/work/{id}")
+    expect tab.texts(css(".equations li")) == ["2x + 4y = 10", "3x + 5y = 13"]
+    tab.click("Start")
+    take_step(tab, add("-1", 1, to: 2), "; 1 1 3")
+    take_step(tab, swap(1, 2), "1 1 3; 2 4 10")
+    take_step(tab, scale(2, "1/3"), "; 2/3 4/3 10/3")
+    expect tab.is_visible("Step 4") and shown_table(tab, "Current table") == "1 1 3; 2/3 4/3 10/3"
+    tab.click("Undo step 3")
+    expect tab.is_visible("Step 3") and shown_table(tab, "Current table") == "1 1 3; 2 4 10"
+    take_step(tab, add("-2", 1, to: 2), "; 0 2 4")
+    take_step(tab, add("-0.5", 2, to: 1), "1 0 1;")
+    take_step(tab, scale(2, ".5"), "; 0 1 2")
+
+    expect tab.is_visible("You made 6 moves, with 0 slips and 0 hints.")
+    expect tab.texts(css(".answer li")) == ["x = 1", "y = 2"]
+      and not tab.is_visible("Check my step")
+    expect tab.texts(css(".route p .math"))
+      == ["R2 → R2 − R1", "R1 ↔ R2", "R2 → R2 − 2R1", "R1 → R1 − (1/2)R2", "R2 → (1/2)R2"]
+    expect shown_table(tab, "Table after step 3") == "1 1 3; 0 2 4"
+  })
+}
+
+test "just the wrong cells are marked, until she changes them" with scenarios, test_tabs {
+  play(() => {
+    ann = ann_on(warm_up)
+    tab = ann.client.open_tab("/work/{ann.id}")
+    take_step(tab, add("-1.5", 1, to: 2), "; 0.0 1 -3")
+    expect tab.is_visible("2 cells need another look")
+    expect tab.texts(css(".slip li")) == [
+      "In row 2, column y: Work out 5 + (−3/2) × 4 again. Watch the sign.",
+      "In row 2, right side: Work out 13 + (−3/2) × 10 again.",
+    ]
+    expect not is_marked(tab, "row 2, column x") and is_marked(tab, "row 2, column y")
+    tab.type("row 2, column y", "-1")
+    expect not is_marked(tab, "row 2, column y") and is_marked(tab, "row 2, right side")
+    tab.click("Check my step")
+
+    phone = ann.client.open_tab("/work/{ann.id}", browser: "phone")
+    expect phone.is_visible("1 cell needs another look") and is_marked(phone, "row 2, right side")
+    phone.type("row 2, right side", "-2")
+    phone.click("Check my step")
+    expect shown_table(phone, "Current table") == "2 4 10; 0 -1 -2"
+    expect becomes_true(15s, () => tab.is_visible("Step 2"))
+    expect tab.count(css(".slip")) == 0 and tab.value("row 2, column y") == ""
+  })
+}
+
+test "a hint names a move, and leaves the arithmetic to her" with scenarios, test_tabs {
+  play(() => {
+    ann = ann_on("1 2 5; 3 5 13")
+    tab = ann.client.open_tab("/work/{ann.id}")
+    expect tab.count(css(".hint")) == 0
+    tab.click("Give me a hint")
+    tab.reload()
+    expect tab.is_visible("Add −3 times row 1 to row 2.") and tab.texts(css(".target")) == ["3"]
+    tab.click("Swap rows")
+    tab.click("Use this move")
+    expect tab.is_visible("R2 → R2 − 3R1") and tab.value("row 2, column x") == ""
+    type_table(tab, "; 0 -1 -2")
+    tab.click("Check my step")
+    expect tab.is_visible("Step 2") and tab.count(css(".hint")) == 0
+  })
+}
+
+test "a refusal keeps what she typed, and a lost reply doesn't repeat a step"
+    with scenarios, test_tabs {
+  play(() => {
+    ann = ann_on("2 4")
+    tab = ann.client.open_tab("/work/{ann.id}")
+    expect not tab.is_visible("Swap rows")
+    take_step(tab, scale(1, "0"), "4 8")
+    expect tab.is_visible("Multiplying by 0 would wipe out an equation. Choose another number.")
+    tab.type("Multiplier", "2")
+    tab.set_network(each(:lost_request(1), :lost_reply(1), :repeat(5s)))
+    tab.click("Check my step")
+    wait(45s)
+    expect shown_table(tab, "Current table") == "4 8" and ann.progress().tally == Tally { moves: 1 }
+  })
+}
+
+test "she's asked to read a problem again if it changes as she starts" with scenarios, test_tabs {
+  play(() => {
+    lee = signed_in("admin")
+    id = published(lee, "Warm-up", "2 4")
+    tab = joined("ann").open_tab("/work/{id}")
+    tab.set_network(:late_request(2s))
+    tab.click("Start")
+    _ = lee.send(
+      Server.authoring.update(id, Edit.of(wording("Warm-up", "2 4"), wording("Warm-up", "2 6")))
+    )
+    expect becomes_true(15s, () => tab.screen().contains("has just changed this problem"))
+    tab.set_network(:ok)
+    wait(15s)
+    tab.click("Start")
+    expect shown_table(tab, "Current table") == "2 6"
   })
 }

@@ -16,7 +16,7 @@ view HomeScreen() at "/" in Shell {
   if @listed.is_empty() { <p class="empty">"There are no problems yet."</p> }
   <ul class="list">
     for problem in @listed {
-      <li><a href="/problems/{problem.id}">{problem.wording.title}</a></li>
+      <li><a href="/work/{problem.id}">{problem.wording.title}</a></li>
     }
   </ul>
 }

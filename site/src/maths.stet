@@ -1,6 +1,10 @@
 // Draws numbers, tables and equations as they'd look in a textbook.
+import icons { Icon }
 import ../../share/equations { column_name, Grid, typeset }
+import ../../share/notation { NamedMove }
+import ../../src/algebra/matrix { Cell }
 import ../../src/algebra/solution { Solution }
+import ../../src/coaching { ShownStep }
 
 // A fraction is stacked, but it's still read out and copied as 1/2.
 pub view Number(text: Str) {
@@ -49,9 +53,12 @@ pub view MatrixFrame(
   </div>
 }
 
-pub view Matrix(label: Str, rows: Grid, marked: [Size] = []) {
+// `target` is a cell that a hint points to.
+pub view Matrix(label: Str, rows: Grid, marked: [Size] = [], target: Cell? = none) {
   <MatrixFrame label={label} height={rows.size} width={rows[0].size} marked={marked}>
-    view cell(row, column) { <Number text={rows[row][column]}/> }
+    view cell(row, column) {
+      <span class.target={target == Cell { row, column }}><Number text={rows[row][column]}/></span>
+    }
   </MatrixFrame>
 }
 
@@ -73,4 +80,31 @@ pub view Answer(solution: Solution) {
       for i, line in solution.lines key i { <li>{line}</li> }
     </ul>
   </div>
+}
+
+pub view MoveArrow(move: NamedMove) {
+  <div class="move-arrow math">
+    <span>{move.symbols()}</span>
+    <Icon name={icons.move_right}/>
+  </div>
+}
+
+// A chain of tables, with the move that leads to each.
+pub view Route(start: Grid, steps: [ShownStep]) {
+  <ol class="route">
+    <li>
+      <p><span class="badge">"Start"</span></p>
+      <Matrix label="Table at the start" rows={start}/>
+    </li>
+    for i, step in steps key i {
+      <li>
+        <p><span class="badge">"{i + 1}"</span><span class="math">{step.move.symbols()}</span></p>
+        <Matrix
+          label="Table after step {i + 1}"
+          rows={step.rows}
+          marked={step.move.changed_rows()}
+        />
+      </li>
+    }
+  </ol>
 }

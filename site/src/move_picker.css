@@ -1,0 +1,3 @@
+.segmented { width: fit-content }
+.sentence { display: flex; flex-wrap: wrap; align-items: center; gap: .5rem; font-size: 1.05rem }
+.sentence select { width: auto }

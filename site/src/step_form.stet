@@ -1,0 +1,109 @@
+// One step of a student's work: she names a move, types the table that it gives, and has it
+// checked.
+import calls { Seen }
+import icons { Icon }
+import widgets/toasts
+import ../../share/equations { cell_name, Grid }
+import ../../share/notation { NamedMove }
+import ../../src/algebra/matrix { Cell }
+import ../../src/coaching { ShownHint, ShownSlip }
+import ../../src/working { Progress }
+import ./maths { Matrix, MatrixFrame, MoveArrow, Number, NumberInput }
+import ./move_picker { MovePicker }
+import ./slips { SlipList }
+
+// Draw this with the turn as its key, so that each step starts afresh.
+pub view StepForm(id: Str, progress: Progress) {
+  live height = progress.rows.size
+  live width = progress.rows[0].size
+
+  // She comes back to her last slip, if she left without putting it right.
+  var slip = progress.slip
+  var move = progress.slip?.move else first_choice(progress.rows.size)
+  var entries = entries_at_first(progress)
+
+  // The rows that her move doesn't touch are copied for her.
+  live changed = @move.changed_rows()
+  live rows = List.filled_by(@height, row => {
+    if @changed.has(row) { @entries[row] } else { progress.rows[row] }
+  })
+
+  // A cell stays marked until she changes it or her move.
+  fn is_wrong(row: Size, column: Size) -> Bool {
+    last = @slip else return false
+    last.move == @move
+      and last.wrong.any(it => it.cell == Cell { row, column })
+      and last.typed[row][column] == @rows[row][column]
+  }
+
+  <form
+    class="wide-form"
+    key={progress.turn}
+    on.submit={
+      (sent_move, sent_rows) = (copy @move, copy @rows)
+      verdict = await Server.working.submit(id, Seen.of(progress.turn), sent_move, sent_rows)
+      @slip = verdict.map(it => ShownSlip { move: sent_move, typed: sent_rows, wrong: it.wrong })
+      if verdict is none { toasts.show("That's right.", kind: :success, duration: 2s) }
+    }
+  >
+    if progress.hint is some(hint) { <HintNote hint={hint} on.use={@move = hint.move}/> }
+    <h3>"Name your move"</h3>
+    <MovePicker move={edit @move} height={@height}/>
+    <h3>"Type the new table"</h3>
+    <div class="before-and-after">
+      <Matrix label="Current table" rows={progress.rows} target={progress.hint?.target}/>
+      <MoveArrow move={@move}/>
+      <MatrixFrame label="New table" height={@height} width={@width} marked={@changed}>
+        view cell(row, column) {
+          if @changed.has(row) {
+            <NumberInput
+              aria-label={cell_name(row, column, @width)}
+              aria-invalid={is_wrong(row, column)}
+              value={edit @entries[row][column]}
+            />
+          } else {
+            <Number text={progress.rows[row][column]}/>
+          }
+        }
+      </MatrixFrame>
+    </div>
+    <div role="alert">
+      if @slip is some(last) and last.move == @move { <SlipList slip={last}/> }
+    </div>
+    <footer>
+      <button class="primary">"Check my step"</button>
+      <button
+        type="button"
+        disabled={progress.hint is not none}
+        on.click={await Server.working.ask_for_hint(id, Seen.of(progress.turn))}
+      >
+        <Icon name={icons.lightbulb}/>
+        "Give me a hint"
+      </button>
+    </footer>
+  </form>
+}
+
+fn first_choice(height: Size) -> NamedMove {
+  if height == 1 { NamedMove { kind: :scale, row: 0 } } else { NamedMove { kind: :add, row: 1 } }
+}
+
+fn entries_at_first(progress: Progress) -> Grid {
+  var entries = progress.rows.map(row => row.map(_ => Text("")))
+  if progress.slip is some(slip) {
+    for row in slip.move.changed_rows() { entries[row] = slip.typed[row] }
+  }
+
+  entries
+}
+
+view HintNote(hint: ShownHint, on.use) {
+  <div class="note hint" role="status">
+    <Icon name={icons.lightbulb}/>
+    <div>
+      <strong>"{hint.move.sentence()}."</strong>
+      <p>{hint.reason}</p>
+    </div>
+    <button type="button" autofocus on.click={on.use()}>"Use this move"</button>
+  </div>
+}

@@ -5,13 +5,13 @@
 
 :root {
   --font-math: "STIX Two Text", "Cambria", "Iowan Old Style", "Noto Serif", Georgia, serif;
-  --hint: light-dark(#b45309, #fbbf24);
+  --hint: light-dark(#b98200, #fbbf24);
   --font-heading: var(--font-math);
 }
 
 .math { font-family: var(--font-math); font-variant-numeric: lining-nums }
 .back-link { display: inline-flex; align-items: center; gap: .125rem; width: fit-content; text-decoration: none }
-.back-link + header { margin-top: .5rem }
+main > .back-link + header { margin-top: .25rem }
 .instructions { white-space: pre-line; overflow-wrap: anywhere }
 .wide-form { max-width: none }
 .short-form { max-width: 28rem }
@@ -33,6 +33,6 @@ fieldset[name=code] { display: contents }
 .note > div { flex: 1 1 12rem; min-width: 0; overflow-wrap: anywhere }
 .note > button { align-self: center }
 .note :is(p, ul, li) { margin: 0; padding: 0; list-style: none }
-.hint { --tone: var(--hint) }
+.hint { --tone: var(--hint); background: color-mix(in oklab, #facc15 17%, var(--card)) }
 .slip { --tone: var(--destructive) }
 .done { --tone: var(--success) }

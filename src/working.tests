@@ -193,6 +193,7 @@ test "a student solves a problem her own way" with scenarios, test_tabs {
     take_step(tab, swap(1, 2), "1 1 3; 2 4 10")
     take_step(tab, scale(2, "1/3"), "; 2/3 4/3 10/3")
     expect tab.is_visible("Step 4") and shown_table(tab, "Current table") == "1 1 3; 2/3 4/3 10/3"
+    expect tab.is_visible("Step 3 is right")
     tab.click("Undo step 3")
     expect tab.is_visible("Step 3") and shown_table(tab, "Current table") == "1 1 3; 2 4 10"
     take_step(tab, add("-2", 1, to: 2), "; 0 2 4")

@@ -1,4 +1,4 @@
-.signed { display: inline-flex; align-items: center; gap: .1em; max-width: 14rem; overflow-wrap: anywhere }
+.signed { display: inline-flex; align-items: center; gap: .1em; max-width: 14rem; overflow-wrap: anywhere; vertical-align: middle }
 .fraction { position: relative; display: inline-grid; font-size: .82em; line-height: 1.15; text-align: center }
 .fraction > :last-child { border-top: 1px solid; padding-inline: .15em }
 
@@ -9,7 +9,7 @@
 .matrix th { height: auto; color: var(--muted-foreground); font-size: .8em; font-weight: 400 }
 .matrix thead th { font-size: .9em; font-style: italic }
 .matrix tbody th { padding-inline: 0 .6em }
-.matrix tbody td { position: relative; min-width: 2.6em; height: 2.5em }
+.matrix tbody td { position: relative; min-width: 2.8em; height: 2.5em }
 .matrix .marked td { background: color-mix(in oklab, var(--primary) 11%, transparent) }
 .matrix .marked th { color: var(--primary-text); font-weight: 700 }
 
@@ -46,4 +46,6 @@
   .matrix { font-size: 1.05rem }
   .matrix :is(th, td) { padding-inline: .2em }
   .number-input { min-width: 2.7em }
+  .move-arrow { display: flex; flex-direction: row-reverse; flex-basis: 100%; justify-content: start; gap: .5rem; max-width: none; padding: 0 0 0 2rem }
+  .move-arrow :global(svg) { rotate: 90deg }
 }

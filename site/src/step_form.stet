@@ -1,8 +1,6 @@
-// One step of a student's work: she names a move, types the table that it gives, and has it
-// checked.
-import calls { Seen }
+// One step of a student's work. She names a move, types the table that it gives, and checks it.
+import calls
 import icons { Icon }
-import widgets/toasts
 import ../../share/equations { cell_name, Grid }
 import ../../share/notation { NamedMove }
 import ../../src/algebra/matrix { Cell }
@@ -14,6 +12,7 @@ import ./slips { SlipList }
 
 // Draw this with the turn as its key, so that each step starts afresh.
 pub view StepForm(id: Str, progress: Progress) {
+  live decision = calls.deciding_on(progress.turn)
   live height = progress.rows.size
   live width = progress.rows[0].size
 
@@ -41,9 +40,8 @@ pub view StepForm(id: Str, progress: Progress) {
     key={progress.turn}
     on.submit={
       (sent_move, sent_rows) = (copy @move, copy @rows)
-      verdict = await Server.working.submit(id, Seen.of(progress.turn), sent_move, sent_rows)
+      verdict = await Server.working.submit(id, @decision.seen, sent_move, sent_rows)
       @slip = verdict.map(it => ShownSlip { move: sent_move, typed: sent_rows, wrong: it.wrong })
-      if verdict is none { toasts.show("That's right.", kind: :success, duration: 2s) }
     }
   >
     if progress.hint is some(hint) { <HintNote hint={hint} on.use={@move = hint.move}/> }
@@ -75,7 +73,7 @@ pub view StepForm(id: Str, progress: Progress) {
       <button
         type="button"
         disabled={progress.hint is not none}
-        on.click={await Server.working.ask_for_hint(id, Seen.of(progress.turn))}
+        on.click={await Server.working.ask_for_hint(id, @decision.seen)}
       >
         <Icon name={icons.lightbulb}/>
         "Give me a hint"

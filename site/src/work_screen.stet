@@ -1,5 +1,5 @@
 // Where a student works on a problem.
-import calls { Seen }
+import calls
 import icons { Icon }
 import ../../src/algebra/solution { Solution }
 import ../../src/attempt { Tally }
@@ -71,10 +71,17 @@ view Start(id: Str, wording: Wording) {
 }
 
 view NextStep(id: Str, progress: Progress) {
+  live decision = calls.deciding_on(progress.turn)
+
   <div class="row">
     <h2>"Step {progress.steps.size + 1}"</h2>
+    <div role="status">
+      if not progress.steps.is_empty() {
+        <span class="badge success"><Icon name={icons.check}/>"Step {progress.steps.size} is right"</span>
+      }
+    </div>
     if not progress.steps.is_empty() {
-      <button class="ghost end" on.click={await Server.working.undo(id, Seen.of(progress.turn))}>
+      <button class="ghost end" on.click={await Server.working.undo(id, @decision.seen)}>
         <Icon name={icons.undo_2}/>
         "Undo step {progress.steps.size}"
       </button>

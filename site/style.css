@@ -36,3 +36,7 @@ fieldset[name=code] { display: contents }
 .hint { --tone: var(--hint); background: color-mix(in oklab, #facc15 17%, var(--card)) }
 .slip { --tone: var(--destructive) }
 .done { --tone: var(--success) }
+
+.email { display: block; color: var(--muted-foreground); font-weight: 400 }
+.share { display: inline-flex; align-items: center; gap: .75rem }
+.share progress { width: 6rem }

@@ -2,10 +2,11 @@
 // test the user themselves.
 import calls
 import server/backend { Staff, User }
+import server/members { Member }
 import server/private_rows { Private }
 import ./attempt { Attempt, Event }
 import ./roles { Role }
-import ./state { Problem, State }
+import ./state { database, Problem, State }
 
 // ## Students
 
@@ -65,6 +66,11 @@ pub fn managed_problem(db: State, _lecturer: Staff, id: Str) -> Problem {
   db.problems.get(id) else fail calls.not_found("That problem has been deleted.")
 }
 
+// With their ids, oldest first.
+pub fn managed_problems(db: State, _lecturer: Staff) -> List<(Text, Problem)> {
+  db.problems.all().to_list()
+}
+
 // A problem that may still be changed or deleted.
 pub fn unstarted_problem(db: State, lecturer: Staff, id: Str) -> Problem {
   if db.is_started(id) {
@@ -74,4 +80,19 @@ pub fn unstarted_problem(db: State, lecturer: Staff, id: Str) -> Problem {
   }
 
   managed_problem(db, lecturer, id)
+}
+
+pub fn everyone(_lecturer: Staff) -> List<Member> { database.members().list().items }
+
+// Every lecturer may read every attempt. The server gives a Staff only to an export that one
+// called.
+pub fn for_lecturer<T>(_lecturer: Staff, stored: Private<T>) -> read T? {
+  from stored
+
+  stored.read(private_rows.read_as(stored.owner))
+}
+
+pub fn attempt_by(db: State, lecturer: Staff, problem_id: Str, student_id: Str) -> Attempt? {
+  stored = try db.attempts.get((problem_id, student_id))
+  for_lecturer(lecturer, stored)
 }

@@ -7,6 +7,7 @@ import ./authoring
 import ./people
 import ./problems
 import ./reset
+import ./results
 import ./state { database }
 import ./working
 
@@ -24,6 +25,7 @@ pub fn add(edit router: backend.Router) {
   people.add_routes(edit router)
   problems.add_routes(edit router)
   reset.add_routes(edit router)
+  results.add_routes(edit router)
   working.add_routes(edit router)
   backend.add_sign_out(edit router, database)
   router.background(() => account_mail.send_codes(database))

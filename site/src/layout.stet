@@ -4,6 +4,7 @@ import icons { Icon }
 import router
 import widgets/dialog
 import ../../src/account
+import ../../src/problems { Status }
 import ./sign_in { SignInAgain }
 
 // Goes around every screen.
@@ -64,6 +65,12 @@ pub view Shell(children: view()) in Layout {
 // A link up to the screen that this one was reached from.
 pub view BackLink(children: view(), ...a) {
   <a class="back-link" ...><Icon name={icons.chevron_left}/>children()</a>
+}
+
+pub view StatusBadge(status: Status) {
+  <span class="badge" class.success={status is :finished} class.primary={status is :working}>
+    {status.label}
+  </span>
 }
 
 // An input and its label. If what's typed is refused, Stet puts the reason after the label, inside

@@ -4,11 +4,14 @@ import icons { Icon }
 import router
 import widgets/dialog
 import ../../src/authoring { ManagedProblem }
+import ../../src/results
+import ./class_list { ClassList }
 import ./layout { BackLink, Shell }
-import ./maths { Equations, Matrix }
+import ./maths { Answer, Equations, Matrix, Route }
 
 view ProblemScreen(id: Text) at "/problems/{id}" in Shell {
   live problem = await Server.authoring.one(id)
+  live report = await Server.results.report(id)
   live wording = @problem.wording
 
   <title>{@wording.title}</title>
@@ -26,7 +29,16 @@ view ProblemScreen(id: Text) at "/problems/{id}" in Shell {
   <div class="card row statement">
     <Equations rows={@wording.rows}/>
     <Matrix label="Starting table" rows={@wording.rows}/>
+    <Answer solution={@report.solution}/>
   </div>
+  <section class="stack">
+    <h2>"The class"</h2>
+    <ClassList students={@report.students}/>
+  </section>
+  <section>
+    <h2>"The route that the hints take"</h2>
+    <Route start={@wording.rows} steps={@report.model}/>
+  </section>
 }
 
 view Actions(problem: ManagedProblem) {

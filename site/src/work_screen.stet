@@ -77,7 +77,9 @@ view NextStep(id: Str, progress: Progress) {
     <h2>"Step {progress.steps.size + 1}"</h2>
     <div role="status">
       if not progress.steps.is_empty() {
-        <span class="badge success"><Icon name={icons.check}/>"Step {progress.steps.size} is right"</span>
+        <span class="badge success">
+          <Icon name={icons.check}/>"Step {progress.steps.size} is right"
+        </span>
       }
     </div>
     if not progress.steps.is_empty() {

@@ -1,0 +1,40 @@
+// Who has finished a problem, and how it went for each of them.
+import extra/data_table { column, DataTable, FilterOption }
+import widgets/relative_time { RelativeTime }
+import ../../src/problems { Status }
+import ../../src/results { StudentLine }
+import ./layout { StatusBadge }
+
+pub view ClassList(students: List<StudentLine>) {
+  live statuses = Status.all.map(it => FilterOption { value: it.name, label: it.label })
+  live columns = [
+    column("name", "Student", also_shows: ["email"]),
+    column("status", "Status", options: @statuses),
+    column("moves", "Moves"),
+    column("slips", "Slips"),
+    column("hints", "Hints"),
+    column("last_at", "Last step"),
+  ]
+  live table = data_table.table(students, line => line.id, @columns, default_sort: "name")
+
+  <dl class="stats">
+    for status in Status.all.reversed() {
+      <div><dt>{status.label}</dt><dd>"{students.count(line => line.status == status)}"</dd></div>
+    }
+  </dl>
+  <DataTable
+    table={@table}
+    class="class-list"
+    label="Students"
+    empty="No students have joined yet."
+  >
+    view cell(line, field) {
+      match field {
+        "name" => <div><span>{line.name}</span><small class="email">{line.email}</small></div>
+        "status" => <StatusBadge status={line.status}/>
+        "last_at" => if line.last_at is some(at) { <RelativeTime at={at} is_past={true}/> }
+        else => "{@table.cell_text(line, field)}"
+      }
+    }
+  </DataTable>
+}

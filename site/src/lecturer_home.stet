@@ -1,0 +1,59 @@
+// A lecturer's first screen: every problem, and how far the class has got with it.
+import icons { Icon }
+import extra/data_table { column }
+import ../../src/results { ProblemSummary }
+
+pub view LecturerHome() {
+  live summaries = Server.results.overview()
+
+  <header>
+    <hgroup>
+      <h1>"Problems"</h1>
+      <p>"Open one to see who has finished, and to replay their work."</p>
+    </hgroup>
+    <a class="button primary" href="/new-problem"><Icon name={icons.plus}/>"New problem"</a>
+  </header>
+  <ProblemTable summaries={@summaries}/>
+}
+
+view ProblemTable(summaries: List<ProblemSummary>?) {
+  live columns = [
+    column("title", "Problem", cell_class: "wrap"),
+    column("size", "Size", has_data: false),
+    column("is_published", "Status"),
+    column("started", "Started"),
+    column("finished", "Finished"),
+  ]
+  live table = data_table.table(summaries, it => it.id, @columns)
+
+  <data_table.Table table={@table} label="Problems" empty="There are no problems yet.">
+    view cell(problem, field) {
+      match field {
+        "title" => <a class="row-link" href="/problems/{problem.id}">{problem.title}</a>
+        "size" => {
+          "{problem.equations.with_noun("equation", "equations")}, "
+          "{problem.unknowns.with_noun("unknown", "unknowns")}"
+        }
+        "is_published" => {
+          if problem.is_published {
+            <span class="badge primary">"Published"</span>
+          } else {
+            <span class="badge">"Hidden"</span>
+          }
+        }
+        "started" => "{problem.started}"
+        else => {
+          <span class="share">
+            <progress
+              aria-hidden="true"
+              value={problem.finished}
+              max={max(problem.students, 1)}
+            ></progress>
+            "{problem.finished} of {problem.students}"
+          </span>
+        }
+      }
+    }
+  </data_table.Table>
+  if summaries is some(all) and all.size > 10 { <data_table.Footer table={@table}/> }
+}

@@ -1,0 +1,95 @@
+// What lecturers see of their students' work.
+import fields
+import server/backend { Staff }
+import server/members { Member }
+import ./access
+import ./account
+import ./algebra/hints
+import ./algebra/solution { Solution }
+import ./coaching { ShownStep }
+import ./problems { Status }
+import ./roles
+import ./state { database, State }
+
+pub data ProblemSummary {
+  id: Text,
+  title: Text,
+  equations: Int,
+  unknowns: Int,
+  is_published: Bool,
+  started: Int,
+  finished: Int,
+  students: Int,
+}
+
+pub ProblemSummary is fields.Fields
+
+// Oldest first.
+export query overview(lecturer: Staff) -> List<ProblemSummary> {
+  (db, everyone) = (database.state(), access.everyone(lecturer))
+  access.managed_problems(db, lecturer).map(((id, problem)) => {
+    lines = class_list(db, lecturer, everyone, id)
+    ProblemSummary {
+      id,
+      title: problem.exercise.title,
+      equations: problem.exercise.matrix.height(),
+      unknowns: problem.exercise.matrix.width() - 1,
+      is_published: problem.is_published,
+      started: lines.count(line => line.status != :not_started),
+      finished: lines.count(line => line.status == :finished),
+      students: lines.size,
+    }
+  })
+}
+
+// Two students may have the same name, so this has their address too. For one who has finished,
+// `last_at` is when she did.
+pub data StudentLine {
+  id: Text,
+  name: Text,
+  email: Text,
+  status: Status,
+  moves: Int?,
+  slips: Int?,
+  hints: Int?,
+  last_at: Moment?,
+}
+
+pub StudentLine is fields.Fields
+
+// `model` is the route that the hints take from the start.
+pub data Report { students: List<StudentLine>, solution: Solution, model: List<ShownStep> }
+
+export query report(lecturer: Staff, id: Text) -> Report {
+  db = database.state()
+  matrix = access.managed_problem(db, lecturer, id).exercise.matrix
+  Report {
+    students: class_list(db, lecturer, access.everyone(lecturer), id),
+    solution: solution.solve(matrix),
+    model: hints.follow_hints(matrix).map(step => ShownStep(step)),
+  }
+}
+
+// Lists every current student, and anyone else who made an attempt while they were one.
+fn class_list(
+  db: State,
+  lecturer: Staff,
+  everyone: [Member],
+  problem_id: Str,
+) -> List<StudentLine> {
+  everyone.filter_map(member => {
+    found = access.attempt_by(db, lecturer, problem_id, member.id)
+    is_enrolled = roles.with_rank(member.role) is :student and not member.disabled
+    if found is none and not is_enrolled { return none }
+    StudentLine {
+      id: member.id,
+      name: account.name_of(db, member.id),
+      email: member.name,
+      status: Status.of(found),
+      moves: found?.tally.moves,
+      slips: found?.tally.slips,
+      hints: found?.tally.hints,
+      last_at: found?.last_at,
+    }
+  })
+}

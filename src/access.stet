@@ -96,3 +96,9 @@ pub fn attempt_by(db: State, lecturer: Staff, problem_id: Str, student_id: Str) 
   stored = try db.attempts.get((problem_id, student_id))
   for_lecturer(lecturer, stored)
 }
+
+// Oldest first.
+pub fn events_by(db: State, lecturer: Staff, problem_id: Str, student_id: Str) -> List<Event> {
+  rows = db.events.all().under((problem_id, student_id)).values()
+  rows.filter_map(row => copy for_lecturer(lecturer, row))
+}

@@ -31,7 +31,7 @@ pub fn Attempt.after(self, event: Event) -> Attempt {
   // A slip or a hint never changes her table.
   claim if event.action is :slipped(_, _) | :hinted(_) { result.matrix == @matrix }
 
-  var next = Attempt { ..self, last_at: event.at }
+  var next = Attempt { ..copy self, last_at: event.at }
   match event.action {
     :moved(_, matrix) => (next.matrix, next.tally.moves) = (matrix, @tally.moves + 1)
     :undid(matrix) => (next.matrix, next.tally.undos) = (matrix, @tally.undos + 1)

@@ -6,6 +6,7 @@ import ./account_mail
 import ./authoring
 import ./people
 import ./problems
+import ./replay
 import ./reset
 import ./results
 import ./state { database }
@@ -24,6 +25,7 @@ pub fn add(edit router: backend.Router) {
   authoring.add_routes(edit router)
   people.add_routes(edit router)
   problems.add_routes(edit router)
+  replay.add_routes(edit router)
   reset.add_routes(edit router)
   results.add_routes(edit router)
   working.add_routes(edit router)

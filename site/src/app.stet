@@ -8,6 +8,7 @@ import ./editor_screens
 import ./home_screen
 import ./people_screen
 import ./problem_screen
+import ./replay_screen
 import ./reset_screens
 import ./sign_in { SignInForm }
 import ./work_screen

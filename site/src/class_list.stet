@@ -1,11 +1,12 @@
 // Who has finished a problem, and how it went for each of them.
+import icons { Icon }
 import extra/data_table { column, DataTable, FilterOption }
 import widgets/relative_time { RelativeTime }
 import ../../src/problems { Status }
 import ../../src/results { StudentLine }
 import ./layout { StatusBadge }
 
-pub view ClassList(students: List<StudentLine>) {
+pub view ClassList(problem_id: Str, students: List<StudentLine>) {
   live statuses = Status.all.map(it => FilterOption { value: it.name, label: it.label })
   live columns = [
     column("name", "Student", also_shows: ["email"]),
@@ -14,6 +15,7 @@ pub view ClassList(students: List<StudentLine>) {
     column("slips", "Slips"),
     column("hints", "Hints"),
     column("last_at", "Last step"),
+    data_table.actions_column("Replay", width: 110),
   ]
   live table = data_table.table(students, line => line.id, @columns, default_sort: "name")
 
@@ -33,6 +35,16 @@ pub view ClassList(students: List<StudentLine>) {
         "name" => <div><span>{line.name}</span><small class="email">{line.email}</small></div>
         "status" => <StatusBadge status={line.status}/>
         "last_at" => if line.last_at is some(at) { <RelativeTime at={at} is_past={true}/> }
+        "actions" => if line.status != :not_started {
+          <a
+            class="button small"
+            href="/problems/{problem_id}/attempts/{line.id}"
+            aria-label="Replay {line.name}'s attempt"
+          >
+            <Icon name={icons.play}/>
+            "Replay"
+          </a>
+        }
         else => "{@table.cell_text(line, field)}"
       }
     }

@@ -33,7 +33,7 @@ view ProblemScreen(id: Text) at "/problems/{id}" in Shell {
   </div>
   <section class="stack">
     <h2>"The class"</h2>
-    <ClassList students={@report.students}/>
+    <ClassList problem_id={id} students={@report.students}/>
   </section>
   <section>
     <h2>"The route that the hints take"</h2>

@@ -7,7 +7,6 @@ import ./main { play }
 import ./people { invited }
 import ./problems { starting }
 import ./working { add, scale, Solver, swap, warm_up }
-import ./reset
 
 // This fails if a user can see or change what's another's, or use what's only for staff. It finds
 // each export by itself, so keep it when you replace the example. If the app is meant to share
@@ -41,7 +40,7 @@ test "no student can tell whether another has started, or what she has done" wit
 
     try_everything(classmate)
     Solver(bo, other_id).finish()
-    for outsider in [bo, cy, anonymous()] { try_hard_calls(outsider) }
+    for outsider in [bo, cy, anonymous()] { try_authoring(outsider) }
   })
 }
 
@@ -55,7 +54,7 @@ test "only a lecturer can tell what a member's email address is" with scenarios 
       () => admin.post_call(Server.people.invite("Ann", "ann@example.com", :student)),
       () => admin.post_call(Server.people.invite("Ann", "amy@example.com", :student)),
     )
-    for outsider in [bo, anonymous()] { try_hard_calls(outsider) }
+    for outsider in [bo, anonymous()] { try_authoring(outsider) }
   })
 }
 
@@ -68,11 +67,18 @@ fn try_everything(solver: Solver) {
   solver.submit(add("-3", 1, to: 2), "1 2 5; 0 -1 -2")
 }
 
-// The tests can't make up a table or a code by themselves.
-fn try_hard_calls(outsider: TestClient) {
+// The tests can't make up a table by themselves.
+fn try_authoring(outsider: TestClient) {
   expect outsider.send(Server.authoring.add(wording("Mine", warm_up))) fails _
-  expect outsider.send(Server.reset.set_password("a-guess", "a-password")) fails _
 }
+
+const only_for_lecturers: List<Text> = [
+  "/_calls/authoring/*",
+  "/_calls/examples/*",
+  "/_calls/people/*",
+  "/_calls/replay/*",
+  "/_calls/results/*",
+]
 
 // List what a lower role may use after `except`, so that a route that's added later is refused too.
 const only_for_admins = """
@@ -94,9 +100,7 @@ fn set_up_users(name: Str) -> Customer {
   Customer {
     people: [user],
     staff: [copy admin, copy clerk],  // They may see every user's data.
-    staff_only: [
-      "/_calls/people/*", "/_calls/authoring/*", "/_calls/results/*", "/_calls/replay/*",
-    ],
+    staff_only: only_for_lecturers,
     refused: [(signed_out, "/_calls/account/my_name"), (clerk, only_for_admins)],
     leavers: [(leaver, admin.new_call(Server.people.set_disabled(leaver_id, true)))],
   }

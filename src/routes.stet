@@ -4,6 +4,7 @@ import server/http
 import ./account
 import ./account_mail
 import ./authoring
+import ./examples
 import ./people
 import ./problems
 import ./replay
@@ -23,6 +24,7 @@ pub fn config() -> http.Config {
 pub fn add(edit router: backend.Router) {
   account.add_routes(edit router)
   authoring.add_routes(edit router)
+  examples.add_routes(edit router)
   people.add_routes(edit router)
   problems.add_routes(edit router)
   replay.add_routes(edit router)

@@ -11,6 +11,7 @@ import ./problem_screen
 import ./replay_screen
 import ./reset_screens
 import ./sign_in { SignInForm }
+import ./welcome { Welcome }
 import ./work_screen
 
 // The page's settings, which an ordinary app leaves as they are.
@@ -21,6 +22,7 @@ const config = site.Config {}
 view ErrorPage(error: CallError) at else in Lobby {
   // If a session has just ended, the layout is already offering a sign-in.
   if error.kind is :signed_out and not Server.session_ended {
+    <Welcome/>
     <SignInForm/>
   } else {
     <h1>{error.message}</h1>

@@ -1,6 +1,7 @@
 // A lecturer's first screen: every problem, and how far the class has got with it.
 import icons { Icon }
 import extra/data_table { column }
+import ../../src/examples
 import ../../src/results { ProblemSummary }
 
 pub view LecturerHome() {
@@ -13,7 +14,14 @@ pub view LecturerHome() {
     </hgroup>
     <a class="button primary" href="/new-problem"><Icon name={icons.plus}/>"New problem"</a>
   </header>
-  <ProblemTable summaries={@summaries}/>
+  if @summaries?.is_empty() == true {
+    <div class="empty">
+      <p>"There are no problems yet. Write one, or begin with some examples."</p>
+      <button on.click={await Server.examples.add()}>"Add five examples"</button>
+    </div>
+  } else {
+    <ProblemTable summaries={@summaries}/>
+  }
 }
 
 view ProblemTable(summaries: List<ProblemSummary>?) {
@@ -26,7 +34,7 @@ view ProblemTable(summaries: List<ProblemSummary>?) {
   ]
   live table = data_table.table(summaries, it => it.id, @columns)
 
-  <data_table.Table table={@table} label="Problems" empty="There are no problems yet.">
+  <data_table.Table table={@table} label="Problems">
     view cell(problem, field) {
       match field {
         "title" => <a class="row-link" href="/problems/{problem.id}">{problem.title}</a>

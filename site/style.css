@@ -16,6 +16,7 @@ main > .back-link + header { margin-top: .25rem }
 .wide-form { max-width: none }
 .short-form { max-width: 28rem }
 
+.lobby { padding-block: clamp(1.5rem, 6vh, 4rem) }
 .sign-in { width: 100%; max-width: 24rem; margin-inline: auto }
 .signed-out { visibility: hidden }
 .sign-in-again { width: 26rem; border: 0; background: none; box-shadow: none }

@@ -14,7 +14,9 @@ view NewProblem() at "/new-problem" in Shell {
 
   <title>"New problem"</title>
   <BackLink href="/">"Problems"</BackLink>
-  <header><h1>"New problem"</h1></header>
+  <header>
+    <hgroup><h1>"New problem"</h1><p>"Students won't see it until you publish it."</p></hgroup>
+  </header>
   <form
     class="wide-form"
     edits={edit @draft}
@@ -28,7 +30,6 @@ view NewProblem() at "/new-problem" in Shell {
     <footer>
       <button class="primary">"Save"</button>
       <button type="button" on.click={router.push("/")}>"Cancel"</button>
-      <small class="muted">"Students won't see it until you publish it."</small>
     </footer>
   </form>
 }

@@ -8,7 +8,7 @@ import ../../src/problems { Status }
 import ./sign_in { SignInAgain }
 
 // Goes around every screen.
-view Layout(children: view()) {
+pub view Layout(children: view()) {
   <title>"Row Reduction Coach"</title>
   if Server.session_ended { <SignInAgain/> }
 
@@ -19,9 +19,9 @@ view Layout(children: view()) {
   if Server.session_ended { <title>"Sign in again"</title> }
 }
 
-// Goes around the screens that a visitor can see.
+// Goes around the screens for choosing a password.
 pub view Lobby(children: view()) in Layout {
-  <main class="flow narrow">children()</main>
+  <main class="flow narrow lobby">children()</main>
 }
 
 // Goes around the screens that need an account.

@@ -34,10 +34,10 @@
 .target { display: inline-flex; justify-content: center; min-width: 1.6em; padding: .05em .25em; border-radius: 1em; outline: 2px solid var(--hint) }
 .number-input[aria-invalid=true] { border-color: var(--destructive); background: color-mix(in oklab, var(--destructive) 12%, var(--card)); box-shadow: 0 0 0 1px var(--destructive) }
 
-.move-arrow { display: grid; justify-items: center; max-width: 14rem; padding-top: 1.25rem; color: var(--primary-text); font-size: 1.05rem; overflow-wrap: anywhere }
+.move-arrow { display: grid; justify-items: center; min-width: 8.5rem; max-width: 14rem; padding-top: 1.25rem; color: var(--primary-text); font-size: 1.05rem; overflow-wrap: anywhere }
 .move-arrow :global(svg) { font-size: 1.5rem }
 
-.route { display: flex; flex-wrap: wrap; gap: 1.5rem 2.25rem; margin-bottom: 0; padding: 0; list-style: none }
+.route { display: flex; flex-wrap: wrap; gap: 1.5rem 1.6rem; margin-bottom: 0; padding: 0; list-style: none }
 .route li { max-width: 100%; margin: 0 }
 .route p { display: flex; align-items: center; gap: .5rem; min-height: 1.75rem; margin: 0 0 .25rem; font-size: 1.05rem; overflow-wrap: anywhere }
 .route .matrix { font-size: 1rem }
@@ -45,7 +45,7 @@
 @media (max-width: 40rem) {
   .matrix { font-size: 1.05rem }
   .matrix :is(th, td) { padding-inline: .2em }
-  .number-input { min-width: 2.7em }
+  .number-input { min-width: 2.4em }
   .move-arrow { display: flex; flex-direction: row-reverse; flex-basis: 100%; justify-content: start; gap: .5rem; max-width: none; padding: 0 0 0 2rem }
   .move-arrow :global(svg) { rotate: 90deg }
 }

@@ -1,4 +1,4 @@
-.replay { display: grid; grid-template-columns: minmax(0, 1fr) 20rem; gap: 1.5rem; align-items: start }
+.replay { display: grid; grid-template-columns: minmax(0, 1fr) 20rem; gap: 1.5rem; margin-top: 1.75rem; align-items: start }
 .controls { --gap: .5rem }
 .controls .primary { min-width: 5.5rem }
 .controls input { flex: 1 1 6rem; width: auto }

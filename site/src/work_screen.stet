@@ -17,7 +17,7 @@ view WorkScreen(id: Text) at "/work/{id}" in Shell {
   <title>{@wording.title}</title>
   <BackLink href="/">"Problems"</BackLink>
   <header><h1>{@wording.title}</h1></header>
-  <div class="desk">
+  <div class="desk" class.large={@wording.rows[0].size > 4}>
     <Brief wording={@wording}/>
     <div class="card stack" tabindex="-1">
       match @sheet.progress {
@@ -39,8 +39,10 @@ view WorkScreen(id: Text) at "/work/{id}" in Shell {
 
 view Brief(wording: Wording) {
   <aside class="stack">
-    <h2>"The system"</h2>
-    <Equations rows={wording.rows}/>
+    <div class="stack">
+      <h2>"The system"</h2>
+      <Equations rows={wording.rows}/>
+    </div>
     if not wording.instructions.is_blank() { <p class="instructions">{wording.instructions}</p> }
     <details>
       <summary>"When is it fully simplified?"</summary>

@@ -36,16 +36,11 @@ export query one(lecturer: Staff, db: State, id: Text) -> ManagedProblem {
 }
 
 // What a lecturer is told about a table while they type it.
-pub data Preview { rows: Grid, solution: Solution, hinted_moves: Int }
+pub type Preview = solved(rows: Grid, solution: Solution, hinted_moves: Int) | refused(reason: Text)
 
-// This is none until the table is one that could be saved.
-export query preview(_: Staff, rows: Grid) -> Preview? {
-  matrix = system(rows) catch _ { return none }
-  Preview {
-    rows: matrix.texts(),
-    solution: solution.solve(matrix),
-    hinted_moves: hints.follow_hints(matrix).size,
-  }
+export query preview(_: Staff, rows: Grid) -> Preview {
+  matrix = system(rows) catch refusal { return :refused(refusal.message) }
+  :solved(matrix.texts(), solution.solve(matrix), hints.follow_hints(matrix).size)
 }
 
 // A new problem is hidden, so that nobody can start it before it has been checked.

@@ -48,7 +48,7 @@ test "a table that can't be set is refused, with the reason" with scenarios {
       ("1 0 2; 0 1 3", "That table is already fully simplified, so there'd be nothing to do."),
     ] {
       expect lee.send(Server.authoring.add(wording("Bad", table))) fails e and e.message == reason
-      expect lee.send(Server.authoring.preview(cells(table))) is none
+      expect lee.send(Server.authoring.preview(cells(table))) == Preview.refused(reason)
     }
 
     empty = Wording { title: "Empty", instructions: "", rows: [] }
@@ -112,7 +112,9 @@ test "a lecturer writes a problem, checks its answer and publishes it" with scen
     tab = signed_in("admin").open_tab("/")
     tab.click("New problem")
     tab.type("Title", "Three planes")
-    type_table(tab, "2 1 8; -3 -1 -11")
+    expect tab.is_visible("Fill in every cell to see the equations and their solution.")
+    type_table(tab, "1 0 8; 0 1 -11")
+    expect tab.is_visible("That table is already fully simplified, so there'd be nothing to do.")
     tab.click("Add an unknown")
     tab.click("Add an equation")
     expect tab.texts(css("output")) == ["3 equations", "3 unknowns"]

@@ -1,12 +1,12 @@
 // Where a lecturer writes a problem, or changes one.
+import calls
 import editing { Draft }
 import icons { Icon }
 import router
-import ../../share/equations { cell_name, max_equations, max_unknowns }
+import ../../share/equations { cell_name, Grid, max_equations, max_unknowns }
 import ../../src/authoring { Wording }
 import ./layout { BackLink, Field, Shell }
-import ./maths
-import ./maths { Answer, MatrixFrame, NumberInput }
+import ./maths { Answer, Equations, MatrixFrame, NumberInput }
 
 view NewProblem() at "/new-problem" in Shell {
   var draft =
@@ -143,19 +143,23 @@ view Stepper(noun: Str, count: Int, most: Int, on.add, on.remove) {
   </div>
 }
 
-view Preview(rows: equations.Grid) {
+view Preview(rows: Grid) {
   live reply = Server.authoring.preview(rows)
+
+  // The last answer stays while the next is on its way, so that the panel doesn't flicker.
+  live shown = calls.keep_previous(@reply)
+  live has_blanks = rows.any(row => row.any(cell => cell.is_blank()))
 
   <aside class="card stack preview" aria-label="Preview">
     <h2>"Preview"</h2>
-    if @reply is some(some(preview)) {
-      <maths.Equations rows={preview.rows}/>
-      <Answer solution={preview.solution}/>
-      <p class="muted">
-        "Following the hints takes {preview.hinted_moves.with_noun("move", "moves")}."
-      </p>
-    } else {
-      <p class="muted">"Fill in every cell to see the equations and their solution."</p>
+    match if @has_blanks { none } else { @shown.value } {
+      none => <p class="muted">"Fill in every cell to see the equations and their solution."</p>
+      some(:refused(reason)) => <p class="danger">{reason}</p>
+      some(:solved(table, solution, moves)) => {
+        <Equations rows={table}/>
+        <Answer solution={solution}/>
+        <p class="muted">"Following the hints takes {moves.with_noun("move", "moves")}."</p>
+      }
     }
   </aside>
 }

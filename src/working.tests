@@ -220,6 +220,7 @@ test "just the wrong cells are marked, until she changes them" with scenarios, t
       "In row 2, right side: Work out 13 + (−3/2) × 10 again.",
     ]
     expect not is_marked(tab, "row 2, column x") and is_marked(tab, "row 2, column y")
+    expect tab.is_focused("row 2, column y")
     tab.type("row 2, column y", "-1")
     expect not is_marked(tab, "row 2, column y") and is_marked(tab, "row 2, right side")
     tab.click("Check my step")
@@ -245,6 +246,7 @@ test "a hint names a move, and leaves the arithmetic to her" with scenarios, tes
     tab.click("Swap rows")
     tab.click("Use this move")
     expect tab.is_visible("R2 → R2 − 3R1") and tab.value("row 2, column x") == ""
+    expect tab.is_focused("row 2, column x")
     type_table(tab, "; 0 -1 -2")
     tab.click("Check my step")
     expect tab.is_visible("Step 2") and tab.count(css(".hint")) == 0

@@ -35,16 +35,22 @@ pub view StepForm(id: Str, progress: Progress) {
       and last.typed[row][column] == @rows[row][column]
   }
 
-  <form
-    class="wide-form"
-    key={progress.turn}
-    on.submit={
-      (sent_move, sent_rows) = (copy @move, copy @rows)
-      verdict = await Server.working.submit(id, @decision.seen, sent_move, sent_rows)
-      @slip = verdict.map(it => ShownSlip { move: sent_move, typed: sent_rows, wrong: it.wrong })
-    }
-  >
-    if progress.hint is some(hint) { <HintNote hint={hint} on.use={@move = hint.move}/> }
+  fn check_step() {
+    (sent_move, sent_rows) = (copy @move, copy @rows)
+    found = await Server.working.submit(id, @decision.seen, sent_move, sent_rows) else return
+
+    // The server spells numbers its own way, and the marks go by what she typed.
+    @slip = ShownSlip { move: sent_move, typed: sent_rows, wrong: found.wrong }
+    focus_on(found.wrong[0].cell)
+  }
+
+  fn use_hint(hint: ShownHint) {
+    @move = hint.move
+    focus_on(Cell { row: hint.move.row, column: 0 })
+  }
+
+  <form class="wide-form" key={progress.turn} on.submit={await check_step()}>
+    if progress.hint is some(hint) { <HintNote hint={hint} on.use={use_hint(hint)}/> }
     <h3>"Name your move"</h3>
     <MovePicker move={edit @move} height={@height}/>
     <h3>"Type the new table"</h3>
@@ -55,6 +61,7 @@ pub view StepForm(id: Str, progress: Progress) {
         view cell(row, column) {
           if @changed.has(row) {
             <NumberInput
+              id="entry-{row}-{column}"
               aria-label={cell_name(row, column, @width)}
               aria-invalid={is_wrong(row, column)}
               value={edit @entries[row][column]}
@@ -81,6 +88,8 @@ pub view StepForm(id: Str, progress: Progress) {
     </footer>
   </form>
 }
+
+fn focus_on(cell: Cell) { Window.focus("entry-{cell.row}-{cell.column}") }
 
 fn first_choice(height: Size) -> NamedMove {
   if height == 1 { NamedMove { kind: :scale, row: 0 } } else { NamedMove { kind: :add, row: 1 } }

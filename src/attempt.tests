@@ -1,3 +1,4 @@
+import random
 import ./algebra/fraction { Fraction, number }
 import ./algebra/hints { AnyMove, AnyTable }
 import ./algebra/matrix { Cell, matrix_of }
@@ -56,4 +57,26 @@ test "an undo takes a step off the route, but not off the tally" {
   expect route(events) == [Step { move: halve, matrix: matrix_of("1 2; 1 3") }]
   expect this_turn(events) == actions[4..] and this_turn(events[..1]) == actions[..1]
   expect this_turn(events[..3]).is_empty()
+}
+
+// No two of these numbers have much in common, so hardly anything cancels.
+test "hints from the longest numbers that she can reach never outgrow what can be typed" {
+  set_time_limit(2m)
+  var rng = random.new(1)
+  var rows = List.filled(5, List<Fraction>())
+  for edit row in rows {
+    for _ in 0..6 {
+      row.push(number("{long_number(edit rng)}/{long_number(edit rng)}"))
+    }
+  }
+
+  steps = hints.follow_hints(Matrix { rows })
+  expect steps.any(step => step.matrix.has_number_over(8_000))
+  expect steps.all(step => not step.matrix.has_number_over(fraction.max_typed_digits))
+}
+
+fn long_number(edit rng: random.Rng) -> Text {
+  var digits = "9"
+  for _ in 1..max_digits { digits.add("{rng.below(10)}") }
+  digits
 }

@@ -24,3 +24,17 @@ The record:
 - No student can see another's attempt, or tell whether there is one.
 - Once someone has started a problem, nobody can change its title, its instructions or its numbers, or delete it.
 - Every accepted move, slip, hint and undo is recorded, in order, and the record is never changed or removed.
+
+## Other rules
+- A problem has 1 to 5 equations in 1 to 5 unknowns, with numerators and denominators of up to 6 digits. One that's already fully simplified is refused.
+- A new or copied problem is hidden until it's published. The examples can be added only while there are no problems.
+- A student starts a problem by pressing Start. If it has changed since she read it, she's asked to read it again.
+- She types the rows that her move changes. The page copies the others, and the server checks them all.
+- A number is a whole number, a fraction or a decimal with a point. A mixed number such as 1 1/2 is refused.
+- A slip gives her the sum to work out again, but not its answer. The lecturer's replay shows both numbers.
+- A move that changes nothing, such as scaling by 1, is valid. Swapping a row with itself, or adding it to itself, isn't.
+- An invalid move or an unreadable number is explained, and isn't recorded as a slip.
+- The same hint or the same slip counts once at each step.
+- She has one attempt at each problem. She can undo her steps one at a time until she finishes, and undone moves still count in her total.
+- Work that's sent from an out-of-date screen is refused, and isn't marked wrong.
+- A problem's class list has every student whose account isn't disabled, including those who are only invited, and anyone else who has made an attempt at it.

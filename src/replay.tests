@@ -47,6 +47,8 @@ test "a replay has every move, slip, hint and undo, in order" with scenarios, te
 
     ann.submit(add("-3", 1, to: 2), "1 2 5; 0 -1 -2")
     expect becomes_true(15s, () => tab.is_visible("6 of 7"))
+    tab.click(css(".timeline li:nth-child(3) button"))
+    expect tab.is_visible("Undid the last step") and tab.is_visible("3 of 7")
   })
 }
 

@@ -25,6 +25,8 @@ test "a lecturer sees who has finished, and how each of them got on" with scenar
       "Warm-up", "2 equations, 2 unknowns", "Published", "3", "1 of 5",
       "Next week", "2 equations, 3 unknowns", "Hidden", "0", "0 of 5",
     ]
+    bar = css("tr:first-child progress")
+    expect tab.attribute(bar, "value") == "1" and tab.attribute(bar, "max") == "5"
     tab.click("Warm-up")
     expect tab.texts(css(".stats dt")) == ["Finished", "In progress", "Not started"]
     expect tab.texts(css(".stats dd")) == ["1", "2", "2"]

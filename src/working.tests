@@ -227,6 +227,9 @@ test "just the wrong cells are marked, until she changes them" with scenarios, t
 
     phone = ann.client.open_tab("/work/{ann.id}", browser: "phone")
     expect phone.is_visible("1 cell needs another look") and is_marked(phone, "row 2, right side")
+    phone.type("Multiplier", "-2")
+    expect phone.count(css(".slip")) == 0 and not is_marked(phone, "row 2, right side")
+    phone.type("Multiplier", "-3/2")
     phone.type("row 2, right side", "-2")
     phone.click("Check my step")
     expect shown_table(phone, "Current table") == "2 4 10; 0 -1 -2"
@@ -246,7 +249,7 @@ test "a hint names a move, and leaves the arithmetic to her" with scenarios, tes
     tab.click("Swap rows")
     tab.click("Use this move")
     expect tab.is_visible("R2 → R2 − 3R1") and tab.value("row 2, column x") == ""
-    expect tab.is_focused("row 2, column x")
+    expect tab.is_focused("row 2, column x") and tab.texts(css(".marked th")) == ["R2"]
     type_table(tab, "; 0 -1 -2")
     tab.click("Check my step")
     expect tab.is_visible("Step 2") and tab.count(css(".hint")) == 0

@@ -3,7 +3,7 @@
 import calls
 import server/backend { Staff, User }
 import server/members { Member }
-import server/private_rows { Private }
+import server/private_rows { Reader }
 import ./attempt { Attempt, Event }
 import ./roles { Role }
 import ./state { database, Problem, State }
@@ -16,13 +16,11 @@ pub fn check_is_student(user: User) {
   }
 }
 
-// Returns none if the row is someone else's.
-pub fn own<T>(user: User, stored: Private<T>) -> read T? {
-  from stored
+// This opens her own rows, and nobody else's.
+pub fn own(user: User) -> Reader {
+  claim result.owner == user.id
 
-  claim (result is not none) == (stored.owner == user.id)
-
-  stored.read(private_rows.read_as(user.id))
+  private_rows.read_as(user.id)
 }
 
 // A problem, and the user's attempt at it if she has started.
@@ -40,14 +38,14 @@ pub fn assignment(db: State, user: User, id: Str) -> Assignment {
 
 fn find_assignment(db: State, user: User, id: Str) -> Assignment? {
   problem = try db.problems.get(id)
-  stored = db.attempts.get((id, user.id))
-  if stored is some(row) { return Assignment { id, problem, attempt: own(user, row) } }
-  if problem.is_published { Assignment { id, problem, attempt: none } } else { none }
+  attempt = db.attempt_of(own(user), id)
+  if attempt is none and not problem.is_published { return none }
+  Assignment { id, problem, attempt }
 }
 
 // Oldest first.
 pub fn own_events(db: State, user: User, problem_id: Str) -> List<Event> {
-  db.events.all().under((problem_id, user.id)).values().filter_map(row => copy own(user, row))
+  db.record_of(own(user), problem_id)
 }
 
 // An attempt that the user may add to.
@@ -86,19 +84,15 @@ pub fn everyone(_lecturer: Staff) -> List<Member> { database.members().list().it
 
 // Every lecturer may read every attempt. The server gives a Staff only to an export that one
 // called.
-pub fn for_lecturer<T>(_lecturer: Staff, stored: Private<T>) -> read T? {
-  from stored
-
-  stored.read(private_rows.read_as(stored.owner))
+pub fn for_lecturer(_lecturer: Staff, student_id: Str) -> Reader {
+  private_rows.read_as(student_id)
 }
 
 pub fn attempt_by(db: State, lecturer: Staff, problem_id: Str, student_id: Str) -> Attempt? {
-  stored = try db.attempts.get((problem_id, student_id))
-  for_lecturer(lecturer, stored)
+  db.attempt_of(for_lecturer(lecturer, student_id), problem_id)
 }
 
 // Oldest first.
 pub fn events_by(db: State, lecturer: Staff, problem_id: Str, student_id: Str) -> List<Event> {
-  rows = db.events.all().under((problem_id, student_id)).values()
-  rows.filter_map(row => copy for_lecturer(lecturer, row))
+  db.record_of(for_lecturer(lecturer, student_id), problem_id)
 }

@@ -1,11 +1,12 @@
 // What the server saves, and the rules that it follows. Rows are held in memory, and each change is
 // synced to a log on disk before the reply is sent.
 import server/members
-import server/private_rows { Private }
+import server/private_rows { Private, Reader }
 import server/saved_state
 import server/store
 import ./algebra/matrix { Matrix }
 import ./attempt { Attempt, Event }
+import ./record
 import ./roles { Role }
 
 // A form shows the message that follows each `where`.
@@ -38,6 +39,24 @@ pub type State {
 pub State is store.Tables
 
 pub fn State.is_started(self, problem_id: Str) -> Bool { @attempts.count_under(problem_id) > 0 }
+
+// A Reader is for one student, and these look only under her id. src/access.stet gives them out.
+pub fn State.attempt_of(self, reader: Reader, problem_id: Str) -> Attempt? {
+  stored = try @attempts.get((problem_id, reader.owner))
+  stored.read(reader)
+}
+
+// Oldest first.
+pub fn State.record_of(self, reader: Reader, problem_id: Str) -> List<Event> {
+  List.filled_by(@events.count_under((problem_id, reader.owner)), number => {
+    @event_of(reader, problem_id, number) else panic("a record has no gaps")
+  })
+}
+
+fn State.event_of(self, reader: Reader, problem_id: Str, number: Int) -> Event? {
+  stored = try @events.get((problem_id, reader.owner, number))
+  stored.read(reader)
+}
 
 pub const database = saved_state.Database<State>.new()
 
@@ -99,33 +118,41 @@ pub State is saved_state.Stored {
     proved require kept_record
 
     is_earned = attempts.all_changes(before.attempts, ((problem_id, student_id), _, _) => {
-      follows_record(before, after, problem_id, student_id)
+      follows_record(before, after, private_rows.read_as(student_id), problem_id, tx.now)
     })
 
     tx.guard_rule("an attempt changes only by a step that's right, and is recorded", is_earned)
+
+    // With the rule above, this makes each new event the one that was checked.
+    is_next = events.all_changes(before.events, ((problem_id, student_id, number), _, _) => {
+      key = (problem_id, student_id)
+      number == before.events.count_under(key)
+        and before.attempts.has(key)
+        and attempts.get(key) != before.attempts.get(key)
+    })
+
+    tx.guard_rule("an event is added only with the step that it records", is_next)
   }
 }
 
-// Whether the attempt begins at its problem's table, or else moves on by one new and sound event.
-fn follows_record(before: State, after: State, problem_id: Str, student_id: Str) -> Bool {
-  reader = private_rows.read_as(student_id)
-  start = after.problems.get(problem_id)?.exercise.matrix else return false
-  stored = after.attempts.get((problem_id, student_id)) else return false
-  current = stored.read(reader) else return false
-  stored_before = before.attempts.get((problem_id, student_id))
-    else return current == Attempt(start, current.started_at)
-  previous = stored_before.read(reader) else return false
+// Whether the attempt begins now at a published problem's table, or else moves on by the next event
+// in its record, which happens now and is true.
+fn follows_record(
+  before: State,
+  after: State,
+  reader: Reader,
+  problem_id: Str,
+  now: Moment,
+) -> Bool {
+  problem = after.problems.get(problem_id) else return false
+  start = problem.exercise.matrix
+  current = after.attempt_of(reader, problem_id) else return false
+  previous = before.attempt_of(reader, problem_id)
+    else return problem.is_published and current == Attempt(start, now)
 
-  rows = after.events.all().under((problem_id, student_id)).values()
-  var earlier = rows.filter_map(row => copy row.read(reader))
-  event = earlier.pop() else return false
-  earlier.size == previous.event_count()
+  earlier = before.record_of(reader, problem_id)
+  event = after.event_of(reader, problem_id, earlier.size) else return false
+  event.at == now
+    and record.may_follow(start, earlier, previous.matrix, event.action)
     and current == previous.after(event)
-    and match event.action {
-      :moved(move, matrix) => {
-        move.flaw(previous.matrix) is none and matrix == move.applied_to(previous.matrix)
-      }
-      :undid(matrix) => attempt.table_before_last_step(start, earlier) == matrix
-      :slipped(_, _) | :hinted(_) => true
-    }
 }

@@ -2,6 +2,7 @@
 // would notice if a rule were weakened or removed.
 
 import ./algebra/fraction { number }
+import ./algebra/hints
 import ./algebra/matrix { matrix_of }
 import ./attempt { Action }
 
@@ -17,10 +18,10 @@ fn fresh_attempt(owner: Str) -> Private<Attempt> {
 }
 
 // Adds an event to Ann's attempt, with none of the checks that a mutation makes.
-fn force(edit db: State, action: Action) {
+fn force(edit db: State, action: Action, at: Moment = Moment.epoch()) {
   stored = db.attempts.get(("started", "ann")) else panic("she has started")
   current = stored.read(private_rows.read_as("ann")) else panic("it's hers")
-  event = Event { at: Moment.epoch(), action }
+  event = Event { at, action }
   db.attempts.put(("started", "ann"), Private("ann", current.after(event)))
   db.events.put(("started", "ann", current.event_count()), Private("ann", event))
 }
@@ -36,7 +37,10 @@ fn sample_state() -> State {
 }
 
 fn is_allowed(user_id: Str, role: Role, make_edit: fn(edit State)) -> Bool {
-  before = sample_state()
+  is_allowed_from(sample_state(), user_id, role, make_edit)
+}
+
+fn is_allowed_from(before: State, user_id: Str, role: Role, make_edit: fn(edit State)) -> Bool {
   var after = copy before, tx = saved_state.fake_tx(user_id, Moment.epoch(), role.rank())
   make_edit(edit after)
   saved_state.run_rules(before, after, edit tx)
@@ -99,6 +103,99 @@ test "an attempt changes only by a step that's right" {
     (Action.undid(matrix_of("1 0 1; 0 1 2")), false),
   )
   expect is_allowed("ann", :student, db => force(edit db, action)) == is_sound
+}
+
+test "a slip is recorded only for a valid move, and a table of its size that has a wrong cell" {
+  (action, is_sound) = each(
+    (Action.slipped(:swap(0, 1), matrix_of("2 4 10; 3 5 14")), true),
+    (Action.slipped(:swap(0, 1), matrix_of("2 4 10; 3 5 13")), false),
+    (Action.slipped(:swap(0, 0), matrix_of("2 4 10; 3 5 14")), false),
+    (Action.slipped(:swap(0, 7), matrix_of("2 4 10; 3 5 14")), false),
+    (Action.slipped(:swap(0, 1), matrix_of("2 4")), false),
+  )
+  expect is_allowed("ann", :student, db => force(edit db, action)) == is_sound
+}
+
+test "a recorded hint is the one for her table" {
+  (table, is_sound) = each(("3 5 13; 2 4 10", true), ("2 4 10; 3 5 13", false))
+  expect is_allowed("ann", :student, db => force(edit db, hint_for(table))) == is_sound
+}
+
+fn hint_for(table: Str) -> Action {
+  :hinted(hints.next_hint(matrix_of(table)) else panic("it isn't simplified"))
+}
+
+test "the same hint or slip isn't recorded twice at a step" {
+  action = each(hint_for("3 5 13; 2 4 10"), Action.slipped(:swap(0, 1), matrix_of("1 1 1; 1 1 1")))
+  var before = sample_state()
+  force(edit before, action)
+  expect not is_allowed_from(before, "ann", :student, db => force(edit db, action))
+  force(edit before, :moved(:scale(0, number("1")), matrix_of("3 5 13; 2 4 10")))
+  expect is_allowed_from(before, "ann", :student, db => force(edit db, action))
+}
+
+test "there's no undo once every step is undone" {
+  back = Action.undid(matrix_of("2 4 10; 3 5 13"))
+  var before = sample_state()
+  force(edit before, back)
+  expect not is_allowed_from(before, "ann", :student, db => force(edit db, back))
+}
+
+test "a finished attempt never moves on" {
+  steps = hints.follow_hints(matrix_of("3 5 13; 2 4 10"))
+  var before = sample_state()
+  for step in steps {
+    action = Action.moved(step.move, step.matrix)
+    expect is_allowed_from(before, "ann", :student, db => force(edit db, action))
+    force(edit before, action)
+  }
+
+  late = each(
+    Action.moved(:swap(0, 1), matrix_of("0 1 2; 1 0 1")),
+    Action.slipped(:swap(0, 1), matrix_of("1 1 1; 1 1 1")),
+    Action.undid(steps[steps.size - 2].matrix),
+  )
+  expect not is_allowed_from(before, "ann", :student, db => force(edit db, late))
+}
+
+test "an event is added only with the step that it records" {
+  event = Event { at: Moment.epoch(), action: hint_for("3 5 13; 2 4 10") }
+  (hers, his) = (Private("ann", copy event), Private("bo", copy event))
+  expect not is_allowed("ann", :student, db => db.events.put(("started", "ann", 1), hers))
+  expect not is_allowed("bo", :student, db => db.events.put(("started", "bo", 0), his))
+  expect not is_allowed("bo", :student, db => {
+    db.attempts.put(("started", "bo"), fresh_attempt("bo"))
+    db.events.put(("started", "bo", 0), his)
+  })
+
+  stray = each(-1, 2, 9)
+  expect not is_allowed("ann", :student, db => {
+    force(edit db, event.action)
+    db.events.put(("started", "ann", stray), hers)
+  })
+}
+
+test "a step and a start are recorded at the time that they happen" {
+  later = Moment.epoch() + 1m
+  expect not is_allowed(
+    "ann",
+    :student,
+    db => force(edit db, hint_for("3 5 13; 2 4 10"), at: later),
+  )
+  started_later = Private("bo", Attempt(matrix_of("2 4 10; 3 5 13"), later))
+  expect not is_allowed("bo", :student, db => db.attempts.put(("fresh", "bo"), started_later))
+}
+
+test "only a published problem can be started" {
+  var before = sample_state()
+  before.problems.put("hidden", Problem { ..problem("Hidden"), is_published: false })
+  id = each("fresh", "hidden", "missing")
+  expect is_allowed_from(
+    before,
+    "bo",
+    :student,
+    db => db.attempts.put((id, "bo"), fresh_attempt("bo")),
+  ) == (id == "fresh")
 }
 
 test "an attempt can't begin at the answer, or change with nothing recorded" {

@@ -1,12 +1,34 @@
 // Exact fractions of any size. A student may take any route, so no fixed width would do.
 import big { Integer }
 import server/store
+import ./divisors { gcd }
 
-// It's kept in lowest terms, but only so that it prints well. `equals` doesn't rely on that.
+// It's always in lowest terms, so each number has one form and `==` compares values. Knowing a
+// hinted move, counting the same slip once and the limits on digits all rest on that.
 pub type Fraction { numerator: Integer, denominator: Integer }
   where not denominator.negative and not denominator.is_zero()
+  claim have_no_common_factor(@numerator, @denominator)
 
 pub Fraction is store.Row
+
+fn have_no_common_factor(a: Integer, b: Integer) -> Bool {
+  claim result == (gcd(a.value().abs(), b.value().abs()) == 1)
+
+  divisors.greatest_common(a.magnitude, b.magnitude).to_u64() == 1
+}
+
+pub proof fn Fraction.has_one_form(self, other: Fraction) {
+  claim (self == other) == @is_ratio(other.top(), other.bottom())
+
+  if @is_ratio(other.top(), other.bottom()) {
+    prove @top().abs() * other.bottom() == other.top().abs() * @bottom()
+    divisors.lowest_terms_are_lowest(@top().abs(), @bottom(), other.top().abs(), other.bottom())
+    divisors.lowest_terms_are_lowest(other.top().abs(), other.bottom(), @top().abs(), @bottom())
+    prove @top() == other.top()
+    @numerator.equals_by_value(other.numerator)
+    @denominator.equals_by_value(other.denominator)
+  }
+}
 
 pub spec fn Fraction.top(self) -> Int { @numerator.value() }
 
@@ -32,17 +54,27 @@ pub fn Fraction.ratio(top: Integer, bottom: Integer) -> Fraction {
   claim result.is_ratio(top.value(), bottom.value())
 
   // Giving the common factor the bottom's sign leaves the denominator positive.
-  common = Integer.from_sign_and_magnitude(bottom.negative, top.magnitude.gcd(bottom.magnitude))
-  Fraction { numerator: divide_exactly(top, common), denominator: divide_exactly(bottom, common) }
+  divisor = divisors.greatest_common(top.magnitude, bottom.magnitude)
+  common = Integer.from_sign_and_magnitude(bottom.negative, divisor)
+  proof divisors.gcd_divides(top.magnitude.value(), bottom.magnitude.value())
+  (numerator, denominator) = (divide_exactly(top, common), divide_exactly(bottom, common))
+  proof divisors.dividing_by_gcd_leaves_none(
+    top.magnitude.value(),
+    bottom.magnitude.value(),
+    numerator.magnitude.value(),
+    denominator.magnitude.value(),
+  )
+
+  Fraction { numerator, denominator }
 }
 
-// The library's gcd isn't proved, so this checks on every call that nothing is left over.
 fn divide_exactly(n: Integer, divisor: Integer) -> Integer {
-  claim divisor.value() != 0 and result.value() * divisor.value() == n.value()
+  proved require divisor.value() != 0 and n.magnitude.value() % divisor.magnitude.value() == 0
+  claim result.value() * divisor.value() == n.value()
+  claim result.magnitude.value() * divisor.magnitude.value() == n.magnitude.value()
 
-  division = n.div_rem_truncated(divisor) else panic("a common factor isn't 0")
-  if not division.remainder.is_zero() { panic("a common factor leaves no remainder") }
-  division.quotient
+  division = n.magnitude.div_rem(divisor.magnitude) else panic("a common factor isn't 0")
+  Integer.from_sign_and_magnitude(n.negative != divisor.negative, division.quotient)
 }
 
 // ## Comparing
@@ -61,6 +93,7 @@ pub fn Fraction.is_one(self) -> Bool {
 
 pub fn Fraction.equals(self, other: Fraction) -> Bool {
   claim result == @is_ratio(other.top(), other.bottom())
+  claim result == (self == other) by { @has_one_form(other) }
 
   @numerator.mul(other.denominator).sub(other.numerator.mul(@denominator)).is_zero()
 }

@@ -57,3 +57,8 @@ test "nothing is rounded, however small the difference" {
   expect not nearly_one.is_one() and nearly_one.plus_multiple(number("-1"), tiny).is_one()
   expect tiny.times(tiny).text() == "1/1{"0".repeat(60)}"
 }
+
+test "long numbers come out in lowest terms too" (a: Small) {
+  long = "{"142857".repeat(30)}1"
+  expect number("{a.top}/{long}").times(number("{long}/{a.bottom}")) == a.fraction()
+}

@@ -58,7 +58,7 @@ pub data Step { move: Move, matrix: Matrix }
 // end, and the last table is fully simplified.
 pub fn follow_hints(start: Matrix) -> List<Step> {
   claim terminates
-  claim never panics except [fraction.divide_exactly, "deep recursion"]
+  claim never panics except ["deep recursion"]
   spec last = result.last()?.matrix else start
   claim is_simplified_before(last, last.width())
 

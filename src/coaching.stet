@@ -6,8 +6,11 @@ import ./algebra/hints { Hint, Step }
 import ./algebra/matrix { Cell, Matrix }
 import ./algebra/moves { Move }
 import ./attempt { max_digits, Refusal }
+import ./typed { is_named }
 
 pub fn named(move: Move) -> NamedMove {
+  claim is_named(move, result)
+
   match move {
     :swap(row, other) => NamedMove { kind: :swap, row, other }
     :scale(row, factor) => NamedMove { kind: :scale, row, factor: factor.text() }
@@ -27,6 +30,8 @@ pub fn ShownStep.new(step: Step) -> ShownStep {
 pub data ShownHint { move: NamedMove, reason: Text, target: Cell }
 
 pub fn explain_hint(matrix: Matrix, hint: Hint) -> ShownHint {
+  claim is_named(hint.move, result.move)
+
   Cell { row, column } = hint.pivot
   target = Cell { row: named(hint.move).row, column }
   place = cell_name(target.row, column, matrix.width())

@@ -68,17 +68,30 @@ export mutation submit(
   rows: Grid,
 ) -> ShownSlip? {
   current = attempt_at(db, user, id, turn)
-  action = attempt.judge(
-    current.matrix,
-    typed.move(move),
-    typed.table(rows),
-  ) catch attempt.Refusal(refusal) {
-    fail calls.invalid(coaching.explain_refusal(refusal))
-  }
-
+  action = judge_typed(current.matrix, move, rows)
   record_once(edit db, edit tx, user, id, current, action)
   :slipped(made, table) = action else return none
   coaching.explain_slip(current.matrix, made, table)
+}
+
+fn judge_typed(matrix: Matrix, move: NamedMove, rows: Grid) -> Action {
+  // The hinted move comes back as the text that she was shown. It's still never refused, with any
+  // table of the right size that can be read.
+  claim if hints.next_hint(matrix) is some(hint)
+      and typed.is_named(hint.move, move)
+      and typed.can_be_named(hint.move)
+      and typed.table(rows) returns table
+      and table.has_shape_of(matrix) {
+    succeeds
+  }
+
+  claim if succeeds {
+    result == attempt.judge(matrix, typed.move(move), typed.table(rows))
+  }
+
+  attempt.judge(matrix, typed.move(move), typed.table(rows)) catch attempt.Refusal(refusal) {
+    fail calls.invalid(coaching.explain_refusal(refusal))
+  }
 }
 
 // This is a mutation because a hint is recorded before it's shown.

@@ -125,6 +125,25 @@ test "the same hint or slip counts once at a step, and again at the next" with s
   })
 }
 
+test "a hint is known past the limit on digits, however she spells its multiplier" {
+  longest = "9".repeat(attempt.max_digits)
+  matrix = matrix_of("1/{longest} 2")
+  rows = cells("1 1{longest[1..]}8")
+  factor = each(longest, "+{longest}.0", "-{longest}/-1", "{longest}00/100")
+  expect judge_typed(matrix, scale(1, factor), rows) is :moved(_, _)
+  expect judge_typed(matrix, scale(1, "{longest}0"), rows) fails e
+    and e.message.contains("300 digits")
+}
+
+test "the same slip counts once, however she spells it" with scenarios {
+  play(() => {
+    ann = ann_on(warm_up)
+    ann.submit(scale(1, "1/2"), "1 2 1/4; 3 5 13")
+    ann.submit(scale(1, "0.5"), "2/2 2.0 .25; 3 5 26/2")
+    expect ann.progress().tally == Tally { slips: 1 }
+  })
+}
+
 test "of two moves sent at once, one is taken and the other isn't marked wrong" with scenarios {
   play(() => {
     ann = ann_on(warm_up)

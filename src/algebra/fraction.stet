@@ -1,4 +1,6 @@
 // Exact fractions of any size. A student may take any route, so no fixed width would do.
+part proofs/fraction
+
 import big { Integer }
 import server/store
 import ./divisors { gcd }
@@ -52,6 +54,7 @@ pub fn Fraction.whole(n: Int) -> Fraction {
 pub fn Fraction.ratio(top: Integer, bottom: Integer) -> Fraction {
   require not bottom.is_zero()
   claim result.is_ratio(top.value(), bottom.value())
+  claim if bottom.value() == 1 { result.top() == top.value() and result.bottom() == 1 }
 
   // Giving the common factor the bottom's sign leaves the denominator positive.
   divisor = divisors.greatest_common(top.magnitude, bottom.magnitude)
@@ -98,11 +101,22 @@ pub fn Fraction.equals(self, other: Fraction) -> Bool {
   @numerator.mul(other.denominator).sub(other.numerator.mul(@denominator)).is_zero()
 }
 
-pub fn Fraction.is_whole(self) -> Bool { @denominator.to_int() == 1 }
+pub fn Fraction.is_whole(self) -> Bool {
+  claim result == (@bottom() == 1)
+
+  @denominator.to_int() == 1
+}
+
 pub fn Fraction.is_negative(self) -> Bool { @numerator.negative }
 
 // The length of its numerator or its denominator, whichever is longer.
+pub spec fn Fraction.length(self) -> Int {
+  max(decimal(@top().abs()).size, decimal(@bottom()).size)
+}
+
 pub fn Fraction.digits(self) -> Int {
+  claim result == @length()
+
   max(@numerator.magnitude.decimal().size, @denominator.magnitude.decimal().size)
 }
 
@@ -140,7 +154,20 @@ pub fn Fraction.reciprocal(self) -> Fraction {
 
 // ## As text
 
+pub spec fn Fraction.spelling(self) -> [u8] {
+  if @bottom() == 1 {
+    signed_decimal(@top())
+  } else {
+    signed_decimal(@top()) + "/" + decimal(@bottom())
+  }
+}
+
+// Whether it's short enough to be read back, with a minus sign.
+pub spec fn Fraction.can_be_typed(self) -> Bool { @length() < max_typed_digits }
+
 pub fn Fraction.text(self) -> Text {
+  claim result == @spelling()
+
   if @is_whole() { "{@numerator}" } else { "{@numerator}/{@denominator}" }
 }
 
@@ -150,14 +177,44 @@ pub const max_typed_digits = 10_000
 // Reads a number as a person would type it: 3, -2/5 or 0.25. A mixed number such as "1 1/2" isn't
 // read, so that it can't be taken for 11/2.
 pub fn Fraction.parse(text: Str) -> Fraction? {
+  // A number that the server has written is read back as that very number.
+  claim every shown: Fraction {
+    if text == shown.spelling() and shown.can_be_typed() { result == shown }
+  }
+
+  prove every shown: Fraction {
+    if text == shown.spelling() { has_parts(text, shown) }
+  } by {
+    spelling_has_parts(shown)
+  }
+
   plain = text.replace("−", "-")
   (above, below) = plain.cut('/')
   top = try parse_decimal(above.trim())
   bottom = try parse_decimal((below else "1").trim())
-  if bottom.is_zero() { none } else { top.times(bottom.reciprocal()) }
+  if bottom.is_zero() { return none }
+  inverse = bottom.reciprocal()
+  number = top.times(inverse)
+  prove every shown: Fraction {
+    if text == shown.spelling() and shown.can_be_typed() { number == shown }
+  } by {
+    prove top.top() == shown.top() and top.bottom() == 1
+    prove bottom.top() == shown.bottom() and bottom.bottom() == 1
+    prove inverse.top() * shown.bottom() == inverse.bottom()
+    prove (number.top() * shown.bottom() - shown.top() * number.bottom()) * inverse.top() == 0
+    number.has_one_form(shown)
+  }
+
+  number
 }
 
 fn parse_decimal(text: Str) -> Fraction? {
+  claim every shown: Integer {
+    if text == signed_decimal(shown.value()) and text.size <= max_typed_digits {
+      result is some(number) and number.top() == shown.value() and number.bottom() == 1
+    }
+  }
+
   (whole, after_point) = text.cut('.')
   decimals = after_point else ""
   if not decimals.bytes.all(byte => byte.is_digit()) { return none }

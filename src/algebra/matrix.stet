@@ -14,9 +14,24 @@ pub fn Matrix.has_shape_of(self, other: Matrix) -> Bool {
   @height() == other.height() and @width() == other.width()
 }
 
-pub fn Matrix.texts(self) -> List<List<Text>> { @rows.map(row => row.map(number => number.text())) }
+pub fn Matrix.texts(self) -> List<List<Text>> {
+  claim @is_spelled_by(result)
+
+  @rows.map(row => row.map(number => number.text()))
+}
+
+pub spec fn Matrix.is_spelled_by(self, texts: [List<Text>]) -> Bool {
+  texts.size == @height() and every row in 0..@height() {
+    texts[row].size == @width()
+      and every column in 0..@width() { texts[row][column] == @rows[row][column].spelling() }
+  }
+}
 
 pub fn Matrix.has_number_over(self, digits: Int) -> Bool {
+  claim result == any row in @rows {
+    any number in row { number.length() > digits }
+  }
+
   @rows.any(row => row.any(number => number.digits() > digits))
 }
 

@@ -5,6 +5,7 @@ part proofs/hints
 import ./fraction { Fraction }
 import ./matrix { Cell, Matrix }
 import ./moves { Move }
+import ./systems { have_same_solutions }
 
 // `pivot` is where the next leading 1 belongs. The move brings a number there, makes that number 1,
 // or clears another cell of its column.
@@ -55,20 +56,25 @@ pub fn next_hint(matrix: Matrix) -> Hint? {
 pub data Step { move: Move, matrix: Matrix }
 
 // The steps that a student takes if she follows every hint. From any table at all they come to an
-// end, and the last table is fully simplified.
+// end, and the last table is fully simplified and has the solutions that the first had.
 pub fn follow_hints(start: Matrix) -> List<Step> {
   claim terminates
   claim never panics except ["deep recursion"]
   spec last = result.last()?.matrix else start
   claim is_simplified_before(last, last.width())
+  claim are_hinted_from(start, result)
+  claim last.has_shape_of(start) and have_same_solutions(start, last)
 
   var steps = List<Step>(), matrix = copy start
   var hint = next_hint(matrix) else return steps
   loop {
     invariant matrix.has_shape_of(start) and is_hint_for(matrix, hint)
+    invariant matrix == (steps.last()?.matrix else start) and next_hint(matrix) == hint
+    invariant are_hinted_from(start, steps) and have_same_solutions(start, matrix)
     decreases (start.width() - hint.pivot.column, work_in_column(matrix, hint))
 
     after = hint.move.applied_to(matrix)
+    proof systems.move_keeps_solutions(matrix, hint.move, after)
     steps.push(Step { move: copy hint.move, matrix: copy after })
     next = next_hint(after) else return steps
     proof hints_make_progress(matrix, hint, after, next)
@@ -76,8 +82,18 @@ pub fn follow_hints(start: Matrix) -> List<Step> {
   }
 }
 
+// Each step makes the move that's hinted for the table before it, and has the table that this
+// gives.
+spec fn are_hinted_from(start: Matrix, steps: [Step]) -> Bool {
+  every i, step in steps {
+    before = if i == 0 { start } else { steps[i - 1].matrix }
+    next_hint(before)?.move == step.move and step.move.leads(before, step.matrix)
+  }
+}
+
 pub fn simplified(matrix: Matrix) -> Matrix {
   claim is_simplified_before(result, result.width())
+  claim result.has_shape_of(matrix) and have_same_solutions(matrix, result)
 
   follow_hints(matrix).last()?.matrix else matrix
 }

@@ -69,6 +69,13 @@ fn Move.cell_after(self, matrix: Matrix, row: Size, column: Size) -> Fraction {
   }
 }
 
+// Whether this is a valid move from `before`, and `after` is the table that it gives.
+pub spec fn Move.leads(self, before: Matrix, after: Matrix) -> Bool {
+  @is_valid_for(before) and after.has_shape_of(before) and every row in 0..before.height() {
+    every column in 0..before.width() { @gives(before, row, column, after.rows[row][column]) }
+  }
+}
+
 // Whether `after` is the number that belongs in this cell once the move is made. It's written in
 // whole numbers, and shares no arithmetic with the code.
 pub spec fn Move.gives(self, matrix: Matrix, row: Int, column: Int, after: Fraction) -> Bool {

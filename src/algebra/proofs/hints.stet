@@ -88,12 +88,6 @@ proof fn finished_column(matrix: Matrix, pivot: Cell) {
   claim has_rows_begun(matrix, pivot.row + 1, pivot.column + 1)
 }
 
-spec fn is_result(before: Matrix, move: Move, after: Matrix) -> Bool {
-  move.is_valid_for(before) and after.has_shape_of(before) and every row in 0..before.height() {
-    every column in 0..before.width() { move.gives(before, row, column, after.rows[row][column]) }
-  }
-}
-
 spec fn are_alike(a: Fraction, b: Fraction) -> Bool { is_0(a) == is_0(b) and is_1(a) == is_1(b) }
 
 spec fn are_alike_before(a: Matrix, b: Matrix, columns: Int) -> Bool {
@@ -106,7 +100,7 @@ spec fn are_alike_before(a: Matrix, b: Matrix, columns: Int) -> Bool {
 
 // A hint only moves, scales or adds rows that have nothing but zeros to the left of the pivot.
 proof fn left_cell_is_kept(before: Matrix, hint: Hint, after: Matrix, row: Int, column: Int) {
-  require is_hint_for(before, hint), is_result(before, hint.move, after)
+  require is_hint_for(before, hint), hint.move.leads(before, after)
   require 0 <= row < before.height(), 0 <= column < hint.pivot.column
   claim are_alike(before.rows[row][column], after.rows[row][column])
 
@@ -137,7 +131,7 @@ proof fn alike_tables(before: Matrix, after: Matrix, pivot: Cell) {
 }
 
 proof fn pivot_never_goes_back(before: Matrix, hint: Hint, after: Matrix, next: Cell) {
-  require is_hint_for(before, hint), is_result(before, hint.move, after), is_next_pivot(after, next)
+  require is_hint_for(before, hint), hint.move.leads(before, after), is_next_pivot(after, next)
   claim next.column > hint.pivot.column or next == hint.pivot
 
   prove every row in 0..before.height() {
@@ -155,7 +149,7 @@ proof fn pivot_never_goes_back(before: Matrix, hint: Hint, after: Matrix, next: 
 }
 
 proof fn hint_does_its_job(before: Matrix, hint: Hint, after: Matrix) {
-  require is_hint_for(before, hint), is_result(before, hint.move, after)
+  require is_hint_for(before, hint), hint.move.leads(before, after)
 
   spec (row, column) = (hint.pivot.row, hint.pivot.column)
   claim match hint.move {
@@ -181,7 +175,7 @@ proof fn hint_does_its_job(before: Matrix, hint: Hint, after: Matrix) {
 }
 
 proof fn hints_make_progress(before: Matrix, hint: Hint, after: Matrix, next: Hint) {
-  require is_hint_for(before, hint), is_result(before, hint.move, after), is_hint_for(after, next)
+  require is_hint_for(before, hint), hint.move.leads(before, after), is_hint_for(after, next)
   claim next.pivot.column > hint.pivot.column
     or (next.pivot == hint.pivot and work_in_column(after, next) < work_in_column(before, hint))
 

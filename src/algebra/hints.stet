@@ -13,7 +13,7 @@ pub data Hint { move: Move, pivot: Cell }
 
 // The textbook's reduced row echelon form, in the first so many columns. The first number of a row
 // that isn't 0 is a 1, it's alone in its column, and every row above begins further left.
-spec fn is_simplified_before(matrix: Matrix, columns: Int) -> Bool {
+pub spec fn is_simplified_before(matrix: Matrix, columns: Int) -> Bool {
   require 0 <= columns <= matrix.width()
 
   every row in 0..matrix.height() {
@@ -29,7 +29,7 @@ spec fn is_simplified_before(matrix: Matrix, columns: Int) -> Bool {
   }
 }
 
-spec fn is_blank_before(matrix: Matrix, row: Int, column: Int) -> Bool {
+pub spec fn is_blank_before(matrix: Matrix, row: Int, column: Int) -> Bool {
   require 0 <= row < matrix.height(), 0 <= column <= matrix.width()
 
   every left in 0..column { is_0(matrix.rows[row][left]) }

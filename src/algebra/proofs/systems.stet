@@ -167,9 +167,33 @@ proof fn move_keeps_solution(before: Matrix, move: Move, after: Matrix, values: 
   }
 }
 
+pub proof fn blank_left_side(values: [Ratio], equation: [Fraction], terms: Int) {
+  require 0 <= terms <= min(values.size, equation.size),
+    every i in 0..terms { equation[i].top() == 0 }
+  decreases terms
+  claim left_side(values, equation, terms).top == 0
+
+  if terms > 0 { blank_left_side(values, equation, terms - 1) }
+}
+
+// An unknown whose coefficient is 0 makes no difference.
+pub proof fn left_sides_agree(a: [Ratio], b: [Ratio], equation: [Fraction], terms: Int) {
+  require a.size == b.size, 0 <= terms <= min(a.size, equation.size)
+  require every i in 0..terms { equation[i].top() == 0 or a[i] == b[i] }
+  decreases terms
+  claim are_equal(left_side(a, equation, terms), left_side(b, equation, terms))
+
+  if terms > 0 {
+    spec last = terms - 1
+    spec (x, y) = (product(ratio(equation[last]), a[last]), product(ratio(equation[last]), b[last]))
+    left_sides_agree(a, b, equation, last)
+    equal_sums(left_side(a, equation, last), left_side(b, equation, last), x, y)
+  }
+}
+
 // ## The laws of arithmetic
 
-proof fn transitive(a: Ratio, b: Ratio, c: Ratio) {
+pub proof fn transitive(a: Ratio, b: Ratio, c: Ratio) {
   require are_equal(a, b), are_equal(b, c)
   claim are_equal(a, c)
 
@@ -181,12 +205,12 @@ proof fn equal_products(a: Ratio, b: Ratio, x: Ratio) {
   claim are_equal(product(a, x), product(b, x))
 }
 
-proof fn equal_sums(a: Ratio, b: Ratio, x: Ratio, y: Ratio) {
+pub proof fn equal_sums(a: Ratio, b: Ratio, x: Ratio, y: Ratio) {
   require are_equal(a, b), are_equal(x, y)
   claim are_equal(sum(a, x), sum(b, y))
 }
 
-proof fn adding_nothing(a: Ratio, b: Ratio, nothing: Ratio) {
+pub proof fn adding_nothing(a: Ratio, b: Ratio, nothing: Ratio) {
   require are_equal(a, b), nothing.top == 0
   claim are_equal(a, sum(b, nothing))
 }
@@ -196,6 +220,14 @@ proof fn distributing(a: Ratio, b: Ratio, x: Ratio) {
   claim are_equal(sum(product(x, a), product(x, b)), product(x, sum(a, b)))
 }
 
-proof fn regrouping(a: Ratio, b: Ratio, c: Ratio, d: Ratio) {
+pub proof fn regrouping(a: Ratio, b: Ratio, c: Ratio, d: Ratio) {
   claim sum(sum(a, b), sum(c, d)) == sum(sum(a, c), sum(b, d))
+}
+
+pub proof fn adding_to_both_sides(a: Ratio, b: Ratio, x: Ratio) {
+  claim are_equal(sum(a, x), sum(b, x)) == are_equal(a, b)
+
+  spec gap = a.top * b.bottom - b.top * a.bottom
+  prove sum(a, x).top * sum(b, x).bottom - sum(b, x).top * sum(a, x).bottom
+    == gap * (x.bottom * x.bottom)
 }

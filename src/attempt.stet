@@ -91,12 +91,23 @@ pub fn judge(matrix: Matrix, move: Move, typed: Matrix) -> Action fails Refusal 
     result == if is_right { Action.moved(move, right) } else { Action.slipped(move, typed) }
   }
 
+  // The same, by the textbook's definition alone.
+  claim if succeeds {
+    result
+      == if move.leads(matrix, typed) {
+        Action.moved(move, typed)
+      } else {
+        Action.slipped(move, typed)
+      }
+  }
+
   // A student who follows a hint is never turned away.
   claim if hints.next_hint(matrix)?.move == move and typed.has_shape_of(matrix) { succeeds }
 
   if move.flaw(matrix) is some(flaw) { fail Refusal.invalid(flaw) }
   if not typed.has_shape_of(matrix) { fail Refusal.wrong_shape }
   right = move.applied_to(matrix)
+  proof move.leads_to_one_table(matrix, right, typed)
   if right.has_number_over(max_digits) and not is_hinted(matrix, move) { fail Refusal.too_long }
   if right.differences(typed).is_empty() { :moved(move, right) } else { :slipped(move, typed) }
 }

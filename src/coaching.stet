@@ -56,15 +56,37 @@ pub data WrongCell { cell: Cell, advice: Text }
 pub data ShownSlip { move: NamedMove, typed: Grid, wrong: List<WrongCell> }
 
 pub fn explain_slip(matrix: Matrix, move: Move, typed: Matrix) -> ShownSlip {
+  require move.flaw(matrix) is none, typed.has_shape_of(matrix)
+  claim result.shows(matrix, move, typed)
+
   right = move.applied_to(matrix)
-  wrong = right.differences(typed).map(cell => {
+  proof move.leads_to_one_table(matrix, right, typed)
+  cells = right.differences(typed)
+  wrong = cells.map(cell => {
     Cell { row, column } = cell
     is_sign_slip = right.rows[row][column].negated().equals(typed.rows[row][column])
     advice = what_to_redo(matrix, move, cell) + (if is_sign_slip { " Watch the sign." } else { "" })
     WrongCell { cell, advice }
   })
 
+  prove wrong.map(it => it.cell) == cells
   ShownSlip { move: named(move), typed: typed.texts(), wrong }
+}
+
+// Whether this has her move and her table, and marks each wrong cell once and no other cell.
+pub spec fn ShownSlip.shows(self, before: Matrix, move: Move, typed: Matrix) -> Bool {
+  marked = @wrong.map(it => it.cell)
+  move.is_valid_for(before)
+    and typed.has_shape_of(before)
+    and is_named(move, @move)
+    and typed.is_spelled_by(@typed)
+    and marked.all_distinct(cell => cell)
+    and (every cell in marked { cell.row < before.height() and cell.column < before.width() })
+    and every row in 0..before.height() {
+      every column in 0..before.width() {
+        marked.has(Cell { row, column }) != move.gives(before, row, column, typed.rows[row][column])
+      }
+    }
 }
 
 fn what_to_redo(matrix: Matrix, move: Move, cell: Cell) -> Text {

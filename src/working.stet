@@ -37,6 +37,23 @@ export query sheet(user: User, db: State, id: Text) -> Worksheet {
 }
 
 fn progress_of(current: Attempt, events: [Event]) -> Progress {
+  claim current.matrix.is_spelled_by(result.rows) and result.tally == current.tally
+  claim (result.solution is not none) == current.is_finished()
+
+  // When she comes back to a slip, just its wrong cells are marked again.
+  claim if attempt.this_turn(events).last_where(it => it is :slipped(_, _))
+      is some(:slipped(move, table)) {
+    result.slip is some(slip) and slip.shows(current.matrix, move, table)
+  } else {
+    result.slip is none
+  }
+
+  claim if attempt.this_turn(events).first_where(it => it is :hinted(_)) is some(:hinted(hint)) {
+    result.hint is some(shown) and typed.is_named(hint.move, shown.move)
+  } else {
+    result.hint is none
+  }
+
   var progress = Progress {
     turn: current.turn(),
     rows: current.matrix.texts(),
@@ -67,6 +84,14 @@ export mutation submit(
   move: NamedMove,
   rows: Grid,
 ) -> ShownSlip? {
+  // She hears of a slip exactly when a cell is wrong, and just the wrong cells are marked.
+  claim if succeeds {
+    before = access.open_attempt(old db, user, id).matrix
+    (made, table) = (typed.move(move), typed.table(rows))
+    (result is none) == made.leads(before, table)
+      and if result is some(slip) { slip.shows(before, made, table) }
+  }
+
   current = attempt_at(db, user, id, turn)
   action = judge_typed(current.matrix, move, rows)
   record_once(edit db, edit tx, user, id, current, action)

@@ -19,19 +19,6 @@ fn have_no_common_factor(a: Integer, b: Integer) -> Bool {
   divisors.greatest_common(a.magnitude, b.magnitude).to_u64() == 1
 }
 
-pub proof fn Fraction.has_one_form(self, other: Fraction) {
-  claim (self == other) == @is_ratio(other.top(), other.bottom())
-
-  if @is_ratio(other.top(), other.bottom()) {
-    prove @top().abs() * other.bottom() == other.top().abs() * @bottom()
-    divisors.lowest_terms_are_lowest(@top().abs(), @bottom(), other.top().abs(), other.bottom())
-    divisors.lowest_terms_are_lowest(other.top().abs(), other.bottom(), @top().abs(), @bottom())
-    prove @top() == other.top()
-    @numerator.equals_by_value(other.numerator)
-    @denominator.equals_by_value(other.denominator)
-  }
-}
-
 pub spec fn Fraction.top(self) -> Int { @numerator.value() }
 
 pub spec fn Fraction.bottom(self) -> Int {

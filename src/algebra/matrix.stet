@@ -45,6 +45,7 @@ pub fn Matrix.differences(self, other: Matrix) -> List<Cell> {
   }
 
   claim every cell in result { cell.row < @height() and cell.column < @width() }
+  claim result.all_distinct(cell => cell)
 
   var cells = List<Cell>()
   for row in 0..@height() {
@@ -70,6 +71,7 @@ spec fn Matrix.lists_differences_before(
   require @has_shape_of(other)
 
   (every cell in cells { cell.row < @height() and cell.column < @width() })
+    and cells.all_distinct(cell => cell)
     and every r in 0..@height() {
       every c in 0..@width() {
         cells.has(Cell { row: r, column: c })

@@ -96,3 +96,47 @@ pub spec fn Move.gives(self, matrix: Matrix, row: Int, column: Int, after: Fract
     else => after == before
   }
 }
+
+// Just one number belongs in each cell, so a typed one is right exactly when it's the same as in a
+// table that's known to be right.
+pub proof fn Move.leads_to_one_table(self, before: Matrix, right: Matrix, typed: Matrix) {
+  require @leads(before, right), typed.has_shape_of(before)
+  claim every row in 0..before.height() {
+    every column in 0..before.width() {
+      @gives(before, row, column, typed.rows[row][column])
+        == (typed.rows[row][column] == right.rows[row][column])
+    }
+  } by {
+    @gives_one_number(before, row, column, right.rows[row][column], typed.rows[row][column])
+  }
+
+  claim @leads(before, typed) == (typed == right)
+}
+
+proof fn Move.gives_one_number(
+  self,
+  matrix: Matrix,
+  row: Int,
+  column: Int,
+  right: Fraction,
+  typed: Fraction,
+) {
+  require @is_valid_for(matrix), 0 <= row < matrix.height(), 0 <= column < matrix.width()
+  require @gives(matrix, row, column, right)
+  claim @gives(matrix, row, column, typed) == (typed == right)
+
+  spec before = matrix.rows[row][column]
+  if self is :scale(_, factor) {
+    right.is_only_ratio(typed, factor.top() * before.top(), factor.bottom() * before.bottom())
+  }
+
+  if self is :add(_, factor, source) {
+    spec added = matrix.rows[source][column]
+    spec (top, bottom) = (factor.top() * added.top(), factor.bottom() * added.bottom())
+    right.is_only_ratio(
+      typed,
+      before.top() * bottom + top * before.bottom(),
+      before.bottom() * bottom,
+    )
+  }
+}

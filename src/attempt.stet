@@ -53,15 +53,72 @@ pub fn route(events: [Event]) -> List<Step> {
   steps
 }
 
-// Where an undo goes back to, or none if there's no step to undo.
-pub fn table_before_last_step(start: Matrix, events: [Event]) -> Matrix? {
-  var steps = route(events)
-  _ = try steps.pop()
-  steps.last()?.matrix else start
+// The table that she's looking at once these have happened.
+pub spec fn table_after(start: Matrix, events: [Event]) -> Matrix {
+  last = events.last() else return start
+  if last.action is :moved(_, matrix) | :undid(matrix) { return matrix }
+  table_after(start, events[..events.size - 1])
 }
+
+pub fn latest_table(start: Matrix, events: [Event]) -> Matrix {
+  claim result == table_after(start, events)
+
+  for at, event in reverse events {
+    invariant table_after(start, events[..at]) == table_after(start, events)
+
+    if event.action is :moved(_, matrix) | :undid(matrix) { return matrix }
+  }
+
+  start
+}
+
+// Where an undo goes back to, which is the table that she was looking at when she made her last
+// step. It's none if there's no step to undo.
+pub fn table_before_last_step(start: Matrix, events: [Event]) -> Matrix? {
+  claim every at in 0..events.size {
+    if is_last_step(events, at) { result == table_after(start, events[..at]) }
+  }
+
+  claim (result is none) == every at in 0..events.size { is_all_undone(events[at..]) }
+
+  var undos = 0
+  for at, event in reverse events {
+    invariant undos == undos_in(events[at..]) - moves_in(events[at..]) and undos >= 0
+    invariant every later in at..events.size { is_all_undone(events[later..]) }
+
+    if event.action is :undid(_) { undos += 1 }
+    if event.action is :moved(_, _) {
+      if undos == 0 {
+        prove is_last_step(events, at)
+        return latest_table(start, events[..at])
+      }
+
+      undos -= 1
+    }
+  }
+
+  none
+}
+
+// Going back from the end, her last step is the first move that the undos since don't account for.
+spec fn is_last_step(events: [Event], at: Int) -> Bool {
+  require 0 <= at < events.size
+
+  not is_all_undone(events[at..])
+    and every later in at + 1..events.size { is_all_undone(events[later..]) }
+}
+
+spec fn is_all_undone(events: [Event]) -> Bool { moves_in(events) <= undos_in(events) }
+spec fn moves_in(events: [Event]) -> Int { events.count(it => it.action is :moved(_, _)) }
+spec fn undos_in(events: [Event]) -> Int { events.count(it => it.action is :undid(_)) }
 
 // The slips and hints since her table last changed.
 pub fn this_turn(events: [Event]) -> List<Action> {
+  spec since = events.size - result.size
+  claim since >= 0 and result == events[since..].map(event => event.action)
+  claim every action in result { action is :slipped(_, _) | :hinted(_) }
+  claim since == 0 or events[since - 1].action is :moved(_, _) | :undid(_)
+
   last_change = events.find_last_where(event => event.action is :moved(_, _) | :undid(_))
   events[last_change.map(at => at + 1) else 0..].map(event => event.action)
 }

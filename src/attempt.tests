@@ -59,6 +59,30 @@ test "an undo takes a step off the route, but not off the tally" {
   expect this_turn(events[..3]).is_empty()
 }
 
+type Press = step | undo | slip
+
+// The model keeps a pile of tables. Each step's is new, so going back to a wrong one would show.
+test "undos and the route agree with a pile of tables" (presses: List<Press>) {
+  (start, move) = (matrix_of("2 0"), Move.scale(0, number("2")))
+  var pile: List<Matrix> = [copy start], events = List<Event>()
+  for count, press in presses {
+    if press is :undo and pile.size == 1 { continue }
+    fresh = matrix_of("2 {count + 1}")
+    if press is :step { pile.push(copy fresh) }
+    if press is :undo { _ = pile.pop() }
+    action: Action = match press {
+      :step => :moved(move, fresh)
+      :undo => :undid(pile[pile.size - 1])
+      :slip => :slipped(move, fresh)
+    }
+
+    events.push(Event { at: Moment.epoch(), action })
+    expect latest_table(start, events) == pile.last()
+    expect table_before_last_step(start, events) == pile[..pile.size - 1].last()
+    expect route(events).map(step => step.matrix) == pile[1..]
+  }
+}
+
 // No two of these numbers have much in common, so hardly anything cancels.
 test "hints from the longest numbers that she can reach never outgrow what can be typed" {
   set_time_limit(2m)

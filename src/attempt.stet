@@ -28,6 +28,8 @@ pub fn Attempt.turn(self) -> Int { @tally.moves + @tally.undos }
 pub fn Attempt.event_count(self) -> Int { @turn() + @tally.slips + @tally.hints }
 
 pub fn Attempt.after(self, event: Event) -> Attempt {
+  claim result != self
+
   // A slip or a hint never changes her table.
   claim if event.action is :slipped(_, _) | :hinted(_) { result.matrix == @matrix }
 
@@ -75,10 +77,7 @@ pub fn latest_table(start: Matrix, events: [Event]) -> Matrix {
 // Where an undo goes back to, which is the table that she was looking at when she made her last
 // step. It's none if there's no step to undo.
 pub fn table_before_last_step(start: Matrix, events: [Event]) -> Matrix? {
-  claim every at in 0..events.size {
-    if is_last_step(events, at) { result == table_after(start, events[..at]) }
-  }
-
+  claim every table: Matrix { (result == table) == is_way_back(start, events, table) }
   claim (result is none) == every at in 0..events.size { is_all_undone(events[at..]) }
 
   var undos = 0
@@ -98,6 +97,12 @@ pub fn table_before_last_step(start: Matrix, events: [Event]) -> Matrix? {
   }
 
   none
+}
+
+pub spec fn is_way_back(start: Matrix, events: [Event], table: Matrix) -> Bool {
+  any at in 0..events.size {
+    is_last_step(events, at) and table == table_after(start, events[..at])
+  }
 }
 
 // Going back from the end, her last step is the first move that the undos since don't account for.
@@ -121,6 +126,29 @@ pub fn this_turn(events: [Event]) -> List<Action> {
 
   last_change = events.find_last_where(event => event.action is :moved(_, _) | :undid(_))
   events[last_change.map(at => at + 1) else 0..].map(event => event.action)
+}
+
+// Whether she has had this very slip or hint since her table last changed.
+pub spec fn is_repeat(events: [Event], action: Action) -> Bool {
+  any at in 0..events.size {
+    events[at].action == action
+      and every later in at..events.size { events[later].action is :slipped(_, _) | :hinted(_) }
+  }
+}
+
+pub fn repeats(events: [Event], action: Action) -> Bool {
+  claim result == is_repeat(events, action)
+
+  for at, event in reverse events {
+    invariant every later in at..events.size {
+      events[later].action is :slipped(_, _) | :hinted(_) and events[later].action != action
+    }
+
+    if event.action is :moved(_, _) | :undid(_) { return false }
+    if event.action == action { return true }
+  }
+
+  false
 }
 
 // ## Judging a move

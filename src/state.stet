@@ -42,20 +42,52 @@ pub fn State.is_started(self, problem_id: Str) -> Bool { @attempts.count_under(p
 
 // A Reader is for one student, and these look only under her id. src/access.stet gives them out.
 pub fn State.attempt_of(self, reader: Reader, problem_id: Str) -> Attempt? {
+  claim result == @saved_attempt(problem_id, reader.owner)
+
   stored = try @attempts.get((problem_id, reader.owner))
   stored.read(reader)
 }
 
 // Oldest first.
 pub fn State.record_of(self, reader: Reader, problem_id: Str) -> List<Event> {
-  List.filled_by(@events.count_under((problem_id, reader.owner)), number => {
-    @event_of(reader, problem_id, number) else panic("a record has no gaps")
-  })
+  claim @has_record(problem_id, reader.owner, result)
+  claim every other: List<Event> {
+    if @has_record(problem_id, reader.owner, other) { other == result }
+  }
+
+  var events = List<Event>()
+  while @event_of(reader, problem_id, events.size) is some(event) {
+    invariant every number, earlier in events {
+      @saved_event(problem_id, reader.owner, number) == earlier
+    }
+
+    events.push(event)
+  }
+
+  events
 }
 
 fn State.event_of(self, reader: Reader, problem_id: Str, number: Int) -> Event? {
+  claim result == @saved_event(problem_id, reader.owner, number)
+
   stored = try @events.get((problem_id, reader.owner, number))
   stored.read(reader)
+}
+
+// A claim has no Reader, so it looks at the rows through these.
+pub spec fn State.saved_attempt(self, problem_id: Str, student_id: Str) -> Attempt? {
+  stored = try @attempts.row((problem_id, student_id))
+  stored.read(private_rows.read_as(student_id))
+}
+
+pub spec fn State.saved_event(self, problem_id: Str, student_id: Str, number: Int) -> Event? {
+  stored = try @events.row((problem_id, student_id, number))
+  stored.read(private_rows.read_as(student_id))
+}
+
+pub spec fn State.has_record(self, problem_id: Str, student_id: Str, events: [Event]) -> Bool {
+  @saved_event(problem_id, student_id, events.size) is none
+    and every number, event in events { @saved_event(problem_id, student_id, number) == event }
 }
 
 pub const database = saved_state.Database<State>.new()
@@ -107,7 +139,8 @@ pub State is saved_state.Stored {
     proved require kept_attempts
 
     only_students = attempts.all_changes(before.attempts, (_, _, _) => not is_lecturer)
-    tx.guard_rule("a lecturer can't work on a problem", only_students)
+    kept_students = tx.keeps_rule("a lecturer can't work on a problem", only_students)
+    proved require kept_students
 
     only_added = events.all_changes(before.events, ((_, student_id, _), old_event, new_event) => {
       old_event is none and student_id == tx.user_id and new_event?.owner == student_id
@@ -121,17 +154,20 @@ pub State is saved_state.Stored {
       follows_record(before, after, private_rows.read_as(student_id), problem_id, tx.now)
     })
 
-    tx.guard_rule("an attempt changes only by a step that's right, and is recorded", is_earned)
+    kept_earned =
+      tx.keeps_rule("an attempt changes only by a step that's right, and is recorded", is_earned)
+    proved require kept_earned
 
     // With the rule above, this makes each new event the one that was checked.
     is_next = events.all_changes(before.events, ((problem_id, student_id, number), _, _) => {
       key = (problem_id, student_id)
-      number == before.events.count_under(key)
+      (number == 0 or (number > 0 and before.events.has((problem_id, student_id, number - 1))))
         and before.attempts.has(key)
         and attempts.get(key) != before.attempts.get(key)
     })
 
-    tx.guard_rule("an event is added only with the step that it records", is_next)
+    kept_next = tx.keeps_rule("an event is added only with the step that it records", is_next)
+    proved require kept_next
   }
 }
 
@@ -144,6 +180,14 @@ fn follows_record(
   problem_id: Str,
   now: Moment,
 ) -> Bool {
+  claim if before.saved_attempt(problem_id, reader.owner) is none {
+    result == is_start(after, problem_id, reader.owner, now)
+  } else {
+    result == any earlier: List<Event> {
+      is_step(before, after, problem_id, reader.owner, now, earlier)
+    }
+  }
+
   problem = after.problems.get(problem_id) else return false
   start = problem.exercise.matrix
   current = after.attempt_of(reader, problem_id) else return false
@@ -155,4 +199,28 @@ fn follows_record(
   event.at == now
     and record.may_follow(start, earlier, previous.matrix, event.action)
     and current == previous.after(event)
+}
+
+spec fn is_start(after: State, problem_id: Str, student_id: Str, now: Moment) -> Bool {
+  after.problems.row(problem_id) is some(problem)
+    and problem.is_published
+    and after.saved_attempt(problem_id, student_id) == Attempt(problem.exercise.matrix, now)
+}
+
+pub spec fn is_step(
+  before: State,
+  after: State,
+  problem_id: Str,
+  student_id: Str,
+  now: Moment,
+  earlier: [Event],
+) -> Bool {
+  before.has_record(problem_id, student_id, earlier)
+    and after.problems.row(problem_id) is some(problem)
+    and before.saved_attempt(problem_id, student_id) is some(previous)
+    and after.saved_event(problem_id, student_id, earlier.size) is some(event)
+    and event.at == now
+    and record.could_happen(problem.exercise.matrix, earlier, previous.matrix, event.action)
+    and not attempt.is_repeat(earlier, event.action)
+    and after.saved_attempt(problem_id, student_id) == previous.after(event)
 }

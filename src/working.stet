@@ -11,6 +11,7 @@ import ./algebra/solution { Solution }
 import ./attempt { Action, Attempt, Event, Tally }
 import ./authoring { Wording }
 import ./coaching { ShownHint, ShownSlip, ShownStep }
+import ./record
 import ./state { State }
 import ./typed
 
@@ -84,12 +85,27 @@ export mutation submit(
   move: NamedMove,
   rows: Grid,
 ) -> ShownSlip? {
+  // Nothing else turns her away.
+  claim if attempt_at(old db, user, id, turn) returns open
+      and judge_typed(open.matrix, move, rows) succeeds {
+    succeeds
+  }
+
   // She hears of a slip exactly when a cell is wrong, and just the wrong cells are marked.
   claim if succeeds {
     before = access.open_attempt(old db, user, id).matrix
     (made, table) = (typed.move(move), typed.table(rows))
     (result is none) == made.leads(before, table)
       and if result is some(slip) { slip.shows(before, made, table) }
+  }
+
+  // And that's what goes in her record.
+  claim if succeeds {
+    before = access.open_attempt(old db, user, id).matrix
+    is_recorded(old db, db, id, user.id, Event {
+      at: tx.now,
+      action: judge_typed(before, move, rows),
+    })
   }
 
   current = attempt_at(db, user, id, turn)
@@ -121,12 +137,30 @@ fn judge_typed(matrix: Matrix, move: NamedMove, rows: Grid) -> Action {
 
 // This is a mutation because a hint is recorded before it's shown.
 export mutation ask_for_hint(user: User, edit db: State, edit tx: Tx, id: Text, turn: Seen<Int>) {
+  claim succeeds == (attempt_at(old db, user, id, turn) succeeds)
+  claim if succeeds {
+    hints.next_hint(access.open_attempt(old db, user, id).matrix) is some(hint)
+      and is_recorded(old db, db, id, user.id, Event { at: tx.now, action: :hinted(hint) })
+  }
+
   current = attempt_at(db, user, id, turn)
   hint = hints.next_hint(current.matrix) else panic("an unfinished table has a hint")
   record_once(edit db, edit tx, user, id, current, :hinted(hint))
 }
 
 export mutation undo(user: User, edit db: State, edit tx: Tx, id: Text, turn: Seen<Int>) {
+  // She's then on the table that she was looking at when she made her last step.
+  claim if succeeds {
+    (old db).problems.row(id) is some(problem)
+      and db.saved_attempt(id, user.id) is some(undone)
+      and attempt.is_way_back(
+        problem.exercise.matrix,
+        access.own_events(old db, user, id),
+        undone.matrix,
+      )
+      and is_recorded(old db, db, id, user.id, Event { at: tx.now, action: :undid(undone.matrix) })
+  }
+
   current = attempt_at(db, user, id, turn)
   start = access.assignment(db, user, id).problem.exercise.matrix
   back_to = attempt.table_before_last_step(start, access.own_events(db, user, id))
@@ -147,8 +181,42 @@ fn attempt_at(db: State, user: User, id: Str, turn: Seen<Int>) -> Attempt {
 
 // The same hint or slip at the same step isn't held against her twice.
 fn record_once(edit db: State, edit tx: Tx, user: User, id: Str, current: Attempt, action: Action) {
-  if attempt.this_turn(access.own_events(db, user, id)).has(action) { return }
+  require user.id == tx.user_id
+  proved require db.saved_attempt(id, user.id) == current
+  proved require db.problems.row(id) is some(problem) and every earlier: List<Event> {
+    if db.has_record(id, user.id, earlier) {
+      record.could_happen(problem.exercise.matrix, earlier, current.matrix, action)
+    }
+  }
+
+  claim is_recorded(old db, db, id, user.id, Event { at: tx.now, action })
+
+  earlier = access.own_events(db, user, id)
+  if attempt.repeats(earlier, action) { return }
   event = Event { at: tx.now, action }
+  spec (before, added) = (db, event)
   db.attempts.put((id, tx.user_id), Private(tx.user_id, current.after(event)))
-  db.events.insert((id, tx.user_id, current.event_count()), Private(tx.user_id, event))
+  db.events.insert((id, tx.user_id, earlier.size), Private(tx.user_id, event))
+  prove db.saved_event(id, tx.user_id, earlier.size) == added
+  prove db.saved_attempt(id, tx.user_id) == current.after(added)
+  prove state.is_step(before, db, id, tx.user_id, tx.now, earlier)
+}
+
+// Whether the event was put at the end of her record and nothing else changed, unless it's a
+// repeat.
+spec fn is_recorded(before: State, after: State, id: Str, student_id: Str, event: Event) -> Bool {
+  any earlier: List<Event> {
+    before.has_record(id, student_id, earlier)
+      and if attempt.is_repeat(earlier, event.action) {
+        identical(after, before)
+      } else {
+        state.is_step(before, after, id, student_id, event.at, earlier)
+          and after.saved_event(id, student_id, earlier.size) == event
+          and before.events.row((id, student_id, earlier.size)) is none
+          and after.attempts.differs_only_at(before.attempts, (id, student_id))
+          and after.events.differs_only_at(before.events, (id, student_id, earlier.size))
+          and identical(after.problems, before.problems)
+          and identical(after.names, before.names)
+      }
+  }
 }

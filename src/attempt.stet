@@ -25,10 +25,15 @@ pub fn Attempt.is_finished(self) -> Bool { hints.is_simplified(@matrix) }
 // This goes up whenever her table changes, so it tells whether a screen is out of date.
 pub fn Attempt.turn(self) -> Int { @tally.moves + @tally.undos }
 
-pub fn Attempt.event_count(self) -> Int { @turn() + @tally.slips + @tally.hints }
-
 pub fn Attempt.after(self, event: Event) -> Attempt {
   claim result != self
+
+  // If it summed up her record before, it does once the event is added.
+  claim every start: Matrix {
+    every earlier: List<Event> {
+      if @is_sum_of(start, earlier) { result.is_sum_of(start, earlier + [event]) }
+    }
+  }
 
   // A slip or a hint never changes her table.
   claim if event.action is :slipped(_, _) | :hinted(_) { result.matrix == @matrix }
@@ -42,6 +47,32 @@ pub fn Attempt.after(self, event: Event) -> Attempt {
   }
 
   next
+}
+
+// Whether its table, its counts and its time are the ones that these events give.
+pub spec fn Attempt.is_sum_of(self, start: Matrix, events: [Event]) -> Bool {
+  @matrix == table_after(start, events)
+    and @last_at == (events.last()?.at else @started_at)
+    and @tally.moves == moves_in(events)
+    and @tally.slips == events.count(it => it.action is :slipped(_, _))
+    and @tally.hints == events.count(it => it.action is :hinted(_))
+    and @tally.undos == undos_in(events)
+}
+
+// The store's check, which counts afresh and doesn't use `after`.
+pub fn Attempt.sums_up(self, start: Matrix, events: [Event]) -> Bool {
+  claim result == @is_sum_of(start, events)
+
+  counted = Tally {
+    moves: events.count(it => it.action is :moved(_, _)),
+    slips: events.count(it => it.action is :slipped(_, _)),
+    hints: events.count(it => it.action is :hinted(_)),
+    undos: events.count(it => it.action is :undid(_)),
+  }
+
+  @matrix == latest_table(start, events)
+    and @last_at == (events.last()?.at else @started_at)
+    and @tally == counted
 }
 
 // The accepted steps that she hasn't undone.
@@ -62,7 +93,7 @@ pub spec fn table_after(start: Matrix, events: [Event]) -> Matrix {
   table_after(start, events[..events.size - 1])
 }
 
-pub fn latest_table(start: Matrix, events: [Event]) -> Matrix {
+fn latest_table(start: Matrix, events: [Event]) -> Matrix {
   claim result == table_after(start, events)
 
   for at, event in reverse events {

@@ -1,5 +1,8 @@
 // What the server saves, and the rules that it follows. Rows are held in memory, and each change is
 // synced to a log on disk before the reply is sent.
+part validity
+part proofs/state
+
 import server/members
 import server/private_rows { Private, Reader }
 import server/saved_state
@@ -169,6 +172,15 @@ pub State is saved_state.Stored {
     kept_next = tx.keeps_rule("an event is added only with the step that it records", is_next)
     proved require kept_next
   }
+
+  // Every mutation is proved to keep the state valid. So the rows only have to be tested when a new
+  // build starts, which is given an empty `before`.
+  fn invariants(before: State, after: State, edit checks: saved_state.Checks) {
+    is_sound = before.problems.size() > 0 or after.has_valid_rows()
+    checks.guard_rule("each attempt is what its record adds up to", is_sound)
+    proof sound_changes_stay_valid(before, after)
+    proved require if before.is_valid() and checks.have_passed() { after.is_valid() }
+  }
 }
 
 // Whether the attempt begins now at a published problem's table, or else moves on by the next event
@@ -223,4 +235,18 @@ pub spec fn is_step(
     and record.could_happen(problem.exercise.matrix, earlier, previous.matrix, event.action)
     and not attempt.is_repeat(earlier, event.action)
     and after.saved_attempt(problem_id, student_id) == previous.after(event)
+}
+
+pub spec fn State.adds_just_one_event(
+  self,
+  before: State,
+  problem_id: Str,
+  student_id: Str,
+  number: Int,
+) -> Bool {
+  before.events.row((problem_id, student_id, number)) is none
+    and @events.differs_only_at(before.events, (problem_id, student_id, number))
+    and @attempts.differs_only_at(before.attempts, (problem_id, student_id))
+    and identical(@problems, before.problems)
+    and identical(@names, before.names)
 }

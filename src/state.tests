@@ -23,7 +23,10 @@ fn force(edit db: State, action: Action, at: Moment = Moment.epoch()) {
   current = stored.read(private_rows.read_as("ann")) else panic("it's hers")
   event = Event { at, action }
   db.attempts.put(("started", "ann"), Private("ann", current.after(event)))
-  db.events.put(("started", "ann", current.event_count()), Private("ann", event))
+  db.events.put(
+    ("started", "ann", db.events.count_under(("started", "ann"))),
+    Private("ann", event),
+  )
 }
 
 // Ann has started one of the two problems, and swapped its rows.
@@ -206,4 +209,30 @@ test "an attempt can't begin at the answer, or change with nothing recorded" {
     :student,
     db => db.attempts.put(("started", "ann"), fresh_attempt("ann")),
   )
+}
+
+test "a build doesn't start on an attempt that disagrees with its record" {
+  expect State {}.has_valid_rows() and sample_state().has_valid_rows()
+  var db = sample_state()
+  var hers = db.attempt_of(private_rows.read_as("ann"), "started") else panic("she has started")
+  match each(0..6) {
+    0 => hers.matrix = matrix_of("1 0 1; 0 1 2")
+    1 => hers.tally.moves += 1
+    2 => hers.tally.slips += 1
+    3 => hers.tally.hints += 1
+    4 => hers.tally.undos += 1
+    else => hers.last_at += 1m
+  }
+
+  db.attempts.put(("started", "ann"), Private("ann", hers))
+  expect not db.has_valid_rows()
+}
+
+test "a build doesn't start on an event that belongs to no record" {
+  (student_id, owner, number) =
+    each(("bo", "bo", 0), ("ann", "bo", 1), ("ann", "ann", 2), ("ann", "ann", -1))
+  event = Event { at: Moment.epoch(), action: hint_for("3 5 13; 2 4 10") }
+  var db = sample_state()
+  db.events.put(("started", student_id, number), Private(owner, event))
+  expect not db.has_valid_rows()
 }

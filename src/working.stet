@@ -200,6 +200,7 @@ fn record_once(edit db: State, edit tx: Tx, user: User, id: Str, current: Attemp
   prove db.saved_event(id, tx.user_id, earlier.size) == added
   prove db.saved_attempt(id, tx.user_id) == current.after(added)
   prove state.is_step(before, db, id, tx.user_id, tx.now, earlier)
+  proof state.step_stays_valid(before, db, id, tx.user_id, tx.now, earlier)
 }
 
 // Whether the event was put at the end of her record and nothing else changed, unless it's a
@@ -212,11 +213,8 @@ spec fn is_recorded(before: State, after: State, id: Str, student_id: Str, event
       } else {
         state.is_step(before, after, id, student_id, event.at, earlier)
           and after.saved_event(id, student_id, earlier.size) == event
-          and before.events.row((id, student_id, earlier.size)) is none
-          and after.attempts.differs_only_at(before.attempts, (id, student_id))
-          and after.events.differs_only_at(before.events, (id, student_id, earlier.size))
-          and identical(after.problems, before.problems)
-          and identical(after.names, before.names)
+          and after.adds_just_one_event(before, id, student_id, earlier.size)
+          and if before.is_valid() { after.is_valid() }
       }
   }
 }

@@ -3,6 +3,7 @@ import calls { Seen }
 import server/backend { Tx, User }
 import server/private_rows { Private }
 import ./access
+import ./algebra/hints
 import ./attempt { Attempt }
 import ./authoring { Wording }
 import ./state { State }
@@ -14,6 +15,10 @@ pub table Status | label: Str {
 }
 
 pub fn Status.of(attempt: Attempt?) -> Status {
+  claim (result is :not_started) == (attempt is none)
+  claim (result is :finished)
+    == (attempt is some(it) and hints.is_simplified_before(it.matrix, it.matrix.width()))
+
   started = attempt else return :not_started
   if started.is_finished() { :finished } else { :working }
 }

@@ -6,6 +6,7 @@ import ./access
 import ./account
 import ./algebra/hints
 import ./algebra/solution { Solution }
+import ./attempt { Event }
 import ./coaching { ShownStep }
 import ./problems { Status }
 import ./roles
@@ -70,26 +71,56 @@ export query report(lecturer: Staff, id: Text) -> Report {
   }
 }
 
-// Lists every current student, and anyone else who made an attempt while they were one.
 fn class_list(
   db: State,
   lecturer: Staff,
   everyone: [Member],
   problem_id: Str,
 ) -> List<StudentLine> {
-  everyone.filter_map(member => {
-    found = access.attempt_by(db, lecturer, problem_id, member.id)
-    is_enrolled = roles.with_rank(member.role) is :student and not member.disabled
-    if found is none and not is_enrolled { return none }
-    StudentLine {
-      id: member.id,
-      name: account.name_of(db, member.id),
-      email: member.name,
-      status: Status.of(found),
-      moves: found?.tally.moves,
-      slips: found?.tally.slips,
-      hints: found?.tally.hints,
-      last_at: found?.last_at,
+  everyone.filter_map(member => line_for(db, lecturer, member, problem_id))
+}
+
+// Every current student has one, and so does anyone else who made an attempt while they were one.
+fn line_for(db: State, lecturer: Staff, member: Member, problem_id: Str) -> StudentLine? {
+  claim if db.saved_attempt(problem_id, member.id) is none {
+    result is none or result?.status == :not_started
+  } else {
+    result is some(line)
+      and line.id == member.id
+      and if db.is_valid() { agrees_with_record(line, db, problem_id) }
+  }
+
+  prove if db.is_valid() { db.is_valid_at(problem_id, member.id) }
+  found = access.attempt_by(db, lecturer, problem_id, member.id)
+  is_enrolled = roles.with_rank(member.role) is :student and not member.disabled
+  if found is none and not is_enrolled { return none }
+  StudentLine {
+    id: member.id,
+    name: account.name_of(db, member.id),
+    email: member.name,
+    status: Status.of(found),
+    moves: found?.tally.moves,
+    slips: found?.tally.slips,
+    hints: found?.tally.hints,
+    last_at: found?.last_at,
+  }
+}
+
+// Whether the line has her record's counts, and says that she has finished just when its last table
+// is fully simplified.
+spec fn agrees_with_record(line: StudentLine, db: State, problem_id: Str) -> Bool {
+  db.problems.row(problem_id) is some(problem) and every events: List<Event> {
+    if db.has_record(problem_id, line.id, events) {
+      table = attempt.table_after(problem.exercise.matrix, events)
+      line.moves == events.count(it => it.action is :moved(_, _))
+        and line.slips == events.count(it => it.action is :slipped(_, _))
+        and line.hints == events.count(it => it.action is :hinted(_))
+        and line.status
+          == if hints.is_simplified_before(table, table.width()) {
+            Status.finished
+          } else {
+            Status.working
+          }
     }
-  })
+  }
 }

@@ -30,6 +30,16 @@ pub data Progress {
 }
 
 export query sheet(user: User, db: State, id: Text) -> Worksheet {
+  // Her screen has the table and the counts that her record gives.
+  claim if succeeds and db.is_valid() and result.progress is some(progress) {
+    db.problems.row(id) is some(problem)
+      and db.saved_attempt(id, user.id) is some(saved)
+      and saved.is_sum_of(problem.exercise.matrix, access.own_events(db, user, id))
+      and saved.matrix.is_spelled_by(progress.rows)
+      and saved.tally == progress.tally
+  }
+
+  prove if db.is_valid() { db.is_valid_at(id, user.id) }
   assignment = access.assignment(db, user, id)
   Worksheet {
     wording: Wording(assignment.problem.exercise),

@@ -28,7 +28,9 @@ pub data Assignment { id: Text, problem: Problem, attempt: Attempt? }
 
 // Oldest first.
 pub fn assignments(db: State, user: User) -> List<Assignment> {
-  db.problems.all().keys().filter_map(id => find_assignment(db, user, id))
+  // In two steps, so that the proof in privacy.stet can compare them one problem at a time.
+  found = db.problems.all().keys().map(id => find_assignment(db, user, id))
+  found.filter_map(it => copy it)
 }
 
 // She can't tell a hidden problem from one that doesn't exist.

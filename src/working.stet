@@ -125,7 +125,7 @@ export mutation submit(
   coaching.explain_slip(current.matrix, made, table)
 }
 
-fn judge_typed(matrix: Matrix, move: NamedMove, rows: Grid) -> Action {
+pub fn judge_typed(matrix: Matrix, move: NamedMove, rows: Grid) -> Action {
   // The hinted move comes back as the text that she was shown. It's still never refused, with any
   // table of the right size that can be read.
   claim if hints.next_hint(matrix) is some(hint)
@@ -215,7 +215,13 @@ fn record_once(edit db: State, edit tx: Tx, user: User, id: Str, current: Attemp
 
 // Whether the event was put at the end of her record and nothing else changed, unless it's a
 // repeat.
-spec fn is_recorded(before: State, after: State, id: Str, student_id: Str, event: Event) -> Bool {
+pub spec fn is_recorded(
+  before: State,
+  after: State,
+  id: Str,
+  student_id: Str,
+  event: Event,
+) -> Bool {
   any earlier: List<Event> {
     before.has_record(id, student_id, earlier)
       and if attempt.is_repeat(earlier, event.action) {

@@ -1,0 +1,169 @@
+// Proves that nothing a student is sent depends on another's attempt, or on whether there is one.
+// Nothing calls this code. Each function makes one of her calls in two worlds, where everyone
+// else's attempts and records may differ in any way, and finds that she can't tell them apart.
+//
+// Add a function here for each new export that a student may call and that reads the State.
+import calls { Seen }
+import server/backend { Tx, User }
+import ../share/equations { Grid }
+import ../share/notation { NamedMove }
+import ./access
+import ./account
+import ./attempt { Event }
+import ./authoring { Wording }
+import ./problems
+import ./state { State }
+import ./working { is_recorded }
+
+// The two worlds have the same problems and names, and she has done the same in each.
+spec fn are_alike_for(user: User, a: State, b: State) -> Bool {
+  identical(a.problems, b.problems) and identical(a.names, b.names) and every problem_id: Text {
+    identical(a.attempts.row((problem_id, user.id)), b.attempts.row((problem_id, user.id)))
+      and every number: Int {
+        identical(
+          a.events.row((problem_id, user.id, number)),
+          b.events.row((problem_id, user.id, number)),
+        )
+      }
+  }
+}
+
+// A refusal could give something away too.
+type Outcome<T, E> = replied(T) | refused(E)
+
+fn outcome<T, E>(call: fn() -> T fails E) -> Outcome<T, E> {
+  :replied(call() catch refusal { return :refused(refusal) })
+}
+
+pub fn my_name(user: User, a: State, b: State) -> ProofOnly<Bool> fails nothing {
+  proved require are_alike_for(user, a, b)
+  claim result
+
+  first = outcome(() => account.my_name(user, a))
+  second = outcome(() => account.my_name(user, b))
+  proof_only(identical(first, second))
+}
+
+pub fn list(user: User, a: State, b: State) -> ProofOnly<Bool> fails nothing {
+  proved require are_alike_for(user, a, b)
+  claim result
+
+  first = outcome(() => problems.list(user, a))
+  second = outcome(() => problems.list(user, b))
+  proof_only(identical(first, second))
+}
+
+pub fn sheet(user: User, a: State, b: State, id: Text) -> ProofOnly<Bool> fails nothing {
+  proved require are_alike_for(user, a, b)
+  claim result
+
+  first = outcome(() => working.sheet(user, a, id))
+  second = outcome(() => working.sheet(user, b, id))
+  proof_only(identical(first, second))
+}
+
+// ## Writes
+// The worlds are still alike afterward, so no later call can tell them apart either.
+
+pub fn start(
+  user: User,
+  edit a: State,
+  edit b: State,
+  edit tx: Tx,
+  id: Text,
+  seen: Seen<Wording>,
+) -> ProofOnly<Bool> fails nothing {
+  proved require are_alike_for(user, a, b), user.id == tx.user_id
+  claim result
+
+  first = outcome(() => problems.start(user, edit a, edit tx, id, seen))
+  second = outcome(() => problems.start(user, edit b, edit tx, id, seen))
+  proof_only(identical(first, second) and are_alike_for(user, a, b))
+}
+
+pub fn submit(
+  user: User,
+  edit a: State,
+  edit b: State,
+  edit tx: Tx,
+  id: Text,
+  turn: Seen<Int>,
+  move: NamedMove,
+  rows: Grid,
+) -> ProofOnly<Bool> fails nothing {
+  proved require are_alike_for(user, a, b), user.id == tx.user_id
+  claim result
+
+  first = outcome(() => working.submit(user, edit a, edit tx, id, turn, move, rows))
+  second = outcome(() => working.submit(user, edit b, edit tx, id, turn, move, rows))
+  prove identical(first, second)
+  prove are_alike_for(user, a, b) by {
+    recording_keeps_them_alike(user, old a, old b, a, b, id)
+    if first is :replied(_) {
+      spec table = access.open_attempt(old a, user, id).matrix
+      prove access.open_attempt(old b, user, id).matrix == table
+      spec event = Event { at: tx.now, action: working.judge_typed(table, move, rows) }
+      prove is_recorded(old a, a, id, user.id, event) and is_recorded(old b, b, id, user.id, event)
+    }
+  }
+
+  proof_only(identical(first, second) and are_alike_for(user, a, b))
+}
+
+pub fn ask_for_hint(
+  user: User,
+  edit a: State,
+  edit b: State,
+  edit tx: Tx,
+  id: Text,
+  turn: Seen<Int>,
+) -> ProofOnly<Bool> fails nothing {
+  proved require are_alike_for(user, a, b), user.id == tx.user_id
+  claim result
+
+  first = outcome(() => working.ask_for_hint(user, edit a, edit tx, id, turn))
+  second = outcome(() => working.ask_for_hint(user, edit b, edit tx, id, turn))
+  proof recording_keeps_them_alike(user, old a, old b, a, b, id)
+  proof_only(identical(first, second) and are_alike_for(user, a, b))
+}
+
+pub fn undo(
+  user: User,
+  edit a: State,
+  edit b: State,
+  edit tx: Tx,
+  id: Text,
+  turn: Seen<Int>,
+) -> ProofOnly<Bool> fails nothing {
+  proved require are_alike_for(user, a, b), user.id == tx.user_id
+  claim result
+
+  first = outcome(() => working.undo(user, edit a, edit tx, id, turn))
+  second = outcome(() => working.undo(user, edit b, edit tx, id, turn))
+  proof recording_keeps_them_alike(user, old a, old b, a, b, id)
+  proof_only(identical(first, second) and are_alike_for(user, a, b))
+}
+
+proof fn recording_keeps_them_alike(
+  user: User,
+  a: State,
+  b: State,
+  next_a: State,
+  next_b: State,
+  id: Text,
+) {
+  require are_alike_for(user, a, b)
+  claim every event: Event {
+    if is_recorded(a, next_a, id, user.id, event) and is_recorded(b, next_b, id, user.id, event) {
+      are_alike_for(user, next_a, next_b)
+    }
+  } by {
+    prove every first: List<Event> {
+      every second: List<Event> {
+        if a.has_record(id, user.id, first) and b.has_record(id, user.id, second) {
+          first == second
+        }
+      }
+    }
+  }
+}

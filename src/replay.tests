@@ -1,10 +1,13 @@
+import tasks
 import test_tabs { css }
-import server/scenarios { becomes_true, wait }
+import server/scenarios { becomes_true, kill, start, wait }
 import ./account { joined, signed_in }
+import ./algebra/matrix { cells }
 import ./authoring { published, shown_table }
 import ./main { play }
 import ./people { invited }
 import ./working { add, ann_on, scale, Solver, swap, warm_up }
+import ./results
 
 test "a replay has every move, slip, hint and undo, in order" with scenarios, test_tabs {
   play(() => {
@@ -85,5 +88,108 @@ test "only a lecturer can open a replay, and only while they are one" with scena
     expect signed_in("max").send(watching) fails e and e.kind is :forbidden
     tab = joined("bo").open_tab("/problems/{id}/attempts/{ann_id}")
     expect tab.is_visible("Go to the problems") and not tab.screen().contains("ann")
+  })
+}
+
+// ## Against a plain model
+
+type Press = double | slip | hint | undo | crash
+type Presses = List<(Bool, Press)> where it.size <= 14
+
+// A student who doubles the equation 2x = 3, and so never finishes. `tables` has the one that each
+// event left her on.
+data Model { size: Int = 1, kinds: List<Press> = [], tables: List<Int> = [1] }
+
+fn doubled(size: Int) -> Text { "{2 * size} {3 * size}" }
+
+fn Model.press(edit self, solver: Solver, press: Press) {
+  match press {
+    :double => solver.submit(scale(1, "2"), doubled(@size * 2))
+    :slip => solver.submit(scale(1, "2"), doubled(@size))
+    :hint => _ = solver.ask()
+    :undo if @size == 1 => {
+      expect solver.undo() fails e and e.message == "There's no step to undo."
+      return
+    }
+    :undo => solver.undo()
+    :crash => {
+      kill()
+      start([])
+      return
+    }
+  }
+
+  last_change = @kinds.find_last_where(it => it is :double | :undo)
+  if press is :slip | :hint and @kinds[last_change else 0..].has(press) { return }
+  if press is :double { @size *= 2 }
+  if press is :undo { @size /= 2 }
+  @kinds.push(press)
+  @tables.push(@size)
+}
+
+fn Model.expect_of(self, solver: Solver, student_id: Str) {
+  count = (@kinds.count(it => it is :double), @kinds.count(it => it is :slip))
+  tally = Tally {
+    moves: count.0,
+    slips: count.1,
+    hints: @kinds.count(it => it is :hint),
+    undos: @kinds.count(it => it is :undo),
+  }
+
+  progress = solver.progress()
+  expect progress.rows == cells(doubled(@size)) and progress.tally == tally
+  expect 1 << progress.steps.size == @size
+
+  lee = signed_in("admin")
+  replay = lee.send(Server.replay.one(solver.id, student_id))
+  expect replay.tally == tally and replay.frames[1..].map(kind_of) == @kinds
+  expect replay.frames[1..].map(it => it.before)
+    == @tables[..@kinds.size].map(it => cells(doubled(it)))
+  line = lee.send(Server.results.report(solver.id)).students.first_where(it => it.id == student_id)
+  expect line?.moves == tally.moves and line?.slips == tally.slips and line?.hints == tally.hints
+}
+
+fn kind_of(frame: Frame) -> Press {
+  match frame.happening {
+    :moved(_) => :double
+    :slipped(_, _) => :slip
+    :hinted(_) => :hint
+    :undid(_) => :undo
+    :started => panic("only the first frame is the start")
+  }
+}
+
+test "two students' worksheets, replays and counts agree with a plain model" (presses: Presses)
+    with scenarios {
+  set_time_limit(3m)
+  play(() => {
+    id = published(signed_in("admin"), "Warm-up", doubled(1))
+    students = [invited("ann"), invited("bo")].map(
+      ((client, student_id)) => (Solver(client, id), student_id)
+    )
+    var models = [Model {}, Model {}]
+    for (is_bo, press) in presses {
+      who = if is_bo { 1 } else { 0 }
+      models[who].press(students[who].0, press)
+    }
+
+    for who, (solver, student_id) in students { models[who].expect_of(solver, student_id) }
+  })
+}
+
+test "students who work at the same time each get their own record" with scenarios {
+  play(() => {
+    id = published(signed_in("admin"), "Warm-up", doubled(1))
+    students = [invited("ann"), invited("bo"), invited("cy")].map(
+      ((client, student_id)) => (Solver(client, id), student_id)
+    )
+    scripts: List<List<Press>> = [[:double, :undo], [:slip, :double], [:hint, :slip]]
+    models = simulate(only: [], () => tasks.map_index(3, who => {
+      var model = Model {}
+      for press in scripts[who] { model.press(students[who].0, press) }
+      model
+    }))
+
+    for who, (solver, student_id) in students { models[who].expect_of(solver, student_id) }
   })
 }

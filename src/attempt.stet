@@ -96,9 +96,7 @@ pub spec fn table_after(start: Matrix, events: [Event]) -> Matrix {
 fn latest_table(start: Matrix, events: [Event]) -> Matrix {
   claim result == table_after(start, events)
 
-  for at, event in reverse events {
-    invariant table_after(start, events[..at]) == table_after(start, events)
-
+  for event in reverse events {
     if event.action is :moved(_, matrix) | :undid(matrix) { return matrix }
   }
 
@@ -170,11 +168,7 @@ pub spec fn is_repeat(events: [Event], action: Action) -> Bool {
 pub fn repeats(events: [Event], action: Action) -> Bool {
   claim result == is_repeat(events, action)
 
-  for at, event in reverse events {
-    invariant every later in at..events.size {
-      events[later].action is :slipped(_, _) | :hinted(_) and events[later].action != action
-    }
-
+  for event in reverse events {
     if event.action is :moved(_, _) | :undid(_) { return false }
     if event.action == action { return true }
   }

@@ -48,7 +48,6 @@ export query one(lecturer: Staff, db: State, problem_id: Text, student_id: Text)
     else fail calls.not_found("That student hasn't started this problem.")
 
   events = access.events_by(db, lecturer, problem_id, student_id)
-  prove if db.is_valid() { db.is_valid_at(problem_id, student_id) }
   Replay {
     title: exercise.title,
     student: account.name_of(db, student_id),

@@ -38,7 +38,6 @@ pub fn table(cells: Grid) -> Matrix {
   var rows = List<List<Fraction>>()
   for row, texts in cells {
     invariant rows.size == row
-    invariant every above in 0..row { is_read_as(cells[above], rows[above]) }
     invariant every shown: Matrix {
       if spells_table(cells, shown) { rows == shown.rows[..row] }
     }
@@ -58,9 +57,6 @@ fn numbers(texts: [Text], row: Size) -> List<Fraction> {
   var found = List<Fraction>()
   for column, text in texts {
     invariant is_read_as(texts[..column], found)
-    invariant every shown: List<Fraction> {
-      if spells_row(texts, shown) { found == shown[..column] }
-    }
 
     found.push(
       Fraction.parse(text)

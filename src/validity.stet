@@ -68,10 +68,6 @@ fn State.has_valid_rows(self) -> Bool {
     }
   }
 
-  prove every problem_id: Text {
-    every student_id: Text { @is_valid_at(problem_id, student_id) }
-  }
-
   true
 }
 

@@ -39,7 +39,6 @@ export query sheet(user: User, db: State, id: Text) -> Worksheet {
       and saved.tally == progress.tally
   }
 
-  prove if db.is_valid() { db.is_valid_at(id, user.id) }
   assignment = access.assignment(db, user, id)
   Worksheet {
     wording: Wording(assignment.problem.exercise),

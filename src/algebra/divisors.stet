@@ -51,6 +51,7 @@ fn guess_steps(a: i128, b: i128) -> (Int, Int, Int, Int)? {
 
   var x = a, y = b, p = 1, q = 0, r = 0, s = 1
   while y > 1 << 64 {
+    // So the steps can be taken back in whole numbers.
     invariant (p * s - q * r).abs() == 1
     decreases y
 

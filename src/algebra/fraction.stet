@@ -186,7 +186,6 @@ pub fn Fraction.parse(text: Str) -> Fraction? {
     if text == shown.spelling() and shown.can_be_typed() { number == shown }
   } by {
     prove top.top() == shown.top() and top.bottom() == 1
-    prove bottom.top() == shown.bottom() and bottom.bottom() == 1
     prove inverse.top() * shown.bottom() == inverse.bottom()
     prove (number.top() * shown.bottom() - shown.top() * number.bottom()) * inverse.top() == 0
     number.has_one_form(shown)

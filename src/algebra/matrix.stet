@@ -49,8 +49,6 @@ pub fn Matrix.differences(self, other: Matrix) -> List<Cell> {
 
   var cells = List<Cell>()
   for row in 0..@height() {
-    invariant @lists_differences_before(other, row, 0, cells)
-
     for column in 0..@width() {
       invariant @lists_differences_before(other, row, column, cells)
 

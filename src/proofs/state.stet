@@ -38,12 +38,6 @@ proof fn untouched_attempt_stays_valid(
   require before.is_valid_at(problem_id, student_id),
     is_left_alone(before, after, problem_id, student_id)
   claim after.is_valid_at(problem_id, student_id)
-
-  prove every events: List<Event> {
-    if after.has_record(problem_id, student_id, events) {
-      before.has_record(problem_id, student_id, events)
-    }
-  }
 }
 
 proof fn sound_changes_stay_valid(before: State, after: State) {
@@ -80,8 +74,8 @@ pub proof fn step_stays_valid(
       if after.has_record(problem_id, student_id, events) { events == earlier + [event] }
     }
 
-    prove after.is_summed_up(problem_id, student_id)
-    prove changes_soundly(before, after)
+    // Her attempt is summed up afresh, and every other is left alone.
+    prove after.is_summed_up(problem_id, student_id) and changes_soundly(before, after)
     sound_changes_stay_valid(before, after)
   }
 }

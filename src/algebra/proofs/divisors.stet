@@ -16,9 +16,6 @@ spec fn cofactors(a: Int, b: Int) -> (Int, Int) {
 pub proof fn gcd_divides(a: Int, b: Int) {
   require a >= 0, b > 0
   claim a % gcd(a, b) == 0 and b % gcd(a, b) == 0
-
-  division_is_unique(a, gcd(a, b), cofactors(a, b).0, 0)
-  division_is_unique(b, gcd(a, b), cofactors(a, b).1, 0)
 }
 
 // The gcd is a sum of multiples of `a` and `b`.
@@ -30,11 +27,6 @@ spec fn bezout(a: Int, b: Int) -> (Int, Int) {
   if b == 0 { return (1, 0) }
   (u, v) = bezout(b, a % b)
   (v, u - a / b * v)
-}
-
-proof fn divisor_is_smaller(divisor: Int, times: Int, n: Int) {
-  require divisor >= 0, n > 0, n == times * divisor
-  claim 0 < divisor <= n
 }
 
 // If two numbers are sums of multiples of `a` and `b`, their gcd is a multiple of this one.
@@ -49,7 +41,6 @@ proof fn sums_have_larger_gcd(a: Int, b: Int, p: Int, q: Int, r: Int, s: Int) {
   spec (u, v) = bezout(c, d)
   spec times = u * (p * i + q * j) + v * (r * i + s * j)
   prove gcd(c, d) == times * gcd(a, b)
-  if gcd(c, d) > 0 { divisor_is_smaller(gcd(a, b), times, gcd(c, d)) }
 }
 
 spec fn sign(n: Int) -> Int {
@@ -74,8 +65,9 @@ pub proof fn dividing_by_gcd_leaves_none(a: Int, b: Int, i: Int, j: Int) {
   claim gcd(i, j) == 1
 
   spec (u, v) = bezout(a, b)
-  prove (u * i + v * j - 1) * gcd(a, b) == 0
   prove u * i + v * j == 1
+
+  // 1 is a sum of their multiples, so nothing larger divides both.
   sums_have_larger_gcd(i, j, u, v, 0, 0)
 }
 
@@ -86,5 +78,4 @@ pub proof fn lowest_terms_are_lowest(a: Int, b: Int, c: Int, d: Int) {
 
   spec (u, v) = bezout(a, b)
   prove d == (u * c + v * d) * b
-  divisor_is_smaller(b, u * c + v * d, d)
 }

@@ -45,7 +45,6 @@ proof fn contradiction_has_no_solution(matrix: Matrix, row: Int) {
   prove every values: List<Ratio> { not solves(values, matrix) } by {
     if values.size == matrix.width() - 1 {
       systems.blank_left_side(values, matrix.rows[row], values.size)
-      prove not systems.satisfies(values, matrix.rows[row])
     }
   }
 }
@@ -63,20 +62,13 @@ proof fn terms_cancel(values: [Ratio], row: [Fraction], column: Int, formula: Fo
 
   if terms > 0 {
     spec last = terms - 1
-    spec (a, b) = (left_side(values, row, last), left_side(values, formula.coefficients, last))
     spec x = systems.product(ratio(row[last]), values[last])
     spec y = systems.product(ratio(formula.coefficients[last]), values[last])
     terms_cancel(values, row, column, formula, last)
-    systems.regrouping(a, x, b, y)
-    prove total == sum(sum(a, b), sum(x, y))
     if last == column {
-      prove are_equal(values[column], x)
       systems.adding_nothing(values[column], x, y)
-      systems.adding_nothing(values[column], sum(x, y), sum(a, b))
-      prove sum(sum(a, b), sum(x, y)) == sum(sum(x, y), sum(a, b))
     } else {
       prove sum(x, y).top == 0
-      if last > column { systems.adding_nothing(values[column], sum(a, b), sum(x, y)) }
     }
   }
 }
@@ -90,13 +82,6 @@ proof fn row_says_its_formula(values: [Ratio], row: [Fraction], column: Int, for
     (left_side(values, row, values.size), left_side(values, formula.coefficients, values.size))
   terms_cancel(values, row, column, formula, values.size)
   systems.adding_to_both_sides(left, ratio(formula.constant), moved)
-  if are_equal(values[column], formula.at(values)) {
-    systems.transitive(sum(left, moved), values[column], formula.at(values))
-  }
-
-  if systems.satisfies(values, row) {
-    systems.transitive(values[column], sum(left, moved), formula.at(values))
-  }
 }
 
 spec fn are_read_from(formulas: [Formula?], matrix: Matrix) -> Bool {
@@ -113,14 +98,6 @@ proof fn led_row_has_formula(matrix: Matrix, formulas: [Formula?], row: Int, col
   claim formulas[column] is some(formula) and is_moved_over(matrix.rows[row], column, formula)
   claim matrix.rows[row][column].top() == matrix.rows[row][column].bottom()
   claim every other in 0..matrix.height() { other == row or matrix.rows[other][column].top() == 0 }
-
-  prove is_formula_for(matrix, column, formulas[column])
-  prove every other in 0..matrix.height() { other == row or matrix.rows[other][column].top() == 0 }
-}
-
-proof fn formulas_use_free_unknowns(matrix: Matrix, formulas: [Formula?]) {
-  require are_read_from(formulas, matrix)
-  claim use_only_free_unknowns(formulas)
 }
 
 proof fn fitting_values_satisfy_row(
@@ -134,7 +111,6 @@ proof fn fitting_values_satisfy_row(
   claim systems.satisfies(values, matrix.rows[row])
 
   if matrix.rows[row].find_where(number => number.top() != 0) is some(column) {
-    prove is_led_by(matrix, row, column)
     led_row_has_formula(matrix, formulas, row, column)
     if formulas[column] is some(formula) {
       row_says_its_formula(values, matrix.rows[row], column, formula)
@@ -163,7 +139,6 @@ proof fn formulas_describe_solutions(matrix: Matrix, formulas: [Formula?]) {
   require are_read_from(formulas, matrix)
   claim describe_solutions(formulas, matrix)
 
-  formulas_use_free_unknowns(matrix, formulas)
   prove every values: List<Ratio> {
     if solves(values, matrix) { fit(values, formulas) }
   } by {
@@ -210,10 +185,7 @@ proof fn same_free_values(formula: Formula, a: [Ratio], b: [Ratio]) {
   require every i in 0..a.size { formula.coefficients[i].top() == 0 or a[i] == b[i] }
   claim are_equal(formula.at(a), formula.at(b))
 
-  spec (left, right) =
-    (left_side(a, formula.coefficients, a.size), left_side(b, formula.coefficients, a.size))
   systems.left_sides_agree(a, b, formula.coefficients, a.size)
-  systems.equal_sums(ratio(formula.constant), ratio(formula.constant), left, right)
 }
 
 proof fn no_other_solution(formulas: [Formula?], a: [Ratio], b: [Ratio], i: Int) {
@@ -221,11 +193,7 @@ proof fn no_other_solution(formulas: [Formula?], a: [Ratio], b: [Ratio], i: Int)
   require fit(a, formulas), fit(b, formulas), 0 <= i < a.size
   claim are_equal(a[i], b[i])
 
-  if formulas[i] is some(formula) {
-    same_free_values(formula, a, b)
-    systems.transitive(a[i], formula.at(a), formula.at(b))
-    systems.transitive(a[i], formula.at(b), b[i])
-  }
+  if formulas[i] is some(formula) { same_free_values(formula, a, b) }
 }
 
 proof fn counting_solutions(system: Matrix, formulas: [Formula?]) {
@@ -239,13 +207,12 @@ proof fn counting_solutions(system: Matrix, formulas: [Formula?]) {
   if formulas.find_where(found => found is none) is some(free) {
     prove every value: Ratio { can_take(system, free, value) } by {
       solution_with_fits(formulas, value)
-      prove solves(solution_with(formulas, value), system)
-      prove solution_with(formulas, value)[free] == value
     }
   } else {
     spec only = solution_with(formulas, Ratio { top: 0, bottom: 1 })
+
+    // It's a solution, and any other is the same.
     solution_with_fits(formulas, Ratio { top: 0, bottom: 1 })
-    prove solves(only, system)
     prove every values: List<Ratio> {
       if solves(values, system) {
         every i in 0..values.size { are_equal(values[i], only[i]) }

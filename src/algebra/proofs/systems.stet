@@ -19,8 +19,6 @@ proof fn mix_of_products(c: Ratio, j: Ratio, a: Ratio, k: Ratio, b: Ratio, x: Ra
   spec (ja, kb) = (product(j, a), product(k, b))
   equal_products(c, sum(ja, kb), x)
   distributing(ja, kb, x)
-  transitive(product(c, x), product(sum(ja, kb), x), sum(product(ja, x), product(kb, x)))
-  prove product(ja, x) == product(j, product(a, x)) and product(kb, x) == product(k, product(b, x))
 }
 
 proof fn mix_of_sums(
@@ -42,7 +40,6 @@ proof fn mix_of_sums(
   regrouping(ja, kb, jx, ky)
   distributing(a, x, j)
   distributing(b, y, k)
-  equal_sums(sum(ja, jx), product(j, sum(a, x)), sum(kb, ky), product(k, sum(b, y)))
   transitive(sum(c, z), regrouped, sum(product(j, sum(a, x)), product(k, sum(b, y))))
 }
 
@@ -93,7 +90,6 @@ proof fn zero_mix(c: Ratio, j: Ratio, a: Ratio, k: Ratio, b: Ratio) {
   claim (c.top == 0) == (a.top == 0)
 
   spec (ja, kb) = (product(j, a), product(k, b))
-  prove kb.top == 0
   prove (sum(ja, kb).top == 0) == (ja.top == 0)
 }
 
@@ -112,6 +108,8 @@ proof fn mixed_row_is_as_true(
   spec (p, q, r) = (left_side(values, c, n), left_side(values, a, n), left_side(values, b, n))
   spec (x, y, z) = (ratio(c[n]), ratio(a[n]), ratio(b[n]))
   left_sides_mix(values, c, j, a, k, b, n)
+
+  // The right sides mix in the same way, and so the gaps do.
   mix_of_products(x, j, y, k, z, minus)
   mix_of_sums(j, k, p, q, r, product(x, minus), product(y, minus), product(z, minus))
   if k.top == 0 or are_equal(r, z) { zero_mix(gap(p, x), j, gap(q, y), k, gap(r, z)) }
@@ -196,8 +194,6 @@ pub proof fn left_sides_agree(a: [Ratio], b: [Ratio], equation: [Fraction], term
 pub proof fn transitive(a: Ratio, b: Ratio, c: Ratio) {
   require are_equal(a, b), are_equal(b, c)
   claim are_equal(a, c)
-
-  prove (a.top * c.bottom - c.top * a.bottom) * b.bottom == 0
 }
 
 proof fn equal_products(a: Ratio, b: Ratio, x: Ratio) {
@@ -226,8 +222,4 @@ pub proof fn regrouping(a: Ratio, b: Ratio, c: Ratio, d: Ratio) {
 
 pub proof fn adding_to_both_sides(a: Ratio, b: Ratio, x: Ratio) {
   claim are_equal(sum(a, x), sum(b, x)) == are_equal(a, b)
-
-  spec gap = a.top * b.bottom - b.top * a.bottom
-  prove sum(a, x).top * sum(b, x).bottom - sum(b, x).top * sum(a, x).bottom
-    == gap * (x.bottom * x.bottom)
 }

@@ -44,18 +44,23 @@ pub spec fn State.is_summed_up(self, problem_id: Str, student_id: Str) -> Bool {
 }
 
 fn State.has_valid_rows(self) -> Bool {
-  claim if result { @is_valid() }
+  claim result == @is_valid()
 
   attempt_keys = @attempts.all().keys()
   for done, (problem_id, student_id) in attempt_keys {
     invariant every key in attempt_keys[..done] { @is_summed_up(key.0, key.1) }
 
+    prove if @is_valid() { @is_valid_at(problem_id, student_id) }
     if not @agrees_with_record(private_rows.read_as(student_id), problem_id) { return false }
   }
 
   event_keys = @events.all().keys()
   for done, (problem_id, student_id, number) in event_keys {
     invariant every key in event_keys[..done] { @is_in_sequence(key.0, key.1, key.2) }
+
+    prove if @is_valid() {
+      @is_valid_at(problem_id, student_id) and @is_in_sequence(problem_id, student_id, number)
+    }
 
     is_next = if number > 0 {
       @events.has((problem_id, student_id, number - 1))

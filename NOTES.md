@@ -18,12 +18,15 @@ The mathematics:
 - Arithmetic is exact. 2/4, 1/2 and 0.5 are the same number, and 0.333 isn't 1/3.
 - A table is accepted only if every cell is right. Otherwise every wrong cell is pointed to, and no right one is.
 - Following the hints from any accepted step reaches the fully simplified table.
-- An attempt is finished exactly when its table is fully simplified.
+- No move changes a system's solutions, and the answer that's shown is the system's own.
+- An attempt is finished exactly when its table is fully simplified, and then nothing more is added to it.
 
 The record:
 - No student can see another's attempt, or tell whether there is one.
 - Once someone has started a problem, nobody can change its title, its instructions or its numbers, or delete it.
 - Every accepted move, slip, hint and undo is recorded, in order, and the record is never changed or removed.
+- Nothing is recorded that didn't happen. Her table, her counts and the replay are what the record adds up to.
+- An undo goes back to the table that she was on when she made her last step that still stands.
 
 ## Other rules
 - A problem has 1 to 5 equations in 1 to 5 unknowns, with numerators and denominators of up to 6 digits. One that's already fully simplified is refused.

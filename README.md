@@ -22,7 +22,7 @@ The record:
 - **No student can see another's attempt, or tell whether there is one,** from her name, her list, her worksheet, or starting, submitting, asking for a hint and undoing. Each gives the same reply or refusal whatever the others have done. It's proved for the same problems, so it leaves out what she might guess from a lecturer's edit, which shows that nobody had started. It trusts sign-in to say who she is, and it doesn't cover the time that a reply takes.
 - **No mutation can** change or delete a started problem, let a student change a problem, let a lecturer make an attempt, change or remove another's attempt, or rewrite a record.
 - **Only what truly happened is recorded.** An attempt begins at a published problem's table, and moves on by one event at a time until it's finished. A recorded move is right, a slip is a valid move with a wrong cell, and a hint is the one for her table. An undo goes back to the table that she was on when she made her last step that still stands. Each of these that's accepted is recorded, unless it's the same slip or hint again at that step.
-- **The replay and the counts agree with the record.** The replay has a frame for each event, in order, with the table that she was looking at. Her table, her counts and her line in the class list are what her events add up to.
+- **The replay and the counts agree with the record.** The replay has a frame for each event, in order, with the table that she was looking at. Her table, her counts and whether she has finished are what her events add up to, on her worksheet and in the class list.
 
 The store's rules are also checked on every save. That only a lecturer can set someone else's name is just checked there, and isn't proved. When a new build starts, it checks that each saved attempt adds up to its record and that each fraction is in lowest terms, but it doesn't judge old steps again. The compiler checks that only four functions can make the key to a saved attempt: one for its owner, one that takes a lecturer, and the store's rules and invariants.
 

@@ -135,6 +135,21 @@ test "a hint is known past the limit on digits, however she spells its multiplie
     and e.message.contains("300 digits")
 }
 
+test "a hinted swap is taken past the limit on digits, whichever row she names first"
+    with scenarios {
+  play(() => {
+    longest = "9".repeat(attempt.max_digits)
+    ann = ann_on("1 0 0 0; 0 0 1 2; 0 1 0 3")
+    ann.submit(scale(1, "1/{longest}"), "1/{longest} 0 0 0; 0 0 1 2; 0 1 0 3")
+    ann.submit(add("1", 2, to: 1), "1/{longest} 0 1 2; 0 0 1 2; 0 1 0 3")
+    top: Text = "1 0 {longest} 1{longest[1..]}8"
+    ann.submit(ann.ask().move, "{top}; 0 0 1 2; 0 1 0 3")
+    expect ann.ask().move == swap(2, 3)
+    ann.submit(swap(3, 2), "{top}; 0 1 0 3; 0 0 1 2")
+    expect ann.progress().tally == Tally { moves: 4, hints: 2 }
+  })
+}
+
 test "the same slip counts once, however she spells it" with scenarios {
   play(() => {
     ann = ann_on(warm_up)

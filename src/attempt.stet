@@ -214,6 +214,13 @@ pub fn judge(matrix: Matrix, move: Move, typed: Matrix) -> Action fails Refusal 
   // A student who follows a hint is never turned away.
   claim if hints.next_hint(matrix)?.move == move and typed.has_shape_of(matrix) { succeeds }
 
+  // Nor is one who gets to the hint's table by naming her move in another way.
+  claim if hints.next_hint(matrix) is some(hint)
+      and hint.move.leads(matrix, typed)
+      and move.leads(matrix, typed) {
+    succeeds
+  }
+
   if move.flaw(matrix) is some(flaw) { fail Refusal.invalid(flaw) }
   if not typed.has_shape_of(matrix) { fail Refusal.wrong_shape }
   right = move.applied_to(matrix)

@@ -1,6 +1,6 @@
 // One student's work on one problem, and how each thing that she submits is judged.
 import ./algebra/hints { Hint, Step }
-import ./algebra/matrix { Matrix }
+import ./algebra/matrix { Cell, Matrix }
 import ./algebra/moves { Flaw, Move }
 
 pub type Action =
@@ -189,7 +189,8 @@ pub fn judge(matrix: Matrix, move: Move, typed: Matrix) -> Action fails Refusal 
   claim succeeds
     == (move.is_valid_for(matrix)
       and typed.has_shape_of(matrix)
-      and (is_hinted(matrix, move) or not move.applied_to(matrix).has_number_over(max_digits)))
+      and (hints.lead_to(matrix, move.applied_to(matrix))
+        or not move.applied_to(matrix).has_number_over(max_digits)))
 
   // It's accepted exactly when every cell is right, and what's kept is then the right table.
   claim if succeeds {
@@ -225,8 +226,12 @@ pub fn judge(matrix: Matrix, move: Move, typed: Matrix) -> Action fails Refusal 
   if not typed.has_shape_of(matrix) { fail Refusal.wrong_shape }
   right = move.applied_to(matrix)
   proof move.leads_to_one_table(matrix, right, typed)
-  if right.has_number_over(max_digits) and not is_hinted(matrix, move) { fail Refusal.too_long }
-  if right.differences(typed).is_empty() { :moved(move, right) } else { :slipped(move, typed) }
-}
+  if right.has_number_over(max_digits) and not hints.lead_to(matrix, right) {
+    fail Refusal.too_long
+  }
 
-fn is_hinted(matrix: Matrix, move: Move) -> Bool { hints.next_hint(matrix)?.move == move }
+  wrong = right.differences(typed)
+  if wrong.is_empty() { return :moved(move, right) }
+  prove wrong.has(Cell { row: wrong[0].row, column: wrong[0].column })
+  :slipped(move, typed)
+}

@@ -53,6 +53,18 @@ pub fn next_hint(matrix: Matrix) -> Hint? {
   Hint { move: move_toward(matrix, pivot), pivot }
 }
 
+// Whether the hint for `before` gives `after`. A swap can be named in two ways, so this is how to
+// tell that she has followed a hint.
+pub fn lead_to(before: Matrix, after: Matrix) -> Bool {
+  claim result == (next_hint(before) is some(hint) and hint.move.leads(before, after))
+
+  hint = next_hint(before) else return false
+  if not after.has_shape_of(before) { return false }
+  right = hint.move.applied_to(before)
+  proof hint.move.leads_to_one_table(before, right, after)
+  right == after
+}
+
 pub data Step { move: Move, matrix: Matrix }
 
 // The steps that a student takes if she follows every hint. From any table at all they come to an

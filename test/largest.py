@@ -3,6 +3,9 @@
 
 A student makes wild moves until her numbers reach the limit, sends the longest table that can be
 typed, and then follows the hints to the end. Her work has to be there after a restart.
+
+Then she sends all the work that two other attempts will take. She still has to be able to finish
+them, and her lecturer to replay them.
 """
 import contextlib, json, os, random, re, subprocess, sys, tempfile, time, uuid
 import urllib.error, urllib.request
@@ -92,56 +95,99 @@ def applied(table, move):
     return rows
 
 
-def work_through(student, id, table):
-    def progress():
-        return student.call("working/sheet", id=id)["progress"]
+class Work:
+    """A student's attempt at a new problem, and the table that she should be on."""
 
-    def submit(move, typed):
-        return student.call("working/submit", id=id, turn=turn, move=move, rows=texts(typed))
+    def __init__(self, lecturer, student, table):
+        wording = dict(title="Largest", instructions="", rows=texts(table))
+        self.id = lecturer.call("authoring/add", wording=wording)
+        seen = lecturer.call("authoring/one", id=self.id)
+        lecturer.call("authoring/set_published", seen=seen, is_published=True)
+        student.call("problems/start", id=self.id, seen=wording)
+        self.student, self.table, self.turn = student, table, 0
 
-    turn = refusals = 0
+    def progress(self):
+        return self.student.call("working/sheet", id=self.id)["progress"]
+
+    def submit(self, move, rows):
+        return self.student.call("working/submit", id=self.id, turn=self.turn, move=move, rows=rows)
+
+    def take_step(self, move):
+        after = applied(self.table, move)
+        assert self.submit(move, texts(after)) is None
+        self.table, self.turn = after, self.turn + 1
+
+    def follow_hints(self):
+        while not self.progress().get("solution"):
+            self.student.call("working/ask_for_hint", id=self.id, turn=self.turn)
+            self.take_step(self.progress()["hint"]["move"])
+
+
+SWAP = dict(kind="swap", row=0, other=1)
+
+
+def make_wild_moves(work):
+    refusals = 0
     while refusals < 20:
         row, other = rng.sample(range(5), 2)
         move = dict(kind=rng.choice(["swap", "scale", "add", "add"]), row=row, other=other,
                     factor=str(any_fraction(12)))
-        after = applied(table, move)
         try:
-            assert submit(move, after) is None and longest(after) <= 300
-            table, turn = after, turn + 1
+            work.take_step(move)
+            assert longest(work.table) <= 300
         except Refused as refusal:
-            assert longest(after) > 300 and "over 300 digits" in str(refusal), refusal
+            assert longest(applied(work.table, move)) > 300, refusal
+            assert "over 300 digits" in str(refusal), refusal
             refusals += 1
 
-    huge = [[any_fraction(10_000) for _ in row] for row in table]
-    assert len(submit(dict(kind="swap", row=0, other=1), huge)["wrong"]) == 30
 
-    while not progress().get("solution"):
-        student.call("working/ask_for_hint", id=id, turn=turn)
-        move = progress()["hint"]["move"]
-        table = applied(table, move)
-        assert submit(move, table) is None
-        turn += 1
-    return table, turn
+def make_longest_slips(work, most):
+    """Stops early once they're no longer recorded."""
+    huge = texts([[any_fraction(10_000) for _ in row] for row in work.table])
+    for count in range(1, most + 1):
+        assert len(work.submit(SWAP, huge)["wrong"]) == 30
+        if work.progress()["tally"].get("slips") != count:
+            return
+        huge[0][0] = str(count)
+
+
+def make_short_slips(work, most):
+    """Each is a small request, whose frame in the replay has the long table that she's on."""
+    for count in range(1, most + 1):
+        assert len(work.submit(SWAP, [[str(count)] * 6] * 5)["wrong"]) == 30
+        if count % 50 == 0 and work.progress()["tally"].get("slips") != count:
+            return
+
+
+def check_finished(lecturer, work, start):
+    """Returns her line in the class list."""
+    answer = [row[5] for row in work.table]
+    assert all(sum(a * x for a, x in zip(row, answer)) == row[5] for row in start)
+    assert work.progress()["rows"] == texts(work.table)
+    [line] = lecturer.call("results/report", id=work.id)["students"]
+    assert (line["status"], line["moves"]) == ("finished", work.turn)
+    frames = lecturer.call("replay/one", problem_id=work.id, student_id=line["id"])["frames"]
+    assert len(frames) == 1 + work.turn + line["slips"] + line["hints"]
+    return line
 
 
 with tempfile.TemporaryDirectory() as folder:
     start = [[any_fraction(6) for _ in range(6)] for _ in range(5)]
-    wording = dict(title="Largest", instructions="", rows=texts(start))
     with server(folder):
         lee, ann = Person(), join(folder)
         lee.call("account/sign_in", email="lee@example.com", password=PASSWORD)
-        id = lee.call("authoring/add", wording=wording)
-        lee.call("authoring/set_published", seen=lee.call("authoring/one", id=id), is_published=True)
-        ann.call("problems/start", id=id, seen=wording)
-        end, moves = work_through(ann, id, start)
+        largest, long_slips, many_slips = (Work(lee, ann, start) for _ in range(3))
+        make_wild_moves(largest)
+        make_longest_slips(largest, most=1)
+        make_longest_slips(long_slips, most=200)
+        make_wild_moves(many_slips)
+        make_short_slips(many_slips, most=5_000)
+        for work in largest, long_slips, many_slips:
+            work.follow_hints()
 
-    answer = [row[5] for row in end]
-    assert all(sum(a * x for a, x in zip(row, answer)) == row[5] for row in start)
     with server(folder):
-        assert ann.call("working/sheet", id=id)["progress"]["rows"] == texts(end)
-        [line] = lee.call("results/report", id=id)["students"]
-        assert (line["status"], line["moves"], line["slips"]) == ("finished", moves, 1)
-        frames = lee.call("replay/one", problem_id=id, student_id=line["id"])["frames"]
-        assert len(frames) == 1 + moves + line["slips"] + line["hints"]
+        assert check_finished(lee, largest, start)["slips"] == 1
+        check_finished(lee, long_slips, start)
+        check_finished(lee, many_slips, start)
 
-    print(f"{moves} moves, and the slowest call took {max(ann.slowest, lee.slowest):.2f} s")
+    print(f"{largest.turn} moves, and the slowest call took {max(ann.slowest, lee.slowest):.2f} s")

@@ -2,8 +2,12 @@ import tasks
 import test_tabs { css }
 import server/scenarios { becomes_true, kill, start, wait }
 import ./account { joined, signed_in }
+import ./algebra/fraction { Fraction, number }
+import ./algebra/hints { AnyMove, AnyTable }
 import ./algebra/matrix { cells }
+import ./algebra/moves { Move }
 import ./authoring { published, shown_table }
+import ./capacity
 import ./main { play }
 import ./people { invited }
 import ./working { add, ann_on, scale, Solver, swap, warm_up }
@@ -89,6 +93,46 @@ test "only a lecturer can open a replay, and only while they are one" with scena
     tab = joined("bo").open_tab("/problems/{id}/attempts/{ann_id}")
     expect tab.is_visible("Go to the problems") and not tab.screen().contains("ann")
   })
+}
+
+// ## Its size
+
+type Length = Int where 1 <= it <= 2_000
+data AnyAction { kind: u8, move: AnyMove, factor_digits: Length, typed_digits: Length }
+
+fn AnyAction.on(self, start: Matrix, events: [Event], table: Matrix) -> Action? {
+  factor = number("7".repeat(@factor_digits))
+  move: Move = match try @move.on(table) {
+    :swap(row, other) => :swap(row, other)
+    :scale(row, _) => :scale(row, factor)
+    :add(row, _, source) => :add(row, factor, source)
+  }
+
+  wrong = number("-{"8".repeat(@typed_digits)}")
+  match @kind % 4 {
+    0 => Action.moved(move, move.applied_to(table))
+    1 => Action.slipped(move, Matrix { rows: table.rows.map(row => row.map(_ => copy wrong)) })
+    2 => Action.hinted(try hints.next_hint(table))
+    else => Action.undid(try attempt.table_before_last_step(start, events))
+  }
+}
+
+// So a full record's replay is well within a request's memory, wherever she put her long numbers.
+test "a replay is never much larger than what its record is charged for" (
+  table: AnyTable,
+  choices: [AnyAction; 5],
+) {
+  start = table.matrix()
+  var current = Attempt(start, Moment.epoch()), events = List<Event>()
+  for choice in choices {
+    action = choice.on(start, events, current.matrix) else continue
+    event = Event { at: Moment.epoch(), action }
+    current = current.after(event)
+    events.push(event)
+  }
+
+  frames = frames_of(start, Moment.epoch(), events)
+  expect "{frames}".size <= 4_000 * frames.size + 4 * capacity.bits_to_replay(start, events)
 }
 
 // ## Against a plain model

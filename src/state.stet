@@ -9,6 +9,7 @@ import server/saved_state
 import server/store
 import ./algebra/matrix { Matrix }
 import ./attempt { Attempt, Event }
+import ./capacity
 import ./record
 import ./roles { Role }
 
@@ -184,7 +185,7 @@ pub State is saved_state.Stored {
 }
 
 // Whether the attempt begins now at a published problem's table, or else moves on by the next event
-// in its record, which happens now and is true.
+// in its record, which happens now, is true and has room.
 fn follows_record(
   before: State,
   after: State,
@@ -210,6 +211,7 @@ fn follows_record(
   event = after.event_of(reader, problem_id, earlier.size) else return false
   event.at == now
     and record.may_follow(start, earlier, previous.matrix, event.action)
+    and capacity.has_room(start, earlier, previous.matrix, event.action)
     and current == previous.after(event)
 }
 
@@ -234,6 +236,7 @@ pub spec fn is_step(
     and event.at == now
     and record.could_happen(problem.exercise.matrix, earlier, previous.matrix, event.action)
     and not attempt.is_repeat(earlier, event.action)
+    and capacity.has_room(problem.exercise.matrix, earlier, previous.matrix, event.action)
     and after.saved_attempt(problem_id, student_id) == previous.after(event)
 }
 

@@ -137,6 +137,20 @@ test "the same hint or slip isn't recorded twice at a step" {
   expect is_allowed_from(before, "ann", :student, db => force(edit db, action))
 }
 
+test "a full record takes only a hint, or the move that it gives" {
+  table = matrix_of("3 5 13; 2 4 10")
+  var before = sample_state()
+  for _ in 1..capacity.max_events { force(edit before, :moved(:scale(0, number("1")), table)) }
+  (action, has_room) = each(
+    (hint_for("3 5 13; 2 4 10"), true),
+    (Action.moved(:scale(0, number("1/3")), matrix_of("1 5/3 13/3; 2 4 10")), true),
+    (Action.slipped(:scale(0, number("1/3")), table), false),
+    (Action.moved(:swap(0, 1), matrix_of("2 4 10; 3 5 13")), false),
+    (Action.undid(table), false),
+  )
+  expect is_allowed_from(before, "ann", :student, db => force(edit db, action)) == has_room
+}
+
 test "there's no undo once every step is undone" {
   back = Action.undid(matrix_of("2 4 10; 3 5 13"))
   var before = sample_state()

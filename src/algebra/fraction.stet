@@ -107,6 +107,11 @@ pub fn Fraction.digits(self) -> Int {
   max(@numerator.magnitude.decimal().size, @denominator.magnitude.decimal().size)
 }
 
+// The size of its numerator and denominator together. It's much quicker to find than `digits`.
+pub fn Fraction.bits(self) -> Int {
+  @numerator.magnitude.bit_length() + @denominator.magnitude.bit_length()
+}
+
 // ## Arithmetic
 
 pub fn Fraction.times(self, other: Fraction) -> Fraction {

@@ -3,7 +3,9 @@
 ## Open questions
 - **Is there one class, or several?** The brief speaks of one lecturer, so a server holds one class. Anyone who joins is a student in it, and all of its lecturers share its problems and see every attempt.
 - **Does "fully simplified" include the last column?** Here it does: it's the reduced row echelon form of the whole table. So a system with no solution ends with a row that says 0 = 1, with zeros above that 1.
-- **Can "every valid move" have a limit?** A server can't take numbers of any length. So a move of the student's own is refused if it would leave a number of over 300 digits in the table. A hinted move is never refused, so she can always finish.
+- **Can "every valid move" have a limit?** A server can't take numbers of any length. So a move of the student's own is refused if it would leave a number of over 300 digits in the table. While hints have left such a number there, that goes for every move but the hint's, even a swap. A hinted move is never refused, so she can always finish.
+- **Can an attempt be of any length?** Here it can't, or one student could make hers impossible to replay and then fill the server. Its record is full at 1,000 events, or once its replay has nearly 5 million digits. She can then only take hints and make their moves. Her slips are still marked, but they aren't recorded or counted. The alternative is a replay in pages, with the records on disk.
+- **Should anyone be able to join?** Here anyone with an email address can, and they then see the published problems. Starting one locks it for good, and each account can store about 2 MB on each problem. share/joining.stet turns that off.
 - **Is hiding a problem a change to it?** Here it isn't. A lecturer who finds a mistake in a started problem can hide it and publish a corrected copy. Those who have started it keep it, as it was.
 
 ## Rules that always hold
@@ -14,7 +16,7 @@ Who may do what:
 - An admin is a lecturer who can also give out roles.
 
 The mathematics:
-- Every valid move is accepted: swapping two rows, scaling a row by anything but 0, or adding any multiple of one row to another. It needn't be the hinted move, or a useful one.
+- Every valid move is accepted: swapping two rows, scaling a row by anything but 0, or adding any multiple of one row to another. It needn't be the hinted move, or a useful one. The only limits are those on digits and on the record, above.
 - Arithmetic is exact. 2/4, 1/2 and 0.5 are the same number, and 0.333 isn't 1/3.
 - A table is accepted only if every cell is right. Otherwise every wrong cell is pointed to, and no right one is.
 - Following the hints from any accepted step reaches the fully simplified table.
@@ -24,7 +26,8 @@ The mathematics:
 The record:
 - No student can see another's attempt, or tell whether there is one.
 - Once someone has started a problem, nobody can change its title, its instructions or its numbers, or delete it.
-- Every accepted move, slip, hint and undo is recorded, in order, and the record is never changed or removed.
+- Every accepted move, slip, hint and undo is recorded, in order, apart from slips once the record is full. The record is never changed or removed.
+- A full record takes only hints and their moves, so every attempt can still be finished and replayed.
 - Nothing is recorded that didn't happen. Her table, her counts and the replay are what the record adds up to.
 - An undo goes back to the table that she was on when she made her last step that still stands.
 

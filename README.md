@@ -13,7 +13,7 @@ Admins make others lecturers on the People screen, and can demote or disable eac
 
 The mathematics:
 - **Arithmetic is exact.** Each cell of a move's result is the number that the textbook's definition gives. Every fraction is in lowest terms.
-- **Every valid move is judged,** unless it isn't the hinted one and would leave a number of over 300 digits. The table is accepted exactly when every cell is right. Otherwise the reply marks each wrong cell once and no other, and so does the worksheet that she comes back to.
+- **Every valid move is judged,** unless it doesn't give the hint's table and would leave a number of over 300 digits. The table is accepted exactly when every cell is right, as long as her record has room. Otherwise the reply marks each wrong cell once and no other, and so does the worksheet that she comes back to.
 - **Hints always get there.** Every table that isn't in reduced row echelon form has a hint, which is a valid move. Following them, one hint to each step, comes to an end at that form. The hinted move isn't refused when it's sent back as she was shown it, with a readable table of the right size. That holds for a multiplier of under 10,000 digits, and that hints never need a longer number is only tested.
 - **No valid move changes a system's solutions,** among the fractions. A system is said to have no solution, one or infinitely many just when it has, and the formulas that are read off give exactly its solutions. Putting those into words is only tested.
 - **A number that the server writes is read back as itself,** if it has under 10,000 digits. Reading other spellings, such as 0.25 or 2/4, is only tested.
@@ -21,7 +21,8 @@ The mathematics:
 The record:
 - **No student can see another's attempt, or tell whether there is one,** from her name, her list, her worksheet, or starting, submitting, asking for a hint and undoing. Each gives the same reply or refusal whatever the others have done. It's proved for the same problems, so it leaves out what she might guess from a lecturer's edit, which shows that nobody had started. It trusts sign-in to say who she is, and it doesn't cover the time that a reply takes.
 - **No mutation can** change or delete a started problem, let a student change a problem, let a lecturer make an attempt, change or remove another's attempt, or rewrite a record.
-- **Only what truly happened is recorded.** An attempt begins at a published problem's table, and moves on by one event at a time until it's finished. A recorded move is right, a slip is a valid move with a wrong cell, and a hint is the one for her table. An undo goes back to the table that she was on when she made her last step that still stands. Each of these that's accepted is recorded, unless it's the same slip or hint again at that step.
+- **Only what truly happened is recorded.** An attempt begins at a published problem's table, and moves on by one event at a time until it's finished. A recorded move is right, a slip is a valid move with a wrong cell, and a hint is the one for her table. An undo goes back to the table that she was on when she made her last step that still stands. Each of these that's accepted is recorded, unless it's the same slip or hint again at that step, or a slip once the record is full.
+- **A full record takes only hints and their moves,** and never refuses those or keeps a slip from being marked. When it counts as full, and that it then fits in a request's memory, are only tested.
 - **The replay and the counts agree with the record.** The replay has a frame for each event, in order, with the table that she was looking at. Her table, her counts and whether she has finished are what her events add up to, on her worksheet and in the class list.
 
 The store's rules are also checked on every save. That only a lecturer can set someone else's name is just checked there, and isn't proved. When a new build starts, it checks that each saved attempt adds up to its record and that each fraction is in lowest terms, but it doesn't judge old steps again. The compiler checks that only four functions can make the key to a saved attempt: one for its owner, one that takes a lecturer, and the store's rules and invariants.
@@ -30,13 +31,13 @@ The rest is only tested, by `stet test --thorough --scripts`, which also needs P
 - That a student can't use a lecturer's routes, and that the routes for accounts, or any that's added later, tell her nothing of another's work.
 - That every way of simplifying a table ends at the same one, and that each screen gets the answer for the right table.
 - The steps that are listed as her working, who is on a class list, the totals for each problem, the limits on a new problem, the coach's wording and every screen.
-- Stale screens, races, lost replies, crashes and restarts. src/replay.tests compares the server with a plain model. test/largest.py takes the largest problem through the built server, and compares it with Python's fractions.
+- Stale screens, races, lost replies, crashes and restarts. src/replay.tests compares the server with a plain model. test/largest.py takes the largest problem through the built server, compares it with Python's fractions, and replays attempts that are full.
 
 ## Finding your way
 - src/algebra/ is the mathematics. Start with hints.stet. systems.stet says what a solution is.
 - src/attempt.stet judges a step, and src/coaching.stet puts that into words.
 - src/state.stet has what's saved and its rules, and src/access.stet says who may do what. After changing a saved type, run `stet accept`.
-- src/record.stet says what may be added to a record, and src/validity.stet what it means to agree with one. src/privacy.stet is the proof that students stay apart. Lemmas are in the proofs/ folders under src/.
+- src/record.stet says what may be added to a record, src/capacity.stet how much it may hold, and src/validity.stet what it means to agree with one. src/privacy.stet is the proof that students stay apart. Lemmas are in the proofs/ folders under src/.
 - The page calls src/problems.stet and working.stet for students, and authoring.stet, results.stet and replay.stet for lecturers.
 - site/ is the page, and share/ is the notation that both sides use.
 

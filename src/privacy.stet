@@ -94,6 +94,7 @@ pub fn submit(
   proved require are_alike_for(user, a, b), user.id == tx.user_id
   claim result
 
+  proof records_are_alike(user, a, b, id)
   first = outcome(() => working.submit(user, edit a, edit tx, id, turn, move, rows))
   second = outcome(() => working.submit(user, edit b, edit tx, id, turn, move, rows))
   prove identical(first, second)
@@ -138,10 +139,17 @@ pub fn undo(
   proved require are_alike_for(user, a, b), user.id == tx.user_id
   claim result
 
+  proof records_are_alike(user, a, b, id)
   first = outcome(() => working.undo(user, edit a, edit tx, id, turn))
   second = outcome(() => working.undo(user, edit b, edit tx, id, turn))
   proof recording_keeps_them_alike(user, old a, old b, a, b, id)
   proof_only(identical(first, second) and are_alike_for(user, a, b))
+}
+
+// So her record is as full in one world as in the other.
+proof fn records_are_alike(user: User, a: State, b: State, id: Text) {
+  require are_alike_for(user, a, b)
+  claim identical(access.own_events(a, user, id), access.own_events(b, user, id))
 }
 
 proof fn recording_keeps_them_alike(

@@ -10,6 +10,7 @@ import ./algebra/matrix { Matrix }
 import ./algebra/solution { Solution }
 import ./attempt { Action, Attempt, Event, Tally }
 import ./authoring { Wording }
+import ./capacity
 import ./coaching { ShownHint, ShownSlip, ShownStep }
 import ./record
 import ./state { State }
@@ -96,7 +97,8 @@ export mutation submit(
 ) -> ShownSlip? {
   // Nothing else turns her away.
   claim if attempt_at(old db, user, id, turn) returns open
-      and judge_typed(open.matrix, move, rows) succeeds {
+      and judge_typed(open.matrix, move, rows) returns judged
+      and (judged is :slipped(_, _) or has_room(old db, user, id, judged)) {
     succeeds
   }
 
@@ -188,7 +190,8 @@ fn attempt_at(db: State, user: User, id: Str, turn: Seen<Int>) -> Attempt {
   current
 }
 
-// The same hint or slip at the same step isn't held against her twice.
+// The same hint or slip at the same step isn't held against her twice. Once her record is full, a
+// slip is left out, so that its cells can still be marked.
 fn record_once(edit db: State, edit tx: Tx, user: User, id: Str, current: Attempt, action: Action) {
   require user.id == tx.user_id
   proved require db.saved_attempt(id, user.id) == current
@@ -198,10 +201,21 @@ fn record_once(edit db: State, edit tx: Tx, user: User, id: Str, current: Attemp
     }
   }
 
-  claim is_recorded(old db, db, id, user.id, Event { at: tx.now, action })
+  claim succeeds == (action is :slipped(_, _) or has_room(old db, user, id, action))
+  claim if succeeds {
+    is_recorded(old db, db, id, user.id, Event { at: tx.now, action })
+  } else {
+    identical(db, old db)
+  }
 
+  start = access.assignment(db, user, id).problem.exercise.matrix
   earlier = access.own_events(db, user, id)
   if attempt.repeats(earlier, action) { return }
+  if not capacity.has_room(start, earlier, current.matrix, action) {
+    if action is :slipped(_, _) { return }
+    fail calls.invalid("This attempt is too long to take more. Follow the hints to finish it.")
+  }
+
   event = Event { at: tx.now, action }
   spec (before, added) = (db, event)
   db.attempts.put((id, tx.user_id), Private(tx.user_id, current.after(event)))
@@ -212,8 +226,19 @@ fn record_once(edit db: State, edit tx: Tx, user: User, id: Str, current: Attemp
   proof state.step_stays_valid(before, db, id, tx.user_id, tx.now, earlier)
 }
 
+spec fn has_room(db: State, user: User, id: Str, action: Action) -> Bool {
+  db.problems.row(id) is some(problem)
+    and db.saved_attempt(id, user.id) is some(saved)
+    and capacity.has_room(
+      problem.exercise.matrix,
+      access.own_events(db, user, id),
+      saved.matrix,
+      action,
+    )
+}
+
 // Whether the event was put at the end of her record and nothing else changed, unless it's a
-// repeat.
+// repeat, or a slip once the record is full.
 pub spec fn is_recorded(
   before: State,
   after: State,
@@ -223,13 +248,16 @@ pub spec fn is_recorded(
 ) -> Bool {
   any earlier: List<Event> {
     before.has_record(id, student_id, earlier)
-      and if attempt.is_repeat(earlier, event.action) {
-        identical(after, before)
-      } else {
-        state.is_step(before, after, id, student_id, event.at, earlier)
-          and after.saved_event(id, student_id, earlier.size) == event
-          and after.adds_just_one_event(before, id, student_id, earlier.size)
-          and if before.is_valid() { after.is_valid() }
-      }
+      and before.problems.row(id) is some(problem)
+      and if attempt.is_repeat(earlier, event.action)
+          or (event.action is :slipped(_, _)
+            and capacity.is_full(problem.exercise.matrix, earlier)) {
+              identical(after, before)
+            } else {
+              state.is_step(before, after, id, student_id, event.at, earlier)
+                and after.saved_event(id, student_id, earlier.size) == event
+                and after.adds_just_one_event(before, id, student_id, earlier.size)
+                and if before.is_valid() { after.is_valid() }
+            }
   }
 }

@@ -290,6 +290,31 @@ test "a hint names a move, and leaves the arithmetic to her" with scenarios, tes
   })
 }
 
+test "once her record is full, slips are still marked and the hints still finish it"
+    with scenarios, test_tabs {
+  set_time_limit(2m)
+  play(() => {
+    ann = ann_on("2 0 0 0 0 4; 0 1 0 0 0 3; 0 0 1 0 0 0; 0 0 0 1 0 0; 0 0 0 0 1 0")
+    (rest, long) = ("0 0 1 0 0 0; 0 0 0 1 0 0; 0 0 0 0 1 0", "7".repeat(9_990))
+    ann.submit(scale(1, "2"), "4 0 0 0 0 8; 0 1 0 0 0 3; {rest}")
+    for count in 10..28 {
+      rows = List.filled(5, List.filled(6, Text("{long}{count}")))
+      _ = ann.client.send(Server.working.submit(ann.id, Seen.of(1), swap(1, 2), rows))
+    }
+
+    refusal = "This attempt is too long to take more. Follow the hints to finish it."
+    expect ann.undo() fails e and e.message == refusal
+    tab = ann.client.open_tab("/work/{ann.id}")
+    take_step(tab, scale(1, "2"), "8 0 0 0 0 16")
+    expect tab.is_visible(refusal)
+    tab.click("Give me a hint")
+    take_step(tab, scale(1, "0.25"), "1 0 0 0 0 3")
+    expect tab.texts(css(".slip li")) == ["In row 1, right side: Work out (1/4) × 8 again."]
+    take_step(tab, scale(1, "0.25"), "1 0 0 0 0 2")
+    expect tab.is_visible("You made 2 moves, with 17 slips and 1 hint.")
+  })
+}
+
 test "a refusal keeps what she typed, and a lost reply doesn't repeat a step"
     with scenarios, test_tabs {
   play(() => {

@@ -134,6 +134,16 @@ test "a lecturer writes a problem, checks its answer and publishes it" with scen
   })
 }
 
+test "a problem with no solution isn't said to have a row that it hasn't"
+    with scenarios, test_tabs {
+  play(() => {
+    lee = signed_in("admin")
+    tab = lee.open_tab("/problems/{published(lee, "Parallel", "1 1 2; 2 2 5")}")
+    expect shown_table(tab, "Starting table") == "1 1 2; 2 2 5"
+    expect tab.texts(css(".answer li")) == ["Once simplified, row 2 says 0 = 1"]
+  })
+}
+
 test "a lecturer makes a problem smaller, and then deletes it" with scenarios, test_tabs {
   play(() => {
     lee = signed_in("admin")

@@ -1,3 +1,4 @@
+import ./fraction { number }
 import ./hints { AnyTable }
 import ./matrix { matrix_of }
 
@@ -39,4 +40,43 @@ test "a system that's built round an answer gives it back" (table: AnyTable, ans
       expect line.ends_with(equations.typeset(" = {answer[column]}"))
     }
   }
+}
+
+// Reads the answer as a person would, beside the system as it was set.
+test "each line of the answer is true of the system" (table: AnyTable, chosen: [i8; 5]) {
+  system = table.matrix()
+  Solution { outcome, lines } = solve(system)
+  if outcome is :no_solution {
+    (lead, rest) = lines[0].lower_ascii().cut_text("row ")
+    (row, says) = (rest else panic("it names a row")).cut_text(" says ")
+    meant = if lead.contains("simplified") { hints.simplified(system) } else { copy system }
+    expect says == equations.equation(meant.texts()[(row.to_int() else panic("a row")) - 1])
+    return
+  }
+
+  values = List.filled_by(lines.size, column => {
+    (name, formula) = lines[column].cut_text(" = ")
+    expect name.starts_with(equations.column_name(column, system.width()))
+    formula.map(it => value_of(it, chosen)) else Fraction.whole(chosen[column])
+  })
+
+  for row in system.rows {
+    var total = Fraction.whole(0)
+    for column, value in values { total = total.plus_multiple(row[column], value) }
+    expect total == row.last()
+  }
+}
+
+// Works out a sum such as "3 − (1/2)y + z", for these values of the unknowns.
+fn value_of(formula: Str, values: [i8]) -> Fraction {
+  var total = Fraction.whole(0)
+  for term in formula.replace(" − ", " + −").split_text(" + ") {
+    unknown = "xyzwv".find(term[term.size - 1])
+    digits =
+      term[..term.size - (if unknown is none { 0 } else { 1 })].replace("(", "").replace(")", "")
+    factor = if digits is "" | "−" { number("{digits}1") } else { number(digits) }
+    total = total.plus_multiple(factor, Fraction.whole(unknown.map(it => Int(values[it])) else 1))
+  }
+
+  total
 }

@@ -22,7 +22,7 @@ test "a lecturer adds the examples once, hidden, and they have these answers"
       "x = 1, y = 2, z = 3",
       "x = 1, y = 3/2",
       "x = 1 + 7z, y = 1 − 3z, z is free",
-      "Row 3 says 0 = 1",
+      "Once simplified, row 3 says 0 = 1",
     ]
   })
 }

@@ -30,7 +30,9 @@ pub fn solve(system: Matrix) -> Solution {
   }
 
   match read_off(system) {
-    :contradiction(row) => Solution { outcome: :no_solution, lines: ["Row {row + 1} says 0 = 1"] }
+    :contradiction(row) => {
+      Solution { outcome: :no_solution, lines: ["Once simplified, row {row + 1} says 0 = 1"] }
+    }
     :formulas(formulas) => {
       proof counting_solutions(system, formulas)
       Solution {

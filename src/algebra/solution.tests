@@ -17,7 +17,7 @@ test "free unknowns, wherever they come" {
 
 test "no solution" {
   expect solve(matrix_of("1 1 2; 2 2 5"))
-    == Solution { outcome: :no_solution, lines: ["Row 2 says 0 = 1"] }
+    == Solution { outcome: :no_solution, lines: ["Once simplified, row 2 says 0 = 1"] }
 }
 
 // The right-hand sides are worked out from a chosen answer, in plain integers.

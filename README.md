@@ -13,17 +13,18 @@ Admins make others lecturers on the People screen, and can demote or disable eac
 
 The mathematics:
 - **Arithmetic is exact.** Each cell of a move's result is the number that the textbook's definition gives. Every fraction is in lowest terms.
-- **Every valid move is judged,** unless it doesn't give the hint's table and would leave a number of over 300 digits. The table is accepted exactly when every cell is right, as long as her record has room. Otherwise the reply marks each wrong cell once and no other, and so does the worksheet that she comes back to.
+- **Every valid move is judged,** unless it doesn't give the hint's table and would leave a number of over 300 digits. That holds from what she sends, if its numbers can be read. The table is accepted exactly when every cell is right, as long as her record has room. Otherwise the reply marks each wrong cell once and no other, and so does the worksheet that she comes back to.
 - **Hints always get there.** Every table that isn't in reduced row echelon form has a hint, which is a valid move. Following them, one hint to each step, comes to an end at that form. The hinted move isn't refused when it's sent back as she was shown it, with a readable table of the right size. That holds for a multiplier of under 10,000 digits, and that hints never need a longer number is only tested.
 - **No valid move changes a system's solutions,** among the fractions. A system is said to have no solution, one or infinitely many just when it has, and the formulas that are read off give exactly its solutions. Putting those into words is only tested.
 - **A number that the server writes is read back as itself,** if it has under 10,000 digits. Reading other spellings, such as 0.25 or 2/4, is only tested.
 
 The record:
 - **No student can see another's attempt, or tell whether there is one,** from her name, her list, her worksheet, or starting, submitting, asking for a hint and undoing. Each gives the same reply or refusal whatever the others have done. It's proved for the same problems, so it leaves out what she might guess from a lecturer's edit, which shows that nobody had started. It trusts sign-in to say who she is, and it doesn't cover the time that a reply takes.
+- **A student isn't kept from her work.** She can start any published problem as she has read it, and open any that she has started, even once it's hidden. Until she finishes, a screen that's up to date can submit, ask for a hint, and undo a step while her record has room.
 - **No mutation can** change or delete a started problem, let a student change a problem, let a lecturer make an attempt, change or remove another's attempt, or rewrite a record.
 - **Only what truly happened is recorded.** An attempt begins at a published problem's table, and moves on by one event at a time until it's finished. A recorded move is right, a slip is a valid move with a wrong cell, and a hint is the one for her table. An undo goes back to the table that she was on when she made her last step that still stands. Each of these that's accepted is recorded, unless it's the same slip or hint again at that step, or a slip once the record is full.
 - **A full record takes only hints and their moves,** and never refuses those or keeps a slip from being marked. When it counts as full, and that it then fits in a request's memory, are only tested.
-- **The replay and the counts agree with the record.** The replay has a frame for each event, in order, with the table that she was looking at. Her table, her counts and whether she has finished are what her events add up to, on her worksheet and in the class list.
+- **The replay and the counts agree with the record.** The replay has a frame for each event, in order, with the table that she was looking at. Her table, her counts and whether she has finished are what her events add up to, on her worksheet and in her line of the class list. Gathering those lines is only tested.
 
 The store's rules are also checked on every save. That only a lecturer can set someone else's name is just checked there, and isn't proved. When a new build starts, it checks that each saved attempt adds up to its record and that each fraction is in lowest terms, but it doesn't judge old steps again. The compiler checks that only four functions can make the key to a saved attempt: one for its owner, one that takes a lecturer, and the store's rules and invariants.
 

@@ -4,6 +4,7 @@ import calls
 import server/backend { Staff, User }
 import server/members { Member }
 import server/private_rows { Reader }
+import ./algebra/hints
 import ./attempt { Attempt, Event }
 import ./roles { Role }
 import ./state { database, Problem, State }
@@ -52,6 +53,14 @@ pub fn own_events(db: State, user: User, problem_id: Str) -> List<Event> {
 
 // An attempt that the user may add to.
 pub fn open_attempt(db: State, user: User, problem_id: Str) -> Attempt {
+  // A student is never kept from her own unfinished attempt, even at a problem that's now hidden.
+  claim succeeds
+    == (user.role < Role.lecturer.rank()
+      and db.problems.row(problem_id) is not none
+      and db.saved_attempt(problem_id, user.id) is some(saved)
+      and not hints.is_simplified_before(saved.matrix, saved.matrix.width()))
+  claim if succeeds { result == db.saved_attempt(problem_id, user.id) }
+
   check_is_student(user)
   attempt =
     assignment(db, user, problem_id).attempt else fail calls.invalid("Start the problem first.")

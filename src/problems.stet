@@ -6,6 +6,7 @@ import ./access
 import ./algebra/hints
 import ./attempt { Attempt }
 import ./authoring { Wording }
+import ./roles { Role }
 import ./state { State }
 
 pub table Status | label: Str {
@@ -35,6 +36,15 @@ export query list(user: User, db: State) -> List<ListedProblem> {
 
 // Starting locks the problem. Starting again, as from a second tab, changes nothing.
 export mutation start(user: User, edit db: State, edit tx: Tx, id: Text, seen: Seen<Wording>) {
+  // Any student can start a published problem that she has read.
+  claim if user.role < Role.lecturer.rank()
+      and user.id == tx.user_id
+      and (old db).problems.row(id) is some(problem)
+      and problem.is_published
+      and seen.value == Wording(problem.exercise) {
+    succeeds and db.saved_attempt(id, user.id) is not none
+  }
+
   access.check_is_student(user)
   assignment = access.assignment(db, user, id)
   if assignment.attempt is not none { return }

@@ -9,6 +9,14 @@ import ./algebra/moves { Move }
 const examples = "a number such as 3, -2/5 or 0.25"
 
 pub fn table(cells: Grid) -> Matrix {
+  // A table of up to five equations in five unknowns is refused only for a cell that isn't a
+  // number.
+  claim if 1 <= cells.size <= 5
+      and 2 <= cells[0].size <= 6
+      and (every texts in cells { texts.size == cells[0].size and are_numbers(texts) }) {
+    succeeds
+  }
+
   // Each cell is read by itself, and stays where she put it.
   claim if succeeds {
     result.height() == cells.size
@@ -49,6 +57,7 @@ pub fn table(cells: Grid) -> Matrix {
 }
 
 fn numbers(texts: [Text], row: Size) -> List<Fraction> {
+  claim succeeds == are_numbers(texts)
   claim if succeeds { is_read_as(texts, result) }
   claim every shown: List<Fraction> {
     if spells_row(texts, shown) { succeeds and result == shown }
@@ -65,6 +74,10 @@ fn numbers(texts: [Text], row: Size) -> List<Fraction> {
   }
 
   found
+}
+
+spec fn are_numbers(texts: [Text]) -> Bool {
+  every text in texts { Fraction.parse(text) is not none }
 }
 
 spec fn is_read_as(texts: [Text], row: [Fraction]) -> Bool {
@@ -107,6 +120,18 @@ pub spec fn is_named(move: Move, named: NamedMove) -> Bool {
 }
 
 pub fn move(named: NamedMove) -> Move {
+  // However she spells the multiplier, it's her kind of move, on the rows that she chose.
+  spec multiplier = Fraction.parse(named.factor)
+  claim succeeds == (named.kind is :swap or multiplier is not none)
+  claim if succeeds {
+    match result {
+      :swap(row, other) => named.kind is :swap and (row, other) == (named.row, named.other)
+      :scale(row, by) => named.kind is :scale and row == named.row and by == multiplier
+      :add(row, by, source) =>
+        named.kind is :add and (row, source) == (named.row, named.other) and by == multiplier
+    }
+  }
+
   // A move that's named as the server would write it, as a hint is, is read as that move.
   claim every shown: Move {
     if is_named(shown, named) and can_be_named(shown) { succeeds and result == shown }

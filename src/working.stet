@@ -31,6 +31,14 @@ pub data Progress {
 }
 
 export query sheet(user: User, db: State, id: Text) -> Worksheet {
+  // She can always come back to a problem that she has started, and finds her last slip and her
+  // hint as she left them.
+  claim if db.problems.row(id) is not none and db.saved_attempt(id, user.id) is some(saved) {
+    succeeds
+      and result.progress is some(progress)
+      and progress.recalls(saved.matrix, attempt.this_turn(access.own_events(db, user, id)))
+  }
+
   // Her screen has the table and the counts that her record gives.
   claim if succeeds and db.is_valid() and result.progress is some(progress) {
     db.problems.row(id) is some(problem)
@@ -50,20 +58,7 @@ export query sheet(user: User, db: State, id: Text) -> Worksheet {
 fn progress_of(current: Attempt, events: [Event]) -> Progress {
   claim current.matrix.is_spelled_by(result.rows) and result.tally == current.tally
   claim (result.solution is not none) == current.is_finished()
-
-  // When she comes back to a slip, just its wrong cells are marked again.
-  claim if attempt.this_turn(events).last_where(it => it is :slipped(_, _))
-      is some(:slipped(move, table)) {
-    result.slip is some(slip) and slip.shows(current.matrix, move, table)
-  } else {
-    result.slip is none
-  }
-
-  claim if attempt.this_turn(events).first_where(it => it is :hinted(_)) is some(:hinted(hint)) {
-    result.hint is some(shown) and typed.is_named(hint.move, shown.move)
-  } else {
-    result.hint is none
-  }
+  claim result.recalls(current.matrix, attempt.this_turn(events))
 
   var progress = Progress {
     turn: current.turn(),
@@ -83,6 +78,23 @@ fn progress_of(current: Attempt, events: [Event]) -> Progress {
   }
 
   progress
+}
+
+// Whether it marks just the wrong cells of the last slip among these, and has their hint.
+spec fn Progress.recalls(self, table: Matrix, actions: [Action]) -> Bool {
+  has_slip = if actions.last_where(it => it is :slipped(_, _)) is some(:slipped(move, wrong)) {
+    @slip is some(slip) and slip.shows(table, move, wrong)
+  } else {
+    @slip is none
+  }
+
+  has_hint = if actions.first_where(it => it is :hinted(_)) is some(:hinted(hint)) {
+    @hint is some(shown) and typed.is_named(hint.move, shown.move)
+  } else {
+    @hint is none
+  }
+
+  has_slip and has_hint
 }
 
 // Returns the slip, or none if the step was accepted. A slip isn't a refusal, since it's recorded.
@@ -127,6 +139,15 @@ export mutation submit(
 }
 
 pub fn judge_typed(matrix: Matrix, move: NamedMove, rows: Grid) -> Action {
+  // Any move that can be read is judged, and not just the hinted one.
+  claim if typed.move(move) returns made
+      and typed.table(rows) returns table
+      and made.is_valid_for(matrix)
+      and table.has_shape_of(matrix)
+      and not made.applied_to(matrix).has_number_over(300) {
+    succeeds
+  }
+
   // The hinted move comes back as the text that she was shown. It's still never refused, with any
   // table of the right size that can be read.
   claim if hints.next_hint(matrix) is some(hint)
@@ -160,6 +181,15 @@ export mutation ask_for_hint(user: User, edit db: State, edit tx: Tx, id: Text, 
 }
 
 export mutation undo(user: User, edit db: State, edit tx: Tx, id: Text, turn: Seen<Int>) {
+  // Any step that still stands can be undone, until her record is full.
+  claim if attempt_at(old db, user, id, turn) succeeds
+      and (old db).problems.row(id) is some(problem) {
+    (table, events) = (problem.exercise.matrix, access.own_events(old db, user, id))
+    succeeds
+      == (attempt.table_before_last_step(table, events) is not none
+        and not capacity.is_full(table, events))
+  }
+
   // She's then on the table that she was looking at when she made her last step.
   claim if succeeds {
     (old db).problems.row(id) is some(problem)
@@ -181,6 +211,8 @@ export mutation undo(user: User, edit db: State, edit tx: Tx, id: Text, turn: Se
 
 // Work from a screen that's behind would be judged against the wrong table.
 fn attempt_at(db: State, user: User, id: Str, turn: Seen<Int>) -> Attempt {
+  claim succeeds == (access.open_attempt(db, user, id) returns open and turn.value == open.turn())
+
   current = access.open_attempt(db, user, id)
   turn.check_unchanged(
     current.turn(),

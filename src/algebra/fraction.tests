@@ -29,6 +29,35 @@ test "each way of writing a number is read exactly" {
   expect number(typed).text() == printed
 }
 
+type Places = Int where 0 <= it <= 5
+data AnyDecimal { units: i16, places: Places, is_fancy: Bool }
+
+// The fancy spelling has a typeset sign, and no 0 before its point.
+fn AnyDecimal.spelled(self) -> Text {
+  (size, one) = (Int(@units).abs(), 10.pow(@places))
+  sign: Str = if @is_fancy {
+    if @units < 0 { "−" } else { "+" }
+  } else if @units < 0 {
+    "-"
+  } else {
+    ""
+  }
+
+  if @places == 0 { return "{sign}{size}" }
+  whole: Text = if @is_fancy and size < one { "" } else { "{size / one}" }
+  "{sign}{whole}.{(size % one).zero_pad(@places)}"
+}
+
+test "any decimal, or one over another, is read as the number that it spells" (
+  a: AnyDecimal,
+  b: AnyDecimal,
+) {
+  expect number(a.spelled()).text() == in_lowest_terms(a.units, 10.pow(a.places))
+  ratio = Fraction.parse("{a.spelled()} / {b.spelled()}")
+  (top, bottom) = (Int(a.units) * 10.pow(b.places), Int(b.units) * 10.pow(a.places))
+  expect if bottom == 0 { ratio is none } else { ratio?.text() == in_lowest_terms(top, bottom) }
+}
+
 test "anything else isn't a number" {
   expect Fraction.parse(each("", " ", "-", ".", "x", "1/", "/2", "--1", ".-5", "1.2.3")) is none
   expect Fraction.parse(each("1/0", "1/0.0", "1/2/3", "1 1/2", "1,5", "1e3", "½")) is none

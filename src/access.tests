@@ -1,12 +1,13 @@
 import server/access_test { Customer }
-import server/scenarios { TestClient, anonymous }
+import server/scenarios { TestClient, anonymous, checkpoint }
 import server/two_worlds
-import ./account { joined, signed_in }
+import ./account { joined, mailed_code, signed_in }
 import ./authoring { as_seen, published, wording }
 import ./main { play }
 import ./people { invited }
 import ./problems { starting }
 import ./working { add, scale, Solver, swap, warm_up }
+import ./reset
 
 // This fails if a user can see or change what's another's, or use what's only for staff. It finds
 // each export by itself, so keep it when you replace the example. If the app is meant to share
@@ -40,7 +41,10 @@ test "no student can tell whether another has started, or what she has done" wit
 
     try_everything(classmate)
     Solver(bo, other_id).finish()
-    for outsider in [bo, cy, anonymous()] { try_authoring(outsider) }
+    for i, outsider in [bo, cy, anonymous()] {
+      try_authoring(outsider)
+      accept_invitation(outsider, lee, "guest{i}")
+    }
   })
 }
 
@@ -70,6 +74,13 @@ fn try_everything(solver: Solver) {
 // The tests can't make up a table by themselves.
 fn try_authoring(outsider: TestClient) {
   expect outsider.send(Server.authoring.add(wording("Mine", warm_up))) fails _
+}
+
+// Nor a code for choosing a password.
+fn accept_invitation(outsider: TestClient, lecturer: TestClient, name: Str) {
+  since = checkpoint()
+  lecturer.send(Server.people.invite(name, "{name}@example.com", :student))
+  outsider.send(Server.reset.set_password(mailed_code(name, since), "a-password"))
 }
 
 const only_for_lecturers: List<Text> = [

@@ -7,6 +7,7 @@
 - **Can an attempt be of any length?** Here it can't, or one student could make hers impossible to replay and then fill the server. Its record is full at 1,000 events, or once its replay has nearly 5 million digits. She can then only take hints and make their moves. Her slips are still marked, but they aren't recorded or counted. The alternative is a replay in pages, with the records on disk.
 - **Should anyone be able to join?** Here anyone with an email address can, and they then see the published problems. Starting one locks it for good, and each account can store about 2 MB on each problem. share/joining.stet turns that off.
 - **Is hiding a problem a change to it?** Here it isn't. A lecturer who finds a mistake in a started problem can hide it and publish a corrected copy. Those who have started it keep it, as it was.
+- **May a student learn that nobody has started?** She does, if she sees a published problem change, since only one that nobody has started can. To hide that, a problem would have to lock as soon as it's published.
 
 ## Rules that always hold
 Who may do what:
@@ -24,7 +25,7 @@ The mathematics:
 - An attempt is finished exactly when its table is fully simplified, and then nothing more is added to it.
 
 The record:
-- No student can see another's attempt, or tell whether there is one.
+- No student can see another's attempt, or tell whether there is one, except from a lecturer's edit, as above.
 - Once someone has started a problem, nobody can change its title, its instructions or its numbers, or delete it.
 - Every accepted move, slip, hint and undo is recorded, in order, apart from slips once the record is full. The record is never changed or removed.
 - A full record takes only hints and their moves, so every attempt can still be finished and replayed.
@@ -40,7 +41,7 @@ The record:
 - A slip gives her the sum to work out again, but not its answer. The lecturer's replay shows both numbers.
 - A move that changes nothing, such as scaling by 1, is valid. Swapping a row with itself, or adding it to itself, isn't.
 - An invalid move or an unreadable number is explained, and isn't recorded as a slip.
-- The same hint or the same slip counts once at each step.
+- The same hint or the same slip counts once at each step. She comes back to the last slip that was counted.
 - She has one attempt at each problem. She can undo her steps one at a time until she finishes, and undone moves still count in her total.
 - Work that's sent from an out-of-date screen is refused, and isn't marked wrong.
 - A problem's class list has every student whose account isn't disabled, including those who are only invited, and anyone else who has made an attempt at it.

@@ -232,6 +232,8 @@ pub fn judge(matrix: Matrix, move: Move, typed: Matrix) -> Action fails Refusal 
 
   wrong = right.differences(typed)
   if wrong.is_empty() { return :moved(move, right) }
+
+  // Naming one wrong cell keeps the proof short.
   prove wrong.has(Cell { row: wrong[0].row, column: wrong[0].column })
   :slipped(move, typed)
 }

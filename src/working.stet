@@ -278,18 +278,18 @@ pub spec fn is_recorded(
   student_id: Str,
   event: Event,
 ) -> Bool {
+  problem = before.problems.row(id) else return false
   any earlier: List<Event> {
+    is_left_out = attempt.is_repeat(earlier, event.action)
+      or (event.action is :slipped(_, _) and capacity.is_full(problem.exercise.matrix, earlier))
     before.has_record(id, student_id, earlier)
-      and before.problems.row(id) is some(problem)
-      and if attempt.is_repeat(earlier, event.action)
-          or (event.action is :slipped(_, _)
-            and capacity.is_full(problem.exercise.matrix, earlier)) {
-              identical(after, before)
-            } else {
-              state.is_step(before, after, id, student_id, event.at, earlier)
-                and after.saved_event(id, student_id, earlier.size) == event
-                and after.adds_just_one_event(before, id, student_id, earlier.size)
-                and if before.is_valid() { after.is_valid() }
-            }
+      and if is_left_out {
+        identical(after, before)
+      } else {
+        state.is_step(before, after, id, student_id, event.at, earlier)
+          and after.saved_event(id, student_id, earlier.size) == event
+          and after.adds_just_one_event(before, id, student_id, earlier.size)
+          and if before.is_valid() { after.is_valid() }
+      }
   }
 }

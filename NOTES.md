@@ -1,23 +1,22 @@
 # Notes
 
 ## Open questions
-- **Is there one class, or several?** The brief speaks of one lecturer, so a server holds one class. Anyone who joins is a student in it, and all of its lecturers share its problems and see every attempt.
-- **Does "fully simplified" include the last column?** Here it does: it's the reduced row echelon form of the whole table. So a system with no solution ends with a row that says 0 = 1, with zeros above that 1.
-- **Can "every valid move" have a limit?** A server can't take numbers of any length. So a move of the student's own is refused if it would leave a number of over 300 digits in the table. While hints have left such a number there, that goes for every move but the hint's, even a swap. A hinted move is never refused, so she can always finish.
-- **Can an attempt be of any length?** Here it can't, or one student could make hers impossible to replay and then fill the server. Its record is full at 1,000 events, or once its replay has nearly 5 million digits. She can then only take hints and make their moves. Her slips are still marked, but they aren't recorded or counted. The alternative is a replay in pages, with the records on disk.
-- **Should anyone be able to join?** Here anyone with an email address can, and they then see the published problems. Starting one locks it for good, and each account can store about 2 MB on each problem. share/joining.stet turns that off.
-- **Is hiding a problem a change to it?** Here it isn't. A lecturer who finds a mistake in a started problem can hide it and publish a corrected copy. Those who have started it keep it, as it was.
-- **May a student learn that nobody has started?** She does, if she sees a published problem change, since only one that nobody has started can. To hide that, a problem would have to lock as soon as it's published.
+- **Does a withdrawn problem use up one of a set's 20 places?** Here it does, since it can be published again. So a full set has no room for the corrected copy of a started problem.
+- **Is a fraction of a second late?** Here it is. A deadline of 17:00 is 17:00:00 exactly.
+- **Should a problem that's added after the due time count?** Here it does, so whoever finishes it is Late unless the lecturer also moves her deadline. That goes for a corrected copy too.
 
 ## Rules that always hold
 Who may do what:
-- A visitor can only join, sign in or reset a password.
-- A student sees the published problems and any that she has started. She works on her own attempts, and nothing else.
-- A lecturer writes, publishes, hides and deletes problems, sees who has finished, and replays any attempt. A lecturer can't start a problem or act in anyone's attempt.
+- A server holds one class. All of its lecturers share its problems and sets, and see every attempt.
+- A visitor can only join, sign in or reset a password. Anyone with an email address can join as a student, unless share/joining.stet turns that off.
+- A student sees the published problems that are in no set or in an open one, and any that she has started. She works on her own attempts, and nothing else.
+- A lecturer writes, publishes, hides and deletes problems, sees who has finished, and replays any attempt. Only a lecturer can change a set, give an extension or see a mark book. A lecturer can't start a problem or act in anyone's attempt.
 - An admin is a lecturer who can also give out roles.
 
 The mathematics:
-- Every valid move is accepted: swapping two rows, scaling a row by anything but 0, or adding any multiple of one row to another. It needn't be the hinted move, or a useful one. The only limits are those on digits and on the record, above.
+- Every valid move is accepted: swapping two rows, scaling a row by anything but 0, or adding any multiple of one row to another. It needn't be the hinted move, or a useful one. The only limits are those on digits and on the record, below.
+- A move is refused if it would leave a number of over 300 digits in the table, even a swap, unless it gives the hint's table. A hinted move is never refused.
+- Fully simplified is the reduced row echelon form of the whole table, with its last column. So a system with no solution ends with a row that says 0 = 1, with zeros above that 1.
 - Arithmetic is exact. 2/4, 1/2 and 0.5 are the same number, and 0.333 isn't 1/3.
 - A table is accepted only if every cell is right. Otherwise every wrong cell is pointed to, and no right one is.
 - Following the hints from any accepted step reaches the fully simplified table.
@@ -25,12 +24,22 @@ The mathematics:
 - An attempt is finished exactly when its table is fully simplified, and then nothing more is added to it.
 
 The record:
-- No student can see another's attempt, or tell whether there is one, except from a lecturer's edit, as above.
-- Once someone has started a problem, nobody can change its title, its instructions or its numbers, or delete it.
+- No student can see another's attempt, or tell whether there is one, except that a lecturer's change to a problem or a set may show her that nobody had started it.
+- Once someone has started a problem, nobody can change its title, its instructions or its numbers, or delete it. Hiding it isn't a change, and those who have started it keep it as it was.
 - Every accepted move, slip, hint and undo is recorded, in order, apart from slips once the record is full. The record is never changed or removed.
-- A full record takes only hints and their moves, so every attempt can still be finished and replayed.
+- A record is full at 1,000 events, or once its replay has nearly 5 million digits. It then takes only hints and their moves, so every attempt can still be finished and replayed. Her slips are still marked, but aren't recorded or counted.
 - Nothing is recorded that didn't happen. Her table, her counts and the replay are what the record adds up to.
 - An undo goes back to the table that she was on when she made her last step that still stands.
+
+Sets:
+- Work that has been On time never becomes Late, whatever a lecturer does.
+- Until a set opens, students can't tell it or its problems from ones that don't exist. No student can learn of another's extension or marks.
+- The mark book, its file and the student's own list give the same marks, and they're what her record and her deadline add up to.
+- A problem in a set is Not started, In progress, On time or Late. It's On time if she finished at or before her deadline as it now stands, by the server's clock. Her deadline is the later of the due time and her extension.
+- Neither the due time nor anyone's deadline can be moved earlier to a time that has passed.
+- A problem is in one set at most. One that someone has started can't be put in a set or taken out of one.
+- Once one of its problems is started, even a withdrawn one, a set's opening time is fixed and it can't be deleted.
+- No name or title can run as a formula in the mark book's file.
 
 ## Other rules
 - A problem has 1 to 5 equations in 1 to 5 unknowns, with numerators and denominators of up to 6 digits. One that's already fully simplified is refused.
@@ -45,3 +54,11 @@ The record:
 - She has one attempt at each problem. She can undo her steps one at a time until she finishes, and undone moves still count in her total.
 - Work that's sent from an out-of-date screen is refused, and isn't marked wrong.
 - A problem's class list has every student whose account isn't disabled, including those who are only invited, and anyone else who has made an attempt at it.
+- A set has a title of up to 80 characters, an opening time, a later due time, and 0 to 20 problems in a chosen order. A new one can't be due in the past. Each refusal says why and changes nothing.
+- Times are typed and shown to the minute, in the browser's time zone. A set opens by itself.
+- Putting a problem in a set publishes it. One that's taken out, or whose set is deleted, becomes hidden. A deleted problem leaves its set, and a copy is in no set.
+- Hiding a problem in a set withdraws it until it's published again, even if the set is edited. It's labeled Withdrawn, and is left out of the set's counts and totals, slips and hints too. Those who had started it keep it and their marks for it, and other students don't see it.
+- A student's list shows the open sets first, each with her deadline, its problems in order with her marks, and how many she has finished. Those with work left lead, and each group goes by earliest deadline. Her worksheet shows the deadline too. After it she can still start, work and take hints.
+- An extension is for one student in a set's mark book. It has to be after the due time when it's given, and may have passed already. It stays if the due time overtakes it, and goes when its set is deleted.
+- A mark book has a row for everyone on the class list of any of its problems, and for every current student. Each cell has her mark and leads to her replay. The row has her deadline and her totals: on time, late, out of how many, slips and hints.
+- Its CSV file has a heading row and then every student, by name, with email addresses and deadlines in UTC. A ' goes before a name or title that a spreadsheet would run or take for a number.

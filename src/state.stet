@@ -1,5 +1,6 @@
 // What the server saves, and the rules that it follows. Rows are held in memory, and each change is
 // synced to a log on disk before the reply is sent.
+part set_rules
 part validity
 part proofs/state
 
@@ -7,6 +8,7 @@ import server/members
 import server/private_rows { Private, Reader }
 import server/saved_state
 import server/store
+import ../share/set_limits { max_set_problems }
 import ./algebra/matrix { Matrix }
 import ./attempt { Attempt, Event }
 import ./capacity
@@ -26,12 +28,37 @@ pub type Instructions = Text
 // All that a student is asked to do.
 pub data Exercise { title: Title, instructions: Instructions, matrix: Matrix }
 
-pub data Problem { exercise: Exercise, is_published: Bool = false }
+// A problem holds its own place, so it's in one set at most, and leaves that when it's deleted.
+pub data Problem { exercise: Exercise, is_published: Bool = false, place: Place? = none }
+
+// Positions only give the order, and may have gaps.
+pub data Place { set_id: Text, position: Int }
+
+pub fn Problem.set_id(self) -> Text? { @place?.set_id }
+pub fn Problem.is_withdrawn(self) -> Bool { @place is not none and not @is_published }
+
+pub data ProblemIndexes { in_set: store.Index<Text> }
+
+pub ProblemIndexes is store.Indexes<Text, Problem> {
+  fn add_keys(edit self, _id: Text, problem: Problem) {
+    if problem.place is some(place) { @in_set.add(place.set_id) }
+  }
+}
+
+pub type Minute = Moment where it.micros() % 60_000_000 == 0, "Enter a time to the minute."
+
+pub data HomeworkSet { title: Title, opens: Minute, due: Minute } where opens < due
 
 pub type State {
   // By user id. Show these to others, and not email addresses.
   pub names: store.Table<Text, UserName> = store.Table(),
-  pub problems: store.Table<Text, Problem> = store.Table(),  // by id, so oldest first
+
+  // Both are by id, so oldest first.
+  pub problems: store.Table<Text, Problem, store.InMemory, ProblemIndexes> = store.Table(),
+  pub sets: store.Table<Text, HomeworkSet> = store.Table(),
+
+  // By set and student. Each row's owner is the student.
+  pub extensions: store.Table<(Text, Text), Private<Minute>> = store.Table(),
 
   // By problem and student. Each row's owner is the student.
   pub attempts: store.Table<(Text, Text), Private<Attempt>> = store.Table(),
@@ -44,7 +71,29 @@ pub State is store.Tables
 
 pub fn State.is_started(self, problem_id: Str) -> Bool { @attempts.count_under(problem_id) > 0 }
 
+pub fn State.is_set_started(self, set_id: Str) -> Bool {
+  @problems.all_with_key(it => it.in_set, set_id).keys().any(id => @is_started(id))
+}
+
+// Whether students who haven't started it can see it.
+pub fn State.is_on_offer(self, problem: Problem, now: Moment) -> Bool {
+  place = problem.place else return problem.is_published
+  problem.is_published and @sets.get(place.set_id) is some(set) and set.opens <= now
+}
+
 // A Reader is for one student, and these look only under her id. src/access.stet gives them out.
+pub fn State.extension_of(self, reader: Reader, set_id: Str) -> Minute? {
+  stored = try @extensions.get((set_id, reader.owner))
+  stored.read(reader)
+}
+
+// It's none if there's no such set.
+pub fn State.deadline_of(self, reader: Reader, set_id: Str) -> Moment? {
+  due: Moment = (try @sets.get(set_id)).due
+  extension: Moment = @extension_of(reader, set_id) else return due
+  max(due, extension)
+}
+
 pub fn State.attempt_of(self, reader: Reader, problem_id: Str) -> Attempt? {
   claim result == @saved_attempt(problem_id, reader.owner)
 
@@ -114,7 +163,7 @@ pub State is saved_state.Stored {
 
   // This runs after every change. If a rule is broken, nothing is saved.
   fn rules(before: State, after: State, edit tx: saved_state.Tx) {
-    State { names, problems, attempts, events } = after
+    State { names, problems, sets: _, extensions: _, attempts, events } = after
     is_lecturer = tx.role >= Role.lecturer.rank()
 
     only_own_name = names.all_changes(before.names, (member_id, _, _) => member_id == tx.user_id)
@@ -172,11 +221,14 @@ pub State is saved_state.Stored {
 
     kept_next = tx.keeps_rule("an event is added only with the step that it records", is_next)
     proved require kept_next
+
+    guard_sets(before, after, edit tx)
   }
 
   // Every mutation is proved to keep the state valid. So the rows only have to be tested when a new
   // build starts, which is given an empty `before`.
   fn invariants(before: State, after: State, edit checks: saved_state.Checks) {
+    guard_places(before, after, edit checks)
     is_sound = before.problems.size() > 0 or after.has_valid_rows()
     checks.guard_rule("each attempt is what its record adds up to", is_sound)
     proof sound_changes_stay_valid(before, after)
@@ -184,8 +236,8 @@ pub State is saved_state.Stored {
   }
 }
 
-// Whether the attempt begins now at a published problem's table, or else moves on by the next event
-// in its record, which happens now, is true and has room.
+// Whether the attempt begins now at the table of a problem that's on offer, or else moves on by the
+// next event in its record, which happens now, is true and has room.
 fn follows_record(
   before: State,
   after: State,
@@ -205,7 +257,7 @@ fn follows_record(
   start = problem.exercise.matrix
   current = after.attempt_of(reader, problem_id) else return false
   previous = before.attempt_of(reader, problem_id)
-    else return problem.is_published and current == Attempt(start, now)
+    else return after.is_on_offer(problem, now) and current == Attempt(start, now)
 
   earlier = before.record_of(reader, problem_id)
   event = after.event_of(reader, problem_id, earlier.size) else return false
@@ -217,7 +269,7 @@ fn follows_record(
 
 spec fn is_start(after: State, problem_id: Str, student_id: Str, now: Moment) -> Bool {
   after.problems.row(problem_id) is some(problem)
-    and problem.is_published
+    and after.is_on_offer(problem, now)
     and after.saved_attempt(problem_id, student_id) == Attempt(problem.exercise.matrix, now)
 }
 
@@ -251,5 +303,7 @@ pub spec fn State.adds_just_one_event(
     and @events.differs_only_at(before.events, (problem_id, student_id, number))
     and @attempts.differs_only_at(before.attempts, (problem_id, student_id))
     and identical(@problems, before.problems)
+    and identical(@sets, before.sets)
+    and identical(@extensions, before.extensions)
     and identical(@names, before.names)
 }

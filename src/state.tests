@@ -250,3 +250,107 @@ test "a build doesn't start on an event that belongs to no record" {
   db.events.put(("started", student_id, number), Private(owner, event))
   expect not db.has_valid_rows()
 }
+
+// ## Homework sets
+// Times are in minutes from now.
+
+fn minute(count: Int) -> Minute { Moment.epoch() + 1m * count }
+
+fn homework(opens: Int, due: Int) -> HomeworkSet {
+  HomeworkSet { title: "Week", opens: minute(opens), due: minute(due) }
+}
+
+fn place(edit db: State, id: Str, set_id: Text?, is_published: Bool = true) {
+  found = db.problems.get(id) else panic("it's in the sample")
+  place = set_id.map(it => Place { set_id: it, position: 0 })
+  db.problems.put(id, Problem { ..found, is_published, place })
+}
+
+// Each of the two problems is in a set that has its id, and that was due ten minutes ago.
+fn state_with_sets() -> State {
+  var sample = sample_state()
+  for id in ["fresh", "started"] {
+    sample.sets.insert(id, homework(-60, -10))
+    place(edit sample, id, id)
+  }
+
+  sample
+}
+
+fn lecturer_may(before: State, make_edit: fn(edit State)) -> Bool {
+  is_allowed_from(before, "lee", :lecturer, make_edit)
+}
+
+fn extend(edit db: State, until: Int) {
+  db.extensions.put(("started", "ann"), Private("ann", minute(until)))
+}
+
+test "only a lecturer can change a set or an extension" {
+  role = each(Role.student, Role.lecturer)
+  (before, may) = (state_with_sets(), role != :student)
+  expect is_allowed_from(before, "ann", role, db => db.sets.put("fresh", homework(-60, 5))) == may
+  expect is_allowed_from(before, "ann", role, db => extend(edit db, 5)) == may
+}
+
+test "a started problem isn't put in a set or taken out of one" {
+  id = each("fresh", "started")
+  var before = each(sample_state(), state_with_sets())
+  before.sets.put("other", homework(-60, 60))
+  expect lecturer_may(before, db => place(edit db, id, "other")) == (id == "fresh")
+  expect lecturer_may(state_with_sets(), db => place(edit db, id, none, false)) == (id == "fresh")
+}
+
+test "a problem that leaves its set is hidden" {
+  expect not lecturer_may(state_with_sets(), db => place(edit db, "fresh", none, true))
+}
+
+test "a started set keeps its opening time, and isn't deleted" {
+  (id, opens) = (each("fresh", "started"), each(-61, -59))
+  before = state_with_sets()
+  expect lecturer_may(before, db => db.sets.put(id, homework(opens, -10))) == (id == "fresh")
+  expect lecturer_may(before, db => {
+    place(edit db, id, none, false)
+    db.sets.remove(id)
+  }) == (id == "fresh")
+}
+
+test "a problem's set exists, and has at most 20" {
+  expect not lecturer_may(sample_state(), db => place(edit db, "fresh", "missing"))
+  expect not lecturer_may(state_with_sets(), db => db.sets.remove("fresh"))
+  more = each(19, 20)
+  expect lecturer_may(state_with_sets(), db => {
+    for number in 0..more {
+      db.problems.put("new {number}", problem("New"))
+      place(edit db, "new {number}", "fresh")
+    }
+  }) == (more == 19)
+}
+
+test "a due time isn't moved earlier to a time that has passed" {
+  (from, to, is_fair) = each((-10, -11, false), (-10, -9, true), (9, -1, false), (9, 0, true))
+  var before = state_with_sets()
+  before.sets.put("started", homework(-60, from))
+  expect lecturer_may(before, db => db.sets.put("started", homework(-60, to))) == is_fair
+}
+
+test "nor is a deadline, by changing or removing an extension" {
+  (from, to, is_fair) = each((-5, -6, false), (-5, -4, true), (9, -1, false), (9, 0, true))
+  var before = state_with_sets()
+  extend(edit before, from)
+  expect lecturer_may(before, db => extend(edit db, to)) == is_fair
+  expect not lecturer_may(before, db => db.extensions.remove(("started", "ann")))
+  before.sets.put("started", homework(-60, from))
+  expect lecturer_may(before, db => db.extensions.remove(("started", "ann")))
+}
+
+test "a problem can't be started until its set opens" {
+  opens = each(-1, 0, 1)
+  var before = state_with_sets()
+  before.sets.put("fresh", homework(opens, 60))
+  expect is_allowed_from(
+    before,
+    "bo",
+    :student,
+    db => db.attempts.put(("fresh", "bo"), fresh_attempt("bo")),
+  ) == (opens <= 0)
+}

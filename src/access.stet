@@ -7,7 +7,7 @@ import server/private_rows { Reader }
 import ./algebra/hints
 import ./attempt { Attempt, Event }
 import ./roles { Role }
-import ./state { database, Problem, State }
+import ./state { database, HomeworkSet, Problem, State }
 
 // ## Students
 
@@ -28,21 +28,21 @@ pub fn own(user: User) -> Reader {
 pub data Assignment { id: Text, problem: Problem, attempt: Attempt? }
 
 // Oldest first.
-pub fn assignments(db: State, user: User) -> List<Assignment> {
+pub fn assignments(db: State, user: User, now: Moment) -> List<Assignment> {
   // In two steps, so that the proof in privacy.stet can compare them one problem at a time.
-  found = db.problems.all().keys().map(id => find_assignment(db, user, id))
+  found = db.problems.all().keys().map(id => find_assignment(db, user, id, now))
   found.filter_map(it => copy it)
 }
 
-// She can't tell a hidden problem from one that doesn't exist.
-pub fn assignment(db: State, user: User, id: Str) -> Assignment {
-  find_assignment(db, user, id) else fail calls.not_found("That problem isn't available.")
+// She can't tell a hidden problem, or one whose set hasn't opened, from one that doesn't exist.
+pub fn assignment(db: State, user: User, id: Str, now: Moment) -> Assignment {
+  find_assignment(db, user, id, now) else fail calls.not_found("That problem isn't available.")
 }
 
-fn find_assignment(db: State, user: User, id: Str) -> Assignment? {
+fn find_assignment(db: State, user: User, id: Str, now: Moment) -> Assignment? {
   problem = try db.problems.get(id)
   attempt = db.attempt_of(own(user), id)
-  if attempt is none and not problem.is_published { return none }
+  if attempt is none and not db.is_on_offer(problem, now) { return none }
   Assignment { id, problem, attempt }
 }
 
@@ -52,7 +52,7 @@ pub fn own_events(db: State, user: User, problem_id: Str) -> List<Event> {
 }
 
 // An attempt that the user may add to.
-pub fn open_attempt(db: State, user: User, problem_id: Str) -> Attempt {
+pub fn open_attempt(db: State, user: User, problem_id: Str, now: Moment) -> Attempt {
   // A student is never kept from her own unfinished attempt, even at a problem that's now hidden.
   claim succeeds
     == (user.role < Role.lecturer.rank()
@@ -62,8 +62,8 @@ pub fn open_attempt(db: State, user: User, problem_id: Str) -> Attempt {
   claim if succeeds { result == db.saved_attempt(problem_id, user.id) }
 
   check_is_student(user)
-  attempt =
-    assignment(db, user, problem_id).attempt else fail calls.invalid("Start the problem first.")
+  attempt = assignment(db, user, problem_id, now).attempt
+    else fail calls.invalid("Start the problem first.")
   if attempt.is_finished() { fail calls.invalid("You've already finished this problem.") }
   attempt
 }
@@ -89,6 +89,10 @@ pub fn unstarted_problem(db: State, lecturer: Staff, id: Str) -> Problem {
   }
 
   managed_problem(db, lecturer, id)
+}
+
+pub fn managed_set(db: State, _lecturer: Staff, id: Str) -> HomeworkSet {
+  db.sets.get(id) else fail calls.not_found("That set has been deleted.")
 }
 
 pub fn everyone(_lecturer: Staff) -> List<Member> { database.members().list().items }

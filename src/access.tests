@@ -1,3 +1,4 @@
+import calls { Edit, Seen }
 import server/access_test { Customer }
 import server/scenarios { TestClient, anonymous, checkpoint }
 import server/two_worlds
@@ -6,6 +7,7 @@ import ./authoring { as_seen, published, wording }
 import ./main { play }
 import ./people { invited }
 import ./problems { starting }
+import ./sets { hidden, ManagedSet, plan }
 import ./working { add, scale, Solver, swap, warm_up }
 import ./reset
 
@@ -71,9 +73,18 @@ fn try_everything(solver: Solver) {
   solver.submit(add("-3", 1, to: 2), "1 2 5; 0 -1 -2")
 }
 
-// The tests can't make up a table by themselves.
+// The tests can't make up a table or a set by themselves.
 fn try_authoring(outsider: TestClient) {
   expect outsider.send(Server.authoring.add(wording("Mine", warm_up))) fails _
+  mine = ManagedSet {
+    id: "mine",
+    plan: plan("Mine", "01 09:00", "08 17:00", []),
+    is_started: false,
+  }
+
+  expect outsider.send(Server.sets.add(mine.plan)) fails _
+  expect outsider.send(Server.sets.update(mine.id, Edit.of(mine.plan, mine.plan))) fails _
+  expect outsider.send(Server.sets.delete(Seen.of(mine))) fails _
 }
 
 // Nor a code for choosing a password.
@@ -89,6 +100,7 @@ const only_for_lecturers: List<Text> = [
   "/_calls/people/*",
   "/_calls/replay/*",
   "/_calls/results/*",
+  "/_calls/sets/*",
 ]
 
 // List what a lower role may use after `except`, so that a route that's added later is refused too.
@@ -108,6 +120,8 @@ fn set_up_users(name: Str) -> Customer {
   clerk.send(
     Server.authoring.set_published(as_seen(clerk, published(clerk, "Spare", "2 4")), false)
   )
+  week = plan("Week", "01 09:00", "08 17:00", [hidden(clerk, "First"), hidden(clerk, "Second")])
+  _ = clerk.send(Server.sets.add(week))
   Customer {
     people: [user],
     staff: [copy admin, copy clerk],  // They may see every user's data.

@@ -79,6 +79,7 @@ export mutation duplicate(lecturer: Staff, edit db: State, edit tx: Tx, id: Text
   copy_id = tx.new_id()
   db.problems.insert(copy_id, Problem {
     exercise: access.managed_problem(db, lecturer, id).exercise,
+    place: none,
   })
 
   copy_id

@@ -4,7 +4,7 @@
 //
 // Add a function here for each new export that a student may call and that reads the State.
 import calls { Seen }
-import server/backend { Tx, User }
+import server/backend { Now, Tx, User }
 import ../share/equations { Grid }
 import ../share/notation { NamedMove }
 import ./access
@@ -15,17 +15,20 @@ import ./problems
 import ./state { State }
 import ./working { is_recorded }
 
-// The two worlds have the same problems and names, and she has done the same in each.
+// The two worlds have the same problems, sets and names, and she has done the same in each.
 spec fn are_alike_for(user: User, a: State, b: State) -> Bool {
-  identical(a.problems, b.problems) and identical(a.names, b.names) and every problem_id: Text {
-    identical(a.attempts.row((problem_id, user.id)), b.attempts.row((problem_id, user.id)))
-      and every number: Int {
-        identical(
-          a.events.row((problem_id, user.id, number)),
-          b.events.row((problem_id, user.id, number)),
-        )
-      }
-  }
+  identical(a.problems, b.problems)
+    and identical(a.sets, b.sets)
+    and identical(a.names, b.names)
+    and every problem_id: Text {
+      identical(a.attempts.row((problem_id, user.id)), b.attempts.row((problem_id, user.id)))
+        and every number: Int {
+          identical(
+            a.events.row((problem_id, user.id, number)),
+            b.events.row((problem_id, user.id, number)),
+          )
+        }
+    }
 }
 
 // A refusal could give something away too.
@@ -44,21 +47,21 @@ pub fn my_name(user: User, a: State, b: State) -> ProofOnly<Bool> fails nothing 
   proof_only(identical(first, second))
 }
 
-pub fn list(user: User, a: State, b: State) -> ProofOnly<Bool> fails nothing {
+pub fn list(user: User, a: State, b: State, now: Now) -> ProofOnly<Bool> fails nothing {
   proved require are_alike_for(user, a, b)
   claim result
 
-  first = outcome(() => problems.list(user, a))
-  second = outcome(() => problems.list(user, b))
+  first = outcome(() => problems.list(user, a, now))
+  second = outcome(() => problems.list(user, b, now))
   proof_only(identical(first, second))
 }
 
-pub fn sheet(user: User, a: State, b: State, id: Text) -> ProofOnly<Bool> fails nothing {
+pub fn sheet(user: User, a: State, b: State, now: Now, id: Text) -> ProofOnly<Bool> fails nothing {
   proved require are_alike_for(user, a, b)
   claim result
 
-  first = outcome(() => working.sheet(user, a, id))
-  second = outcome(() => working.sheet(user, b, id))
+  first = outcome(() => working.sheet(user, a, now, id))
+  second = outcome(() => working.sheet(user, b, now, id))
   proof_only(identical(first, second))
 }
 
@@ -101,8 +104,8 @@ pub fn submit(
   prove are_alike_for(user, a, b) by {
     recording_keeps_them_alike(user, old a, old b, a, b, id)
     if first is :replied(_) {
-      spec table = access.open_attempt(old a, user, id).matrix
-      prove access.open_attempt(old b, user, id).matrix == table
+      spec table = access.open_attempt(old a, user, id, tx.now).matrix
+      prove access.open_attempt(old b, user, id, tx.now).matrix == table
       spec event = Event { at: tx.now, action: working.judge_typed(table, move, rows) }
       prove is_recorded(old a, a, id, user.id, event) and is_recorded(old b, b, id, user.id, event)
     }

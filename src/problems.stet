@@ -1,6 +1,6 @@
 // The problems that a student has been set, and starting one.
 import calls { Seen }
-import server/backend { Tx, User }
+import server/backend { Now, Tx, User }
 import server/private_rows { Private }
 import ./access
 import ./algebra/hints
@@ -26,8 +26,8 @@ pub fn Status.of(attempt: Attempt?) -> Status {
 
 pub data ListedProblem { key id: Text, wording: Wording, status: Status }
 
-export query list(user: User, db: State) -> List<ListedProblem> {
-  access.assignments(db, user).map(it => ListedProblem {
+export query list(user: User, db: State, now: Now) -> List<ListedProblem> {
+  access.assignments(db, user, now).map(it => ListedProblem {
     id: it.id,
     wording: Wording(it.problem.exercise),
     status: Status.of(it.attempt),
@@ -36,17 +36,22 @@ export query list(user: User, db: State) -> List<ListedProblem> {
 
 // Starting locks the problem. Starting again, as from a second tab, changes nothing.
 export mutation start(user: User, edit db: State, edit tx: Tx, id: Text, seen: Seen<Wording>) {
-  // Any student can start a published problem that she has read.
+  // Any student can start a published problem that she has read, once any set that it's in has
+  // opened.
   claim if user.role < Role.lecturer.rank()
       and user.id == tx.user_id
       and (old db).problems.row(id) is some(problem)
       and problem.is_published
+      and (problem.place is none
+        or (problem.place is some(place)
+          and (old db).sets.row(place.set_id) is some(set)
+          and set.opens <= tx.now))
       and seen.value == Wording(problem.exercise) {
     succeeds and db.saved_attempt(id, user.id) is not none
   }
 
   access.check_is_student(user)
-  assignment = access.assignment(db, user, id)
+  assignment = access.assignment(db, user, id, tx.now)
   if assignment.attempt is not none { return }
   exercise = assignment.problem.exercise
   seen.check_unchanged(

@@ -5,12 +5,11 @@ import server/scenarios { TestClient }
 import ./account { join_by_form, joined, signed_in }
 import ./authoring { as_seen, published, wording }
 import ./main { play }
+import ./working
 
 // The call that starts the problem as the student now sees it.
 pub fn starting(student: TestClient, id: Str) -> ExportCall<()> {
-  listed = student.send(Server.problems.list())
-  problem = listed.first_where(it => it.id == id) else panic("it isn't listed")
-  Server.problems.start(id, Seen.of(problem.wording))
+  Server.problems.start(id, Seen.of(student.send(Server.working.sheet(id)).wording))
 }
 
 fn statuses(student: TestClient) -> List<Status> {

@@ -10,6 +10,7 @@ import ./problems
 import ./replay
 import ./reset
 import ./results
+import ./sets
 import ./state { database }
 import ./working
 
@@ -30,6 +31,7 @@ pub fn add(edit router: backend.Router) {
   replay.add_routes(edit router)
   reset.add_routes(edit router)
   results.add_routes(edit router)
+  sets.add_routes(edit router)
   working.add_routes(edit router)
   backend.add_sign_out(edit router, database)
   router.background(() => account_mail.send_codes(database))

@@ -71,6 +71,12 @@ pub State is store.Tables
 
 pub fn State.is_started(self, problem_id: Str) -> Bool { @attempts.count_under(problem_id) > 0 }
 
+// Their ids, in the set's order.
+pub fn State.problems_in(self, set_id: Str) -> List<Text> {
+  ids = @problems.all_with_key(it => it.in_set, set_id).keys()
+  ids.sorted_by(id => @problems.get(id)?.place?.position else panic("it's in the set"))
+}
+
 pub fn State.is_set_started(self, set_id: Str) -> Bool {
   @problems.all_with_key(it => it.in_set, set_id).keys().any(id => @is_started(id))
 }

@@ -1,6 +1,6 @@
 // A student's work on a problem: her moves, her hints and her undos.
 import calls { Seen }
-import server/backend { Tx, User }
+import server/backend { Now, Tx, User }
 import server/private_rows { Private }
 import ../share/equations { Grid }
 import ../share/notation { NamedMove }
@@ -30,7 +30,7 @@ pub data Progress {
   solution: Solution? = none,
 }
 
-export query sheet(user: User, db: State, id: Text) -> Worksheet {
+export query sheet(user: User, db: State, now: Now, id: Text) -> Worksheet {
   // She can always come back to a problem that she has started, and finds her last slip and her
   // hint as she left them.
   claim if db.problems.row(id) is not none and db.saved_attempt(id, user.id) is some(saved) {
@@ -48,7 +48,7 @@ export query sheet(user: User, db: State, id: Text) -> Worksheet {
       and saved.tally == progress.tally
   }
 
-  assignment = access.assignment(db, user, id)
+  assignment = access.assignment(db, user, id, now)
   Worksheet {
     wording: Wording(assignment.problem.exercise),
     progress: assignment.attempt.map(it => progress_of(it, access.own_events(db, user, id))),
@@ -108,7 +108,7 @@ export mutation submit(
   rows: Grid,
 ) -> ShownSlip? {
   // Nothing else turns her away.
-  claim if attempt_at(old db, user, id, turn) returns open
+  claim if attempt_at(old db, user, id, turn, tx.now) returns open
       and judge_typed(open.matrix, move, rows) returns judged
       and (judged is :slipped(_, _) or has_room(old db, user, id, judged)) {
     succeeds
@@ -116,7 +116,7 @@ export mutation submit(
 
   // She hears of a slip exactly when a cell is wrong, and just the wrong cells are marked.
   claim if succeeds {
-    before = access.open_attempt(old db, user, id).matrix
+    before = access.open_attempt(old db, user, id, tx.now).matrix
     (made, table) = (typed.move(move), typed.table(rows))
     (result is none) == made.leads(before, table)
       and if result is some(slip) { slip.shows(before, made, table) }
@@ -124,14 +124,14 @@ export mutation submit(
 
   // And that's what goes in her record.
   claim if succeeds {
-    before = access.open_attempt(old db, user, id).matrix
+    before = access.open_attempt(old db, user, id, tx.now).matrix
     is_recorded(old db, db, id, user.id, Event {
       at: tx.now,
       action: judge_typed(before, move, rows),
     })
   }
 
-  current = attempt_at(db, user, id, turn)
+  current = attempt_at(db, user, id, turn, tx.now)
   action = judge_typed(current.matrix, move, rows)
   record_once(edit db, edit tx, user, id, current, action)
   :slipped(made, table) = action else return none
@@ -169,20 +169,20 @@ pub fn judge_typed(matrix: Matrix, move: NamedMove, rows: Grid) -> Action {
 
 // This is a mutation because a hint is recorded before it's shown.
 export mutation ask_for_hint(user: User, edit db: State, edit tx: Tx, id: Text, turn: Seen<Int>) {
-  claim succeeds == (attempt_at(old db, user, id, turn) succeeds)
+  claim succeeds == (attempt_at(old db, user, id, turn, tx.now) succeeds)
   claim if succeeds {
-    hints.next_hint(access.open_attempt(old db, user, id).matrix) is some(hint)
+    hints.next_hint(access.open_attempt(old db, user, id, tx.now).matrix) is some(hint)
       and is_recorded(old db, db, id, user.id, Event { at: tx.now, action: :hinted(hint) })
   }
 
-  current = attempt_at(db, user, id, turn)
+  current = attempt_at(db, user, id, turn, tx.now)
   hint = hints.next_hint(current.matrix) else panic("an unfinished table has a hint")
   record_once(edit db, edit tx, user, id, current, :hinted(hint))
 }
 
 export mutation undo(user: User, edit db: State, edit tx: Tx, id: Text, turn: Seen<Int>) {
   // Any step that still stands can be undone, until her record is full.
-  claim if attempt_at(old db, user, id, turn) succeeds
+  claim if attempt_at(old db, user, id, turn, tx.now) succeeds
       and (old db).problems.row(id) is some(problem) {
     (table, events) = (problem.exercise.matrix, access.own_events(old db, user, id))
     succeeds
@@ -202,18 +202,19 @@ export mutation undo(user: User, edit db: State, edit tx: Tx, id: Text, turn: Se
       and is_recorded(old db, db, id, user.id, Event { at: tx.now, action: :undid(undone.matrix) })
   }
 
-  current = attempt_at(db, user, id, turn)
-  start = access.assignment(db, user, id).problem.exercise.matrix
+  current = attempt_at(db, user, id, turn, tx.now)
+  start = access.assignment(db, user, id, tx.now).problem.exercise.matrix
   back_to = attempt.table_before_last_step(start, access.own_events(db, user, id))
     else fail calls.invalid("There's no step to undo.")
   record_once(edit db, edit tx, user, id, current, :undid(back_to))
 }
 
 // Work from a screen that's behind would be judged against the wrong table.
-fn attempt_at(db: State, user: User, id: Str, turn: Seen<Int>) -> Attempt {
-  claim succeeds == (access.open_attempt(db, user, id) returns open and turn.value == open.turn())
+fn attempt_at(db: State, user: User, id: Str, turn: Seen<Int>, now: Moment) -> Attempt {
+  claim succeeds
+    == (access.open_attempt(db, user, id, now) returns open and turn.value == open.turn())
 
-  current = access.open_attempt(db, user, id)
+  current = access.open_attempt(db, user, id, now)
   turn.check_unchanged(
     current.turn(),
     message: "Your table has changed in another window. Go on from the one that's shown now.",
@@ -240,7 +241,7 @@ fn record_once(edit db: State, edit tx: Tx, user: User, id: Str, current: Attemp
     identical(db, old db)
   }
 
-  start = access.assignment(db, user, id).problem.exercise.matrix
+  start = access.assignment(db, user, id, tx.now).problem.exercise.matrix
   earlier = access.own_events(db, user, id)
   if attempt.repeats(earlier, action) { return }
   if not capacity.has_room(start, earlier, current.matrix, action) {

@@ -1,0 +1,208 @@
+import tasks
+import time
+import server/scenarios { TestClient, checkpoint, move_clock, stored_rows }
+import ./account { joined, signed_in }
+import ./authoring { as_seen, published, wording }
+import ./main { play }
+import ./people { invited }
+import ./problems { starting }
+import ./working { Solver, swap, warm_up }
+
+// A time in UTC, such as "08 17:00". A scene starts on 1 March 2027, just after 09:00.
+pub fn march(day_and_time: Str) -> Moment {
+  with_seconds: Text = if day_and_time.size == 8 { "{day_and_time}:00" } else { day_and_time }
+  time.parse("2027-03-{with_seconds.replace(" ", "T")}Z") else panic("that isn't a time")
+}
+
+pub fn set_clock(to: Moment) { move_clock(to - Moment.from_ms(checkpoint().at)) }
+
+pub fn hidden(lecturer: TestClient, title: state.Title, table: Str = "2 6") -> Text {
+  lecturer.send(Server.authoring.add(wording(title, table)))
+}
+
+pub fn plan(title: state.Title, opens: Str, due: Str, problem_ids: List<Text>) -> Plan {
+  Plan { title, opens: march(opens), due: march(due), problem_ids }
+}
+
+pub fn plan_of(lecturer: TestClient, id: Str) -> Plan { lecturer.send(Server.sets.one(id)).plan }
+
+pub fn change_set(lecturer: TestClient, id: Str, change: fn(edit Plan)) {
+  saved = plan_of(lecturer, id)
+  var changed = copy saved
+  change(edit changed)
+  _ = lecturer.send(Server.sets.update(id, Edit.of(saved, changed)))
+}
+
+pub fn delete_set(lecturer: TestClient, id: Str) {
+  lecturer.send(Server.sets.delete(Seen.of(lecturer.send(Server.sets.one(id)))))
+}
+
+pub fn set_published(lecturer: TestClient, id: Str, is_published: Bool) {
+  lecturer.send(Server.authoring.set_published(as_seen(lecturer, id), is_published))
+}
+
+// The reason that it's refused with, once that's known to have changed nothing.
+pub fn refusal(call: fn() fails calls.CallError) -> Text {
+  before = saved_sets()
+  call() catch e {
+    expect saved_sets() == before
+    return e.message
+  }
+
+  "It was accepted."
+}
+
+fn saved_sets() -> List<Text> {
+  ["sets", "problems", "extensions"].flat_map(table => stored_rows(table).map(row => row.value))
+}
+
+// How each of her calls about this problem is answered.
+pub fn answers_about(student: TestClient, id: Str) -> List<Text> {
+  [
+    student.post_call(Server.working.sheet(id)),
+    student.post_call(Server.problems.start(id, Seen.of(wording("A", warm_up)))),
+    student.post_call(Server.working.submit(id, Seen.of(0), swap(1, 2), [])),
+    student.post_call(Server.working.ask_for_hint(id, Seen.of(0))),
+    student.post_call(Server.working.undo(id, Seen.of(0))),
+  ].map(reply => "{reply.status()} {reply.text_at("message")}")
+}
+
+fn can_open(student: TestClient, id: Str) -> Bool {
+  student.post_call(Server.working.sheet(id)).status() == 200
+}
+
+test "a set publishes its problems, which don't exist for a student until it opens" with scenarios {
+  play(() => {
+    (lee, ann) = (signed_in("admin"), joined("ann"))
+    (a, b) = (hidden(lee, "A", warm_up), published(lee, "B", "2 4"))
+    _ = lee.send(Server.sets.add(plan("Week", "02 09:00", "08 17:00", [a, b])))
+    expect as_seen(lee, a).value.is_published
+    set_clock(march("02 08:59:59"))
+    expect ann.send(Server.problems.list()).is_empty()
+    for id in [a, b] {
+      expect answers_about(ann, id) == answers_about(ann, "missing")
+    }
+
+    set_clock(march("02 09:00"))
+    expect can_open(ann, b) and Solver(ann, a).progress().turn == 0
+  })
+}
+
+test "a new set is refused, with the reason" with scenarios {
+  play(() => {
+    (lee, ann) = (signed_in("admin"), joined("ann"))
+    (taken, started) = (hidden(lee, "Taken"), Solver(ann, published(lee, "Started", "2 4")).id)
+    _ = lee.send(Server.sets.add(plan("Other", "02 09:00", "08 17:00", [taken])))
+    many = List.filled_by(21, number => hidden(lee, "Number {number}"))
+    free = many[0]
+    cases: List<(Str, Str, List<Text>, Str)> = [
+      ("02 09:00", "02 09:00", [], "The due time has to be after the opening time."),
+      ("02 09:00", "02 08:59", [], "The due time has to be after the opening time."),
+      ("01 08:00", "01 09:00", [], "A new set can't be due in the past."),
+      ("01 08:00", "08 17:00", many, "A set can have up to 20 problems."),
+      ("01 08:00", "08 17:00", [free, free], "A problem can be in a set only once."),
+      ("01 08:00", "08 17:00", [free, "missing"], "That problem has been deleted."),
+      ("01 08:00", "08 17:00", [free, taken], "“Taken” is already in another set."),
+      (
+        "01 08:00",
+        "08 17:00",
+        [free, started],
+        "Someone has started “Started”, so it can't be put in a set.",
+      ),
+    ]
+
+    for (opens, due, ids, reason) in cases {
+      expect refusal(() => _ = lee.send(Server.sets.add(plan("Bad", opens, due, ids)))) == reason
+    }
+
+    to_the_second = `{"plan": {"title": "Bad", "problem_ids": [],`
+      + `"opens": "2027-03-02T09:00:00Z", "due": "2027-03-02T09:00:30Z"}}`
+    reply = lee.with_header("idempotency-key", "seconds").post("/_calls/sets/add", to_the_second)
+    expect reply.contains("Enter a time to the minute.")
+
+    full = plan("Full", "01 08:00", "08 17:00", many[1..].reversed())
+    expect plan_of(lee, lee.send(Server.sets.add(full))) == full
+  })
+}
+
+test "a problem that leaves a set is hidden, and a copy is in no set" with scenarios {
+  play(() => {
+    (lee, ann) = (signed_in("admin"), joined("ann"))
+    (a, b, c, d) = (hidden(lee, "A"), hidden(lee, "B"), hidden(lee, "C"), hidden(lee, "D"))
+    id = lee.send(Server.sets.add(plan("Week", "01 09:00", "08 17:00", [a, b, c])))
+    change_set(lee, id, it => it.problem_ids = [d, c, a])
+    expect plan_of(lee, id).problem_ids == [d, c, a]
+    expect can_open(ann, d) and not can_open(ann, b)
+
+    copy_id = lee.send(Server.authoring.duplicate(c))
+    lee.send(Server.authoring.delete(as_seen(lee, c)))
+    expect plan_of(lee, id).problem_ids == [d, a] and not can_open(ann, copy_id)
+
+    change_set(lee, id, it => it.opens = march("02 09:00"))
+    expect not can_open(ann, a)
+    delete_set(lee, id)
+    set_clock(march("03 09:00"))
+    expect not can_open(ann, a) and not as_seen(lee, d).value.is_published
+    expect lee.send(Server.sets.one(id)) fails e and e.message == "That set has been deleted."
+  })
+}
+
+test "a started set can be renamed, reordered and added to, within its limits" with scenarios {
+  play(() => {
+    (lee, ann) = (signed_in("admin"), joined("ann"))
+    (a, b, c) = (hidden(lee, "A"), hidden(lee, "B"), hidden(lee, "C"))
+    id = lee.send(Server.sets.add(plan("Week", "01 09:00", "08 17:00", [a, b])))
+    _ = Solver(ann, a)
+    set_published(lee, a, false)
+    expect refusal(() => change_set(lee, id, it => it.opens = march("01 08:00")))
+      == "Someone has started a problem in this set, so its opening time is fixed."
+    expect refusal(() => change_set(lee, id, it => it.problem_ids = [c]))
+      == "Someone has started “A”, so it can't be taken out. You can withdraw it."
+    expect refusal(() => delete_set(lee, id))
+      == "Someone has started a problem in this set, so it can't be deleted."
+
+    set_clock(march("05 12:00:30"))
+    expect refusal(() => change_set(lee, id, it => it.due = march("05 12:00")))
+      == "The due time can't be moved earlier to a time that has passed."
+    change_set(lee, id, it => it.due = march("05 12:01"))
+    set_clock(march("09 10:00"))
+    change_set(lee, id, it => (it.title, it.problem_ids) = ("Week 1", [c, a]))
+    change_set(lee, id, it => it.due = march("06 12:00"))
+    expect plan_of(lee, id) == plan("Week 1", "01 09:00", "06 12:00", [c, a])
+    expect not as_seen(lee, a).value.is_published and can_open(ann, a) and can_open(ann, c)
+  })
+}
+
+test "a lecturer whose screen is behind can't undo or delete another's edit" with scenarios {
+  play(() => {
+    (lee, (max, _)) = (signed_in("admin"), invited("max", :lecturer))
+    id = lee.send(Server.sets.add(plan("Week", "02 09:00", "08 17:00", [])))
+    stale = lee.send(Server.sets.one(id))
+    change_set(max, id, it => it.problem_ids = [hidden(max, "A")])
+    late_edit = Edit.of(stale.plan, Plan { ..stale.plan, title: "Lee's" })
+    expect lee.send(Server.sets.update(id, late_edit)) fails e and e.code == "changed_elsewhere"
+    expect lee.send(Server.sets.delete(Seen.of(stale))) fails e and e.code == "changed_elsewhere"
+  })
+}
+
+test "when a start races with deleting its set, just one of them happens" with scenarios {
+  play(() => {
+    (lee, ann) = (signed_in("admin"), joined("ann"))
+    a = hidden(lee, "A")
+    id = lee.send(Server.sets.add(plan("Week", "01 09:00", "08 17:00", [a])))
+    calls = [starting(ann, a), Server.sets.delete(Seen.of(lee.send(Server.sets.one(id))))]
+    replies = simulate(only: [], () => tasks.map_index(2, i => [ann, lee][i].post_call(calls[i])))
+    expect replies.count(reply => reply.status() == 200) == 1
+    expect as_seen(lee, a).value.is_started == (stored_rows("sets").size == 1)
+  })
+}
+
+test "of two sets that take a problem at once, just one is made" with scenarios {
+  play(() => {
+    lecturers = [signed_in("admin"), invited("max", :lecturer).0]
+    adding = Server.sets.add(plan("Week", "01 09:00", "08 17:00", [hidden(lecturers[0], "A")]))
+    replies = simulate(only: [], () => tasks.map_index(2, i => lecturers[i].post_call(adding)))
+    expect replies.count(reply => reply.contains("is already in another set")) == 1
+    expect stored_rows("sets").size == 1
+  })
+}

@@ -29,8 +29,17 @@ pub data Assignment { id: Text, problem: Problem, attempt: Attempt? }
 
 // Oldest first.
 pub fn assignments(db: State, user: User, now: Moment) -> List<Assignment> {
+  assignments_among(db, user, db.problems.all().keys(), now)
+}
+
+// In the set's order.
+pub fn assignments_in(db: State, user: User, set_id: Str, now: Moment) -> List<Assignment> {
+  assignments_among(db, user, db.problems_in(set_id), now)
+}
+
+fn assignments_among(db: State, user: User, ids: [Text], now: Moment) -> List<Assignment> {
   // In two steps, so that the proof in privacy.stet can compare them one problem at a time.
-  found = db.problems.all().keys().map(id => find_assignment(db, user, id, now))
+  found = ids.map(id => find_assignment(db, user, id, now))
   found.filter_map(it => copy it)
 }
 
@@ -44,6 +53,21 @@ fn find_assignment(db: State, user: User, id: Str, now: Moment) -> Assignment? {
   attempt = db.attempt_of(own(user), id)
   if attempt is none and not db.is_on_offer(problem, now) { return none }
   Assignment { id, problem, attempt }
+}
+
+// All that a student may know of a set. The deadline is her own.
+pub data OpenSet { id: Text, title: Text, deadline: Moment }
+
+// Oldest first.
+pub fn open_sets(db: State, user: User, now: Moment) -> List<OpenSet> {
+  found = db.sets.all().keys().map(id => open_set(db, user, id, now))
+  found.filter_map(it => copy it)
+}
+
+pub fn open_set(db: State, user: User, id: Str, now: Moment) -> OpenSet? {
+  set = try db.sets.get(id)
+  if not set.is_open(now) { return none }
+  OpenSet { id, title: set.title, deadline: try db.deadline_of(own(user), id) }
 }
 
 // Oldest first.

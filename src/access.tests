@@ -22,6 +22,7 @@ test "each route keeps users apart" with scenarios {
 
     // The whole class is set the same problems. The test below checks that attempts stay apart.
     :shared_reply("/_calls/problems/list"),
+    :shared_reply("/_calls/homework/list"),
     :shared_input("/_calls/problems/start", "id"),
     :shared_input("/_calls/working/*", "id"),
   ])

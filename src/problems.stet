@@ -26,8 +26,10 @@ pub fn Status.of(attempt: Attempt?) -> Status {
 
 pub data ListedProblem { key id: Text, wording: Wording, status: Status }
 
+// Those in an open set are listed with it, by homework.list.
 export query list(user: User, db: State, now: Now) -> List<ListedProblem> {
-  access.assignments(db, user, now).map(it => ListedProblem {
+  loose = access.assignments(db, user, now).filter(it => not db.is_in_open_set(it.problem, now))
+  loose.map(it => ListedProblem {
     id: it.id,
     wording: Wording(it.problem.exercise),
     status: Status.of(it.attempt),

@@ -5,6 +5,7 @@ import ./account
 import ./account_mail
 import ./authoring
 import ./examples
+import ./homework
 import ./people
 import ./problems
 import ./replay
@@ -26,6 +27,7 @@ pub fn add(edit router: backend.Router) {
   account.add_routes(edit router)
   authoring.add_routes(edit router)
   examples.add_routes(edit router)
+  homework.add_routes(edit router)
   people.add_routes(edit router)
   problems.add_routes(edit router)
   replay.add_routes(edit router)

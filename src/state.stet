@@ -49,6 +49,8 @@ pub type Minute = Moment where it.micros() % 60_000_000 == 0, "Enter a time to t
 
 pub data HomeworkSet { title: Title, opens: Minute, due: Minute } where opens < due
 
+pub fn HomeworkSet.is_open(self, now: Moment) -> Bool { @opens <= now }
+
 pub type State {
   // By user id. Show these to others, and not email addresses.
   pub names: store.Table<Text, UserName> = store.Table(),
@@ -83,8 +85,11 @@ pub fn State.is_set_started(self, set_id: Str) -> Bool {
 
 // Whether students who haven't started it can see it.
 pub fn State.is_on_offer(self, problem: Problem, now: Moment) -> Bool {
-  place = problem.place else return problem.is_published
-  problem.is_published and @sets.get(place.set_id) is some(set) and set.opens <= now
+  problem.is_published and (problem.place is none or @is_in_open_set(problem, now))
+}
+
+pub fn State.is_in_open_set(self, problem: Problem, now: Moment) -> Bool {
+  problem.place is some(place) and @sets.get(place.set_id) is some(set) and set.is_open(now)
 }
 
 // A Reader is for one student, and these look only under her id. src/access.stet gives them out.

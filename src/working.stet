@@ -4,7 +4,7 @@ import server/backend { Now, Tx, User }
 import server/private_rows { Private }
 import ../share/equations { Grid }
 import ../share/notation { NamedMove }
-import ./access
+import ./access { OpenSet }
 import ./algebra/hints
 import ./algebra/matrix { Matrix }
 import ./algebra/solution { Solution }
@@ -17,7 +17,7 @@ import ./state { State }
 import ./typed
 
 // `progress` is none until she starts.
-pub data Worksheet { wording: Wording, progress: Progress? }
+pub data Worksheet { wording: Wording, set: OpenSet?, is_withdrawn: Bool, progress: Progress? }
 
 // `hint` and `slip` are about the table that she's on, and `solution` comes once she has finished.
 pub data Progress {
@@ -51,6 +51,12 @@ export query sheet(user: User, db: State, now: Now, id: Text) -> Worksheet {
   assignment = access.assignment(db, user, id, now)
   Worksheet {
     wording: Wording(assignment.problem.exercise),
+    set: if assignment.problem.place is some(place) {
+      access.open_set(db, user, place.set_id, now)
+    } else {
+      none
+    },
+    is_withdrawn: assignment.problem.is_withdrawn(),
     progress: assignment.attempt.map(it => progress_of(it, access.own_events(db, user, id))),
   }
 }

@@ -1,9 +1,11 @@
 // What the screens share.
 import avatar { Avatar }
 import icons { Icon }
+import locale
 import router
 import widgets/dialog
 import ../../src/account
+import ../../src/marks { Mark }
 import ../../src/problems { Status }
 import ./sign_in { SignInAgain }
 
@@ -72,6 +74,20 @@ pub view StatusBadge(status: Status) {
     {status.label}
   </span>
 }
+
+pub view MarkBadge(mark: Mark) {
+  <span
+    class="badge"
+    class.primary={mark is :working}
+    class.success={mark is :on_time}
+    class.danger={mark is :late}
+  >
+    {mark.label}
+  </span>
+}
+
+pub view WithdrawnBadge() { <span class="badge warning">"Withdrawn"</span> }
+pub view Deadline(at: Moment) { <span>"Due {locale.date_time(at)}"</span> }
 
 // An input and its label. If what's typed is refused, Stet puts the reason after the label, inside
 // the div.

@@ -6,7 +6,7 @@ import ../../src/attempt { Tally }
 import ../../src/authoring { Wording }
 import ../../src/problems
 import ../../src/working { Progress }
-import ./layout { BackLink, Shell }
+import ./layout { BackLink, Deadline, Shell, WithdrawnBadge }
 import ./maths { Answer, Equations, Matrix, Route }
 import ./step_form { StepForm }
 
@@ -16,7 +16,13 @@ view WorkScreen(id: Text) at "/work/{id}" in Shell {
 
   <title>{@wording.title}</title>
   <BackLink href="/">"Problems"</BackLink>
-  <header><h1>{@wording.title}</h1></header>
+  <header>
+    <hgroup>
+      <h1>{@wording.title}</h1>
+      if @sheet.set is some(set) { <p>"{set.title} · " <Deadline at={set.deadline}/></p> }
+    </hgroup>
+    if @sheet.is_withdrawn { <WithdrawnBadge/> }
+  </header>
   <div class="desk" class.large={@wording.rows[0].size > 4}>
     <Brief wording={@wording}/>
     <div class="card stack" tabindex="-1">

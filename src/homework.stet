@@ -1,0 +1,41 @@
+// The open sets as a student sees them, with her own deadlines and marks.
+import server/backend { Now, User }
+import ./access { OpenSet }
+import ./authoring { Wording }
+import ./marks { Score, Totals }
+import ./state { State }
+
+pub data SetProblem { key id: Text, wording: Wording, score: Score }
+
+pub data ListedSet {
+  key id: Text,
+  title: Text,
+  deadline: Moment,
+  problems: List<SetProblem>,
+  finished: Int,
+  out_of: Int,
+}
+
+// Those with work left lead, and each group goes by her deadline.
+export query list(user: User, db: State, now: Now) -> List<ListedSet> {
+  sets = access.open_sets(db, user, now).map(set => listed(db, user, set, now))
+  sets.sorted_by(set => (set.finished == set.out_of, set.deadline))
+}
+
+fn listed(db: State, user: User, set: OpenSet, now: Moment) -> ListedSet {
+  problems = access.assignments_in(db, user, set.id, now).map(it => SetProblem {
+    id: it.id,
+    wording: Wording(it.problem.exercise),
+    score: Score(it.attempt, set.deadline, it.problem.is_withdrawn()),
+  })
+
+  totals = Totals.of(problems.map(problem => problem.score))
+  ListedSet {
+    id: set.id,
+    title: set.title,
+    deadline: set.deadline,
+    problems,
+    finished: totals.on_time + totals.late,
+    out_of: totals.out_of,
+  }
+}

@@ -119,6 +119,11 @@ pub fn managed_set(db: State, _lecturer: Staff, id: Str) -> HomeworkSet {
   db.sets.get(id) else fail calls.not_found("That set has been deleted.")
 }
 
+// With their ids, oldest first.
+pub fn managed_sets(db: State, _lecturer: Staff) -> List<(Text, HomeworkSet)> {
+  db.sets.all().to_list()
+}
+
 pub fn everyone(_lecturer: Staff) -> List<Member> { database.members().list().items }
 
 // Every lecturer may read every attempt. The server gives a Staff only to an export that one

@@ -1,5 +1,6 @@
 // How lecturers make, change and delete homework sets.
 import calls { Edit, Seen }
+import fields
 import server/backend { Staff, Tx }
 import ../share/set_limits { max_set_problems }
 import ./access
@@ -20,6 +21,36 @@ fn ManagedSet.new(db: State, id: Str, set: HomeworkSet) -> ManagedSet {
 
 export query one(lecturer: Staff, db: State, id: Text) -> ManagedSet {
   ManagedSet(db, id, access.managed_set(db, lecturer, id))
+}
+
+// `problems` doesn't count those that are withdrawn.
+pub data SetSummary { id: Text, title: Text, opens: Moment, due: Moment, problems: Int }
+
+pub SetSummary is fields.Fields
+
+export query list(lecturer: Staff, db: State) -> List<SetSummary> {
+  access.managed_sets(db, lecturer).map(((id, set)) => {
+    problems = db.problems_in(id).map(it => access.managed_problem(db, lecturer, it))
+    SetSummary {
+      id,
+      title: set.title,
+      opens: set.opens,
+      due: set.due,
+      problems: problems.count(problem => not problem.is_withdrawn()),
+    }
+  })
+}
+
+pub data Choice { key id: Text, title: Text, is_started: Bool, is_withdrawn: Bool }
+
+// The problems that are in this set or could be put in it, oldest first. A new set has no id.
+export query choices(lecturer: Staff, db: State, set_id: Text?) -> List<Choice> {
+  access.managed_problems(db, lecturer).filter_map(((id, problem)) => {
+    is_started = db.is_started(id)
+    is_offered = if problem.place is none { not is_started } else { problem.set_id() == set_id }
+    if not is_offered { return none }
+    Choice { id, title: problem.exercise.title, is_started, is_withdrawn: problem.is_withdrawn() }
+  })
 }
 
 export mutation add(lecturer: Staff, edit db: State, edit tx: Tx, plan: Plan) -> Text {

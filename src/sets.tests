@@ -1,8 +1,10 @@
 import tasks
+import test_tabs { BrowserTab, css, role }
 import time
-import server/scenarios { TestClient, checkpoint, move_clock, stored_rows }
+import server/scenarios { TestClient, checkpoint, move_clock, stored_rows, wait }
 import ./account { joined, signed_in }
 import ./authoring { as_seen, published, wording }
+import ./homework { tab_in }
 import ./main { play }
 import ./people { invited }
 import ./problems { starting }
@@ -204,5 +206,93 @@ test "of two sets that take a problem at once, just one is made" with scenarios 
     replies = simulate(only: [], () => tasks.map_index(2, i => lecturers[i].post_call(adding)))
     expect replies.count(reply => reply.contains("is already in another set")) == 1
     expect stored_rows("sets").size == 1
+  })
+}
+
+// ## Through the page
+
+fn pick(tab: BrowserTab, title: Str) {
+  tab.type("Add a problem", title)
+  tab.click(role(:option, title))
+}
+
+test "a lecturer in New York makes a set, reorders it and deletes it" with scenarios, test_tabs {
+  play(() => {
+    lee = signed_in("admin")
+    (a, b, c) = (hidden(lee, "Apples"), hidden(lee, "Beans"), hidden(lee, "Corn"))
+    _ = Solver(joined("ann"), published(lee, "Started", "2 4"))
+    _ = lee.send(Server.sets.add(plan("Other", "01 09:00", "02 17:00", [hidden(lee, "Taken")])))
+    tab = tab_in("America/New_York", "admin")
+    tab.click("Sets")
+    tab.click("New set")
+    tab.type("Title", "Week")
+    tab.type("Opens", "2027-03-08T04:00")
+    tab.type("Due", "2027-03-08T04:00")
+    pick(tab, "Corn")
+    tab.press_in("Add a problem", "down")
+    expect tab.texts(role(:option)) == ["Apples", "Beans"]
+    pick(tab, "Apples")
+    pick(tab, "Beans")
+    tab.click("Save")
+    expect tab.is_visible("The due time has to be after the opening time.")
+
+    // New York's clocks go forward on 14 March.
+    tab.type("Due", "2027-03-15T12:00")
+    tab.click("Save")
+    id = Text(tab.address().cut_last('/').1 else "")
+    expect plan_of(lee, id) == plan("Week", "08 09:00", "15 16:00", [c, a, b])
+    expect tab.is_visible("Opens Mar 8, 2027, 4:00 AM · Due Mar 15, 2027, 12:00 PM")
+
+    tab.click("Edit")
+    expect tab.value("Due") == "2027-03-15T12:00"
+    tab.click("Take out Apples")
+    for key in ["space", "up", "space"] { tab.press_in("Move Beans", key) }
+    tab.click("Save")
+    expect plan_of(lee, id).problem_ids == [b, c]
+
+    set_published(lee, b, false)
+    tab.visit("/sets")
+    expect tab.texts(css("tbody td")) == [
+      "Week", "Mar 8, 2027, 4:00 AM", "Mar 15, 2027, 12:00 PM", "1",
+      "Other", "Mar 1, 2027, 4:00 AM", "Mar 2, 2027, 12:00 PM", "1",
+    ]
+    tab.click("Week")
+    tab.click("Delete")
+    tab.click("Delete it")
+    expect tab.address() == "/sets" and tab.count(css("tbody tr")) == 1
+  })
+}
+
+test "renaming a set keeps a time in the hour that the browser's clock repeats"
+    with scenarios, test_tabs {
+  play(() => {
+    lee = signed_in("admin")
+    due = time.parse(each("2027-11-07T05:30:00Z", "2027-11-07T06:30:00Z")) else panic("a time")
+    week = Plan { ..plan("Week", "01 09:00", "08 17:00", []), due }
+    id = lee.send(Server.sets.add(week))
+    tab = tab_in("America/New_York", "admin")
+    tab.visit("/sets/{id}/edit")
+    tab.type("Title", "Autumn")
+    tab.click("Save")
+    expect plan_of(lee, id) == Plan { ..week, title: "Autumn" }
+  })
+}
+
+test "an editor that was open when someone started a problem says why it can't save"
+    with scenarios, test_tabs {
+  play(() => {
+    (lee, ann) = (signed_in("admin"), joined("ann"))
+    (a, b) = (hidden(lee, "Apples"), published(lee, "Beans", "2 4"))
+    id = lee.send(Server.sets.add(plan("Week", "01 09:00", "08 17:00", [a])))
+    tab = lee.open_tab("/sets/{id}/edit")
+    pick(tab, "Beans")
+    _ = (Solver(ann, a), Solver(ann, b))
+    wait(5s)
+    expect tab.is_visible("Started") and not tab.is_visible("Take out Apples")
+    tab.click("Save")
+    expect tab.is_visible("Someone has started “Beans”, so it can't be put in a set.")
+    tab.click("Take out A problem that's no longer free")
+    tab.click("Save")
+    expect tab.address() == "/sets/{id}" and not tab.is_visible("Delete")
   })
 }

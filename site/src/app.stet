@@ -10,6 +10,9 @@ import ./people_screen
 import ./problem_screen
 import ./replay_screen
 import ./reset_screens
+import ./set_editor
+import ./set_screen
+import ./sets_screen
 import ./sign_in { SignInForm }
 import ./welcome { Welcome }
 import ./work_screen

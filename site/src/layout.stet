@@ -38,11 +38,15 @@ pub view Shell(children: view()) in Layout {
     <header>
       <a class="brand" href="/"><Icon name={icons.brackets}/>"Row Reduction Coach"</a>
       <nav>
-        <a href="/" aria-current={if @section is not "people" | "account" { "page" }}>
+        <a href="/" aria-current={if @section is not "sets" | "new-set" | "people" | "account" { "page" }}>
           <Icon name={icons.list_checks}/>
           "Problems"
         </a>
         if @is_lecturer {
+          <a href="/sets" aria-current={if @section is "sets" | "new-set" { "page" }}>
+            <Icon name={icons.calendar_clock}/>
+            "Sets"
+          </a>
           <a href="/people" aria-current={if @section == "people" { "page" }}>
             <Icon name={icons.users}/>
             "People"

@@ -20,7 +20,22 @@ pub fn Wording.new(exercise: Exercise) -> Wording {
   }
 }
 
-pub data ManagedProblem { key id: Text, wording: Wording, is_published: Bool, is_started: Bool }
+// What publishing or hiding it does depends on its set, so a lecturer decides on that too.
+pub data ManagedProblem {
+  key id: Text,
+  wording: Wording,
+  is_published: Bool,
+  is_started: Bool,
+  set: ItsSet?,
+}
+
+pub data ItsSet { id: Text, title: Text, opens: Moment }
+
+pub fn ItsSet.of(db: State, problem: Problem) -> ItsSet? {
+  id = try problem.set_id()
+  set = try db.sets.get(id)
+  ItsSet { id, title: set.title, opens: set.opens }
+}
 
 fn ManagedProblem.new(db: State, id: Str, problem: Problem) -> ManagedProblem {
   ManagedProblem {
@@ -28,6 +43,7 @@ fn ManagedProblem.new(db: State, id: Str, problem: Problem) -> ManagedProblem {
     wording: Wording(problem.exercise),
     is_published: problem.is_published,
     is_started: db.is_started(id),
+    set: ItsSet.of(db, problem),
   }
 }
 

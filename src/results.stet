@@ -7,6 +7,7 @@ import ./account
 import ./algebra/hints
 import ./algebra/solution { Solution }
 import ./attempt { Event }
+import ./authoring { ItsSet }
 import ./coaching { ShownStep }
 import ./problems { Status }
 import ./roles
@@ -18,6 +19,7 @@ pub data ProblemSummary {
   equations: Int,
   unknowns: Int,
   is_published: Bool,
+  set_title: Text?,
   started: Int,
   finished: Int,
   students: Int,
@@ -36,6 +38,7 @@ export query overview(lecturer: Staff) -> List<ProblemSummary> {
       equations: problem.exercise.matrix.height(),
       unknowns: problem.exercise.matrix.width() - 1,
       is_published: problem.is_published,
+      set_title: ItsSet.of(db, problem)?.title,
       started: lines.count(line => line.status != :not_started),
       finished: lines.count(line => line.status == :finished),
       students: lines.size,

@@ -296,3 +296,24 @@ test "an editor that was open when someone started a problem says why it can't s
     expect tab.address() == "/sets/{id}" and not tab.is_visible("Delete")
   })
 }
+
+test "hiding a problem in a set labels it Withdrawn for a lecturer too" with scenarios, test_tabs {
+  play(() => {
+    lee = signed_in("admin")
+    (a, _) = (hidden(lee, "Apples"), hidden(lee, "Beans"))
+    id = lee.send(Server.sets.add(plan("Week", "02 09:00", "08 17:00", [a])))
+    tab = lee.open_tab("/problems/{a}")
+    expect tab.is_visible("It's in Week, whose opening time is Mar 2, 2027, 9:00 AM.")
+    tab.click("Hide")
+    expect tab.is_visible("Withdrawn. It isn't shown or counted until you publish it.")
+    tab.visit("/")
+    expect tab.texts(css("tbody td:first-child")) == ["Apples in Week", "Beans"]
+    expect tab.texts(css("tbody .badge")) == ["Withdrawn", "Hidden"]
+
+    // Publishing it now would show it at once, and not when the set opens.
+    stale = as_seen(lee, a)
+    delete_set(lee, id)
+    expect lee.send(Server.authoring.set_published(stale, true)) fails e
+      and e.code == "changed_elsewhere"
+  })
+}

@@ -3,6 +3,7 @@ import icons { Icon }
 import extra/data_table { column }
 import ../../src/examples
 import ../../src/results { ProblemSummary }
+import ./layout { WithdrawnBadge }
 
 pub view LecturerHome() {
   live summaries = Server.results.overview()
@@ -37,7 +38,10 @@ view ProblemTable(summaries: List<ProblemSummary>?) {
   <data_table.Table table={@table} label="Problems">
     view cell(problem, field) {
       match field {
-        "title" => <a class="row-link" href="/problems/{problem.id}">{problem.title}</a>
+        "title" => {
+          <a class="row-link" href="/problems/{problem.id}">{problem.title}</a>
+          if problem.set_title is some(title) { <small class="muted">" in {title}"</small> }
+        }
         "size" => {
           "{problem.equations.with_noun("equation", "equations")}, "
           "{problem.unknowns.with_noun("unknown", "unknowns")}"
@@ -45,6 +49,8 @@ view ProblemTable(summaries: List<ProblemSummary>?) {
         "is_published" => {
           if problem.is_published {
             <span class="badge primary">"Published"</span>
+          } else if problem.set_title is not none {
+            <WithdrawnBadge/>
           } else {
             <span class="badge">"Hidden"</span>
           }

@@ -1,6 +1,7 @@
 // A lecturer's view of one problem.
 import calls
 import icons { Icon }
+import locale
 import router
 import widgets/dialog
 import ../../src/authoring { ManagedProblem }
@@ -19,7 +20,13 @@ view ProblemScreen(id: Text) at "/problems/{id}" in Shell {
   <header>
     <hgroup>
       <h1>{@wording.title}</h1>
-      <p>{status(@problem.is_published, @problem.is_started)}</p>
+      <p>{status(@problem.set is not none, @problem.is_published, @problem.is_started)}</p>
+      if @problem.set is some(set) {
+        <p>
+          "It's in " <a href="/sets/{set.id}">{set.title}</a>
+          ", whose opening time is {locale.date_time(set.opens)}."
+        </p>
+      }
     </hgroup>
     <Actions problem={@problem}/>
   </header>
@@ -82,9 +89,12 @@ view Actions(problem: ManagedProblem) {
   </div>
 }
 
-table status(is_published: Bool, is_started: Bool) -> Str {
-  false | false => "Hidden. Students won't see it until you publish it."
-  true  | false => "Published. You can edit it until someone starts."
-  true  | true  => "Published, and locked because someone has started it."
-  false | true  => "Hidden from all but those who have started it, and locked."
+table status(is_in_set: Bool, is_published: Bool, is_started: Bool) -> Str {
+  false | false | false => "Hidden. Students won't see it until you publish it."
+  false | true  | false => "Published. You can edit it until someone starts."
+  _     | true  | true  => "Published, and locked because someone has started it."
+  false | false | true  => "Hidden from all but those who have started it, and locked."
+  true  | true  | false => "Published once its set is open. You can edit it until someone starts."
+  true  | false | false => "Withdrawn. It isn't shown or counted until you publish it."
+  true  | false | true  => "Withdrawn, and locked. Those who started it keep it, but it isn't counted."
 }

@@ -126,7 +126,11 @@ pub fn managed_sets(db: State, _lecturer: Staff) -> List<(Text, HomeworkSet)> {
 
 pub fn everyone(_lecturer: Staff) -> List<Member> { database.members().list().items }
 
-// Every lecturer may read every attempt. The server gives a Staff only to an export that one
+pub fn is_enrolled(member: Member) -> Bool {
+  roles.with_rank(member.role) is :student and not member.disabled
+}
+
+// Every lecturer may read every attempt and extension. The server gives a Staff only to an export that one
 // called.
 pub fn for_lecturer(_lecturer: Staff, student_id: Str) -> Reader {
   private_rows.read_as(student_id)

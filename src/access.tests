@@ -98,6 +98,7 @@ fn accept_invitation(outsider: TestClient, lecturer: TestClient, name: Str) {
 const only_for_lecturers: List<Text> = [
   "/_calls/authoring/*",
   "/_calls/examples/*",
+  "/_calls/mark_book/*",
   "/_calls/people/*",
   "/_calls/replay/*",
   "/_calls/results/*",

@@ -10,7 +10,6 @@ import ./attempt { Event }
 import ./authoring { ItsSet }
 import ./coaching { ShownStep }
 import ./problems { Status }
-import ./roles
 import ./state { database, State }
 
 pub data ProblemSummary {
@@ -95,8 +94,7 @@ fn line_for(db: State, lecturer: Staff, member: Member, problem_id: Str) -> Stud
 
   prove if db.is_valid() { db.is_valid_at(problem_id, member.id) }
   found = access.attempt_by(db, lecturer, problem_id, member.id)
-  is_enrolled = roles.with_rank(member.role) is :student and not member.disabled
-  if found is none and not is_enrolled { return none }
+  if found is none and not access.is_enrolled(member) { return none }
   StudentLine {
     id: member.id,
     name: account.name_of(db, member.id),

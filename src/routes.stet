@@ -6,6 +6,7 @@ import ./account_mail
 import ./authoring
 import ./examples
 import ./homework
+import ./mark_book
 import ./people
 import ./problems
 import ./replay
@@ -28,6 +29,7 @@ pub fn add(edit router: backend.Router) {
   authoring.add_routes(edit router)
   examples.add_routes(edit router)
   homework.add_routes(edit router)
+  mark_book.add_routes(edit router)
   people.add_routes(edit router)
   problems.add_routes(edit router)
   replay.add_routes(edit router)

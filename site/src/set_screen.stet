@@ -1,14 +1,17 @@
-// A lecturer's view of one homework set.
+// A lecturer's view of one homework set, which is its mark book.
 import calls
 import icons { Icon }
 import locale
 import router
 import widgets/dialog
+import ../../src/mark_book
 import ../../src/sets { ManagedSet }
+import ./book_table { BookTable }
 import ./layout { BackLink, Shell }
 
 view SetScreen(id: Text) at "/sets/{id}" in Shell {
   live set = await Server.sets.one(id)
+  live book = await Server.mark_book.one(id)
   live plan = @set.plan
 
   <title>{@plan.title}</title>
@@ -20,6 +23,7 @@ view SetScreen(id: Text) at "/sets/{id}" in Shell {
     </hgroup>
     <Actions set={@set}/>
   </header>
+  <BookTable book={@book}/>
 }
 
 view Actions(set: ManagedSet) {

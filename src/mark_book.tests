@@ -1,0 +1,79 @@
+import test_tabs { BrowserTab, css }
+import server/scenarios { TestClient, becomes_true, wait }
+import ./account { joined, signed_in }
+import ./authoring { published }
+import ./main { play }
+import ./people { invited }
+import ./sets { change_set, hidden, march, plan, set_clock, set_published }
+import ./working { Solver, swap, warm_up }
+
+pub fn row_of(lecturer: TestClient, set_id: Str, name: Str) -> Row {
+  rows = lecturer.send(Server.mark_book.one(set_id)).rows
+  copy (rows.first_where(row => row.name == name) else panic("she has no row"))
+}
+
+// The screen's rows, each as its cells from the second on, with "; " between them.
+pub fn shown_rows(tab: BrowserTab) -> List<Text> {
+  cells = tab.texts(css(".mark-book tbody tr > :not(:first-child)"))
+  cells.chunks(cells.size / tab.count(css(".mark-book tbody tr"))).map(row => row.join("; "))
+}
+
+test "the mark book has each student's marks and totals, and leads to her replays"
+    with scenarios, test_tabs {
+  play(() => {
+    (lee, bo, ann) = (signed_in("admin"), joined("bo"), joined("ann"))
+    (b, a, c) = (hidden(lee, "B"), hidden(lee, "A", warm_up), hidden(lee, "C"))
+    id = lee.send(Server.sets.add(plan("Week", "01 09:00", "08 17:00", [a, b, c])))
+    anns = Solver(ann, a)
+    anns.submit(swap(1, 2), warm_up)
+    anns.finish()
+    _ = Solver(bo, c).ask()
+    set_clock(march("08 17:01"))
+    Solver(ann, b).finish()
+
+    tab = lee.open_tab("/sets/{id}")
+    expect tab.texts(css(".mark-book thead th"))
+      == ["Student", "A", "B", "C", "Deadline", "On time", "Late", "Out of", "Slips", "Hints"]
+    expect shown_rows(tab) == [
+      "On time; Late; Not started; Mar 8, 2027, 5:00 PM; 1; 1; 3; 1; 5",
+      "Not started; Not started; In progress; Mar 8, 2027, 5:00 PM; 0; 0; 3; 0; 1",
+    ]
+    expect tab.count(css(".mark-book tbody a")) == 3
+
+    set_published(lee, a, false)
+    change_set(lee, id, it => it.problem_ids = [b, a, c])
+    expect becomes_true(15s, () => tab.texts(css(".mark-book thead th"))[2] == "A (Withdrawn)")
+    expect shown_rows(tab)[0] == "Late; On time; Not started; Mar 8, 2027, 5:00 PM; 0; 1; 2; 0; 1"
+    wait(1s)
+    tab.click("Late. Replay ann's attempt at B")
+    expect tab.title() == "ann: B"
+  })
+}
+
+test "someone who is no longer a student has a row only if they started one of its problems"
+    with scenarios {
+  play(() => {
+    lee = signed_in("admin")
+    ((ann, ann_id), (bo, bo_id), (cy, cy_id)) = (invited("ann"), invited("bo"), invited("cy"))
+    lee.send(Server.people.invite("di", "di@example.com", :student))
+    (a, b) = (hidden(lee, "A"), hidden(lee, "B"))
+    id = lee.send(Server.sets.add(plan("Week", "01 09:00", "08 17:00", [a, b])))
+    _ = (Solver(ann, a), Solver(bo, published(lee, "Loose", "2 4")), Solver(cy, b))
+    set_published(lee, b, false)
+    for gone in [ann_id, bo_id] { lee.send(Server.people.set_disabled(gone, true)) }
+    lee.send(Server.people.set_role(cy_id, :lecturer))
+    expect lee.send(Server.mark_book.one(id)).rows.map(row => row.name) == ["ann", "cy", "di"]
+  })
+}
+
+test "a mark book may have no students and no problems" with scenarios, test_tabs {
+  play(() => {
+    lee = signed_in("admin")
+    id = lee.send(Server.sets.add(plan("Week", "01 09:00", "08 17:00", [])))
+    tab = lee.open_tab("/sets/{id}")
+    expect tab.is_visible("No students have joined yet.")
+    expect joined("ann").send(Server.mark_book.one(id)) fails e and e.kind is :forbidden
+    tab.reload()
+    expect shown_rows(tab) == ["Mar 8, 2027, 5:00 PM; 0; 0; 0; 0; 0"]
+  })
+}

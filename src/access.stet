@@ -7,7 +7,7 @@ import server/private_rows { Reader }
 import ./algebra/hints
 import ./attempt { Attempt, Event }
 import ./roles { Role }
-import ./state { database, HomeworkSet, Problem, State }
+import ./state { database, HomeworkSet, Minute, Problem, State }
 
 // ## Students
 
@@ -130,8 +130,8 @@ pub fn is_enrolled(member: Member) -> Bool {
   roles.with_rank(member.role) is :student and not member.disabled
 }
 
-// Every lecturer may read every attempt and extension. The server gives a Staff only to an export that one
-// called.
+// Every lecturer may read every attempt and extension. The server gives a Staff only to an export
+// that one called.
 pub fn for_lecturer(_lecturer: Staff, student_id: Str) -> Reader {
   private_rows.read_as(student_id)
 }
@@ -143,4 +143,8 @@ pub fn attempt_by(db: State, lecturer: Staff, problem_id: Str, student_id: Str) 
 // Oldest first.
 pub fn events_by(db: State, lecturer: Staff, problem_id: Str, student_id: Str) -> List<Event> {
   db.record_of(for_lecturer(lecturer, student_id), problem_id)
+}
+
+pub fn extension_for(db: State, lecturer: Staff, set_id: Str, student_id: Str) -> Minute? {
+  db.extension_of(for_lecturer(lecturer, student_id), set_id)
 }

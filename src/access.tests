@@ -4,10 +4,11 @@ import server/scenarios { TestClient, anonymous, checkpoint }
 import server/two_worlds
 import ./account { joined, mailed_code, signed_in }
 import ./authoring { as_seen, published, wording }
+import ./extensions { extend }
 import ./main { play }
 import ./people { invited }
 import ./problems { starting }
-import ./sets { hidden, ManagedSet, plan }
+import ./sets { hidden, ManagedSet, march, plan }
 import ./working { add, scale, Solver, swap, warm_up }
 import ./reset
 
@@ -86,6 +87,9 @@ fn try_authoring(outsider: TestClient) {
   expect outsider.send(Server.sets.add(mine.plan)) fails _
   expect outsider.send(Server.sets.update(mine.id, Edit.of(mine.plan, mine.plan))) fails _
   expect outsider.send(Server.sets.delete(Seen.of(mine))) fails _
+  more_time = Edit.of(none, some(mine.plan.due))
+  expect outsider.send(Server.extensions.give(mine.id, "me", more_time)) fails _
+  expect outsider.send(Server.extensions.remove(mine.id, "me", Seen.of(none))) fails _
 }
 
 // Nor a code for choosing a password.
@@ -98,6 +102,7 @@ fn accept_invitation(outsider: TestClient, lecturer: TestClient, name: Str) {
 const only_for_lecturers: List<Text> = [
   "/_calls/authoring/*",
   "/_calls/examples/*",
+  "/_calls/extensions/*",
   "/_calls/mark_book/*",
   "/_calls/people/*",
   "/_calls/replay/*",
@@ -118,6 +123,8 @@ fn set_up_users(name: Str) -> Customer {
   expect signed_out.post("/_calls/sign_out", "").status() == 204
   ((clerk, _), (leaver, leaver_id)) =
     (invited("clerk-{name}", :lecturer), invited("left-{name}", :lecturer))
+  empty = clerk.send(Server.sets.add(plan("Empty", "01 09:00", "08 17:00", [])))
+  extend(clerk, empty, name, march("09 17:00"))
   try_everything(Solver(user, published(clerk, "Warm-up", warm_up)))
   clerk.send(
     Server.authoring.set_published(as_seen(clerk, published(clerk, "Spare", "2 4")), false)

@@ -18,7 +18,7 @@ import ./privacy
 import ./routes
 import ./state { database }
 
-// Only these can look inside a saved attempt or its events.
+// Only these can look inside a saved attempt, its events or an extension.
 claim never uses private_rows.read_as except [
   access.own,
   access.for_lecturer,

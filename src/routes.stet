@@ -5,6 +5,7 @@ import ./account
 import ./account_mail
 import ./authoring
 import ./examples
+import ./extensions
 import ./homework
 import ./mark_book
 import ./people
@@ -28,6 +29,7 @@ pub fn add(edit router: backend.Router) {
   account.add_routes(edit router)
   authoring.add_routes(edit router)
   examples.add_routes(edit router)
+  extensions.add_routes(edit router)
   homework.add_routes(edit router)
   mark_book.add_routes(edit router)
   people.add_routes(edit router)

@@ -43,6 +43,30 @@ fn guard_sets(before: State, after: State, edit tx: saved_state.Tx) {
     "no deadline is moved earlier to a time that has passed",
     due_times_hold and deadlines_hold,
   )
+
+  // That's enough unless the clock has been set back, which no mutation tests for.
+  marks_hold = sets.all_changes(before.sets, (id, _, _) => stays_on_time(before, after, id))
+    and extensions.all_changes(
+      before.extensions,
+      ((id, _), _, _) => stays_on_time(before, after, id),
+    )
+  tx.guard_rule(
+    "work that's on time never becomes late",
+    marks_hold,
+    message: "That would make work Late that's now On time.",
+  )
+}
+
+fn stays_on_time(before: State, after: State, set_id: Str) -> Bool {
+  after.problems_in(set_id).all(problem_id => {
+    after.attempts.all().under(problem_id).keys().all(((_, student_id)) => {
+      reader = private_rows.read_as(student_id)
+      (previous, next) = (before.deadline_of(reader, set_id), after.deadline_of(reader, set_id))
+      (some(from), some(to)) = (previous, next) else return true
+      work = after.attempt_of(reader, problem_id)
+      Mark.of(work, from) is not :on_time or Mark.of(work, to) is :on_time
+    })
+  })
 }
 
 // There's no deadline before a set is made, or after it's deleted.

@@ -12,6 +12,7 @@ import ../share/set_limits { max_set_problems }
 import ./algebra/matrix { Matrix }
 import ./attempt { Attempt, Event }
 import ./capacity
+import ./marks { Mark }
 import ./record
 import ./roles { Role }
 

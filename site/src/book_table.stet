@@ -1,11 +1,14 @@
 // A set's mark book.
+import icons { Icon }
 import locale
 import extra/data_table { column, DataTable }
 import ../../src/mark_book { Book, Column, Row }
 import ../../src/marks { Mark }
+import ./extension_dialog { ExtensionDialog }
 import ./layout { MarkBadge }
 
-pub view BookTable(book: Book) {
+pub view BookTable(set_id: Str, due: Moment, book: Book) {
+  var extending: Text? = none
   live columns = [column("name", "Student", also_shows: ["email"])]
     + book.columns.map(it => column(it.id, heading(it), has_data: false))
     + [
@@ -30,12 +33,25 @@ pub view BookTable(book: Book) {
       } else {
         match field {
           "name" => <div><span>{row.name}</span><small class="email">{row.email}</small></div>
-          "deadline" => "{locale.date_time(row.deadline)}"
+          "deadline" => <DeadlineCell row={row} due={due} on.extend={@extending = row.id}/>
           else => "{@table.cell_text(row, field)}"
         }
       }
     }
   </DataTable>
+  if book.rows.first_where(row => row.id == @extending) is some(row) {
+    <ExtensionDialog set_id={set_id} due={due} row={row} on.close={@extending = none}/>
+  }
+}
+
+view DeadlineCell(row: Row, due: Moment, on.extend) {
+  <span class="deadline">
+    "{locale.date_time(row.deadline)}"
+    if row.deadline > due { " " <span class="badge">"Extended"</span> }
+    <button class="ghost icon small" aria-label="Extension for {row.name}" title="Extension" on.click={on.extend()}>
+      <Icon name={icons.calendar_plus}/>
+    </button>
+  </span>
 }
 
 fn heading(problem: Column) -> Text {

@@ -93,6 +93,10 @@ pub view MarkBadge(mark: Mark) {
 pub view WithdrawnBadge() { <span class="badge warning">"Withdrawn"</span> }
 pub view Deadline(at: Moment) { <span>"Due {locale.date_time(at)}"</span> }
 
+pub view TimeZoneNote() {
+  <small class="muted">"Times are in your time zone, {locale.zone_name() else "UTC"}."</small>
+}
+
 // An input and its label. If what's typed is refused, Stet puts the reason after the label, inside
 // the div.
 pub view Field(label: Str, ...input) {<div><label>{label} <input .../></label></div>}

@@ -1,14 +1,13 @@
 // Where a lecturer makes a homework set, or changes one.
 import editing { Draft }
 import icons { Icon }
-import locale
 import router
 import text_search
 import extra/sortable { Sortable }
 import widgets/combobox { Combobox }
 import ../../share/set_limits { max_set_problems }
 import ../../src/sets { Choice, Plan }
-import ./layout { BackLink, Field, Shell, WithdrawnBadge }
+import ./layout { BackLink, Field, Shell, TimeZoneNote, WithdrawnBadge }
 
 view NewSet() at "/new-set" in Shell {
   live choices = await Server.sets.choices(none)
@@ -80,7 +79,7 @@ view PlanFields(edit plan: Draft<Plan>, choices: [Choice]) {
     <Field label="Opens" type="datetime-local" value={edit @plan.opens} required/>
     <Field label="Due" type="datetime-local" value={edit @plan.due} required/>
   </div>
-  <small class="muted">"Times are in your time zone, {locale.zone_name() else "UTC"}."</small>
+  <TimeZoneNote/>
   <div class="card stack">
     <h2>"Problems"</h2>
     <Sortable

@@ -23,7 +23,7 @@ view SetScreen(id: Text) at "/sets/{id}" in Shell {
     </hgroup>
     <Actions set={@set}/>
   </header>
-  <BookTable book={@book}/>
+  <BookTable set_id={id} due={@plan.due} book={@book}/>
 }
 
 view Actions(set: ManagedSet) {

@@ -1,0 +1,1 @@
+.deadline { display: inline-flex; align-items: center; gap: .375rem }

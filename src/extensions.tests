@@ -1,0 +1,130 @@
+import tasks
+import test_tabs { css }
+import server/scenarios { TestClient, stored_rows }
+import ./account { joined, signed_in }
+import ./homework { own_list, tab_in }
+import ./main { play }
+import ./mark_book { row_of, shown_rows }
+import ./people { invited }
+import ./sets { change_set, delete_set, hidden, march, plan, refusal, set_clock }
+import ./working { Solver }
+
+pub fn extend(lecturer: TestClient, set_id: Str, name: Str, until: Minute) {
+  row = row_of(lecturer, set_id, name)
+  _ = lecturer.send(Server.extensions.give(set_id, row.id, Edit.of(row.extension, some(until))))
+}
+
+pub fn end_extension(lecturer: TestClient, set_id: Str, name: Str) {
+  row = row_of(lecturer, set_id, name)
+  lecturer.send(Server.extensions.remove(set_id, row.id, Seen.of(row.extension)))
+}
+
+// The ids of a set that's due on 8 March at 17:00, and of its one problem.
+fn week(lecturer: TestClient) -> (Text, Text) {
+  a = hidden(lecturer, "A")
+  (lecturer.send(Server.sets.add(plan("Week", "01 09:00", "08 17:00", [a]))), a)
+}
+
+test "an extension is after the due time, is for a student, and goes with its set" with scenarios {
+  play(() => {
+    (lee, ann, (_, max_id)) = (signed_in("admin"), joined("ann"), invited("max", :lecturer))
+    (id, _) = week(lee)
+    expect refusal(() => extend(lee, id, "ann", march("08 17:00")))
+      == "An extension has to be after the set's due time."
+    for other in [max_id, "missing"] {
+      giving = Server.extensions.give(id, other, Edit.of(none, some(march("09 17:00"))))
+      expect refusal(() => _ = lee.send(giving)) == "That student isn't in this mark book."
+    }
+
+    extend(lee, id, "ann", march("08 17:01"))
+    end_extension(lee, id, "ann")
+    _ = lee.send(Server.sets.add(plan("Next", "01 09:00", "09 17:00", [])))
+    extend(lee, id, "ann", march("10 17:00"))
+    expect ann.send(Server.homework.list()).map(it => (it.title, it.deadline))
+      == [("Week", march("10 17:00")), ("Next", march("09 17:00"))]
+    delete_set(lee, id)
+    expect stored_rows("extensions").is_empty()
+  })
+}
+
+test "an extension that the due time has overtaken counts again if that's moved back"
+    with scenarios {
+  play(() => {
+    (lee, _) = (signed_in("admin"), joined("ann"))
+    (id, _) = week(lee)
+    extend(lee, id, "ann", march("10 17:00"))
+    change_set(lee, id, it => it.due = march("12 17:00"))
+    expect row_of(lee, id, "ann").deadline == march("12 17:00")
+    change_set(lee, id, it => it.due = march("09 17:00"))
+    expect row_of(lee, id, "ann").deadline == march("10 17:00")
+  })
+}
+
+test "work that's on time stays so, even if the server's clock is set back" with scenarios {
+  play(() => {
+    (lee, ann) = (signed_in("admin"), joined("ann"))
+    (id, a) = week(lee)
+    is_extended = each(false, true)
+    if is_extended { extend(lee, id, "ann", march("10 17:00")) }
+    set_clock(march(if is_extended { "09 12:00" } else { "07 12:00" }))
+    Solver(ann, a).finish()
+    set_clock(march("05 12:00"))
+    reason = refusal(() => {
+      if is_extended {
+        end_extension(lee, id, "ann")
+      } else {
+        change_set(lee, id, it => it.due = march("06 12:00"))
+      }
+    })
+
+    expect reason == "That would make work Late that's now On time."
+    expect own_list(ann) == ["Week, 1 of 1: A On time"]
+  })
+}
+
+test "of two extensions given at once, the second doesn't replace the first" with scenarios {
+  play(() => {
+    (lecturers, (_, ann_id)) = ([signed_in("admin"), invited("max", :lecturer).0], invited("ann"))
+    (id, _) = week(lecturers[0])
+    times: List<Minute> = [march("09 17:00"), march("10 17:00")]
+    giving = times.map(until => Server.extensions.give(id, ann_id, Edit.of(none, some(until))))
+    replies = simulate(only: [], () => tasks.map_index(2, i => lecturers[i].post_call(giving[i])))
+    expect replies.count(reply => reply.status() == 200) == 1
+    winner = if replies[0].status() == 200 { 0 } else { 1 }
+    expect row_of(lecturers[0], id, "ann").deadline == times[winner]
+    stale = Server.extensions.remove(id, ann_id, Seen.of(some(times[1 - winner])))
+    expect lecturers[0].send(stale) fails e and e.code == "changed_elsewhere"
+  })
+}
+
+test "a lecturer gives, changes and removes an extension from the mark book"
+    with scenarios, test_tabs {
+  play(() => {
+    (lee, ann, _) = (signed_in("admin"), joined("ann"), joined("bo"))
+    (id, a) = week(lee)
+    set_clock(march("08 17:30"))
+    Solver(ann, a).finish()
+    set_clock(march("09 10:00"))
+    tab = tab_in("America/New_York", "admin")
+    tab.visit("/sets/{id}")
+    tab.click("Extension for ann")
+    tab.type("Until", "2027-03-08T13:00")
+    tab.click("Save")
+    expect shown_rows(tab) == [
+      "On time; Mar 8, 2027, 1:00 PM Extended; 1; 0; 1; 0; 1",
+      "Not started; Mar 8, 2027, 12:00 PM; 0; 0; 1; 0; 0",
+    ]
+    expect ann.open_tab("/work/{a}").is_visible("Due Mar 8, 2027, 6:00 PM")
+
+    tab.click("Extension for ann")
+    expect tab.value("Until") == "2027-03-08T13:00"
+    tab.type("Until", "2027-03-08T12:59")
+    tab.click("Save")
+    expect tab.is_visible("A deadline can't be moved earlier to a time that has passed.")
+    tab.click("Remove")
+    expect tab.is_visible("Removing it would move a deadline earlier to a time that has passed.")
+    change_set(lee, id, it => it.due = march("15 17:00"))
+    tab.click("Remove")
+    expect tab.count(css("dialog")) == 0 and row_of(lee, id, "ann").extension is none
+  })
+}

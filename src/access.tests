@@ -108,6 +108,7 @@ const only_for_lecturers: List<Text> = [
   "/_calls/replay/*",
   "/_calls/results/*",
   "/_calls/sets/*",
+  "/sets/:id/marks.csv",
 ]
 
 // List what a lower role may use after `except`, so that a route that's added later is refused too.

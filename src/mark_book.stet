@@ -28,7 +28,7 @@ export query one(lecturer: Staff, id: Text) -> Book {
   book_of(database.state(), lecturer, access.everyone(lecturer), id)
 }
 
-pub fn book_of(db: State, lecturer: Staff, everyone: [Member], set_id: Str) -> Book {
+fn book_of(db: State, lecturer: Staff, everyone: [Member], set_id: Str) -> Book {
   title = access.managed_set(db, lecturer, set_id).title
   columns = db.problems_in(set_id).map(id => {
     problem = access.managed_problem(db, lecturer, id)

@@ -8,6 +8,7 @@ import ./examples
 import ./extensions
 import ./homework
 import ./mark_book
+import ./mark_file
 import ./people
 import ./problems
 import ./replay
@@ -32,6 +33,7 @@ pub fn add(edit router: backend.Router) {
   extensions.add_routes(edit router)
   homework.add_routes(edit router)
   mark_book.add_routes(edit router)
+  mark_file.add_route(edit router)
   people.add_routes(edit router)
   problems.add_routes(edit router)
   replay.add_routes(edit router)

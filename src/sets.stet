@@ -2,7 +2,7 @@
 import calls { Edit, Seen }
 import fields
 import server/backend { Staff, Tx }
-import ../share/set_limits { max_set_problems }
+import ../share/homework_sets { max_set_problems }
 import ./access
 import ./state { HomeworkSet, Minute, Place, Problem, State }
 

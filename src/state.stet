@@ -8,7 +8,7 @@ import server/members
 import server/private_rows { Private, Reader }
 import server/saved_state
 import server/store
-import ../share/set_limits { max_set_problems }
+import ../share/homework_sets { max_set_problems }
 import ./algebra/matrix { Matrix }
 import ./attempt { Attempt, Event }
 import ./capacity

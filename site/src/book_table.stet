@@ -2,6 +2,7 @@
 import icons { Icon }
 import locale
 import extra/data_table { column, DataTable }
+import ../../share/homework_sets { column_heading }
 import ../../src/mark_book { Book, Column, Row }
 import ../../src/marks { Mark }
 import ./extension_dialog { ExtensionDialog }
@@ -10,7 +11,7 @@ import ./layout { MarkBadge }
 pub view BookTable(set_id: Str, due: Moment, book: Book) {
   var extending: Text? = none
   live columns = [column("name", "Student", also_shows: ["email"])]
-    + book.columns.map(it => column(it.id, heading(it), has_data: false))
+    + book.columns.map(it => column(it.id, column_heading(it.title, it.is_withdrawn), has_data: false))
     + [
       column("deadline", "Deadline"),
       column("totals.on_time", "On time"),
@@ -52,10 +53,6 @@ view DeadlineCell(row: Row, due: Moment, on.extend) {
       <Icon name={icons.calendar_plus}/>
     </button>
   </span>
-}
-
-fn heading(problem: Column) -> Text {
-  if problem.is_withdrawn { "{problem.title} (Withdrawn)" } else { problem.title }
 }
 
 view MarkCell(row: Row, problem: Column, mark: Mark) {

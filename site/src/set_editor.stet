@@ -5,7 +5,7 @@ import router
 import text_search
 import extra/sortable { Sortable }
 import widgets/combobox { Combobox }
-import ../../share/set_limits { max_set_problems }
+import ../../share/homework_sets { max_set_problems }
 import ../../src/sets { Choice, Plan }
 import ./layout { BackLink, Field, Shell, TimeZoneNote, WithdrawnBadge }
 

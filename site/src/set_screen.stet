@@ -47,5 +47,9 @@ view Actions(set: ManagedSet) {
         "Delete"
       </button>
     }
+    <a class="button primary" href="/sets/{set.id}/marks.csv" download>
+      <Icon name={icons.download}/>
+      "Download CSV"
+    </a>
   </div>
 }

@@ -2,7 +2,7 @@
 
 ## Open questions
 - **Does a withdrawn problem use up one of a set's 20 places?** Here it does, since it can be published again. So a full set has no room for the corrected copy of a started problem.
-- **Is a fraction of a second late?** Here it is. A deadline of 17:00 is 17:00:00 exactly.
+- **Is a fraction of a second late?** Here it isn't. The clock is read to the second, so work that's finished during 17:00:00 is On time for 17:00, and at 17:00:01 it's Late.
 - **Should a problem that's added after the due time count?** Here it does, so whoever finishes it is Late unless the lecturer also moves her deadline. That goes for a corrected copy too.
 
 ## Rules that always hold

@@ -8,11 +8,12 @@ pub table Mark | label: Str {
   late         | "Late"
 }
 
-// Nothing is added to a finished attempt, so its last event is when she finished.
+// Nothing is added to a finished attempt, so its last event is when she finished. The clock is
+// read to the second, so all of 17:00:00 is in time for 17:00.
 pub fn Mark.of(attempt: Attempt?, deadline: Moment) -> Mark {
   started = attempt else return :not_started
   if not started.is_finished() { return :working }
-  if started.last_at <= deadline { :on_time } else { :late }
+  if started.last_at.seconds() <= deadline.seconds() { :on_time } else { :late }
 }
 
 // How she did on one problem.

@@ -8,7 +8,7 @@ import ./extensions { extend }
 import ./main { play }
 import ./people { invited }
 import ./problems { starting }
-import ./sets { hidden, ManagedSet, march, plan }
+import ./sets { answers_about, hidden, ManagedSet, march, plan }
 import ./working { add, scale, Solver, swap, warm_up }
 import ./reset
 
@@ -46,6 +46,30 @@ test "no student can tell whether another has started, or what she has done" wit
     try_everything(classmate)
     Solver(bo, other_id).finish()
     for i, outsider in [bo, cy, anonymous()] {
+      try_authoring(outsider)
+      accept_invitation(outsider, lee, "guest{i}")
+    }
+  })
+}
+
+test "no student can tell of a set that hasn't opened, or of another's extension or marks"
+    with scenarios {
+  set_time_limit(5m)
+  two_worlds.run(play, worlds => {
+    (lee, ann, bo) = (signed_in("admin"), joined("ann"), joined("bo"))
+    (open_id, coming_id) = (hidden(lee, "Open"), hidden(lee, "Coming", warm_up))
+    set_id = lee.send(Server.sets.add(plan("Week", "01 09:00", "08 17:00", [open_id])))
+    _ = worlds.secretly(owner: lee, outsiders: [bo, anonymous()], () => {
+      Solver(ann, open_id).finish()
+      extend(lee, set_id, "ann", march("09 17:00"))
+      next = lee.post_call(Server.sets.add(plan("Next", "08 09:00", "15 17:00", [coming_id])))
+      extend(lee, next.text_at(""), "bo", march("16 17:00"))
+      next
+    })
+
+    _ = answers_about(bo, coming_id)
+    try_everything(Solver(bo, published(lee, "Warm-up", warm_up)))
+    for i, outsider in [bo, anonymous()] {
       try_authoring(outsider)
       accept_invitation(outsider, lee, "guest{i}")
     }

@@ -57,7 +57,7 @@ view DeadlineCell(row: Row, due: Moment, on.extend) {
 
 view MarkCell(row: Row, problem: Column, mark: Mark) {
   if mark is :not_started {
-    <MarkBadge mark={mark}/>
+    <span><MarkBadge mark={mark}/></span>  // The table indents a bare badge differently.
   } else {
     <a
       href="/problems/{problem.id}/attempts/{row.id}"

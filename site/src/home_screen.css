@@ -7,4 +7,5 @@
 /* The title's link covers its card. */
 .problems a::after { content: ""; position: absolute; inset: 0 }
 
-.set hgroup { min-width: 0; overflow-wrap: anywhere }
+section hgroup { min-width: 0; overflow-wrap: anywhere }
+section hgroup h2 { font-size: 1.25rem }

@@ -23,6 +23,7 @@ view SetScreen(id: Text) at "/sets/{id}" in Shell {
     </hgroup>
     <Actions set={@set}/>
   </header>
+  <p class="muted">"Press a mark to replay that attempt, or a calendar to give an extension."</p>
   <BookTable set_id={id} due={@plan.due} book={@book}/>
 }
 

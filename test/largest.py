@@ -6,8 +6,10 @@ typed, and then follows the hints to the end. Her work has to be there after a r
 
 Then she sends all the work that two other attempts will take. She still has to be able to finish
 them, and her lecturer to replay them.
+
+All three are in a full set. Its mark book has a large class, and Python reads its file.
 """
-import contextlib, json, os, random, re, subprocess, sys, tempfile, time, uuid
+import contextlib, csv, datetime, io, json, os, random, re, subprocess, sys, tempfile, time, uuid
 import urllib.error, urllib.request
 from fractions import Fraction
 
@@ -15,6 +17,7 @@ sys.set_int_max_str_digits(0)
 rng = random.Random(1)
 URL = os.environ["URL"]
 PASSWORD = "a-long-password"
+CLASS_SIZE = 200
 
 
 class Refused(Exception):
@@ -95,16 +98,24 @@ def applied(table, move):
     return rows
 
 
-class Work:
-    """A student's attempt at a new problem, and the table that she should be on."""
+def wording_of(table):
+    return dict(title="=" + "é" * 79, instructions="", rows=texts(table))
 
-    def __init__(self, lecturer, student, table):
-        wording = dict(title="Largest", instructions="", rows=texts(table))
-        self.id = lecturer.call("authoring/add", wording=wording)
-        seen = lecturer.call("authoring/one", id=self.id)
-        lecturer.call("authoring/set_published", seen=seen, is_published=True)
-        student.call("problems/start", id=self.id, seen=wording)
-        self.student, self.table, self.turn = student, table, 0
+
+def add_full_set(lecturer, table):
+    """Returns its id, and those of its problems."""
+    ids = [lecturer.call("authoring/add", wording=wording_of(table)) for _ in range(20)]
+    now = datetime.datetime.now(datetime.timezone.utc)
+    opens, due = (f"{now + datetime.timedelta(days):%Y-%m-%dT%H:%M}:00Z" for days in (-1, 1))
+    return lecturer.call("sets/add", plan=dict(title="é" * 80, opens=opens, due=due, problem_ids=ids)), ids
+
+
+class Work:
+    """A student's attempt at a problem, and the table that she should be on."""
+
+    def __init__(self, student, problem_id, table):
+        student.call("problems/start", id=problem_id, seen=wording_of(table))
+        self.id, self.student, self.table, self.turn = problem_id, student, table, 0
 
     def progress(self):
         return self.student.call("working/sheet", id=self.id)["progress"]
@@ -171,12 +182,29 @@ def check_finished(lecturer, work, start):
     return line
 
 
+def check_mark_book(lecturer, student, set_id, lines):
+    """She has finished the first three problems, and `lines` are hers in their class lists."""
+    for number in range(CLASS_SIZE - 1):
+        lecturer.call("people/invite", name=f' =Zoë "{number}",\nJr', email=f"z{number}@example.com", role="student")
+    request = urllib.request.Request(f"{URL}/sets/{set_id}/marks.csv", headers={"Cookie": lecturer.cookie})
+    heading, *rows = csv.reader(io.StringIO(urllib.request.urlopen(request).read().decode("utf-8-sig")))
+    assert len(rows) == len(lecturer.call("mark_book/one", id=set_id)["rows"]) == CLASS_SIZE
+    assert all(len(row) == len(heading) == 28 for row in rows)
+    assert not any(cell.strip().startswith("=") for row in [heading, *rows] for cell in row)
+    [hers] = [row for row in rows if row[0] == "Ann"]
+    totals = [3, 0, 20, sum(line["slips"] for line in lines), sum(line["hints"] for line in lines)]
+    assert hers[2:22] == ["On time"] * 3 + ["Not started"] * 17 and hers[23:] == [str(n) for n in totals]
+    [listed] = student.call("homework/list")
+    assert (listed["finished"], listed["out_of"]) == (3, 20)
+
+
 with tempfile.TemporaryDirectory() as folder:
     start = [[any_fraction(6) for _ in range(6)] for _ in range(5)]
     with server(folder):
         lee, ann = Person(), join(folder)
         lee.call("account/sign_in", email="lee@example.com", password=PASSWORD)
-        largest, long_slips, many_slips = (Work(lee, ann, start) for _ in range(3))
+        set_id, problem_ids = add_full_set(lee, start)
+        largest, long_slips, many_slips = (Work(ann, id, start) for id in problem_ids[:3])
         make_wild_moves(largest)
         make_longest_slips(largest, most=1)
         make_longest_slips(long_slips, most=200)
@@ -186,8 +214,8 @@ with tempfile.TemporaryDirectory() as folder:
             work.follow_hints()
 
     with server(folder):
-        assert check_finished(lee, largest, start)["slips"] == 1
-        check_finished(lee, long_slips, start)
-        check_finished(lee, many_slips, start)
+        lines = [check_finished(lee, work, start) for work in (largest, long_slips, many_slips)]
+        assert lines[0]["slips"] == 1
+        check_mark_book(lee, ann, set_id, lines)
 
     print(f"{largest.turn} moves, and the slowest call took {max(ann.slowest, lee.slowest):.2f} s")

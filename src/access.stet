@@ -24,8 +24,8 @@ pub fn own(user: User) -> Reader {
   private_rows.read_as(user.id)
 }
 
-// A problem, and the user's attempt at it if she has started.
-pub data Assignment { id: Text, problem: Problem, attempt: Attempt? }
+// A problem, its set if that's open, and the user's attempt at it if she has started.
+pub data Assignment { id: Text, problem: Problem, set: OpenSet?, attempt: Attempt? }
 
 // Oldest first.
 pub fn assignments(db: State, user: User, now: Moment) -> List<Assignment> {
@@ -52,7 +52,8 @@ fn find_assignment(db: State, user: User, id: Str, now: Moment) -> Assignment? {
   problem = try db.problems.get(id)
   attempt = db.attempt_of(own(user), id)
   if attempt is none and not db.is_on_offer(problem, now) { return none }
-  Assignment { id, problem, attempt }
+  set = if problem.place is some(place) { open_set(db, user, place.set_id, now) } else { none }
+  Assignment { id, problem, set, attempt }
 }
 
 // All that a student may know of a set. The deadline is her own.
@@ -64,7 +65,7 @@ pub fn open_sets(db: State, user: User, now: Moment) -> List<OpenSet> {
   found.filter_map(it => copy it)
 }
 
-pub fn open_set(db: State, user: User, id: Str, now: Moment) -> OpenSet? {
+fn open_set(db: State, user: User, id: Str, now: Moment) -> OpenSet? {
   set = try db.sets.get(id)
   if not set.is_open(now) { return none }
   OpenSet { id, title: set.title, deadline: try db.deadline_of(own(user), id) }

@@ -33,6 +33,7 @@ export mutation give(
   }
 
   db.extensions.put((set_id, student_id), Private(student_id, until))
+  prove db.saved_extension(set_id, student_id) == until
   until
 }
 

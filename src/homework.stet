@@ -22,7 +22,7 @@ export query list(user: User, db: State, now: Now) -> List<ListedSet> {
   sets.sorted_by(set => (set.finished == set.out_of, set.deadline))
 }
 
-fn listed(db: State, user: User, set: OpenSet, now: Moment) -> ListedSet {
+pub fn listed(db: State, user: User, set: OpenSet, now: Moment) -> ListedSet {
   problems = access.assignments_in(db, user, set.id, now).map(it => SetProblem {
     id: it.id,
     wording: Wording(it.problem.exercise),

@@ -5,7 +5,6 @@ import ./extensions { extend }
 import ./main { play }
 import ./mark_book { Column }
 import ./marks { Totals }
-import ./people
 import ./sets { hidden, march, plan, set_published }
 import ./working { Solver }
 

@@ -1,6 +1,8 @@
-// Proves that nothing a student is sent depends on another's attempt, or on whether there is one.
+// Proves that nothing a student is sent depends on another's attempt or extension, or on whether
+// there is one.
 // Nothing calls this code. Each function makes one of her calls in two worlds, where everyone
-// else's attempts and records may differ in any way, and finds that she can't tell them apart.
+// else's attempts, records and extensions may differ in any way, and finds that she can't tell them
+// apart.
 //
 // Add a function here for each new export that a student may call and that reads the State.
 import calls { Seen }
@@ -11,15 +13,20 @@ import ./access
 import ./account
 import ./attempt { Event }
 import ./authoring { Wording }
+import ./homework
 import ./problems
 import ./state { State }
 import ./working { is_recorded }
 
-// The two worlds have the same problems, sets and names, and she has done the same in each.
+// The two worlds have the same problems, sets and names, and she has the same extensions and has
+// done the same in each.
 spec fn are_alike_for(user: User, a: State, b: State) -> Bool {
   identical(a.problems, b.problems)
     and identical(a.sets, b.sets)
     and identical(a.names, b.names)
+    and (every set_id: Text {
+      identical(a.extensions.row((set_id, user.id)), b.extensions.row((set_id, user.id)))
+    })
     and every problem_id: Text {
       identical(a.attempts.row((problem_id, user.id)), b.attempts.row((problem_id, user.id)))
         and every number: Int {
@@ -53,6 +60,24 @@ pub fn list(user: User, a: State, b: State, now: Now) -> ProofOnly<Bool> fails n
 
   first = outcome(() => problems.list(user, a, now))
   second = outcome(() => problems.list(user, b, now))
+  proof_only(identical(first, second))
+}
+
+pub fn sets(user: User, a: State, b: State, now: Now) -> ProofOnly<Bool> fails nothing {
+  proved require are_alike_for(user, a, b)
+  claim result
+
+  prove identical(access.open_sets(a, user, now), access.open_sets(b, user, now))
+  prove every set: access.OpenSet {
+    if homework.listed(a, user, set, now) returns one {
+      if homework.listed(b, user, set, now) returns other { identical(one, other) }
+    }
+  } by {
+    assignments_are_alike(user, a, b, set.id, now)
+  }
+
+  first = outcome(() => homework.list(user, a, now))
+  second = outcome(() => homework.list(user, b, now))
   proof_only(identical(first, second))
 }
 
@@ -147,6 +172,17 @@ pub fn undo(
   second = outcome(() => working.undo(user, edit b, edit tx, id, turn))
   proof recording_keeps_them_alike(user, old a, old b, a, b, id)
   proof_only(identical(first, second) and are_alike_for(user, a, b))
+}
+
+proof fn assignments_are_alike(user: User, a: State, b: State, set_id: Text, now: Moment) {
+  require are_alike_for(user, a, b)
+  claim if access.assignments_in(a, user, set_id, now) returns one {
+    if access.assignments_in(b, user, set_id, now) returns other { identical(one, other) }
+  }
+
+  if a.problems_in(set_id) returns ids and b.problems_in(set_id) returns same_ids {
+    prove identical(ids, same_ids)
+  }
 }
 
 // So her record is as full in one world as in the other.

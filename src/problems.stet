@@ -28,7 +28,7 @@ pub data ListedProblem { key id: Text, wording: Wording, status: Status }
 
 // Those in an open set are listed with it, by homework.list.
 export query list(user: User, db: State, now: Now) -> List<ListedProblem> {
-  loose = access.assignments(db, user, now).filter(it => not db.is_in_open_set(it.problem, now))
+  loose = access.assignments(db, user, now).filter(it => it.set is none)
   loose.map(it => ListedProblem {
     id: it.id,
     wording: Wording(it.problem.exercise),

@@ -2,59 +2,72 @@
 // a mistake in one of those can't also excuse itself.
 part of state
 
-fn guard_sets(before: State, after: State, edit tx: saved_state.Tx) {
-  State { problems, sets, extensions, .. } = after
-  (is_lecturer, now) = (tx.role >= Role.lecturer.rank(), tx.now)
-
-  only_lecturers = sets.all_changes(before.sets, (_, _, _) => is_lecturer)
-    and extensions.all_changes(before.extensions, (_, _, _) => is_lecturer)
-  tx.guard_rule("only a lecturer can change a set or an extension", only_lecturers)
-
-  stay_put = problems.all_changes(before.problems, (id, old_problem, new_problem) => {
-    not after.is_started(id) or new_problem?.set_id() == old_problem?.set_id()
+fn started_stay_put(before: State, after: State) -> Bool {
+  after.problems.all_changes(before.problems, (id, old_problem, new_problem) => {
+    not before.is_started(id) or new_problem?.set_id() == old_problem?.set_id()
   })
+}
 
-  tx.guard_rule("a started problem isn't put in a set or taken out of one", stay_put)
-
-  leave_hidden = problems.all_changes(before.problems, (_, old_problem, new_problem) => {
-    old_problem?.place is none
-      or new_problem?.place is not none
-      or new_problem?.is_published != true
+fn leavers_are_hidden(before: State, after: State) -> Bool {
+  after.problems.all_changes(before.problems, (_, old_problem, new_problem) => {
+    problem = new_problem else return true
+    old_problem?.place is none or problem.place is not none or not problem.is_published
   })
+}
 
-  tx.guard_rule("a problem that leaves its set is hidden", leave_hidden)
-
-  openings_stay = sets.all_changes(before.sets, (id, old_set, new_set) => {
-    new_set?.opens == old_set?.opens or not before.is_set_started(id)
+fn started_sets_stay(before: State, after: State) -> Bool {
+  after.sets.all_changes(before.sets, (id, old_set, new_set) => {
+    previous = old_set else return true
+    new_set?.opens == previous.opens or not before.is_set_started(id)
   })
+}
 
-  tx.guard_rule("a started set keeps its opening time, and isn't deleted", openings_stay)
-
-  due_times_hold = sets.all_changes(before.sets, (_, old_set, new_set) => {
+fn deadlines_move_fairly(before: State, after: State, now: Moment) -> Bool {
+  due_times_do = after.sets.all_changes(before.sets, (_, old_set, new_set) => {
     is_fair_move(old_set?.due, new_set?.due, now)
   })
 
-  deadlines_hold = extensions.all_changes(before.extensions, ((set_id, student_id), _, _) => {
+  due_times_do and after.extensions.all_changes(before.extensions, ((set_id, student_id), _, _) => {
     reader = private_rows.read_as(student_id)
     is_fair_move(before.deadline_of(reader, set_id), after.deadline_of(reader, set_id), now)
   })
+}
 
-  tx.guard_rule(
-    "no deadline is moved earlier to a time that has passed",
-    due_times_hold and deadlines_hold,
-  )
+// There's no deadline before a set is made, or after it's deleted.
+fn is_fair_move(from: Moment?, to: Moment?, now: Moment) -> Bool {
+  (some(previous), some(next)) = (from, to) else return true
+  next >= previous or next >= now
+}
 
-  // That's enough unless the clock has been set back, which no mutation tests for.
-  marks_hold = sets.all_changes(before.sets, (id, _, _) => stays_on_time(before, after, id))
-    and extensions.all_changes(
-      before.extensions,
-      ((id, _), _, _) => stays_on_time(before, after, id),
-    )
-  tx.guard_rule(
-    "work that's on time never becomes late",
-    marks_hold,
-    message: "That would make work Late that's now On time.",
-  )
+// The harm that those rules are for. It leaves out only work that's dated after the present, which
+// means that the clock has been set back.
+spec fn keeps_work_on_time(before: State, after: State, now: Moment) -> Bool {
+  opaque
+
+  every problem_id: Text {
+    every student_id: Text {
+      if before.is_on_time(problem_id, student_id, now) {
+        after.is_on_time(problem_id, student_id, now) and identical(after.attempts, before.attempts)
+      }
+    }
+  }
+}
+
+// Whether her last step was in time, which makes her work On time if that step finished it.
+spec fn State.is_on_time(self, problem_id: Str, student_id: Str, now: Moment) -> Bool {
+  @saved_attempt(problem_id, student_id) is some(work)
+    and work.last_at <= now
+    and @problems.row(problem_id)?.place is some(place)
+    and @saved_deadline(place.set_id, student_id) is some(deadline)
+    and work.last_at.seconds() <= deadline.seconds()
+}
+
+// This covers that case too, by marking the work again.
+fn marks_hold(before: State, after: State) -> Bool {
+  after.sets.all_changes(before.sets, (id, _, _) => stays_on_time(before, after, id))
+    and after.extensions.all_changes(before.extensions, ((id, _), _, _) => {
+      stays_on_time(before, after, id)
+    })
 }
 
 fn stays_on_time(before: State, after: State, set_id: Str) -> Bool {
@@ -67,12 +80,6 @@ fn stays_on_time(before: State, after: State, set_id: Str) -> Bool {
       Mark.of(work, from) is not :on_time or Mark.of(work, to) is :on_time
     })
   })
-}
-
-// There's no deadline before a set is made, or after it's deleted.
-fn is_fair_move(from: Moment?, to: Moment?, now: Moment) -> Bool {
-  (some(previous), some(next)) = (from, to) else return true
-  next >= previous or next >= now
 }
 
 fn guard_places(before: State, after: State, edit checks: saved_state.Checks) {

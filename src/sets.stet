@@ -90,6 +90,7 @@ export mutation update(
 
   db.sets.put(id, set_from(plan))
   fill(edit db, lecturer, id, plan.problem_ids)
+  prove state.keeps_started_sets(old db, db) and state.keeps_deadlines(old db, db, tx.now)
   plan
 }
 
@@ -104,6 +105,8 @@ export mutation delete(lecturer: Staff, edit db: State, seen: Seen<ManagedSet>) 
   fill(edit db, lecturer, id, [])
   _ = db.extensions.remove_range(:under(id))
   db.sets.remove(id)
+  prove state.keeps_started_sets(old db, db)
+  prove every now: Moment { state.keeps_deadlines(old db, db, now) }
 }
 
 fn set_from(plan: Plan) -> HomeworkSet {
@@ -116,6 +119,8 @@ fn set_from(plan: Plan) -> HomeworkSet {
 
 // Makes these the set's problems, in this order. One that was already withdrawn stays so.
 fn fill(edit db: State, lecturer: Staff, set_id: Str, problem_ids: [Text]) {
+  claim is_rearranged(old db, db)
+
   if problem_ids.size > max_set_problems {
     fail calls.invalid("A set can have up to {max_set_problems} problems.")
   }
@@ -125,6 +130,8 @@ fn fill(edit db: State, lecturer: Staff, set_id: Str, problem_ids: [Text]) {
   }
 
   for id in db.problems_in(set_id) {
+    invariant is_rearranged(old db, db)
+
     if problem_ids.has(id) { continue }
     problem = access.managed_problem(db, lecturer, id)
     if db.is_started(id) {
@@ -137,6 +144,8 @@ fn fill(edit db: State, lecturer: Staff, set_id: Str, problem_ids: [Text]) {
   }
 
   for position, id in problem_ids {
+    invariant is_rearranged(old db, db)
+
     problem = access.managed_problem(db, lecturer, id)
     is_new = problem.set_id() != set_id
     if is_new { check_is_free(db, id, problem) }
@@ -145,6 +154,19 @@ fn fill(edit db: State, lecturer: Staff, set_id: Str, problem_ids: [Text]) {
       is_published: problem.is_published or is_new,
       place: Place { set_id, position },
     })
+  }
+}
+
+// Whether only the problems' places have changed, and whether they're published. One that's started
+// is in the same set, and one that has left its set is hidden.
+spec fn is_rearranged(before: State, after: State) -> Bool {
+  identical(after, State { ..before, problems: after.problems }) and every id: Text {
+    match (before.problems.row(id), after.problems.row(id)) {
+      (some(from), some(to)) => identical(to.exercise, from.exercise)
+        and (to.set_id() == from.set_id() or not before.is_started(id))
+        and (from.place is none or to.place is not none or not to.is_published)
+      (from, to) => from is none and to is none
+    }
   }
 }
 

@@ -2,6 +2,7 @@
 // synced to a log on disk before the reply is sent.
 part set_rules
 part validity
+part proofs/set_rules
 part proofs/state
 
 import server/members
@@ -76,31 +77,40 @@ pub fn State.is_started(self, problem_id: Str) -> Bool { @attempts.count_under(p
 
 // Their ids, in the set's order.
 pub fn State.problems_in(self, set_id: Str) -> List<Text> {
+  claim every id: Text { result.has(id) == @is_in_set(id, set_id) }
+
   ids = @problems.all_with_key(it => it.in_set, set_id).keys()
   ids.sorted_by(id => @problems.get(id)?.place?.position else panic("it's in the set"))
 }
 
+pub spec fn State.is_in_set(self, problem_id: Str, set_id: Str) -> Bool {
+  @problems.row(problem_id) is some(problem) and problem.place?.set_id == set_id
+}
+
 pub fn State.is_set_started(self, set_id: Str) -> Bool {
+  claim result == any id: Text { @is_in_set(id, set_id) and @is_started(id) }
+
   @problems.all_with_key(it => it.in_set, set_id).keys().any(id => @is_started(id))
 }
 
 // Whether students who haven't started it can see it.
 pub fn State.is_on_offer(self, problem: Problem, now: Moment) -> Bool {
-  problem.is_published and (problem.place is none or @is_in_open_set(problem, now))
-}
-
-pub fn State.is_in_open_set(self, problem: Problem, now: Moment) -> Bool {
-  problem.place is some(place) and @sets.get(place.set_id) is some(set) and set.is_open(now)
+  place = problem.place else return problem.is_published
+  problem.is_published and @sets.get(place.set_id) is some(set) and set.is_open(now)
 }
 
 // A Reader is for one student, and these look only under her id. src/access.stet gives them out.
 pub fn State.extension_of(self, reader: Reader, set_id: Str) -> Minute? {
+  claim result == @saved_extension(set_id, reader.owner)
+
   stored = try @extensions.get((set_id, reader.owner))
   stored.read(reader)
 }
 
 // It's none if there's no such set.
 pub fn State.deadline_of(self, reader: Reader, set_id: Str) -> Moment? {
+  claim result == @saved_deadline(set_id, reader.owner)
+
   due: Moment = (try @sets.get(set_id)).due
   extension: Moment = @extension_of(reader, set_id) else return due
   max(due, extension)
@@ -150,6 +160,17 @@ pub spec fn State.saved_event(self, problem_id: Str, student_id: Str, number: In
   stored.read(private_rows.read_as(student_id))
 }
 
+pub spec fn State.saved_extension(self, set_id: Str, student_id: Str) -> Minute? {
+  stored = try @extensions.row((set_id, student_id))
+  stored.read(private_rows.read_as(student_id))
+}
+
+pub spec fn State.saved_deadline(self, set_id: Str, student_id: Str) -> Moment? {
+  set = try @sets.row(set_id)
+  if @saved_extension(set_id, student_id) is some(until) and until > set.due { return until }
+  set.due
+}
+
 pub spec fn State.has_record(self, problem_id: Str, student_id: Str, events: [Event]) -> Bool {
   @saved_event(problem_id, student_id, events.size) is none
     and every number, event in events { @saved_event(problem_id, student_id, number) == event }
@@ -175,7 +196,7 @@ pub State is saved_state.Stored {
 
   // This runs after every change. If a rule is broken, nothing is saved.
   fn rules(before: State, after: State, edit tx: saved_state.Tx) {
-    State { names, problems, sets: _, extensions: _, attempts, events } = after
+    State { names, problems, sets, extensions, attempts, events } = after
     is_lecturer = tx.role >= Role.lecturer.rank()
 
     only_own_name = names.all_changes(before.names, (member_id, _, _) => member_id == tx.user_id)
@@ -234,7 +255,44 @@ pub State is saved_state.Stored {
     kept_next = tx.keeps_rule("an event is added only with the step that it records", is_next)
     proved require kept_next
 
-    guard_sets(before, after, edit tx)
+    only_lecturers_set = sets.all_changes(before.sets, (_, _, _) => is_lecturer)
+      and extensions.all_changes(before.extensions, (_, _, _) => is_lecturer)
+    kept_sets =
+      tx.keeps_rule("only a lecturer can change a set or an extension", only_lecturers_set)
+    proved require kept_sets
+
+    kept_places = tx.keeps_rule(
+      "a started problem isn't put in a set or taken out of one",
+      started_stay_put(before, after),
+    )
+    proved require kept_places
+
+    kept_hidden =
+      tx.keeps_rule("a problem that leaves its set is hidden", leavers_are_hidden(before, after))
+    proved require kept_hidden
+
+    kept_openings = tx.keeps_rule(
+      "a started set keeps its opening time, and isn't deleted",
+      started_sets_stay(before, after),
+    )
+    proved require kept_openings
+
+    kept_deadlines = tx.keeps_rule(
+      "no deadline is moved earlier to a time that has passed",
+      deadlines_move_fairly(before, after, tx.now),
+    )
+    proved require kept_deadlines
+
+    proof fair_changes_keep_work_on_time(before, after, tx.now)
+    proved require if is_lecturer and not tx.skips_proof {
+      keeps_work_on_time(before, after, tx.now)
+    }
+
+    tx.guard_rule(
+      "work that's on time never becomes late",
+      marks_hold(before, after),
+      message: "That would make work Late that's now On time.",
+    )
   }
 
   // Every mutation is proved to keep the state valid. So the rows only have to be tested when a new

@@ -51,11 +51,7 @@ export query sheet(user: User, db: State, now: Now, id: Text) -> Worksheet {
   assignment = access.assignment(db, user, id, now)
   Worksheet {
     wording: Wording(assignment.problem.exercise),
-    set: if assignment.problem.place is some(place) {
-      access.open_set(db, user, place.set_id, now)
-    } else {
-      none
-    },
+    set: assignment.set,
     is_withdrawn: assignment.problem.is_withdrawn(),
     progress: assignment.attempt.map(it => progress_of(it, access.own_events(db, user, id))),
   }
@@ -262,6 +258,7 @@ fn record_once(edit db: State, edit tx: Tx, user: User, id: Str, current: Attemp
   prove db.saved_event(id, tx.user_id, earlier.size) == added
   prove db.saved_attempt(id, tx.user_id) == current.after(added)
   prove state.is_step(before, db, id, tx.user_id, tx.now, earlier)
+  prove earlier.size == 0 or before.events.row((id, tx.user_id, earlier.size - 1)) is not none
   proof state.step_stays_valid(before, db, id, tx.user_id, tx.now, earlier)
 }
 

@@ -11,7 +11,9 @@ import ./layout { MarkBadge }
 pub view BookTable(set_id: Str, due: Moment, book: Book) {
   var extending: Text? = none
   live columns = [column("name", "Student", also_shows: ["email"])]
-    + book.columns.map(it => column(it.id, column_heading(it.title, it.is_withdrawn), has_data: false))
+    + book.columns.map(
+      it => column(it.id, column_heading(it.title, it.is_withdrawn), has_data: false)
+    )
     + [
       column("deadline", "Deadline"),
       column("totals.on_time", "On time"),
@@ -49,7 +51,12 @@ view DeadlineCell(row: Row, due: Moment, on.extend) {
   <span class="deadline">
     "{locale.date_time(row.deadline)}"
     if row.deadline > due { " " <span class="badge">"Extended"</span> }
-    <button class="ghost icon small" aria-label="Extension for {row.name}" title="Extension" on.click={on.extend()}>
+    <button
+      class="ghost icon small"
+      aria-label="Extension for {row.name}"
+      title="Extension"
+      on.click={on.extend()}
+    >
       <Icon name={icons.calendar_plus}/>
     </button>
   </span>

@@ -38,7 +38,10 @@ pub view Shell(children: view()) in Layout {
     <header>
       <a class="brand" href="/"><Icon name={icons.brackets}/>"Row Reduction Coach"</a>
       <nav>
-        <a href="/" aria-current={if @section is not "sets" | "new-set" | "people" | "account" { "page" }}>
+        <a
+          href="/"
+          aria-current={if @section is not "sets" | "new-set" | "people" | "account" { "page" }}
+        >
           <Icon name={icons.list_checks}/>
           "Problems"
         </a>

@@ -27,6 +27,13 @@ pub fn own(user: User) -> Reader {
 // A problem, its set if that's open, and the user's attempt at it if she has started.
 pub data Assignment { id: Text, problem: Problem, set: OpenSet?, attempt: Attempt? }
 
+// Whether it's the saved problem with her own attempt, and she may see it.
+pub spec fn Assignment.is_hers(self, db: State, user: User, now: Moment) -> Bool {
+  db.problems.row(@id) == @problem
+    and db.saved_attempt(@id, user.id) == @attempt
+    and (@attempt is not none or (@problem.is_published and not db.is_in_unopened_set(@id, now)))
+}
+
 // Oldest first.
 pub fn assignments(db: State, user: User, now: Moment) -> List<Assignment> {
   assignments_among(db, user, db.problems.all().keys(), now)
@@ -34,10 +41,16 @@ pub fn assignments(db: State, user: User, now: Moment) -> List<Assignment> {
 
 // In the set's order.
 pub fn assignments_in(db: State, user: User, set_id: Str, now: Moment) -> List<Assignment> {
+  claim every found in result {
+    db.is_in_set(found.id, set_id) and found.is_hers(db, user, now)
+  }
+
   assignments_among(db, user, db.problems_in(set_id), now)
 }
 
 fn assignments_among(db: State, user: User, ids: [Text], now: Moment) -> List<Assignment> {
+  claim every found in result { ids.has(found.id) and found.is_hers(db, user, now) }
+
   // In two steps, so that the proof in privacy.stet can compare them one problem at a time.
   found = ids.map(id => find_assignment(db, user, id, now))
   found.filter_map(it => copy it)
@@ -59,8 +72,16 @@ fn find_assignment(db: State, user: User, id: Str, now: Moment) -> Assignment? {
 // All that a student may know of a set. The deadline is her own.
 pub data OpenSet { id: Text, title: Text, deadline: Moment }
 
+pub spec fn OpenSet.is_open_for(self, db: State, user: User, now: Moment) -> Bool {
+  db.sets.row(@id) is some(set)
+    and set.opens <= now
+    and db.saved_deadline(@id, user.id) == @deadline
+}
+
 // Oldest first.
 pub fn open_sets(db: State, user: User, now: Moment) -> List<OpenSet> {
+  claim every set in result { set.is_open_for(db, user, now) }
+
   found = db.sets.all().keys().map(id => open_set(db, user, id, now))
   found.filter_map(it => copy it)
 }

@@ -29,6 +29,12 @@ export query one(lecturer: Staff, id: Text) -> Book {
 }
 
 fn book_of(db: State, lecturer: Staff, everyone: [Member], set_id: Str) -> Book {
+  claim if succeeds {
+    (every id: Text {
+      result.columns.any(it => it.id == id) == db.is_in_set(id, set_id)
+    }) and every row in result.rows { row.is_right(db, set_id, result.columns) }
+  }
+
   title = access.managed_set(db, lecturer, set_id).title
   columns = db.problems_in(set_id).map(id => {
     problem = access.managed_problem(db, lecturer, id)
@@ -50,6 +56,13 @@ pub fn has_row(db: State, lecturer: Staff, member: Member, set_id: Str) -> Bool 
 }
 
 fn row_for(db: State, lecturer: Staff, member: Member, set_id: Str, columns: [Column]) -> Row {
+  proved require every column in columns {
+    db.problems.row(column.id) is some(problem)
+      and column.is_withdrawn == (problem.place is not none and not problem.is_published)
+  }
+
+  claim result.is_right(db, set_id, columns)
+
   reader = access.for_lecturer(lecturer, member.id)
   deadline = db.deadline_of(reader, set_id) else panic("the set exists")
   scores = columns.map(it => Score(db.attempt_of(reader, it.id), deadline, it.is_withdrawn))
@@ -61,5 +74,17 @@ fn row_for(db: State, lecturer: Staff, member: Member, set_id: Str, columns: [Co
     deadline,
     marks: scores.map(score => score.mark),
     totals: Totals.of(scores),
+  }
+}
+
+// Whether it has her deadline, the marks that she has earned in each column, and their totals.
+spec fn Row.is_right(self, db: State, set_id: Str, columns: [Column]) -> Bool {
+  db.saved_deadline(set_id, @id) == @deadline and any scores: List<Score> {
+    scores.size == columns.size
+      and @marks == scores.map(score => score.mark)
+      and @totals.add_up(scores)
+      and every i, score in scores {
+        if db.is_valid() { score.is_earned(db, columns[i].id, @id, @deadline) }
+      }
   }
 }

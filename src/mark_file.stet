@@ -37,6 +37,9 @@ fn sheet_of(book: Book) -> csv.Writer {
 }
 
 fn cells_of(row: Row) -> List<Text> {
+  claim result.size == row.marks.size + 8
+  claim every i, mark in row.marks { result[2 + i] == mark.label }
+
   totals = row.totals
   numbers = [totals.on_time, totals.late, totals.out_of, totals.slips, totals.hints]
   var cells: List<Text> = [unicode.trim(row.name), row.email]

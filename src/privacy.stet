@@ -90,6 +90,50 @@ pub fn sheet(user: User, a: State, b: State, now: Now, id: Text) -> ProofOnly<Bo
   proof_only(identical(first, second))
 }
 
+// Until its set opens, each call about a problem gets just the answer for one that doesn't exist.
+pub fn unopened(
+  user: User,
+  edit db: State,
+  edit tx: Tx,
+  id: Text,
+  missing: Text,
+  seen: Seen<Wording>,
+  turn: Seen<Int>,
+  move: NamedMove,
+  rows: Grid,
+) -> ProofOnly<Bool> fails nothing {
+  proved require db.is_in_unopened_set(id, tx.now) and db.saved_attempt(id, user.id) is none
+  proved require db.problems.row(missing) is none, user.id == tx.user_id
+  claim result
+
+  sheets = (
+    outcome(() => working.sheet(user, db, tx.now, id)),
+    outcome(() => working.sheet(user, db, tx.now, missing)),
+  )
+  starts = (
+    outcome(() => problems.start(user, edit db, edit tx, id, seen)),
+    outcome(() => problems.start(user, edit db, edit tx, missing, seen)),
+  )
+  steps = (
+    outcome(() => working.submit(user, edit db, edit tx, id, turn, move, rows)),
+    outcome(() => working.submit(user, edit db, edit tx, missing, turn, move, rows)),
+  )
+  hints = (
+    outcome(() => working.ask_for_hint(user, edit db, edit tx, id, turn)),
+    outcome(() => working.ask_for_hint(user, edit db, edit tx, missing, turn)),
+  )
+  undos = (
+    outcome(() => working.undo(user, edit db, edit tx, id, turn)),
+    outcome(() => working.undo(user, edit db, edit tx, missing, turn)),
+  )
+  proof_only(
+    identical(
+      (sheets.0, starts.0, steps.0, hints.0, undos.0),
+      (sheets.1, starts.1, steps.1, hints.1, undos.1),
+    )
+  )
+}
+
 // ## Writes
 // The worlds are still alike afterward, so no later call can tell them apart either.
 

@@ -28,6 +28,11 @@ pub data ListedProblem { key id: Text, wording: Wording, status: Status }
 
 // Those in an open set are listed with it, by homework.list.
 export query list(user: User, db: State, now: Now) -> List<ListedProblem> {
+  // She can have started one whose set hasn't opened only if the clock has been set back since.
+  claim succeeds and every listed in result {
+    not db.is_in_unopened_set(listed.id, now) or db.saved_attempt(listed.id, user.id) is not none
+  }
+
   loose = access.assignments(db, user, now).filter(it => it.set is none)
   loose.map(it => ListedProblem {
     id: it.id,

@@ -87,6 +87,12 @@ pub spec fn State.is_in_set(self, problem_id: Str, set_id: Str) -> Bool {
   @problems.row(problem_id) is some(problem) and problem.place?.set_id == set_id
 }
 
+pub spec fn State.is_in_unopened_set(self, problem_id: Str, now: Moment) -> Bool {
+  @problems.row(problem_id)?.place is some(place)
+    and @sets.row(place.set_id) is some(set)
+    and now < set.opens
+}
+
 pub fn State.is_set_started(self, set_id: Str) -> Bool {
   claim result == any id: Text { @is_in_set(id, set_id) and @is_started(id) }
 

@@ -48,6 +48,11 @@ export query sheet(user: User, db: State, now: Now, id: Text) -> Worksheet {
       and saved.tally == progress.tally
   }
 
+  // It names a set only once that has opened, and with her own deadline.
+  claim if succeeds and result.set is some(set) {
+    db.is_in_set(id, set.id) and set.is_open_for(db, user, now)
+  }
+
   assignment = access.assignment(db, user, id, now)
   Worksheet {
     wording: Wording(assignment.problem.exercise),

@@ -62,3 +62,4 @@ Sets:
 - An extension is for one student in a set's mark book. It has to be after the due time when it's given, and may have passed already. It stays if the due time overtakes it, and goes when its set is deleted.
 - A mark book has a row for everyone on the class list of any of its problems, and for every current student. Each cell has her mark and leads to her replay. The row has her deadline and her totals: on time, late, out of how many, slips and hints.
 - Its CSV file has a heading row and then every student, by name, with email addresses and deadlines in UTC. Names and titles are trimmed, and a ' goes before one that a spreadsheet would run or take for a number.
+- If the server's clock is set back to before a set's opening, the set is hidden again, and a problem that she had started is listed by itself.

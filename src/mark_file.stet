@@ -1,7 +1,6 @@
 // A mark book as a CSV file, for a spreadsheet.
 import csv
 import error
-import time
 import unicode
 import extra/text_order
 import server/backend { Staff }
@@ -49,7 +48,4 @@ fn cells_of(row: Row) -> List<Text> {
 }
 
 // As in 2027-03-08 17:00, which a spreadsheet reads as a time.
-fn in_utc(deadline: Moment) -> Text {
-  minutes = (deadline - deadline.round_down(24h)).ms() / 60_000
-  "{time.date(deadline)} {(minutes / 60).zero_pad(2)}:{(minutes % 60).zero_pad(2)}"
-}
+fn in_utc(deadline: Moment) -> Text { "{deadline}".cut_last(':').0.replace("T", " ") }

@@ -82,21 +82,24 @@ view PlanFields(edit plan: Draft<Plan>, choices: [Choice]) {
   <TimeZoneNote/>
   <div class="card stack">
     <h2>"Problems"</h2>
-    <Sortable
-      class="chosen"
-      items={@chosen}
-      id={choice => choice.id}
-      name={choice => choice.title}
-      label="Problems in this set"
-      on.move={reorder(value)}
-    >
-      view row(choice) {
-        <ChosenProblem
-          choice={choice}
-          on.remove={@plan.problem_ids.set(@ids.filter(id => id != choice.id))}
-        />
-      }
-    </Sortable>
+    if @chosen.is_empty() {
+      <p>"There are none yet."</p>
+    } else {
+      <Sortable
+        items={@chosen}
+        id={choice => choice.id}
+        name={choice => choice.title}
+        label="Problems in this set"
+        on.move={reorder(value)}
+      >
+        view row(choice) {
+          <ChosenProblem
+            choice={choice}
+            on.remove={@plan.problem_ids.set(@ids.filter(id => id != choice.id))}
+          />
+        }
+      </Sortable>
+    }
     if @ids.size < max_set_problems {
       <ProblemPicker
         free={choices.filter(it => not @ids.has(it.id))}

@@ -58,6 +58,7 @@ pub fn list(user: User, a: State, b: State, now: Now) -> ProofOnly<Bool> fails n
   proved require are_alike_for(user, a, b)
   claim result
 
+  prove identical(access.assignments(a, user, now), access.assignments(b, user, now))
   first = outcome(() => problems.list(user, a, now))
   second = outcome(() => problems.list(user, b, now))
   proof_only(identical(first, second))
@@ -177,6 +178,8 @@ pub fn submit(
       prove access.open_attempt(old b, user, id, tx.now).matrix == table
       spec event = Event { at: tx.now, action: working.judge_typed(table, move, rows) }
       prove is_recorded(old a, a, id, user.id, event) and is_recorded(old b, b, id, user.id, event)
+    } else {
+      prove identical(a, old a) and identical(b, old b)
     }
   }
 

@@ -67,4 +67,5 @@ export mutation start(user: User, edit db: State, edit tx: Tx, id: Text, seen: S
   )
 
   db.attempts.insert((id, tx.user_id), Private(tx.user_id, Attempt(exercise.matrix, tx.now)))
+  proof state.start_stays_valid(old db, db, id, tx.user_id, tx.now)
 }

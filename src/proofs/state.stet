@@ -54,6 +54,34 @@ proof fn sound_changes_stay_valid(before: State, after: State) {
   }
 }
 
+pub proof fn start_stays_valid(
+  before: State,
+  after: State,
+  problem_id: Str,
+  student_id: Str,
+  now: Moment,
+) {
+  require after.problems.row(problem_id) is some(problem)
+    and after.saved_attempt(problem_id, student_id) == Attempt(problem.exercise.matrix, now)
+  require before.attempts.row((problem_id, student_id)) is none
+  require after.attempts.differs_only_at(before.attempts, (problem_id, student_id))
+  require identical(after.events, before.events), identical(after.problems, before.problems)
+  claim if before.is_valid() { after.is_valid() }
+
+  if before.is_valid() {
+    // There's no event without an attempt, so her record is empty.
+    prove before.is_valid_at(problem_id, student_id)
+    prove before.is_in_sequence(problem_id, student_id, 0)
+    prove after.saved_event(problem_id, student_id, 0) is none
+    prove every events: List<Event> {
+      if after.has_record(problem_id, student_id, events) { events.size == 0 }
+    }
+
+    prove after.is_summed_up(problem_id, student_id) and changes_soundly(before, after)
+    sound_changes_stay_valid(before, after)
+  }
+}
+
 pub proof fn step_stays_valid(
   before: State,
   after: State,

@@ -28,7 +28,7 @@ The record:
 
 Homework sets:
 - **Work that's On time never becomes Late, whatever a lecturer does.** That's proved for work that isn't dated after the server's present time. In case the clock has been set back, it's also checked on every save.
-- **No mutation can** let a student change a set or an extension, move a due time or a deadline earlier to a time that has passed, put a started problem in a set or take it out, change a started set's opening time or delete it, or leave a problem published as it leaves for no set. That the other changes are accepted, and saved as they were typed, is only tested.
+- **No mutation can** let a student change a set or an extension, move a due time or a deadline earlier to a time that has passed, put a started problem in a set or take it out, change a started set's opening time or delete it, or take a problem out of the sets without hiding it. That the other changes are accepted, and saved as they were typed, is only tested.
 - **Until a set opens, it and its problems aren't in a student's lists,** and opening, starting or working on one of its problems gets just the answer for one that doesn't exist. The exception is a problem that she had started before the clock was set back. That such a set makes no other difference to what she's sent is only tested.
 - **Each mark in her list and in the mark book is what her record and her deadline add up to,** and their counts and totals are those of the problems that aren't withdrawn. Her deadline there and on her worksheet is the later of the due time and her own extension. The book has a column for each of the set's problems, and a row of the file has the book's marks in the same order. Who has a row, that her list leaves nothing out, the order of sets and problems, and the rest of the file are only tested.
 

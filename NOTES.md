@@ -1,16 +1,15 @@
 # Notes
 
 ## Open questions
-- **Does a withdrawn problem use up one of a set's 20 places?** Here it does, since it can be published again. So a full set has no room for the corrected copy of a started problem.
-- **Is a fraction of a second late?** Here it isn't. The clock is read to the second, so work that's finished during 17:00:00 is On time for 17:00, and at 17:00:01 it's Late.
-- **Should a problem that's added after the due time count?** Here it does, so whoever finishes it is Late unless the lecturer also moves her deadline. That goes for a corrected copy too.
+- **Can reminders be sent before a set opens?** Here they can't, and the lecturer is told why. The ticket makes no exception, but the mail would show students a set and problems that they mustn't know of yet.
+- **Should a reminder that's waiting for the mail relay always go?** Here it goes as it was confirmed, with two exceptions. It's dropped if she's no longer a student, as when her account has been disabled or her invitation deleted, or if the set's opening has been moved to the future.
 
 ## Rules that always hold
 Who may do what:
 - A server holds one class. All of its lecturers share its problems and sets, and see every attempt.
 - A visitor can only join, sign in or reset a password. Anyone with an email address can join as a student, unless share/joining.stet turns that off.
 - A student sees the published problems that are in no set or in an open one, and any that she has started. She works on her own attempts, and nothing else.
-- A lecturer writes, publishes, hides and deletes problems, sees who has finished, and replays any attempt. Only a lecturer can change a set, give an extension or see a mark book. A lecturer can't start a problem or act in anyone's attempt.
+- A lecturer writes, publishes, hides and deletes problems, sees who has finished, and replays any attempt. Only a lecturer can change a set, give an extension, see a mark book or send reminders. A lecturer can't start a problem or act in anyone's attempt.
 - An admin is a lecturer who can also give out roles.
 
 The mathematics:
@@ -35,11 +34,13 @@ Sets:
 - Work that has been On time never becomes Late, whatever a lecturer does.
 - Until a set opens, students can't tell it or its problems from ones that don't exist. No student can learn of another's extension or marks.
 - The mark book, its file and the student's own list give the same marks, and they're what her record and her deadline add up to.
-- A problem in a set is Not started, In progress, On time or Late. It's On time if she finished at or before her deadline as it now stands, by the server's clock. Her deadline is the later of the due time and her extension.
+- A problem in a set is Not started, In progress, On time or Late. It's On time if she finished at or before her deadline as it now stands, by the server's clock. That's read to the second, so all of 17:00:00 is On time for 17:00. Her deadline is the later of the due time and her extension.
 - Neither the due time nor anyone's deadline can be moved earlier to a time that has passed.
 - A problem is in one set at most. One that someone has started can't be put in a set or taken out of one.
 - Once one of its problems is started, even a withdrawn one, a set's opening time is fixed and it can't be deleted.
 - No name or title can run as a formula in the mark book's file.
+- Sending reminders changes no mark, deadline or record.
+- A reminder has her own deadline, and just the problems that the mark book shows she has left.
 
 ## Other rules
 - A problem has 1 to 5 equations in 1 to 5 unknowns, with numerators and denominators of up to 6 digits. One that's already fully simplified is refused.
@@ -55,11 +56,17 @@ Sets:
 - Work that's sent from an out-of-date screen is refused, and isn't marked wrong.
 - A problem's class list has every student whose account isn't disabled, including those who are only invited, and anyone else who has made an attempt at it.
 - A set has a title of up to 80 characters, an opening time, a later due time, and 0 to 20 problems in a chosen order. A new one can't be due in the past. Each refusal says why and changes nothing.
+- A withdrawn problem uses up one of its set's 20 places.
+- A problem that's added after the due time counts, even a corrected copy. Whoever finishes it is Late unless her deadline is moved too.
 - Times are typed and shown to the minute, in the browser's time zone. A set opens by itself.
 - Putting a problem in a set publishes it. One that's taken out, or whose set is deleted, becomes hidden. A deleted problem leaves its set, and a copy is in no set.
 - Hiding a problem in a set withdraws it until it's published again, even if the set is edited. It's labeled Withdrawn, and is left out of the set's counts and totals, slips and hints too. Those who had started it keep it and their marks for it, and other students don't see it.
 - A student's list shows the open sets first, each with her deadline, its problems in order with her marks, and how many she has finished. Those with work left lead, and each group goes by earliest deadline. Her worksheet shows the deadline too. After it she can still start, work and take hints.
 - An extension is for one student in a set's mark book. It has to be after the due time when it's given, and may have passed already. It stays if the due time overtakes it, and goes when its set is deleted.
-- A mark book has a row for everyone on the class list of any of its problems, and for every current student. Each cell has her mark and leads to her replay. The row has her deadline and her totals: on time, late, out of how many, slips and hints.
-- Its CSV file has a heading row and then every student, by name, with email addresses and deadlines in UTC. Names and titles are trimmed, and a ' goes before one that a spreadsheet would run or take for a number.
+- A mark book has a row for everyone on the class list of any of its problems, and for every current student. Each cell has her mark and leads to her replay. Straight after her name come her totals (on time, late, out of how many, slips and hints) and her deadline, which all show without scrolling in a window 1,280 pixels wide.
+- Its CSV file has a heading row and then every student, by name, with her email address, her marks, her deadline in UTC and her totals, in that order. Names and titles are trimmed, and a ' goes before one that a spreadsheet would run or take for a number.
+- A student has work left in a set if it has a problem that isn't withdrawn and that she hasn't finished, whether or not her deadline has passed.
+- Send reminders, on the mark book, asks the lecturer to confirm how many students will be reminded. It then mails each student who has work left, even one who is only invited, but no disabled account and nobody who has become a lecturer. The screen says how many that was, or "Nobody has work left." A site that can't send mail says so.
+- A reminder's subject is "Reminder: " and the set's title. It has her deadline in UTC, the titles of the problems that she has left, in the set's order, and a link to the coach, all as they stood when the lecturer confirmed. A line break or other control character in a title becomes a space.
+- Reminders can be sent again at any time, but a double click or a retried request counts once. If the relay is down they're tried for three days, even across a restart.
 - If the server's clock is set back to before a set's opening, the set is hidden again, and a problem that she had started is listed by itself.

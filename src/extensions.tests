@@ -111,8 +111,8 @@ test "a lecturer gives, changes and removes an extension from the mark book"
     tab.type("Until", "2027-03-08T13:00")
     tab.click("Save")
     expect shown_rows(tab) == [
-      "On time; Mar 8, 2027, 1:00 PM Extended; 1; 0; 1; 0; 1",
-      "Not started; Mar 8, 2027, 12:00 PM; 0; 0; 1; 0; 0",
+      "1; 0; 1; 0; 1; Mar 8, 2027, 1:00 PM Extended; On time",
+      "0; 0; 1; 0; 0; Mar 8, 2027, 12:00 PM; Not started",
     ]
     expect ann.open_tab("/work/{a}").is_visible("Due Mar 8, 2027, 6:00 PM")
 

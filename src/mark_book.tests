@@ -2,7 +2,9 @@ import test_tabs { BrowserTab, css }
 import server/scenarios { TestClient, becomes_true, wait }
 import ./account { joined, signed_in }
 import ./authoring { published }
+import ./extensions { extend }
 import ./main { play }
+import ./mark_file { file_rows }
 import ./people { invited }
 import ./sets { change_set, hidden, march, plan, set_clock, set_published }
 import ./working { Solver, swap, warm_up }
@@ -33,20 +35,49 @@ test "the mark book has each student's marks and totals, and leads to her replay
 
     tab = lee.open_tab("/sets/{id}")
     expect tab.texts(css(".mark-book thead th"))
-      == ["Student", "A", "B", "C", "Deadline", "On time", "Late", "Out of", "Slips", "Hints"]
+      == ["Student", "On time", "Late", "Out of", "Slips", "Hints", "Deadline", "A", "B", "C"]
     expect shown_rows(tab) == [
-      "On time; Late; Not started; Mar 8, 2027, 5:00 PM; 1; 1; 3; 1; 5",
-      "Not started; Not started; In progress; Mar 8, 2027, 5:00 PM; 0; 0; 3; 0; 1",
+      "1; 1; 3; 1; 5; Mar 8, 2027, 5:00 PM; On time; Late; Not started",
+      "0; 0; 3; 0; 1; Mar 8, 2027, 5:00 PM; Not started; Not started; In progress",
     ]
     expect tab.count(css(".mark-book tbody a")) == 3
 
     set_published(lee, a, false)
     change_set(lee, id, it => it.problem_ids = [b, a, c])
-    expect becomes_true(15s, () => tab.texts(css(".mark-book thead th"))[2] == "A (Withdrawn)")
-    expect shown_rows(tab)[0] == "Late; On time; Not started; Mar 8, 2027, 5:00 PM; 0; 1; 2; 0; 1"
+    expect becomes_true(15s, () => tab.texts(css(".mark-book thead th"))[8] == "A (Withdrawn)")
+    expect shown_rows(tab)[0] == "0; 1; 2; 0; 1; Mar 8, 2027, 5:00 PM; Late; On time; Not started"
     wait(1s)
     tab.click("Late. Replay ann's attempt at B")
     expect tab.title() == "ann: B"
+  })
+}
+
+test "a laptop shows each name, her totals and her deadline, beside 20 problems"
+    with scenarios, test_tabs {
+  play(() => {
+    (lee, _) = (signed_in("admin"), joined("ann"))
+    longest = state.UserName.of("W".repeat(100)) else panic("it fits")
+    lee.send(
+      Server.people.invite(longest, "{"w".repeat(64)}@{"w".repeat(63)}.example.com", :student)
+    )
+    ids = List.filled_by(20, number => hidden(lee, "Problem {number}"))
+    id = lee.send(Server.sets.add(plan("Week", "01 09:00", "08 17:00", ids)))
+    extend(lee, id, longest, march("28 22:00"))
+    tab = lee.open_tab("/sets/{id}")
+    tab.resize(1_280, 800)
+    titles = List.filled_by(20, number => Text("Problem {number}"))
+    totals: List<Text> = ["On time", "Late", "Out of", "Slips", "Hints"]
+    expect tab.texts(css(".mark-book thead th")) == ["Student"] + totals + ["Deadline"] + titles
+    expect file_rows(lee, id)[0] == ["Name", "Email"] + titles + ["Deadline (UTC)"] + totals
+
+    frame = tab.bounding_box(css(".mark-book"))
+    cells = tab.bounding_boxes(css(".mark-book tbody tr > :nth-child(-n + 7)"))
+    expect cells.size == 14 and frame.x + frame.width <= 1_280.0
+    for cell in cells {
+      expect frame.x <= cell.x and cell.x + cell.width <= frame.x + frame.width
+    }
+
+    expect not tab.overflows_horizontally(css(".mark-book tbody tr:last-child > :first-child"))
   })
 }
 
@@ -74,6 +105,6 @@ test "a mark book may have no students and no problems" with scenarios, test_tab
     expect tab.is_visible("No students have joined yet.")
     expect joined("ann").send(Server.mark_book.one(id)) fails e and e.kind is :forbidden
     tab.reload()
-    expect shown_rows(tab) == ["Mar 8, 2027, 5:00 PM; 0; 0; 0; 0; 0"]
+    expect shown_rows(tab) == ["0; 0; 0; 0; 0; Mar 8, 2027, 5:00 PM"]
   })
 }

@@ -155,7 +155,7 @@ fn Class.is_downloaded(self) {
   tab = tab_in("America/New_York", "admin")
   tab.visit("/sets/{@set_id}")
   expect shown_rows(tab).map(row => row.replace("Mar 15, 2027, 1:00 PM", "2027-03-15 17:00"))
-    == rows[1..].map(row => row[2..].join("; "))
+    == rows[1..].map(row => (row[7..] + [row[6]] + row[2..6]).join("; "))
   tab.close()
 
   expect @cy.send(Server.mark_book.one(@set_id)) fails e and e.kind is :forbidden

@@ -10,18 +10,15 @@ import ./layout { MarkBadge }
 
 pub view BookTable(set_id: Str, due: Moment, book: Book) {
   var extending: Text? = none
-  live columns = [column("name", "Student", also_shows: ["email"])]
-    + book.columns.map(
-      it => column(it.id, column_heading(it.title, it.is_withdrawn), has_data: false)
-    )
-    + [
-      column("deadline", "Deadline"),
-      column("totals.on_time", "On time"),
-      column("totals.late", "Late"),
-      column("totals.out_of", "Out of"),
-      column("totals.slips", "Slips"),
-      column("totals.hints", "Hints"),
-    ]
+  live columns = [
+    column("name", "Student", also_shows: ["email"]),
+    column("totals.on_time", "On time"),
+    column("totals.late", "Late"),
+    column("totals.out_of", "Out of"),
+    column("totals.slips", "Slips"),
+    column("totals.hints", "Hints"),
+    column("deadline", "Deadline"),
+  ] + book.columns.map(it => column(it.id, column_heading(it.title, it.is_withdrawn), has_data: false))
   live table = data_table.table(book.rows, row => row.id, @columns, default_sort: "name")
 
   <DataTable
@@ -35,7 +32,7 @@ pub view BookTable(set_id: Str, due: Moment, book: Book) {
         <MarkCell row={row} problem={book.columns[at]} mark={row.marks[at]}/>
       } else {
         match field {
-          "name" => <div><span>{row.name}</span><small class="email">{row.email}</small></div>
+          "name" => <div class="student"><span>{row.name}</span><small class="email">{row.email}</small></div>
           "deadline" => <DeadlineCell row={row} due={due} on.extend={@extending = row.id}/>
           else => "{@table.cell_text(row, field)}"
         }

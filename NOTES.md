@@ -67,6 +67,6 @@ Sets:
 - Its CSV file has a heading row and then every student, by name, with her email address, her marks, her deadline in UTC and her totals, in that order. Names and titles are trimmed, and a ' goes before one that a spreadsheet would run or take for a number.
 - A student has work left in a set if it has a problem that isn't withdrawn and that she hasn't finished, whether or not her deadline has passed.
 - Send reminders, on the mark book, asks the lecturer to confirm how many students will be reminded. It then mails each student who has work left, even one who is only invited, but no disabled account and nobody who has become a lecturer. The screen says how many that was, or "Nobody has work left." A site that can't send mail says so.
-- A reminder's subject is "Reminder: " and the set's title. It has her deadline in UTC, the titles of the problems that she has left, in the set's order, and a link to the coach, all as they stood when the lecturer confirmed. A line break or other control character in a title becomes a space.
+- A reminder's subject is "Reminder: " and the set's title. It has her deadline in UTC, the titles of the problems that she has left, in the set's order, and a link to the coach, all as they stood when the lecturer confirmed.
 - Reminders can be sent again at any time, but a double click or a retried request counts once. If the relay is down they're tried for three days, even across a restart.
 - If the server's clock is set back to before a set's opening, the set is hidden again, and a problem that she had started is listed by itself.

@@ -141,6 +141,13 @@ pub fn managed_set(db: State, _lecturer: Staff, id: Str) -> HomeworkSet {
   db.sets.get(id) else fail calls.not_found("That set has been deleted.")
 }
 
+// Until a set opens, students mustn't hear of it or of its problems, even by mail.
+pub fn check_may_remind(db: State, lecturer: Staff, set_id: Str, now: Moment) {
+  if not managed_set(db, lecturer, set_id).is_open(now) {
+    fail calls.invalid("Reminders can't be sent until the set opens.")
+  }
+}
+
 // With their ids, oldest first.
 pub fn managed_sets(db: State, _lecturer: Staff) -> List<(Text, HomeworkSet)> {
   db.sets.all().to_list()

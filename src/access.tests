@@ -129,6 +129,7 @@ const only_for_lecturers: List<Text> = [
   "/_calls/extensions/*",
   "/_calls/mark_book/*",
   "/_calls/people/*",
+  "/_calls/reminders/*",
   "/_calls/replay/*",
   "/_calls/results/*",
   "/_calls/sets/*",

@@ -28,7 +28,7 @@ export query one(lecturer: Staff, id: Text) -> Book {
   book_of(database.state(), lecturer, access.everyone(lecturer), id)
 }
 
-fn book_of(db: State, lecturer: Staff, everyone: [Member], set_id: Str) -> Book {
+pub fn book_of(db: State, lecturer: Staff, everyone: [Member], set_id: Str) -> Book {
   claim if succeeds {
     (every id: Text {
       result.columns.any(it => it.id == id) == db.is_in_set(id, set_id)

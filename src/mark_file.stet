@@ -48,4 +48,4 @@ fn cells_of(row: Row) -> List<Text> {
 }
 
 // As in 2027-03-08 17:00, which a spreadsheet reads as a time.
-fn in_utc(deadline: Moment) -> Text { "{deadline}".cut_last(':').0.replace("T", " ") }
+pub fn in_utc(deadline: Moment) -> Text { "{deadline}".cut_last(':').0.replace("T", " ") }

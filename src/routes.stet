@@ -11,6 +11,8 @@ import ./mark_book
 import ./mark_file
 import ./people
 import ./problems
+import ./reminder_mail
+import ./reminders
 import ./replay
 import ./reset
 import ./results
@@ -36,6 +38,7 @@ pub fn add(edit router: backend.Router) {
   mark_file.add_route(edit router)
   people.add_routes(edit router)
   problems.add_routes(edit router)
+  reminders.add_routes(edit router)
   replay.add_routes(edit router)
   reset.add_routes(edit router)
   results.add_routes(edit router)
@@ -44,6 +47,7 @@ pub fn add(edit router: backend.Router) {
   backend.add_sign_out(edit router, database)
   router.background(() => account_mail.send_codes(database))
   router.background(() => account_mail.send_links(database))
+  router.background(() => reminder_mail.send_waiting())
 }
 
 // Says who sent each request.

@@ -18,7 +18,10 @@ pub view BookTable(set_id: Str, due: Moment, book: Book) {
     column("totals.slips", "Slips"),
     column("totals.hints", "Hints"),
     column("deadline", "Deadline"),
-  ] + book.columns.map(it => column(it.id, column_heading(it.title, it.is_withdrawn), has_data: false))
+  ]
+    + book.columns.map(
+      it => column(it.id, column_heading(it.title, it.is_withdrawn), has_data: false)
+    )
   live table = data_table.table(book.rows, row => row.id, @columns, default_sort: "name")
 
   <DataTable
@@ -32,7 +35,9 @@ pub view BookTable(set_id: Str, due: Moment, book: Book) {
         <MarkCell row={row} problem={book.columns[at]} mark={row.marks[at]}/>
       } else {
         match field {
-          "name" => <div class="student"><span>{row.name}</span><small class="email">{row.email}</small></div>
+          "name" => <div class="student">
+            <span>{row.name}</span><small class="email">{row.email}</small>
+          </div>
           "deadline" => <DeadlineCell row={row} due={due} on.extend={@extending = row.id}/>
           else => "{@table.cell_text(row, field)}"
         }

@@ -1,0 +1,162 @@
+import tasks
+import server/scenarios {
+  Checkpoint, TestClient, anonymous, checkpoint, kill, set_peer, start, stored_rows, wait,
+}
+import ./account { joined, signed_in }
+import ./extensions { extend }
+import ./main { play }
+import ./people { invited }
+import ./sets { change_set, delete_set, hidden, march, plan, refusal, set_clock, set_published }
+import ./working { Solver }
+
+pub fn remind(lecturer: TestClient, set_id: Str) -> Int {
+  lecturer.send(Server.reminders.send(set_id))
+}
+
+// Each mail that has gone, in order of name, as in "bo; Reminder: Week; 2027-03-08 17:00 UTC; A,
+// B".
+pub fn mails(since: Checkpoint) -> List<Text> {
+  wait(5s)
+  since.outgoing_calls("MAIL")
+    .map(mail => {
+      lines = mail.body.lines()
+      titles = lines.filter_map(line => line.strip_prefix("- ")).join(", ")
+      deadline = lines[0].cut_text(": ").1 else panic("it starts with her deadline")
+      "{mail.header("to").cut('@').0}; {mail.header("subject")}; {deadline}; {titles}"
+    })
+    .sorted()
+}
+
+// The id of a set that's open, is due on 8 March at 17:00, and has the one problem A.
+fn week(lecturer: TestClient) -> Text {
+  lecturer.send(Server.sets.add(plan("Week", "01 09:00", "08 17:00", [hidden(lecturer, "A")])))
+}
+
+test "a reminder has her own deadline, what she has left in the set's order, and a link"
+    with scenarios {
+  play(() => {
+    (lee, ann, bo) = (signed_in("admin"), joined("ann"), joined("bo"))
+    (a, b, c, d) = (hidden(lee, "A"), hidden(lee, "B"), hidden(lee, "C"), hidden(lee, "D"))
+    id = lee.send(Server.sets.add(plan("Week", "01 09:00", "08 17:00", [d, c, b, a])))
+    _ = week(lee)
+    Solver(ann, c).finish()
+    _ = (Solver(ann, a), Solver(bo, b))
+    set_published(lee, b, false)
+    extend(lee, id, "bo", march("09 07:05"))
+    (since, saved) = (checkpoint(), saved_rows())
+    expect lee.send(Server.reminders.count(id)) == 2 and mails(since).is_empty()
+    expect remind(lee, id) == 2
+    expect mails(since) == [
+      "ann; Reminder: Week; 2027-03-08 17:00 UTC; D, A",
+      "bo; Reminder: Week; 2027-03-09 07:05 UTC; D, C, A",
+    ]
+    expect since.outgoing_calls("MAIL ann@example.com")[0].body.lines() == [
+      "Your deadline for Week: 2027-03-08 17:00 UTC",
+      "",
+      "You have left to finish:",
+      "- D",
+      "- A",
+      "",
+      "Open the coach at https://app.example",
+    ]
+    expect saved_rows() == saved
+  })
+}
+
+fn saved_rows() -> List<Text> {
+  tables = ["names", "problems", "sets", "extensions", "attempts", "events"]
+  tables.flat_map(table => stored_rows(table).map(row => "{row.key} {row.value}"))
+}
+
+test "of those in the mark book, only current students are reminded" with scenarios {
+  play(() => {
+    (lee, _) = (signed_in("admin"), joined("ann"))
+    ((bo, bo_id), (cy, cy_id)) = (invited("bo"), invited("cy"))
+    a = hidden(lee, "A")
+    id = lee.send(Server.sets.add(plan("Week", "01 09:00", "08 17:00", [a])))
+    _ = (Solver(bo, a), Solver(cy, a))
+    lee.send(Server.people.set_disabled(bo_id, true))
+    lee.send(Server.people.set_role(cy_id, :lecturer))
+    since = checkpoint()
+    expect lee.send(Server.mark_book.one(id)).rows.size == 3 and remind(lee, id) == 1
+    expect mails(since) == ["ann; Reminder: Week; 2027-03-08 17:00 UTC; A"]
+  })
+}
+
+test "no reminder tells of a set before it opens" with scenarios {
+  play(() => {
+    (lee, _) = (signed_in("admin"), joined("ann"))
+    id = lee.send(Server.sets.add(plan("Week", "02 09:00", "08 17:00", [hidden(lee, "A")])))
+    set_clock(march("02 08:59"))
+    since = checkpoint()
+    for call in [Server.reminders.count(id), Server.reminders.send(id)] {
+      expect refusal(() => _ = lee.send(call)) == "Reminders can't be sent until the set opens."
+    }
+
+    expect refusal(() => _ = remind(lee, "missing")) == "That set has been deleted."
+    set_clock(march("02 09:00"))
+    expect mails(since).is_empty() and remind(lee, id) == 1 and mails(since).size == 1
+  })
+}
+
+test "a reminder that had to wait tells how things stood when it was confirmed" with scenarios {
+  play(() => {
+    (lee, ann) = (signed_in("admin"), joined("ann"))
+    a = hidden(lee, "A")
+    id = lee.send(Server.sets.add(plan("Week", "01 09:00", "08 17:00", [a])))
+    set_peer("smtp", :down)
+    expect remind(lee, id) == 1
+    if each(false, true) {
+      delete_set(lee, id)
+    } else {
+      change_set(lee, id, it => it.title = "Renamed")
+      extend(lee, id, "ann", march("09 17:00"))
+      Solver(ann, a).finish()
+    }
+
+    kill()
+    since = checkpoint()
+    set_peer("smtp", :ok)
+    start([])
+    wait(1m)
+    expect mails(since) == ["ann; Reminder: Week; 2027-03-08 17:00 UTC; A"]
+  })
+}
+
+test "odd titles and addresses don't stop a reminder, or add to its headers" with scenarios {
+  play(() => {
+    lee = signed_in("admin")
+    lee.send(
+      Server.people.invite(
+        "Zoë",
+        each("zoë@example.com", "zoe@müller.example", "o'neil+x@example.com"),
+        :student,
+      )
+    )
+    odd = hidden(lee, "Größe\u{0}\n.\n")
+    id = lee.send(Server.sets.add(plan("Übung\nBcc: eve@example.com", "01 09:00", "08 17:00", [
+      odd,
+    ])))
+    wait(20s)
+    since = checkpoint()
+    expect remind(lee, id) == 1
+    wait(20s)
+    [mail] = since.outgoing_calls("MAIL") else panic("there's one")
+    expect mail.header("subject") == "Reminder: Übung Bcc: eve@example.com"
+    expect mail.body.contains("Größe") and mail.body.contains("https://app.example")
+  })
+}
+
+test "a request that arrives twice at once counts once, and another lecturer's counts too"
+    with scenarios {
+  play(() => {
+    (lee, (max, _), _) = (signed_in("admin"), invited("max", :lecturer), joined("ann"))
+    id = week(lee)
+    (retrying, since) =
+      (lee.with_header("idempotency-key", "the-same-press-of-the-button"), checkpoint())
+    (senders, sending) = ([copy retrying, retrying, max], Server.reminders.send(id))
+    replies = simulate(only: [], () => tasks.map_index(3, i => senders[i].post_call(sending)))
+    expect replies.all(reply => reply.status() == 200 and reply.body == "1")
+    expect mails(since).size == 2
+  })
+}

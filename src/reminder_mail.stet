@@ -38,6 +38,7 @@ pub fn send_waiting() {
 fn send(mailer: Mailer, site_url: Href, job: jobs.Job<Reminder>) {
   reminder = job.value
   student = database.members().get(reminder.student_id) else return
+  if not access.may_get_reminder(database.state(), student, reminder.set_id, Clock.now()) { return }
   address = smtp.Address.parse_international(student.name)
     else fail jobs.give_up(error.other("a student's address can't be mailed"))
 

@@ -5,6 +5,7 @@ import server/scenarios {
 import ./account { joined, signed_in }
 import ./extensions { extend }
 import ./main { play }
+import ./mark_book { row_of }
 import ./people { invited }
 import ./sets { change_set, delete_set, hidden, march, plan, refusal, set_clock, set_published }
 import ./working { Solver }
@@ -119,6 +120,27 @@ test "a reminder that had to wait tells how things stood when it was confirmed" 
     set_peer("smtp", :ok)
     start([])
     wait(1m)
+    expect mails(since) == ["ann; Reminder: Week; 2027-03-08 17:00 UTC; A"]
+  })
+}
+
+test "a waiting reminder is dropped if she has left, or if its set is no longer open"
+    with scenarios {
+  play(() => {
+    (lee, _, (_, bo_id)) = (signed_in("admin"), joined("ann"), invited("bo"))
+    lee.send(Server.people.invite("typo", "typo@example.com", :student))
+    put_off = lee.send(Server.sets.add(plan("Early", "01 09:00", "08 17:00", [hidden(lee, "B")])))
+    id = week(lee)
+    wait(20s)
+    set_peer("smtp", :down)
+    expect remind(lee, id) == 3 and remind(lee, put_off) == 3
+    lee.send(Server.people.set_disabled(bo_id, true))
+    lee.send(Server.people.withdraw(row_of(lee, id, "typo").id))
+    change_set(lee, put_off, it => it.opens = march("02 09:00"))
+    wait(5s)
+    since = checkpoint()
+    set_peer("smtp", :ok)
+    wait(11m)
     expect mails(since) == ["ann; Reminder: Week; 2027-03-08 17:00 UTC; A"]
   })
 }

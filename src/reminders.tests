@@ -1,4 +1,5 @@
 import tasks
+import test_tabs { css }
 import server/scenarios {
   Checkpoint, TestClient, anonymous, checkpoint, kill, set_peer, start, stored_rows, wait,
 }
@@ -180,5 +181,53 @@ test "a request that arrives twice at once counts once, and another lecturer's c
     replies = simulate(only: [], () => tasks.map_index(3, i => senders[i].post_call(sending)))
     expect replies.all(reply => reply.status() == 200 and reply.body == "1")
     expect mails(since).size == 2
+  })
+}
+
+test "a double click counts once, and the button can then be used again" with scenarios, test_tabs {
+  play(() => {
+    (lee, _) = (signed_in("admin"), joined("ann"))
+    (tab, since) = (lee.open_tab("/sets/{week(lee)}"), checkpoint())
+    for round in 1..=2 {
+      tab.double_click("Send reminders")
+      expect tab.is_visible("Remind 1 student?") and not tab.is_visible("Reminded 1 student.")
+      wait(1s)
+      tab.double_click("Send")
+      expect tab.is_visible("Reminded 1 student.") and tab.count(css("dialog")) == 0
+      expect mails(since).size == round
+    }
+  })
+}
+
+test "work that's finished while the lecturer is being asked isn't chased"
+    with scenarios, test_tabs {
+  play(() => {
+    (lee, ann, bo) = (signed_in("admin"), joined("ann"), joined("bo"))
+    a = hidden(lee, "A")
+    id = lee.send(Server.sets.add(plan("Week", "01 09:00", "08 17:00", [a])))
+    (tab, since) = (lee.open_tab("/sets/{id}"), checkpoint())
+    for (student, question, answer) in [
+      (ann, "Remind 2 students?", "Reminded 1 student."),
+      (bo, "Remind 1 student?", "Nobody has work left."),
+    ] {
+      tab.click("Send reminders")
+      expect tab.is_visible(question)
+      Solver(student, a).finish()
+      wait(5s)
+      tab.click("Send")
+      expect tab.is_visible(answer)
+      expect mails(since) == ["bo; Reminder: Week; 2027-03-08 17:00 UTC; A"]
+    }
+  })
+}
+
+test "the screen says why a set that hasn't opened gets no reminders" with scenarios, test_tabs {
+  play(() => {
+    (lee, _) = (signed_in("admin"), joined("ann"))
+    id = lee.send(Server.sets.add(plan("Week", "02 09:00", "08 17:00", [hidden(lee, "A")])))
+    tab = lee.open_tab("/sets/{id}")
+    tab.click("Send reminders")
+    expect tab.is_visible("Reminders can't be sent until the set opens.")
+    expect tab.count(css("dialog")) == 0
   })
 }

@@ -5,6 +5,7 @@ import locale
 import router
 import widgets/dialog
 import ../../src/mark_book
+import ../../src/reminders
 import ../../src/sets { ManagedSet }
 import ./book_table { BookTable }
 import ./layout { BackLink, Shell }
@@ -13,6 +14,21 @@ view SetScreen(id: Text) at "/sets/{id}" in Shell {
   live set = await Server.sets.one(id)
   live book = await Server.mark_book.one(id)
   live plan = @set.plan
+  var reminded: Int? = none
+
+  fn remind() {
+    @reminded = none
+    count = await Server.reminders.count(id)
+    if count == 0 {
+      @reminded = 0
+      return
+    }
+
+    detail = "Each gets an email with her deadline and the problems that she has left."
+    if await dialog.confirm("Remind {students(count)}?", detail, accept: "Send") {
+      @reminded = await Server.reminders.send(id)
+    }
+  }
 
   <title>{@plan.title}</title>
   <BackLink href="/sets">"Sets"</BackLink>
@@ -21,13 +37,22 @@ view SetScreen(id: Text) at "/sets/{id}" in Shell {
       <h1>{@plan.title}</h1>
       <p>"Opens {locale.date_time(@plan.opens)} · Due {locale.date_time(@plan.due)}"</p>
     </hgroup>
-    <Actions set={@set}/>
+    <Actions set={@set} on.remind={await remind()}/>
   </header>
+  <div role="status">
+    if @reminded is some(count) {
+      <p class="alert" class.success={count > 0}>
+        if count == 0 { "Nobody has work left." } else { "Reminded {students(count)}." }
+      </p>
+    }
+  </div>
   <p class="muted">"Press a mark to replay that attempt, or a calendar to give an extension."</p>
   <BookTable set_id={id} due={@plan.due} book={@book}/>
 }
 
-view Actions(set: ManagedSet) {
+fn students(count: Int) -> Text { count.with_noun("student", "students") }
+
+view Actions(set: ManagedSet, on.remind) {
   live decision = calls.deciding_on(set)
 
   <div class="row">
@@ -48,6 +73,9 @@ view Actions(set: ManagedSet) {
         "Delete"
       </button>
     }
+    <button class="ghost" on.click={await on.remind()}>
+      <Icon name={icons.mail}/>"Send reminders"
+    </button>
     <a class="button primary" href="/sets/{set.id}/marks.csv" download>
       <Icon name={icons.download}/>
       "Download CSV"

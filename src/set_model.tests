@@ -1,11 +1,12 @@
 // Compares the server with a plain model of one set, written from the rules in NOTES.md.
 // Its times are whole hours from the start, and the clock always stands at half past one of them.
-import server/scenarios { TestClient }
+import server/scenarios { TestClient, checkpoint }
 import ./account { joined, signed_in }
 import ./extensions { end_extension, extend }
 import ./homework { own_list }
 import ./main { play }
 import ./mark_file { file_rows }
+import ./reminders { mails, remind }
 import ./sets { change_set, hidden, march, set_clock, set_published, Plan }
 import ./working { scale, Solver }
 import ./state
@@ -139,8 +140,32 @@ fn World.expect_like(self, model: Model) {
   }
 }
 
-test "refusals, her list, the mark book and its file agree with a plain model" (acts: [Act; 16])
-    with scenarios {
+fn World.expect_reminders(self, model: Model) {
+  since = checkpoint()
+  if model.hour < model.opens {
+    expect remind(@lee, @set_id) fails e and e.kind is :invalid
+    return
+  }
+
+  var expected = List<Text>()
+  for who, name in names {
+    left = model.order.filter(which => {
+      model.published[which] and model.mark(who, which) is "Not started" | "In progress"
+    })
+
+    if left.is_empty() { continue }
+    deadline = "{at(model.deadline(who))}".replace("T", " ").replace(":00.000Z", " UTC")
+    expected.push(
+      "{name}; Reminder: Week; {deadline}; {left.map(which => Text(titles[which])).join(", ")}"
+    )
+  }
+
+  expect remind(@lee, @set_id) == expected.size and mails(since) == expected
+}
+
+test "refusals, reminders, her list, the mark book and its file agree with a plain model" (
+  acts: [Act; 16],
+) with scenarios {
   set_time_limit(3m)
   play(() => {
     (lee, students) = (signed_in("admin"), names.map(name => joined(name)))
@@ -161,6 +186,7 @@ test "refusals, her list, the mark book and its file agree with a plain model" (
         expect world.perform(model, act) fails e and e.kind is :invalid | :not_found
       }
 
+      world.expect_reminders(model)
       world.expect_like(model)
     }
   })

@@ -1,0 +1,160 @@
+// One week's reminders from start to end, with the figures that the owner gave.
+import test_tabs { BrowserTab }
+import time
+import server/scenarios {
+  TestClient, anonymous, becomes_true, checkpoint, kill, set_peer, start, wait,
+}
+import ./account { joined, mailed_code, signed_in }
+import ./extensions { extend }
+import ./main { play }
+import ./mark_book { row_of }
+import ./mark_file { file_rows }
+import ./people { invited }
+import ./reminders { mails, remind }
+import ./sets { hidden, Plan, set_clock, set_published }
+import ./working { Solver }
+import ./reset
+
+data Class {
+  lee: TestClient,
+  tab: BrowserTab,
+  ann: TestClient,
+  bo: TestClient,
+  cy: TestClient,
+  set_id: Text,
+  b: Text,
+  c: Text,
+}
+
+fn april(day_and_time: Str) -> Moment {
+  time.parse("2027-04-{day_and_time.replace(" ", "T")}:00Z") else panic("that isn't a time")
+}
+
+test "a week's homework is chased, through a lost reply, an outage and a restart"
+    with scenarios, test_tabs {
+  set_time_limit(2m)
+  play(() => {
+    class = week_five()
+    class.is_spared_by_cancelling()
+    class.is_reminded()
+    class.is_reminded_once_by_a_retry()
+    class.is_reminded_after_an_outage()
+    class.gets_nothing_from_a_refusal()
+    class.has_nothing_left()
+  })
+}
+
+fn week_five() -> Class {
+  set_clock(april("05 09:00"))
+  (lee, ann, bo, cy, (ed, ed_id)) =
+    (signed_in("admin"), joined("ann"), joined("bo"), joined("cy"), invited("ed"))
+  lee.send(Server.people.invite("di", "di@example.com", :student))
+  (a, b, c) = (hidden(lee, "A"), hidden(lee, "B"), hidden(lee, "C"))
+  plan = Plan {
+    title: "Week 5",
+    opens: april("05 09:00"),
+    due: april("12 17:00"),
+    problem_ids: [a, b, c],
+  }
+
+  set_id = lee.send(Server.sets.add(plan))
+  for id in [a, b, c] { Solver(ann, id).finish() }
+  Solver(bo, a).finish()
+  _ = (Solver(bo, b), Solver(ed, a))
+  extend(lee, set_id, "cy", april("15 12:00"))
+  lee.send(Server.people.set_disabled(ed_id, true))
+  wait(20s)  // for Di's invitation to go
+  set_clock(april("10 12:00"))
+  Class { tab: lee.open_tab("/sets/{set_id}"), lee, ann, bo, cy, set_id, b, c }
+}
+
+fn Class.press_and_confirm(self) {
+  @tab.click("Send reminders")
+  @tab.click("Send")
+}
+
+fn Class.is_spared_by_cancelling(self) {
+  since = checkpoint()
+  @tab.click("Send reminders")
+  expect @tab.is_visible("Remind 3 students?")
+  @tab.click("Cancel")
+  expect mails(since).is_empty() and not @tab.screen().contains("Reminded")
+}
+
+fn Class.is_reminded(self) {
+  (since, file) = (checkpoint(), file_rows(@lee, @set_id))
+  @press_and_confirm()
+  expect @tab.is_visible("Reminded 3 students.")
+  expect mails(since) == [
+    "bo; Reminder: Week 5; 2027-04-12 17:00 UTC; B, C",
+    "cy; Reminder: Week 5; 2027-04-15 12:00 UTC; A, B, C",
+    "di; Reminder: Week 5; 2027-04-12 17:00 UTC; A, B, C",
+  ]
+  expect file_rows(@lee, @set_id) == file
+}
+
+fn Class.is_reminded_once_by_a_retry(self) {
+  set_clock(april("13 12:00"))
+  Solver(@bo, @b).finish()
+  expect row_of(@lee, @set_id, "bo").marks[1] is :late
+  since = checkpoint()
+  @tab.set_network(:lost_reply(1))
+  @press_and_confirm()
+  expect not @tab.is_visible("Reminded 3 students.")
+  expect becomes_true(30s, () => @tab.is_visible("Reminded 3 students."))
+  expect mails(since) == [
+    "bo; Reminder: Week 5; 2027-04-12 17:00 UTC; C",
+    "cy; Reminder: Week 5; 2027-04-15 12:00 UTC; A, B, C",
+    "di; Reminder: Week 5; 2027-04-12 17:00 UTC; A, B, C",
+  ]
+}
+
+fn Class.is_reminded_after_an_outage(self) {
+  set_published(@lee, @c, false)
+  set_peer("smtp", :down)
+  since = checkpoint()
+  @press_and_confirm()
+  expect @tab.is_visible("Reminded 2 students.") and mails(since).is_empty()
+  kill()
+  start([])
+  set_peer("smtp", :ok)
+  wait(1m)
+  expect mails(since) == [
+    "cy; Reminder: Week 5; 2027-04-15 12:00 UTC; A, B",
+    "di; Reminder: Week 5; 2027-04-12 17:00 UTC; A, B",
+  ]
+}
+
+fn Class.gets_nothing_from_a_refusal(self) {
+  since = checkpoint()
+  for call in [Server.reminders.count(@set_id), Server.reminders.send(@set_id)] {
+    expect @cy.send(call) fails e and e.kind is :forbidden
+    expect anonymous().send(call) fails e and e.kind is :signed_out
+  }
+
+  start(["MAIL_FROM="])
+  @tab.click("Send reminders")
+  expect @tab.is_visible("This site can't send email yet.")
+  expect remind(@lee, @set_id) fails e and e.message == "This site can't send email yet."
+  start(["MAIL_FROM=app@example.com"])
+  expect mails(since).is_empty()
+}
+
+fn Class.has_nothing_left(self) {
+  (di, _) = invited("di")
+  d = hidden(@lee, "D")
+  plan = Plan {
+    title: "Week 6",
+    opens: april("12 09:00"),
+    due: april("19 17:00"),
+    problem_ids: [d],
+  }
+
+  id = @lee.send(Server.sets.add(plan))
+  for student in [@ann, @bo, @cy, di] { Solver(student, d).finish() }
+  since = checkpoint()
+  @tab.visit("/sets/{id}")
+  @tab.click("Send reminders")
+  expect @tab.is_visible("Nobody has work left.")
+  expect remind(@lee, id) == 0 and mails(since).is_empty()
+}

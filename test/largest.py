@@ -7,7 +7,8 @@ typed, and then follows the hints to the end. Her work has to be there after a r
 Then she sends all the work that two other attempts will take. She still has to be able to finish
 them, and her lecturer to replay them.
 
-All three are in a full set. Its mark book has a large class, and Python reads its file.
+All three are in a full set. Its mark book has a large class, and Python reads its file. The whole
+class is then reminded.
 """
 import contextlib, csv, datetime, io, json, os, random, re, subprocess, sys, tempfile, time, uuid
 import urllib.error, urllib.request
@@ -198,6 +199,17 @@ def check_mark_book(lecturer, student, set_id, lines):
     assert (listed["finished"], listed["out_of"]) == (3, 20)
 
 
+def check_reminders(lecturer, folder, set_id):
+    """Ann has 17 problems left, and everyone else has all 20."""
+    assert lecturer.call("reminders/count", set_id=set_id) == CLASS_SIZE
+    assert lecturer.call("reminders/send", set_id=set_id) == CLASS_SIZE
+    def count(text):
+        return open(f"{folder}/log", encoding="utf-8").read().count(text)
+    wait_for(lambda: count("Open the coach at") >= CLASS_SIZE)
+    assert count("Reminder: " + "é" * 80) == CLASS_SIZE
+    assert count("- =" + "é" * 79) == 20 * CLASS_SIZE - 3
+
+
 with tempfile.TemporaryDirectory() as folder:
     start = [[any_fraction(6) for _ in range(6)] for _ in range(5)]
     with server(folder):
@@ -217,5 +229,6 @@ with tempfile.TemporaryDirectory() as folder:
         lines = [check_finished(lee, work, start) for work in (largest, long_slips, many_slips)]
         assert lines[0]["slips"] == 1
         check_mark_book(lee, ann, set_id, lines)
+        check_reminders(lee, folder, set_id)
 
     print(f"{largest.turn} moves, and the slowest call took {max(ann.slowest, lee.slowest):.2f} s")

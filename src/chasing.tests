@@ -13,7 +13,6 @@ import ./people { invited }
 import ./reminders { mails, remind }
 import ./sets { hidden, Plan, set_clock, set_published }
 import ./working { Solver }
-import ./reset
 
 data Class {
   lee: TestClient,

@@ -35,6 +35,12 @@ pub fn book_of(db: State, lecturer: Staff, everyone: [Member], set_id: Str) -> B
     }) and every row in result.rows { row.is_right(db, set_id, result.columns) }
   }
 
+  claim if succeeds {
+    result.rows.map(row => row.id)
+        == everyone.filter(member => has_row(db, lecturer, member, set_id)).map(member => member.id)
+      and every row in result.rows { result.shows(row, db, set_id) }
+  }
+
   title = access.managed_set(db, lecturer, set_id).title
   columns = db.problems_in(set_id).map(id => {
     problem = access.managed_problem(db, lecturer, id)
@@ -62,6 +68,9 @@ fn row_for(db: State, lecturer: Staff, member: Member, set_id: Str, columns: [Co
   }
 
   claim result.is_right(db, set_id, columns)
+  claim result.id == member.id
+  claim result.marks
+    == columns.map(it => Mark.of(db.saved_attempt(it.id, member.id), result.deadline))
 
   reader = access.for_lecturer(lecturer, member.id)
   deadline = db.deadline_of(reader, set_id) else panic("the set exists")
@@ -86,5 +95,16 @@ spec fn Row.is_right(self, db: State, set_id: Str, columns: [Column]) -> Bool {
       and every i, score in scores {
         if db.is_valid() { score.is_earned(db, columns[i].id, @id, @deadline) }
       }
+  }
+}
+
+// Whether it has the set's problems in order, and the row has the mark of her attempt at each.
+pub spec fn Book.shows(self, row: Row, db: State, set_id: Str) -> Bool {
+  ids = db.problems_in(set_id)
+  @columns.size == ids.size and row.marks.size == ids.size and every at, id in ids {
+    db.problems.row(id) is some(problem)
+      and @columns[at].title == problem.exercise.title
+      and @columns[at].is_withdrawn == not problem.is_published
+      and row.marks[at] == Mark.of(db.saved_attempt(id, row.id), row.deadline)
   }
 }

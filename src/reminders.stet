@@ -1,4 +1,6 @@
 // How a lecturer reminds the students who have work left in a set.
+part proofs/reminders
+
 import server/backend { After, Now, Staff, Tx }
 import server/jobs { Queue }
 import server/members { Member }
@@ -6,6 +8,7 @@ import ./access
 import ./account_mail
 import ./mark_book { Book, Row }
 import ./reminder_mail { Outbox, Reminder }
+import ./roles { Role }
 import ./state { database, State }
 
 // How many students would be reminded now. It's refused whenever sending would be.
@@ -25,6 +28,9 @@ data Mailing { set_id: Text }
 
 Mailing is backend.Change {
   fn save(self, lecturer: Staff, edit db: State, edit tx: Tx) -> Int {
+    // No mark, deadline or record changes, and nor does anything else in the State.
+    claim identical(db, old db)
+
     reminders = reminders_for(db, lecturer, tx.members.list().items, @set_id, tx.now)
     for reminder in reminders { Outbox {}.add(edit tx, @set_id, reminder) }
     reminders.size
@@ -39,8 +45,25 @@ fn reminders_for(
   set_id: Str,
   now: Moment,
 ) -> List<Reminder> {
+  claim succeeds == (db.sets.row(set_id) is some(set) and set.opens <= now)
+  claim if succeeds {
+    every reminder in result { is_right(reminder, db, set_id) }
+  }
+
+  claim if succeeds {
+    result.map(it => it.student_id)
+      == current_students(everyone).filter(id => has_work_left(id, db, set_id))
+  }
+
   access.check_may_remind(db, lecturer, set_id, now)
   book = mark_book.book_of(db, lecturer, everyone.filter(access.is_enrolled), set_id)
+  prove book.rows.map(row => row.id) == current_students(everyone)
+  prove every row in book.rows {
+    shown_as_left(book, row, book.columns.size) == left_among(db.problems_in(set_id), db, row.id)
+  } by {
+    book_shows_what_is_left(book, row, db, set_id, book.columns.size)
+  }
+
   reminders = book.rows.map(row => Reminder {
     student_id: row.id,
     set_id,
@@ -49,16 +72,49 @@ fn reminders_for(
     titles_left: titles_left(book, row),
   })
 
+  prove reminders.map(it => it.student_id) == book.rows.map(row => row.id)
+  prove every it in reminders { is_right(it, db, set_id) }
   reminders.filter(reminder => not reminder.titles_left.is_empty())
 }
 
 fn titles_left(book: Book, row: Row) -> List<Text> {
+  proved require row.marks.size == book.columns.size
+  claim result == shown_as_left(book, row, book.columns.size)
+
   var titles = List<Text>()
   for at, column in book.columns {
+    invariant titles == shown_as_left(book, row, at)
+
     if not column.is_withdrawn and row.marks[at] is :not_started | :working {
       titles.push(column.title)
     }
   }
 
   titles
+}
+
+// Their ids. Those who are only invited count.
+spec fn current_students(everyone: [Member]) -> [Text] {
+  everyone.filter(it => it.role < Role.lecturer.rank() and not it.disabled).map(it => it.id)
+}
+
+spec fn has_work_left(student_id: Str, db: State, set_id: Str) -> Bool {
+  not left_among(db.problems_in(set_id), db, student_id).is_empty()
+}
+
+// Whether it has her own deadline, and just what she has left, in the set's order.
+spec fn is_right(reminder: Reminder, db: State, set_id: Str) -> Bool {
+  reminder.set_id == set_id
+    and db.sets.row(set_id)?.title == reminder.set_title
+    and db.saved_deadline(set_id, reminder.student_id) == reminder.deadline
+    and reminder.titles_left == left_among(db.problems_in(set_id), db, reminder.student_id)
+}
+
+// The titles of those that aren't withdrawn, and that she hasn't finished.
+spec fn left_among(problem_ids: [Text], db: State, student_id: Str) -> [Text] {
+  problem_ids.filter_map(id => {
+    problem = try db.problems.row(id)
+    is_finished = db.saved_attempt(id, student_id) is some(attempt) and attempt.is_finished()
+    if problem.is_published and not is_finished { some(Text(problem.exercise.title)) } else { none }
+  })
 }

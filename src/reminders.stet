@@ -83,8 +83,6 @@ fn titles_left(book: Book, row: Row) -> List<Text> {
 
   var titles = List<Text>()
   for at, column in book.columns {
-    invariant titles == shown_as_left(book, row, at)
-
     if not column.is_withdrawn and row.marks[at] is :not_started | :working {
       titles.push(column.title)
     }

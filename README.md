@@ -1,6 +1,6 @@
 # Row Reduction Coach
 
-A homework coach for systems of linear equations. A student names a row operation and types the table that it gives. The coach accepts any valid route, marks each cell that has a slip, and offers a next move from wherever she stands. A lecturer writes the problems, sees who has finished, and replays each attempt. Problems can be put in homework sets, which open by themselves and have deadlines, extensions and a mark book. NOTES.md has the rules.
+A homework coach for systems of linear equations. A student names a row operation and types the table that it gives. The coach accepts any valid route, marks each cell that has a slip, and offers a next move from wherever she stands. A lecturer writes the problems, sees who has finished, and replays each attempt. Problems can be put in homework sets, which open by themselves and have deadlines, extensions and a mark book, from which a lecturer can email reminders to those who have work left. NOTES.md has the rules.
 
     ADMIN_EMAIL=you@example.com ADMIN_PASSWORD=a-long-password stet run --watch
 
@@ -32,14 +32,19 @@ Homework sets:
 - **Until a set opens, it and its problems aren't in a student's lists,** and opening, starting or working on one of its problems gets just the answer for one that doesn't exist. The exception is a problem that she had started before the clock was set back. That such a set makes no other difference to what she's sent is only tested.
 - **Each mark in her list and in the mark book is what her record and her deadline add up to,** and their counts and totals are those of the problems that aren't withdrawn. Her deadline there and on her worksheet is the later of the due time and her own extension. The book has a column for each of the set's problems, and a row of the file has the book's marks in the same order. Who has a row, that her list leaves nothing out, the order of sets and problems, and the rest of the file are only tested.
 
+Reminders:
+- **Sending them changes no mark, deadline or record,** and no problem or set.
+- **A reminder is made for each student who has work left and isn't disabled, and for nobody else.** It has her own deadline, and the titles of just the problems that her row of the mark book shows as unfinished and not withdrawn, in the set's order. They're made for any set that has opened, and for none that hasn't. Listing the accounts, queuing the reminders, and wording, addressing and delivering each mail are only tested.
+
 The store's rules are also checked on every save. That only a lecturer can set someone else's name, and that a problem's set exists and has at most 20, are just checked there, and aren't proved. When a new build starts, it checks that each saved attempt adds up to its record and that each fraction is in lowest terms, but it doesn't judge old steps again. The compiler checks that only four functions can make the key to a saved attempt or extension: one for its owner, one that takes a lecturer, and the store's rules and invariants.
 
 The rest is only tested, by `stet test --thorough --scripts`, which also needs Python 3 and Chromium:
-- That a student can't use a lecturer's routes, and that the routes for accounts, or any that's added later, tell her nothing of another's work.
+- That a student can't use a lecturer's routes, such as sending reminders, and that the routes for accounts, or any that's added later, tell her nothing of another's work.
 - That every way of simplifying a table ends at the same one, and that each screen gets the answer for the right table.
 - The steps that are listed as her working, who is on a class list, the totals for each problem, the limits on a new problem, the coach's wording and every screen.
 - The limits on a new set, time zones, and that no name or title in the file starts like a formula. The file was read back by two CSV parsers, but not opened in a spreadsheet.
-- Stale screens, races, lost replies, crashes and restarts. src/replay.tests and set_model.tests compare the server with plain models, and week.tests plays a week's homework. test/largest.py takes the largest problem through the built server, compares it with Python's fractions, replays attempts that are full, and downloads a full set's mark book.
+- That a double click or a retried request sends reminders once, that they outlast an outage of the relay and a restart, and that a waiting one is dropped when NOTES.md says. They went to a simulated relay, and not a real one. If the server dies just as the relay takes one, it's sent again with the same Message-ID.
+- Stale screens, races, lost replies, crashes and restarts. src/replay.tests and set_model.tests compare the server with plain models, week.tests plays a week's homework, and chasing.tests its reminders. test/largest.py takes the largest problem through the built server, compares it with Python's fractions, replays attempts that are full, downloads a full set's mark book, and reminds its class.
 
 ## Finding your way
 - src/algebra/ is the mathematics. Start with hints.stet. systems.stet says what a solution is.
@@ -47,7 +52,7 @@ The rest is only tested, by `stet test --thorough --scripts`, which also needs P
 - src/state.stet has what's saved and its rules, and src/access.stet says who may do what. After changing a saved type, run `stet accept`.
 - src/record.stet says what may be added to a record, src/capacity.stet how much it may hold, and src/validity.stet what it means to agree with one. src/privacy.stet is the proof that students stay apart. Lemmas are in the proofs/ folders under src/.
 - src/marks.stet marks a student's work on a set, and src/set_rules.stet says how a set may change.
-- The page calls src/homework.stet, problems.stet and working.stet for students. For lecturers it calls authoring.stet, results.stet, replay.stet, sets.stet, extensions.stet and mark_book.stet, and links to mark_file.stet.
+- The page calls src/homework.stet, problems.stet and working.stet for students. For lecturers it calls authoring.stet, results.stet, replay.stet, sets.stet, extensions.stet, mark_book.stet and reminders.stet, and links to mark_file.stet. src/reminder_mail.stet words and delivers the reminders.
 - site/ is the page, and share/ is the notation that both sides use.
 
 The lists of problems, sets and students use extra/data_table, as does the mark book. A set's problems are picked with widgets/combobox and ordered with extra/sortable, and not with MultiSelect, whose chips can't be reordered. The matrices don't use it or its grid, which sort and filter rows of records, where a matrix has to keep its order and its brackets. The replay has the browser's slider, since widgets/range_slider is for two thumbs, and not extra/diff_view, which compares text. The kind of move is a row of toggles and not widgets/tabs, since it's part of what the form sends. widgets/toasts isn't used, as a toast would cover the Check button.

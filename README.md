@@ -43,7 +43,7 @@ The rest is only tested, by `stet test --thorough --scripts`, which also needs P
 - That every way of simplifying a table ends at the same one, and that each screen gets the answer for the right table.
 - The steps that are listed as her working, who is on a class list, the totals for each problem, the limits on a new problem, the coach's wording and every screen.
 - The limits on a new set, time zones, and that no name or title in the file starts like a formula. The file was read back by two CSV parsers, but not opened in a spreadsheet.
-- That a double click or a retried request sends reminders once, that they outlast an outage of the relay and a restart, and that a waiting one is dropped when NOTES.md says. They went to a simulated relay, and not a real one. If the server dies just as the relay takes one, it's sent again with the same Message-ID.
+- That a double click or a retried request sends reminders once, that they outlast an outage of the relay and a restart, and that a waiting one is dropped when NOTES.md says. They went to a simulated relay, and not a real one. If the server dies just as the relay takes one, it may arrive twice.
 - Stale screens, races, lost replies, crashes and restarts. src/replay.tests and set_model.tests compare the server with plain models, week.tests plays a week's homework, and chasing.tests its reminders. test/largest.py takes the largest problem through the built server, compares it with Python's fractions, replays attempts that are full, downloads a full set's mark book, and reminds its class.
 
 ## Finding your way

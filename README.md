@@ -9,41 +9,57 @@ Open http://127.0.0.1:8081 and sign in as that admin, who is the first lecturer.
 Admins make others lecturers on the People screen, and can demote or disable each other. Lecturers can invite and disable students. To let in only those who are invited, change share/joining.stet.
 
 ## What's proved, and what's tested
-`stet prove --thorough` proves these for every input. It takes Stet's own libraries at their word, such as the store and big integers, and a proof about a call says nothing of one that panics.
+`stet prove --thorough` proves the four groups of rules below for every input, except where a part is said to be only tested. The proofs share these limits:
+- They're about the server. What each screen draws and sends is only tested.
+- They trust Stet's own libraries, such as the store, big integers and sign-in, and say nothing of a call that panics.
+- A student's *record* is the list of her moves, slips, hints and undos on one problem. It's *full* at 1,000 of those, or sooner if its numbers are huge. That limit, and that a full record still fits in memory, are only tested.
+- The order of sets, and of a set's problems, is only tested. That goes for her list, the mark book and a reminder.
 
 The mathematics:
-- **Arithmetic is exact.** Each cell of a move's result is the number that the textbook's definition gives. Every fraction is in lowest terms.
-- **Every valid move is judged,** unless it doesn't give the hint's table and would leave a number of over 300 digits. That holds from what she sends, if its numbers can be read. The table is accepted exactly when every cell is right, as long as her record has room. Otherwise the reply marks each wrong cell once and no other, and so does the worksheet that she comes back to.
-- **Hints always get there.** Every table that isn't in reduced row echelon form has a hint, which is a valid move. Following them, one hint to each step, comes to an end at that form. The hinted move isn't refused when it's sent back as she was shown it, with a readable table of the right size. That holds for a multiplier of under 10,000 digits, and that hints never need a longer number is only tested.
-- **No valid move changes a system's solutions,** among the fractions. A system is said to have no solution, one or infinitely many just when it has, and the formulas that are read off give exactly its solutions. Putting those into words is only tested.
-- **A number that the server writes is read back as itself,** if it has under 10,000 digits. Reading other spellings, such as 0.25 or 2/4, is only tested.
+- **Arithmetic is exact.** Each cell of a move's result is the number that the textbook's definition gives, in lowest terms.
+- **Every valid move is checked, whether or not it's the hinted one,** if her numbers can be read and her table is the right size. The exception is a move that would leave a number of over 300 digits and doesn't give the hint's table.
+- **Her table is accepted exactly when every cell is right,** until her record is full. Otherwise just the wrong cells are marked. When she comes back, the last slip that was recorded at that step is marked in the same way.
+- **Hints always get there.** Every table that isn't fully simplified has a hint, which is a valid move, and following the hints ends at a fully simplified table.
+- **A hinted move is never refused,** if she sends it as it was shown, with a table of numbers of the right size. That's proved for a multiplier of under 10,000 digits. That hints never need a longer one is only tested.
+- **No valid move changes a system's solutions,** among the fractions.
+- **The answer is the system's own.** It says rightly whether there's no solution, one or infinitely many, and its formulas give exactly the solutions. Putting those into words is only tested.
+- **A number that's typed as the coach writes it is read as that number,** if it has under 10,000 digits. Reading other spellings, such as 0.25 or 2/4, is only tested.
 
 The record:
-- **No student can see another's attempt, marks or extension, or tell whether there is one,** from her name, her lists of sets and problems, her worksheet, or starting, submitting, asking for a hint and undoing. Each gives the same reply or refusal whatever the others have done or been given. It's proved for the same problems and sets, so it leaves out what she might guess from a lecturer's edit, which shows that nobody had started. It trusts sign-in to say who she is, and it doesn't cover the time that a reply takes.
-- **A student isn't kept from her work.** She can start any published problem as she has read it, once any set that it's in has opened, and open any that she has started, even once it's hidden. Until she finishes, a screen that's up to date can submit, ask for a hint, and undo a step while her record has room.
-- **No mutation can** change or delete a started problem, let a student change a problem, let a lecturer make an attempt, change or remove another's attempt, or rewrite a record.
-- **Only what truly happened is recorded.** An attempt begins at a published problem's table, not before its set opens, and moves on by one event at a time until it's finished. A recorded move is right, a slip is a valid move with a wrong cell, and a hint is the one for her table. An undo goes back to the table that she was on when she made her last step that still stands. Each of these that's accepted is recorded, unless it's the same slip or hint again at that step, or a slip once the record is full.
-- **A full record takes only hints and their moves,** and never refuses those or keeps a slip from being marked. When it counts as full, and that it then fits in a request's memory, are only tested.
-- **The replay and the counts agree with the record.** The replay has a frame for each event, in order, with the table that she was looking at. Her table, her counts and whether she has finished are what her events add up to, on her worksheet and in her line of the class list. Gathering those lines is only tested.
+- **A student's own screens and actions tell her nothing of another's attempt, marks or extension,** not even that there is one. That covers her lists, her worksheet, starting, submitting, hints and undos. It leaves out how long a reply takes, and what she might guess from a lecturer's edit, which shows that nobody had started. That she's kept out of the lecturers' screens is only tested.
+- **A student isn't kept from her work.** She can start any published problem, unless its set hasn't opened or it has changed since she read it. She can open any that she has started, even once it's hidden. Until she finishes, an up-to-date screen can ask for a hint, and can submit and undo steps unless her record is full. That her list leaves no problem out is only tested.
+- **Nobody can change or delete a started problem, change or remove another's attempt, or rewrite a record.** A student can't change a problem, and a lecturer can't make an attempt.
+- **Only what truly happened is recorded.** An attempt begins at a published problem's table, not before its set opens, and nothing is added once it's finished. A recorded move is right, a slip is a valid move with a wrong cell, and a hint is the one for her table. An undo goes back to the table before her last step that still stands.
+- **Every accepted move, slip, hint and undo is recorded,** apart from the same slip or hint again at that step, and slips once the record is full.
+- **A full record takes only hints and their moves,** and never refuses those. Her slips are still marked.
+- **The replay and the counts agree with the record.** The replay shows each event in order, with the table that she was looking at. Her worksheet has the table that her record leads to. Her counts, and whether she has finished, agree with it there and in her line of the class list. Putting those lines together is only tested.
 
 Homework sets:
-- **Work that's On time never becomes Late, whatever a lecturer does.** That's proved for work that isn't dated after the server's present time. In case the clock has been set back, it's also checked on every save.
-- **No mutation can** let a student change a set or an extension, move a due time or a deadline earlier to a time that has passed, put a started problem in a set or take it out, change a started set's opening time or delete it, or take a problem out of the sets without hiding it. That the other changes are accepted, and saved as they were typed, is only tested.
-- **Until a set opens, it and its problems aren't in a student's lists,** and opening, starting or working on one of its problems gets just the answer for one that doesn't exist. The exception is a problem that she had started before the clock was set back. That such a set makes no other difference to what she's sent is only tested.
-- **Each mark in her list and in the mark book is what her record and her deadline add up to,** and their counts and totals are those of the problems that aren't withdrawn. Her deadline there and on her worksheet is the later of the due time and her own extension. The book has a column for each of the set's problems, and a row of the file has the book's marks in the same order. Who has a row, that her list leaves nothing out, the order of sets and problems, and the rest of the file are only tested.
+- **Work that's On time never becomes Late, whatever a lecturer does.** The proof leaves out work that's dated in the future because the server's clock was set back. For that, the rule is checked on every save.
+- **Nobody can move a due time or a deadline earlier to a time that has passed,** and a student can't change a set or an extension.
+- **A started problem can't be put in a set or taken out, and a started set can't be deleted or have its opening moved.** A problem that's taken out of its set is hidden, unless it goes into another. That a lecturer's other changes are accepted, and saved as they were typed, is only tested.
+- **Until a set opens, it and its problems aren't in a student's lists.** If she tries to open or work on one of them, she gets the answer for a problem that doesn't exist, unless she had started it before the clock was set back. That nothing else gives the set away is only tested.
+- **Each mark in her list and in the mark book follows from her record and her deadline,** and the totals leave out withdrawn problems. Her deadline there and on her worksheet is the later of the due time and her own extension.
+- **The mark book has a column for each of the set's problems, and a row of its file has the same marks in the same order.** Who has a row, the name and address on it, and the rest of the file are only tested.
 
 Reminders:
 - **Sending them changes no mark, deadline or record,** and no problem or set.
-- **A reminder is made for each student who has work left and isn't disabled, and for nobody else.** It has her own deadline, and the titles of just the problems that her row of the mark book shows as unfinished and not withdrawn, in the set's order. They're made for any set that has opened, and for none that hasn't. Listing the accounts, queuing the reminders, and wording, addressing and delivering each mail are only tested.
+- **A reminder is written for each student who has work left and isn't disabled, and for nobody else.** None is written before the set opens.
+- **It has her own deadline, and just the problems that the mark book shows she has left.**
 
-The store's rules are also checked on every save. That only a lecturer can set someone else's name, and that a problem's set exists and has at most 20, are just checked there, and aren't proved. When a new build starts, it checks that each saved attempt adds up to its record and that each fraction is in lowest terms, but it doesn't judge old steps again. The compiler checks that only four functions can make the key to a saved attempt or extension: one for its owner, one that takes a lecturer, and the store's rules and invariants.
+That a reminder then reaches her isn't proved. Fetching the list of accounts, the count that the lecturer is shown, and queuing, wording, addressing and delivering each mail are only tested. A mail that the relay refuses may be given up at once, and only the server's log says so. If the server dies just as the relay takes one, it may arrive twice.
+
+These are checked, and not proved:
+- On every save, that only a lecturer sets someone else's name, and that a problem's set exists and has at most 20 problems. The proved rules about what may be saved are checked again then too.
+- When a new build starts, that each saved attempt agrees with its record, and that each fraction is in lowest terms. Old steps aren't judged again.
+- By the compiler, that a saved attempt or extension can be opened only through its owner, a lecturer, or the store's own checks.
 
 The rest is only tested, by `stet test --thorough --scripts`, which also needs Python 3 and Chromium:
-- That a student can't use a lecturer's routes, such as sending reminders, and that the routes for accounts, or any that's added later, tell her nothing of another's work.
+- That a student can't do what's only for lecturers, such as sending reminders, and that the routes for accounts, or any that's added later, tell her nothing of another's work.
 - That every way of simplifying a table ends at the same one, and that each screen gets the answer for the right table.
-- The steps that are listed as her working, who is on a class list, the totals for each problem, the limits on a new problem, the coach's wording and every screen.
+- The steps that are listed as her working, who is on a class list, the totals for each problem, the limits on a new problem, and the coach's wording.
 - The limits on a new set, time zones, and that no name or title in the file starts like a formula. The file was read back by two CSV parsers, but not opened in a spreadsheet.
-- That a double click or a retried request sends reminders once, that they outlast an outage of the relay and a restart, and that a waiting one is dropped when NOTES.md says. They went to a simulated relay, and not a real one. If the server dies just as the relay takes one, it may arrive twice.
+- That a double click or a retried request sends reminders once, that they outlast an outage of the relay and a restart, and that a waiting one is dropped if she has left or the set is no longer open. The tests use a simulated relay.
 - Stale screens, races, lost replies, crashes and restarts. src/replay.tests and set_model.tests compare the server with plain models, week.tests plays a week's homework, and chasing.tests its reminders. test/largest.py takes the largest problem through the built server, compares it with Python's fractions, replays attempts that are full, downloads a full set's mark book, and reminds its class.
 
 ## Finding your way

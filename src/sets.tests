@@ -317,3 +317,42 @@ test "hiding a problem in a set labels it Withdrawn for a lecturer too" with sce
       and e.code == "changed_elsewhere"
   })
 }
+
+test "Enter on a mistyped title, or after adding a problem, doesn't save the set"
+    with scenarios, test_tabs {
+  play(() => {
+    lee = signed_in("admin")
+    (apples, beans) = (hidden(lee, "Apples"), hidden(lee, "Beans"))
+    tab = half_made_set(lee)
+    tab.type("Add a problem", "Apples")
+    for _ in 0..2 { tab.press("enter") }
+    expect lee.send(Server.sets.list()).is_empty()
+    tab.type("Add a problem", "Baens")
+    tab.press("enter")
+    expect lee.send(Server.sets.list()).is_empty()
+    expect chosen_titles(tab) == ["Apples"] and tab.value("Add a problem") == "Baens"
+
+    tab.type("Add a problem", "Beans")
+    tab.press("enter")
+    tab.click("Save")
+    [saved] = lee.send(Server.sets.list()) else panic("there's one")
+    expect plan_of(lee, saved.id) == plan("Week", "01 08:00", "08 17:00", [apples, beans])
+
+    tab.click("Edit")
+    tab.type("Title", "Renamed")
+    tab.type("Add a problem", "Baens")
+    tab.press("enter")
+    expect plan_of(lee, saved.id).title == "Week" and tab.value("Title") == "Renamed"
+  })
+}
+
+// A form that could be saved as it stands, and whose set would be open at once.
+fn half_made_set(lecturer: TestClient) -> BrowserTab {
+  tab = lecturer.open_tab("/new-set")
+  tab.type("Title", "Week")
+  tab.type("Opens", "2027-03-01T08:00")
+  tab.type("Due", "2027-03-08T17:00")
+  tab
+}
+
+fn chosen_titles(tab: BrowserTab) -> List<Text> { tab.texts(css(".chosen-problem .name")) }

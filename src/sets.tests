@@ -323,7 +323,7 @@ test "Enter on a mistyped title, or after adding a problem, doesn't save the set
   play(() => {
     lee = signed_in("admin")
     (apples, beans) = (hidden(lee, "Apples"), hidden(lee, "Beans"))
-    tab = half_made_set(lee)
+    tab = half_made_set(lee, "/new-set")
     tab.type("Add a problem", "Apples")
     for _ in 0..2 { tab.press("enter") }
     expect lee.send(Server.sets.list()).is_empty()
@@ -347,8 +347,8 @@ test "Enter on a mistyped title, or after adding a problem, doesn't save the set
 }
 
 // A form that could be saved as it stands, and whose set would be open at once.
-fn half_made_set(lecturer: TestClient) -> BrowserTab {
-  tab = lecturer.open_tab("/new-set")
+fn half_made_set(lecturer: TestClient, address: Str) -> BrowserTab {
+  tab = lecturer.open_tab(address)
   tab.type("Title", "Week")
   tab.type("Opens", "2027-03-01T08:00")
   tab.type("Due", "2027-03-08T17:00")
@@ -356,3 +356,45 @@ fn half_made_set(lecturer: TestClient) -> BrowserTab {
 }
 
 fn chosen_titles(tab: BrowserTab) -> List<Text> { tab.texts(css(".chosen-problem .name")) }
+
+// Whatever she has typed and whether or not the list is open, each kind of Enter either adds the
+// highlighted problem or leaves the form alone.
+test "no Enter in the box that adds a problem ever saves a set" with scenarios, test_tabs {
+  set_time_limit(2m)
+  play(() => {
+    lee = signed_in("admin")
+    _ = (hidden(lee, "Apples"), hidden(lee, "Beans"), hidden(lee, "Corn"))
+    id = lee.send(Server.sets.add(plan("Old", "02 09:00", "08 17:00", [])))
+    tab = half_made_set(lee, each(Text("/new-set"), "/sets/{id}/edit"))
+    (enter, saved) = (each("enter", "shift+enter", "ctrl+enter", "alt+enter"), saved_sets())
+    for search in ["", "n", "Apples", "Baens"] {
+      for first_key in ["end", "down", "escape", enter] {
+        tab.type("Add a problem", search)
+        tab.press(first_key)
+        (chosen, typed) = (chosen_titles(tab), tab.value("Add a problem"))
+        highlighted = tab.texts(css("[role=option][aria-selected=true]"))
+        tab.press(enter)
+        expect saved_sets() == saved and tab.value("Title") == "Week"
+        if enter == "enter" or chosen_titles(tab) != chosen {
+          expect chosen_titles(tab) == chosen + highlighted
+        }
+
+        if highlighted.is_empty() { expect tab.value("Add a problem") == typed }
+        for title in chosen_titles(tab) { tab.click("Take out {title}") }
+      }
+    }
+  })
+}
+
+test "nor does a second Enter once the set is full, and the box has gone"
+    with scenarios, test_tabs {
+  play(() => {
+    lee = signed_in("admin")
+    (ids, _) = (List.filled_by(19, number => hidden(lee, "Number {number}")), hidden(lee, "Last"))
+    id = lee.send(Server.sets.add(plan("Old", "02 09:00", "08 17:00", ids)))
+    (tab, saved) = (half_made_set(lee, "/sets/{id}/edit"), saved_sets())
+    tab.type("Add a problem", "Last")
+    for _ in 0..2 { tab.press("enter") }
+    expect chosen_titles(tab).size == 20 and saved_sets() == saved
+  })
+}

@@ -56,6 +56,7 @@ Sets:
 - Work that's sent from an out-of-date screen is refused, and isn't marked wrong.
 - A problem's class list has every student whose account isn't disabled, including those who are only invited, and anyone else who has made an attempt at it.
 - A set has a title of up to 80 characters, an opening time, a later due time, and 0 to 20 problems in a chosen order. A new one can't be due in the past. Each refusal says why and changes nothing.
+- Enter in a set's "Add a problem" box never saves the set. It adds the highlighted problem, and if there's none, the form stays as it was typed.
 - A withdrawn problem uses up one of its set's 20 places.
 - A problem that's added after the due time counts, even a corrected copy. Whoever finishes it is Late unless her deadline is moved too.
 - Times are typed and shown to the minute, in the browser's time zone. A set opens by itself.

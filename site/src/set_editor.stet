@@ -147,6 +147,8 @@ view ProblemPicker(free: [Choice], on.pick: Text) {
     options={free.filter(it => text_search.contains(it.title, @search))}
     no_options="No problem that's free has that title."
     on.input={@search = value}
+    // An Enter that picks nothing would send the form. `on.keydown.enter` misses Shift+Enter.
+    on.keydown={if event.key == "Enter" { event.prevent_default() }}
     on.pick={
       on.pick(value.id)
       @search = ""

@@ -1,7 +1,8 @@
 import tasks
 import test_tabs { css }
 import server/scenarios {
-  Checkpoint, TestClient, anonymous, checkpoint, kill, set_peer, start, stored_rows, wait,
+  Checkpoint, TestClient, anonymous, checkpoint, kill, listen_at, set_peer, start, stored_rows,
+  wait, write,
 }
 import ./account { joined, signed_in }
 import ./extensions { extend }
@@ -108,14 +109,9 @@ test "a reminder that had to wait tells how things stood when it was confirmed" 
     id = lee.send(Server.sets.add(plan("Week", "01 09:00", "08 17:00", [a])))
     set_peer("smtp", :down)
     expect remind(lee, id) == 1
-    if each(false, true) {
-      delete_set(lee, id)
-    } else {
-      change_set(lee, id, it => it.title = "Renamed")
-      extend(lee, id, "ann", march("09 17:00"))
-      Solver(ann, a).finish()
-    }
-
+    change_set(lee, id, it => it.title = "Renamed")
+    extend(lee, id, "ann", march("09 17:00"))
+    Solver(ann, a).finish()
     kill()
     since = checkpoint()
     set_peer("smtp", :ok)
@@ -143,6 +139,45 @@ test "a waiting reminder is dropped if she has left, or if its set is no longer 
     set_peer("smtp", :ok)
     wait(11m)
     expect mails(since) == ["ann; Reminder: Week; 2027-03-08 17:00 UTC; A"]
+  })
+}
+
+test "deleting a set drops its waiting reminders, and no others" with scenarios {
+  play(() => {
+    (lee, _) = (signed_in("admin"), joined("ann"))
+    gone = lee.send(Server.sets.add(plan("Gone", "01 09:00", "08 17:00", [hidden(lee, "A")])))
+    kept = lee.send(Server.sets.add(plan("Kept", "01 09:00", "08 17:00", [hidden(lee, "B")])))
+    set_peer("smtp", :down)
+    expect remind(lee, gone) == 1 and remind(lee, kept) == 1
+    (is_put_off, restarts) = (each(true, false), each(false, true))
+    if is_put_off { change_set(lee, gone, it => it.opens = march("02 09:00")) }
+    delete_set(lee, gone)
+    if restarts { start([]) }
+    since = checkpoint()
+    set_peer("smtp", :ok)
+    wait(11m)
+    expect mails(since) == ["ann; Reminder: Kept; 2027-03-08 17:00 UTC; B"]
+  })
+}
+
+test "a relay that's slow to greet isn't given the mail if the set has been deleted meanwhile"
+    with scenarios {
+  play(() => {
+    (lee, _) = (signed_in("admin"), joined("ann"))
+    (id, is_deleted) = (week(lee), each(true, false))
+    listen_at("relay", 2525)
+    start(["SMTP=127.0.0.1:2525"])
+    expect remind(lee, id) == 1
+    wait(2s)
+    if is_deleted { delete_set(lee, id) }
+    var heard = ""
+    for reply in ["220 Hello", "250 Hello", "250 OK", "250 OK", "354 Go ahead"] {
+      for part in write("relay", "{reply}\r\n", 1s) { heard.add(part.body) }
+    }
+
+    // A relay throws a mail away unless it ends with a dot.
+    expect heard.contains("RCPT TO:<ann@example.com>")
+      and heard.ends_with("\r\n.\r\n") != is_deleted
   })
 }
 

@@ -151,6 +151,13 @@ pub fn check_may_remind(db: State, lecturer: Staff, set_id: Str, now: Moment) {
 // While a reminder waits for the relay, she may leave the class, or the set's opening may be put
 // off.
 pub fn may_get_reminder(db: State, member: Member, set_id: Str, now: Moment) -> Bool {
+  // Mail tells only a current student, and only of a set that she could find in her list.
+  claim result
+    == (member.role < Role.lecturer.rank()
+      and not member.disabled
+      and db.sets.row(set_id) is some(saved)
+      and saved.opens <= now)
+
   is_unopened = db.sets.get(set_id) is some(set) and not set.is_open(now)
   is_enrolled(member) and not is_unopened
 }

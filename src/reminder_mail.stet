@@ -36,6 +36,8 @@ pub fn send_waiting() {
 
 // If this fails, it's called again later.
 fn send(mailer: Mailer, site_url: Href, job: jobs.Job<Reminder>) {
+  claim before mail.try_send_smtp(_, _, _) { last access.may_get_reminder returned true }
+
   reminder = job.value
   student = database.members().get(reminder.student_id) else return
   if not access.may_get_reminder(database.state(), student, reminder.set_id, Clock.now()) { return }

@@ -1,8 +1,7 @@
 # Notes
 
 ## Open questions
-- **Can reminders be sent before a set opens?** Here they can't, and the lecturer is told why. The ticket makes no exception, but the mail would show students a set and problems that they mustn't know of yet.
-- **Should a reminder that's waiting for the mail relay always go?** Here it goes as it was confirmed, with two exceptions. It's dropped if she's no longer a student, as when her account has been disabled or her invitation deleted, or if the set's opening has been moved to the future.
+There are none.
 
 ## Rules that always hold
 Who may do what:
@@ -40,6 +39,8 @@ Sets:
 - Once one of its problems is started, even a withdrawn one, a set's opening time is fixed and it can't be deleted.
 - No name or title can run as a formula in the mark book's file.
 - Sending reminders changes no mark, deadline or record.
+- Reminders can't be sent before a set opens, and the lecturer is told why.
+- No reminder starts on its way once its set is deleted.
 - A reminder has her own deadline, and just the problems that the mark book shows she has left.
 
 ## Other rules
@@ -70,4 +71,5 @@ Sets:
 - Send reminders, on the mark book, asks the lecturer to confirm how many students will be reminded. It then mails each student who has work left, even one who is only invited, but no disabled account and nobody who has become a lecturer. The screen says how many that was, or "Nobody has work left." A site that can't send mail says so.
 - A reminder's subject is "Reminder: " and the set's title. It has her deadline in UTC, the titles of the problems that she has left, in the set's order, and a link to the coach, all as they stood when the lecturer confirmed.
 - Reminders can be sent again at any time, but a double click or a retried request counts once. If the relay is down they're tried for three days, even across a restart.
+- A reminder that's waiting for the relay goes as it was confirmed. It's dropped if at its next try she's no longer a student, as when her account has been disabled or her invitation deleted, or if its set has been deleted or its opening moved to the future.
 - If the server's clock is set back to before a set's opening, the set is hidden again, and a problem that she had started is listed by itself.

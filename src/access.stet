@@ -148,8 +148,8 @@ pub fn check_may_remind(db: State, lecturer: Staff, set_id: Str, now: Moment) {
   }
 }
 
-// While a reminder waits for the relay, she may leave the class, or the set's opening may be put
-// off.
+// While a reminder waits for the relay, she may leave the class, or the set may be put off or
+// deleted.
 pub fn may_get_reminder(db: State, member: Member, set_id: Str, now: Moment) -> Bool {
   // Mail tells only a current student, and only of a set that she could find in her list.
   claim result
@@ -158,8 +158,7 @@ pub fn may_get_reminder(db: State, member: Member, set_id: Str, now: Moment) -> 
       and db.sets.row(set_id) is some(saved)
       and saved.opens <= now)
 
-  is_unopened = db.sets.get(set_id) is some(set) and not set.is_open(now)
-  is_enrolled(member) and not is_unopened
+  is_enrolled(member) and db.sets.get(set_id) is some(set) and set.is_open(now)
 }
 
 // With their ids, oldest first.

@@ -4,6 +4,7 @@ import json { Json }
 import smtp
 import server/jobs
 import server/mail
+import server/members { Member }
 import ./access
 import ./account_mail
 import ./mail_settings { Mailer }
@@ -36,11 +37,11 @@ pub fn send_waiting() {
 
 // If this fails, it's called again later.
 fn send(mailer: Mailer, site_url: Href, job: jobs.Job<Reminder>) {
-  claim before mail.try_send_smtp(_, _, _) { last access.may_get_reminder returned true }
+  claim before mail.try_send_smtp_if(_, _, _) { last access.may_get_reminder returned true }
+  claim mail.try_send_smtp never called
 
   reminder = job.value
-  student = database.members().get(reminder.student_id) else return
-  if not access.may_get_reminder(database.state(), student, reminder.set_id, Clock.now()) { return }
+  student = reminder.recipient() else return
   address = smtp.Address.parse_international(student.name)
     else fail jobs.give_up(error.other("a student's address can't be mailed"))
 
@@ -51,7 +52,15 @@ fn send(mailer: Mailer, site_url: Href, job: jobs.Job<Reminder>) {
     text: reminder.text(site_url),
   }
 
-  jobs.require_sent(mail.try_send_smtp(mailer.relay, job.idempotency_key, message))
+  // A slow relay may take up to a minute to get as far as the mail's last line.
+  verdict = mail.try_send_smtp_if(mailer.relay, job.idempotency_key, message, () => reminder.recipient() is not none)
+  jobs.require_sent(verdict)
+}
+
+// It's none if the reminder has to be dropped.
+fn Reminder.recipient(self) -> Member? {
+  student = try database.members().get(@student_id)
+  if access.may_get_reminder(database.state(), student, @set_id, Clock.now()) { student } else { none }
 }
 
 // It's worded to suit a deadline that has passed too.

@@ -1,0 +1,75 @@
+// What someone who is only invited is told, and what her lecturer is told of her.
+import test_tabs { css, in_row }
+import server/scenarios { Checkpoint, TestClient, anonymous, checkpoint, start, wait }
+import ./account { joined, mailed_code, signed_in }
+import ./extensions { extend }
+import ./main { play }
+import ./mark_book { row_of }
+import ./reminders { mails, remind }
+import ./sets { hidden, march, plan, set_clock }
+import ./people
+import ./reset
+import ./homework
+
+const how_to_get_a_password: List<Text> = [
+  "You don't have a password yet. Choose one by the link in your invitation.",
+  "If that's lost or over a week old, ask your lecturer to invite you again.",
+]
+
+// Returns the code in her link.
+fn invite_di(lecturer: TestClient) -> Text {
+  since = checkpoint()
+  lecturer.send(Server.people.invite("di", "di@example.com", :student))
+  mailed_code("di", since)
+}
+
+// What the People screen says under her name.
+fn standing_of_di(lecturer: TestClient) -> Text {
+  tab = lecturer.open_tab("/people")
+  [line] = tab.texts(css("li div", showing: "di@example.com")) else panic("she's listed once")
+  tab.close()
+  Text((line.cut(')').1 else panic("it follows her address")).trim())
+}
+
+fn reminder_to(name: Str, since: Checkpoint) -> List<Text> {
+  wait(5s)
+  [mail] = since.outgoing_calls("MAIL {name}@example.com") else panic("she gets one")
+  mail.body.lines().map(line => Text(line))
+}
+
+test "a student whose invitation has expired is told what to do, and so is her lecturer"
+    with scenarios, test_tabs {
+  play(() => {
+    (lee, _) = (signed_in("admin"), joined("ann"))
+    id = lee.send(Server.sets.add(plan("Week", "01 09:00", "12 17:00", [hidden(lee, "A")])))
+    _ = invite_di(lee)
+    extend(lee, id, "di", march("15 12:00"))
+    set_clock(march("08 08:00"))
+    expect standing_of_di(lee) == "student, invited"
+    set_clock(march("08 10:00"))
+    expect standing_of_di(lee) == "student, invitation expired"
+
+    set_clock(march("10 12:00"))
+    since = checkpoint()
+    expect remind(lee, id) == 2
+    rest: List<Text> = [
+      "",
+      "You have left to finish:",
+      "- A",
+      "",
+      "Open the coach at https://app.example",
+    ]
+    expect reminder_to("ann", since)
+      == [Text("Your deadline for Week: 2027-03-12 17:00 UTC")] + rest
+    expect reminder_to("di", since)
+      == [Text("Your deadline for Week: 2027-03-15 12:00 UTC")]
+        + rest
+        + [Text("")]
+        + how_to_get_a_password
+
+    code = invite_di(lee)
+    expect standing_of_di(lee) == "student, invited"
+    anonymous().send(Server.reset.set_password(code, "a-password"))
+    expect signed_in("di").send(Server.homework.list())[0].deadline == march("15 12:00")
+  })
+}

@@ -1,11 +1,11 @@
 // What someone who is only invited is told, and what her lecturer is told of her.
-import test_tabs { css, in_row }
-import server/scenarios { Checkpoint, TestClient, anonymous, checkpoint, start, wait }
+import test_tabs { css }
+import server/scenarios { Checkpoint, TestClient, anonymous, checkpoint, move_clock, start, wait }
 import ./account { joined, mailed_code, signed_in }
 import ./extensions { extend }
 import ./main { play }
 import ./mark_book { row_of }
-import ./reminders { mails, remind }
+import ./reminders { remind }
 import ./sets { hidden, march, plan, set_clock }
 import ./people
 import ./reset
@@ -72,4 +72,47 @@ test "a student whose invitation has expired is told what to do, and so is her l
     anonymous().send(Server.reset.set_password(code, "a-password"))
     expect signed_in("di").send(Server.homework.list())[0].deadline == march("15 12:00")
   })
+}
+
+type Days = Int where 1 <= it <= 7
+type Step = wait_for(Days) | invite_again | delete_and_invite | restart
+
+// This goes by whether her link really works, and whether she can really sign in.
+test "People says whether her link still works, and a reminder helps her just while she can't sign in" (
+  steps: [Step; 4],
+) with scenarios, test_tabs {
+  play(() => {
+    lee = signed_in("admin")
+    id = lee.send(Server.sets.add(plan("Week", "01 09:00", "12 17:00", [hidden(lee, "A")])))
+    var code = invite_di(lee)
+    for step in steps {
+      match step {
+        :wait_for(days) => move_clock(24h * days)
+        :invite_again => code = invite_di(lee)
+        :delete_and_invite => {
+          lee.send(Server.people.withdraw(row_of(lee, id, "di").id))
+          code = invite_di(lee)
+        }
+        :restart => start([])
+      }
+    }
+
+    expect_help_unless_she_can_sign_in(lee, id)
+    standing = standing_of_di(lee)
+    link_works =
+      anonymous().post_call(Server.reset.set_password(code, "a-password")).status() == 200
+    expect standing == if link_works { "student, invited" } else { "student, invitation expired" }
+
+    expect_help_unless_she_can_sign_in(lee, id)
+    move_clock(25h)
+    if link_works { expect standing_of_di(lee) == "student" }
+  })
+}
+
+fn expect_help_unless_she_can_sign_in(lecturer: TestClient, set_id: Str) {
+  since = checkpoint()
+  _ = remind(lecturer, set_id)
+  lines = reminder_to("di", since)
+  signing_in = anonymous().post_call(Server.account.sign_in("di@example.com", "a-password"))
+  expect how_to_get_a_password.all(line => lines.has(line)) == (signing_in.status() != 200)
 }

@@ -56,6 +56,7 @@ Sets:
 - She has one attempt at each problem. She can undo her steps one at a time until she finishes, and undone moves still count in her total.
 - Work that's sent from an out-of-date screen is refused, and isn't marked wrong.
 - A problem's class list has every student whose account isn't disabled, including those who are only invited, and anyone else who has made an attempt at it.
+- People says "invited" of someone who has no password yet, and "invitation expired" once a week has passed since she was last invited. An invitation from before their dates were kept goes on saying "invited".
 - A set has a title of up to 80 characters, an opening time, a later due time, and 0 to 20 problems in a chosen order. A new one can't be due in the past. Each refusal says why and changes nothing.
 - Enter in a set's "Add a problem" box never saves the set. It adds the highlighted problem, and if there's none, the form stays as it was typed.
 - A withdrawn problem uses up one of its set's 20 places.
@@ -70,6 +71,7 @@ Sets:
 - A student has work left in a set if it has a problem that isn't withdrawn and that she hasn't finished, whether or not her deadline has passed.
 - Send reminders, on the mark book, asks the lecturer to confirm how many students will be reminded. It then mails each student who has work left, even one who is only invited, but no disabled account and nobody who has become a lecturer. The screen says how many that was, or "Nobody has work left." A site that can't send mail says so.
 - A reminder's subject is "Reminder: " and the set's title. It has her deadline in UTC, the titles of the problems that she has left, in the set's order, and a link to the coach, all as they stood when the lecturer confirmed.
+- If she's only invited when it goes, it adds that she chooses a password by the link in her invitation, and should ask her lecturer to invite her again if that's lost or over a week old.
 - Reminders can be sent again at any time, but a double click or a retried request counts once. If the relay is down they're tried for three days, even across a restart.
 - A reminder that's waiting for the relay goes as it was confirmed. It's dropped if at its next try she's no longer a student, as when her account has been disabled or her invitation deleted, or if its set has been deleted or its opening moved to the future.
 - If the server's clock is set back to before a set's opening, the set is hidden again, and a problem that she had started is listed by itself.

@@ -49,7 +49,7 @@ fn send(mailer: Mailer, site_url: Href, job: jobs.Job<Reminder>) {
     sender: smtp.Mailbox { name: "", address: mailer.sender },
     to: [smtp.Mailbox { name: "", address }],
     subject: "Reminder: {reminder.set_title}",
-    text: reminder.text(site_url),
+    text: reminder.text(site_url) + (if student.invited { how_to_get_a_password } else { "" }),
   }
 
   // A slow relay may take up to a minute to get as far as the mail's last line.
@@ -75,3 +75,10 @@ fn Reminder.text(self, site_url: Href) -> Text {
 
     """
 }
+
+const how_to_get_a_password = """
+
+  You don't have a password yet. Choose one by the link in your invitation.
+  If that's lost or over a week old, ask your lecturer to invite you again.
+
+  """

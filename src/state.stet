@@ -57,6 +57,9 @@ pub type State {
   // By user id. Show these to others, and not email addresses.
   pub names: store.Table<Text, UserName> = store.Table(),
 
+  // By user id. It's when they were last invited, unless that was before this table was kept.
+  pub invited_at: store.Table<Text, Moment> = store.Table(),
+
   // Both are by id, so oldest first.
   pub problems: store.Table<Text, Problem, store.InMemory, ProblemIndexes> = store.Table(),
   pub sets: store.Table<Text, HomeworkSet> = store.Table(),
@@ -202,11 +205,14 @@ pub State is saved_state.Stored {
 
   // This runs after every change. If a rule is broken, nothing is saved.
   fn rules(before: State, after: State, edit tx: saved_state.Tx) {
-    State { names, problems, sets, extensions, attempts, events } = after
+    State { names, invited_at, problems, sets, extensions, attempts, events } = after
     is_lecturer = tx.role >= Role.lecturer.rank()
 
     only_own_name = names.all_changes(before.names, (member_id, _, _) => member_id == tx.user_id)
     tx.guard_rule("only a lecturer can set someone else's name", only_own_name or is_lecturer)
+
+    only_lecturers_invite = invited_at.all_changes(before.invited_at, (_, _, _) => is_lecturer)
+    tx.guard_rule("only a lecturer can date an invitation", only_lecturers_invite)
 
     only_lecturers = problems.all_changes(before.problems, (_, _, _) => is_lecturer)
     kept_lecturers = tx.keeps_rule("only a lecturer can change the problems", only_lecturers)

@@ -56,6 +56,11 @@ test "only a lecturer can set someone else's name" {
   expect is_allowed("lee", :lecturer, db => db.names.put("ann", "Ann"))
 }
 
+test "only a lecturer can date an invitation" {
+  role = each(Role.student, Role.lecturer)
+  expect is_allowed("di", role, db => db.invited_at.put("di", Moment.epoch())) == (role != :student)
+}
+
 test "only a lecturer can change the problems" {
   role = each(Role.student, Role.lecturer, Role.admin)
   another = problem("Another")

@@ -1,13 +1,14 @@
 // What a set's mark book says of the reminders that haven't gone.
 import test_tabs { BrowserTab, css }
 import server/scenarios {
-  Behavior, TestClient, becomes_true, checkpoint, kill, set_peer, set_peer_behavior, start, wait,
+  Behavior, Checkpoint, TestClient, becomes_true, checkpoint, kill, set_peer, set_peer_behavior,
+  start, wait,
 }
 import ./account { joined, signed_in }
 import ./main { play }
 import ./people { invited }
 import ./reminders { mails, remind }
-import ./sets { hidden, plan }
+import ./sets { change_set, hidden, plan }
 import ./state
 
 fn open_set(lecturer: TestClient, title: state.Title) -> Text {
@@ -86,4 +87,78 @@ test "in an outage they're named as waiting, until each has gone, been dropped o
       expect named(later, "given up") == ["ann"] and named(later, "waiting").is_empty()
     }
   })
+}
+
+type Relay = working | down | refusing
+type Step = send | set_relay(Relay) | disable_or_enable_bo | restart | wait_minutes | wait_days
+
+// Each sending has a title of its own, so the relay's mails show which of the latest have gone.
+// `may_drop_bos` is whether Bo has been disabled at any time since then.
+data Latest { title: state.Title, since: Checkpoint, may_drop_bos: Bool, may_give_up: Bool }
+
+test "whatever happens, each of the latest reminders has gone, has been dropped or is named" (
+  first_relay: Relay,
+  steps: [Step; 6],
+) with scenarios, test_tabs {
+  set_time_limit(2m)
+  play(() => {
+    (lee, _, (_, bo_id)) = (signed_in("admin"), joined("ann"), invited("bo"))
+    id = open_set(lee, "Week")
+    var relay = Relay.working, is_bo_disabled = false, latest: Latest? = none
+    var story: List<Step> = [:set_relay(first_relay), :send]
+    story.extend(steps)
+    story.extend([:set_relay(:working), :wait_minutes])
+    for at, step in story {
+      match step {
+        :send => {
+          title = state.Title("Week {at}")
+          change_set(lee, id, it => it.title = title)
+          latest = Latest { title, since: checkpoint(), may_drop_bos: false, may_give_up: false }
+          _ = remind(lee, id)
+        }
+        :set_relay(to) => {
+          relay = to
+          set_peer(
+            "smtp",
+            match to {
+              :working => :ok
+              :down => :down
+              :refusing => :status(550)
+            },
+            optional: true,
+          )
+        }
+        :disable_or_enable_bo => {
+          is_bo_disabled = not is_bo_disabled
+          lee.send(Server.people.set_disabled(bo_id, is_bo_disabled))
+        }
+        :restart => {
+          kill()
+          start([])
+        }
+        :wait_minutes => wait(30m)
+        :wait_days => wait(96h)
+      }
+
+      wait(5s)
+      edit sending = latest else continue
+      sending.may_drop_bos = sending.may_drop_bos or is_bo_disabled
+      sending.may_give_up = sending.may_give_up or relay is :refusing or step is :wait_days
+      must_be_over = step is :wait_days or (step is :wait_minutes and relay is not :down)
+      expect_accounted_for(lee.open_tab("/sets/{id}"), sending, must_be_over)
+    }
+  })
+}
+
+fn expect_accounted_for(tab: BrowserTab, sending: Latest, must_be_over: Bool) {
+  (waiting, given_up) = (named(tab, "waiting"), named(tab, "given up"))
+  tab.close()
+  for name in ["ann", "bo"] {
+    has_gone = sending.since.outgoing_calls("MAIL {name}@example.com")
+      .any(mail => mail.header("subject") == "Reminder: {sending.title}")
+    accounts = [has_gone, waiting.has(name), given_up.has(name)].count(it => it)
+    expect accounts == 1 or (accounts == 0 and name == "bo" and sending.may_drop_bos)
+  }
+
+  expect (given_up.is_empty() or sending.may_give_up) and (waiting.is_empty() or not must_be_over)
 }

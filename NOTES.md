@@ -41,6 +41,7 @@ Sets:
 - Sending reminders changes no mark, deadline or record.
 - Reminders can't be sent before a set opens, and the lecturer is told why.
 - No reminder starts on its way once its set is deleted.
+- Each reminder of a set's latest sending has gone, has been dropped by the rules, or is named in its mark book, which only lecturers see.
 - A reminder has her own deadline, and just the problems that the mark book shows she has left.
 
 ## Other rules
@@ -74,4 +75,5 @@ Sets:
 - If she's only invited when it goes, it adds that she chooses a password by the link in her invitation, and should ask her lecturer to invite her again if that's lost or over a week old.
 - Reminders can be sent again at any time, but a double click or a retried request counts once. If the relay is down they're tried for three days, even across a restart.
 - A reminder that's waiting for the relay goes as it was confirmed. It's dropped if at its next try she's no longer a student, as when her account has been disabled or her invitation deleted, or if its set has been deleted or its opening moved to the future.
+- A mark book lists, by name and address, those whose reminder from its latest sending is still waiting, and those whose reminder was given up because the relay refused it or stayed down. They stay until the next sending, unless her invitation is deleted. One that's to be dropped is listed as waiting until its next try.
 - If the server's clock is set back to before a set's opening, the set is hidden again, and a problem that she had started is listed by itself.

@@ -1,18 +1,30 @@
 // What a set's mark book says of the reminders that haven't gone.
 import test_tabs { BrowserTab, css }
 import server/scenarios {
-  Behavior, Checkpoint, TestClient, becomes_true, checkpoint, kill, set_peer, set_peer_behavior,
-  start, wait,
+  Behavior, Checkpoint, TestClient, becomes_true, checkpoint, kill, listen_at, set_peer,
+  set_peer_behavior, start, stored_rows, wait,
 }
 import ./account { joined, signed_in }
 import ./main { play }
 import ./people { invited }
 import ./reminders { mails, remind }
-import ./sets { change_set, hidden, plan }
+import ./sets { change_set, delete_set, hidden, plan, plan_of }
+import ./working { Solver }
 import ./state
 
 fn open_set(lecturer: TestClient, title: state.Title) -> Text {
   lecturer.send(Server.sets.add(plan(title, "01 09:00", "08 17:00", [hidden(lecturer, "A")])))
+}
+
+// Returns their names, once their invitations have gone.
+fn invite_forty(lecturer: TestClient) -> List<Text> {
+  names = List.filled_by(40, number => Text("s{number.zero_pad(2)}"))
+  for name in names {
+    lecturer.send(Server.people.invite(state.UserName(name), "{name}@example.com", :student))
+  }
+
+  wait(1m)
+  names
 }
 
 // The names in the mark book's list of those that are "waiting", or of those that were "given up".
@@ -27,13 +39,7 @@ test "the mark book names those whose reminders the relay refused, until they're
   set_time_limit(2m)
   play(() => {
     lee = signed_in("admin")
-    names = List.filled_by(40, number => Text("s{number.zero_pad(2)}"))
-    for name in names {
-      lee.send(Server.people.invite(state.UserName(name), "{name}@example.com", :student))
-    }
-
-    (id, other_id) = (open_set(lee, "Week"), open_set(lee, "Other"))
-    wait(1m)  // for the invitations to go
+    (names, id, other_id) = (invite_forty(lee), open_set(lee, "Week"), open_set(lee, "Other"))
     for name in names[11..] {
       set_peer_behavior("smtp", Behavior { response: :status(550), path: "{name}@example.com" })
     }
@@ -69,12 +75,13 @@ test "the mark book names those whose reminders the relay refused, until they're
 test "in an outage they're named as waiting, until each has gone, been dropped or been given up"
     with scenarios, test_tabs {
   play(() => {
-    (lee, _, (_, bo_id)) = (signed_in("admin"), joined("ann"), invited("bo"))
+    (lee, ann, (_, bo_id)) = (signed_in("admin"), joined("ann"), invited("bo"))
     id = open_set(lee, "Week")
     set_peer("smtp", :down)
     expect remind(lee, id) == 2
     (tab, since) = (lee.open_tab("/sets/{id}"), checkpoint())
     expect named(tab, "waiting") == ["ann", "bo"] and named(tab, "given up").is_empty()
+    expect ann.send(Server.reminders.unsent(id)) fails e and e.kind is :forbidden
     lee.send(Server.people.set_disabled(bo_id, true))
     if each(true, false) {
       set_peer("smtp", :ok)
@@ -86,6 +93,67 @@ test "in an outage they're named as waiting, until each has gone, been dropped o
       later = lee.open_tab("/sets/{id}")
       expect named(later, "given up") == ["ann"] and named(later, "waiting").is_empty()
     }
+  })
+}
+
+type Failure = down | busy | drops | never_confirms | never_greets
+
+test "a whole class is given up after three days, however the relay fails"
+    with scenarios, test_tabs {
+  set_time_limit(2m)
+  play(() => {
+    lee = signed_in("admin")
+    (names, id) = (invite_forty(lee), open_set(lee, "Week"))
+    match each(Failure.down, :busy, :drops, :never_confirms, :never_greets) {
+      :down => set_peer("smtp", :down)
+      :busy => set_peer("smtp", :status(421))
+      :drops => set_peer("smtp", :drop)
+      :never_confirms => set_peer("smtp", :stall)
+      :never_greets => {
+        listen_at("relay", 2525)
+        start(["SMTP=127.0.0.1:2525"])
+      }
+    }
+
+    expect remind(lee, id) == 40
+    wait(71h)
+    expect lee.send(Server.reminders.unsent(id)).count(it => not it.is_given_up) == 40
+    wait(25h)
+    expect named(lee.open_tab("/sets/{id}"), "given up") == names
+  })
+}
+
+test "a new sending forgets whoever has finished since, and deleting a set forgets everyone"
+    with scenarios {
+  play(() => {
+    (lee, ann, _) = (signed_in("admin"), joined("ann"), joined("bo"))
+    (id, other_id) = (open_set(lee, "Week"), open_set(lee, "Other"))
+    set_peer("smtp", :down)
+    expect remind(lee, id) == 2 and remind(lee, other_id) == 2
+    Solver(ann, plan_of(lee, id).problem_ids[0]).finish()
+    expect remind(lee, id) == 1 and lee.send(Server.reminders.unsent(other_id)).size == 2
+    delete_set(lee, other_id)
+    wait(96h)
+    [left] = lee.send(Server.reminders.unsent(id)) else panic("there's one")
+    expect (left.name, left.email, left.is_given_up) == ("bo", "bo@example.com", true)
+    expect stored_rows("deliveries").size == 1
+  })
+}
+
+test "a crash or a failing disk never leaves a reminder neither sent nor named" with scenarios {
+  play(() => {
+    (lee, _) = (signed_in("admin"), joined("ann"))
+    (id, since) = (open_set(lee, "Week"), checkpoint())
+    same_call = lee.with_header("idempotency-key", "one-press")
+    simulate(() => {
+      _ = same_call.post_call(Server.reminders.send(id))
+      wait(2s)
+    })
+
+    expect same_call.send(Server.reminders.send(id)) == 1
+    expect lee.send(Server.reminders.unsent(id)).size == 1 or not mails(since).is_empty()
+    wait(30m)
+    expect lee.send(Server.reminders.unsent(id)).is_empty() and not mails(since).is_empty()
   })
 }
 

@@ -1,15 +1,17 @@
 // The mail that reminds a student of her homework. It waits in the store until the relay takes it.
 import error
 import json { Json }
+import logging
 import smtp
 import server/jobs
 import server/mail
 import server/members { Member }
+import server/saved_state { Tx }
 import ./access
 import ./account_mail
 import ./mail_settings { Mailer }
 import ./mark_file
-import ./state { database }
+import ./state { database, Delivery, Fate, State }
 
 // How things stood when the lecturer confirmed, however much later the mail goes.
 pub data Reminder {
@@ -18,6 +20,7 @@ pub data Reminder {
   set_title: Text,
   deadline: Moment,
   titles_left: List<Text>,
+  sending_id: Text = "",
 }
 
 pub Reminder is Json { is_saved = true }
@@ -32,18 +35,22 @@ pub Outbox is jobs.Queue {
 // Sends them until the server stops. `account_mail.send_links` logs what's wrong with the settings.
 pub fn send_waiting() {
   (mailer, site_url) = account_mail.read_settings() catch _ { return }
-  Outbox {}.run_calls(database, :one_peer, job => send(mailer, site_url, job))
+  Outbox {}.run(database, :one_peer, job => send(mailer, site_url, job), save_fate)
 }
 
 // If this fails, it's called again later.
-fn send(mailer: Mailer, site_url: Href, job: jobs.Job<Reminder>) {
+fn send(mailer: Mailer, site_url: Href, job: jobs.Job<Reminder>) -> Fate {
   claim before mail.try_send_smtp_if(_, _, _) { last access.may_get_reminder returned true }
   claim mail.try_send_smtp never called
 
+  // The mark book stops naming her only for these two reasons.
+  claim if succeeds and result is :sent { mail.try_send_smtp_if returned :done(_) }
+  claim if succeeds and result is :dropped { Reminder.recipient returned none }
+
   reminder = job.value
-  student = reminder.recipient() else return
+  student = reminder.recipient() else return :dropped
   address = smtp.Address.parse_international(student.name)
-    else fail jobs.give_up(error.other("a student's address can't be mailed"))
+    else return given_up(error.other("a student's address can't be mailed"))
 
   message = smtp.Mail {
     sender: smtp.Mailbox { name: "", address: mailer.sender },
@@ -53,14 +60,51 @@ fn send(mailer: Mailer, site_url: Href, job: jobs.Job<Reminder>) {
   }
 
   // A slow relay may take up to a minute to get as far as the mail's last line.
-  verdict = mail.try_send_smtp_if(mailer.relay, job.idempotency_key, message, () => reminder.recipient() is not none)
-  jobs.require_sent(verdict)
+  verdict = mail.try_send_smtp_if(
+    mailer.relay,
+    job.idempotency_key,
+    message,
+    () => reminder.recipient() is not none,
+  )
+
+  jobs.require_sent(verdict) catch e {
+    if verdict is :give_up(_, _) or job.is_last_try { return given_up(e) }
+    fail e
+  }
+
+  :sent
+}
+
+// The queue doesn't say when it gives up, so this is an answer and not a failure.
+fn given_up(reason: error.Error) -> Fate {
+  logging.error("a reminder was given up: {reason}")
+  :given_up
+}
+
+// An earlier sending's reminders still go, but what becomes of them isn't recorded.
+fn save_fate(edit db: State, edit _tx: Tx, reminder: Reminder, fate: Fate) {
+  spec hers = (reminder.set_id, reminder.student_id)
+  claim identical(db, State { ..old db, deliveries: db.deliveries })
+  claim db.deliveries.differs_only_at(old db.deliveries, hers)
+  claim if (old db).deliveries.row(hers) is some(latest) {
+    db.deliveries.row(hers)
+      == if latest.sending_id == reminder.sending_id { Delivery { ..latest, fate } } else { latest }
+  }
+
+  key = (reminder.set_id, reminder.student_id)
+  if db.deliveries.get(key)?.sending_id == reminder.sending_id {
+    db.deliveries.put(key, Delivery { sending_id: reminder.sending_id, fate })
+  }
 }
 
 // It's none if the reminder has to be dropped.
 fn Reminder.recipient(self) -> Member? {
   student = try database.members().get(@student_id)
-  if access.may_get_reminder(database.state(), student, @set_id, Clock.now()) { student } else { none }
+  if access.may_get_reminder(database.state(), student, @set_id, Clock.now()) {
+    student
+  } else {
+    none
+  }
 }
 
 // It's worded to suit a deadline that has passed too.

@@ -1,15 +1,17 @@
 // How a lecturer reminds the students who have work left in a set.
 part proofs/reminders
 
+import extra/text_order
 import server/backend { After, Now, Staff, Tx }
 import server/jobs { Queue }
 import server/members { Member }
 import ./access
+import ./account
 import ./account_mail
 import ./mark_book { Book, Row }
 import ./reminder_mail { Outbox, Reminder }
 import ./roles { Role }
-import ./state { database, State }
+import ./state { database, Delivery, Fate, State }
 
 // How many students would be reminded now. It's refused whenever sending would be.
 export query count(lecturer: Staff, now: Now, set_id: Text) -> Int {
@@ -28,13 +30,73 @@ data Mailing { set_id: Text }
 
 Mailing is backend.Change {
   fn save(self, lecturer: Staff, edit db: State, edit tx: Tx) -> Int {
-    // No mark, deadline or record changes, and nor does anything else in the State.
-    claim identical(db, old db)
+    // No mark, deadline or record changes, and nor does anything else but the deliveries.
+    claim identical(db, State { ..old db, deliveries: db.deliveries })
+
+    // Those who are reminded are now waiting, and nobody is left over from an earlier sending.
+    spec students = current_students((old tx).members.list().items)
+    claim if succeeds {
+      are_waiting(db, @set_id, students.filter(id => has_work_left(id, old db, @set_id)))
+    }
 
     reminders = reminders_for(db, lecturer, tx.members.list().items, @set_id, tx.now)
-    for reminder in reminders { Outbox {}.add(edit tx, @set_id, reminder) }
-    reminders.size
+    (student_ids, sending_id) = (reminders.map(it => it.student_id), tx.new_id())
+    record_sending(edit db, @set_id, sending_id, student_ids)
+    for reminder in take reminders {
+      Outbox {}.add(edit tx, @set_id, Reminder { ..reminder, sending_id })
+    }
+
+    student_ids.size
   }
+}
+
+fn record_sending(edit db: State, set_id: Str, sending_id: Str, student_ids: [Text]) {
+  claim identical(db, State { ..old db, deliveries: db.deliveries })
+  claim are_waiting(db, set_id, student_ids)
+
+  _ = db.deliveries.remove_range(:under(set_id))
+  for done, id in student_ids {
+    invariant are_waiting(db, set_id, student_ids[..done])
+
+    db.deliveries.put((set_id, id), Delivery { sending_id, fate: :waiting })
+  }
+}
+
+// Whether the set's latest sending is to just these students, and is waiting for each.
+spec fn are_waiting(db: State, set_id: Str, student_ids: [Text]) -> Bool {
+  every id: Text {
+    db.deliveries.row((set_id, id))?.fate
+      == if student_ids.has(id) { some(Fate.waiting) } else { none }
+  }
+}
+
+// A student whose reminder is still waiting, or else was given up.
+pub data Unsent { key id: Text, name: Text, email: Text, is_given_up: Bool }
+
+// For the set's latest sending, by name. She needn't still have a row in its mark book.
+export query unsent(lecturer: Staff, set_id: Text) -> List<Unsent> {
+  found = unsent_among(database.state(), access.everyone(lecturer), set_id)
+  found.sorted_by(it => text_order.sort_key(it.name))
+}
+
+fn unsent_among(db: State, everyone: [Member], set_id: Str) -> List<Unsent> {
+  claim every member in everyone {
+    if db.deliveries.row((set_id, member.id))?.fate is some(:waiting | :given_up) {
+      result.any(it => it.id == member.id)
+    }
+  }
+
+  claim every it in result {
+    db.deliveries.row((set_id, it.id))?.fate
+      == if it.is_given_up { Fate.given_up } else { Fate.waiting }
+  }
+
+  everyone.filter_map(member => {
+    fate = (try db.deliveries.get((set_id, member.id))).fate
+    if fate is :sent | :dropped { return none }
+    name = account.name_of(db, member.id)
+    Unsent { id: member.id, name, email: member.name, is_given_up: fate is :given_up }
+  })
 }
 
 // They're read off the mark book, so that the two can't disagree.

@@ -104,6 +104,7 @@ export mutation delete(lecturer: Staff, edit db: State, seen: Seen<ManagedSet>) 
   seen.check_unchanged(current)
   fill(edit db, lecturer, id, [])
   _ = db.extensions.remove_range(:under(id))
+  _ = db.deliveries.remove_range(:under(id))
   db.sets.remove(id)
   prove state.keeps_started_sets(old db, db)
   prove every now: Moment { state.keeps_deadlines(old db, db, now) }

@@ -53,6 +53,10 @@ pub data HomeworkSet { title: Title, opens: Minute, due: Minute } where opens < 
 
 pub fn HomeworkSet.is_open(self, now: Moment) -> Bool { @opens <= now }
 
+// What has become of one reminder. `sending_id` tells one press of Send reminders from another.
+pub data Delivery { sending_id: Text, fate: Fate }
+pub type Fate = waiting | sent | dropped | given_up
+
 pub type State {
   // By user id. Show these to others, and not email addresses.
   pub names: store.Table<Text, UserName> = store.Table(),
@@ -66,6 +70,9 @@ pub type State {
 
   // By set and student. Each row's owner is the student.
   pub extensions: store.Table<(Text, Text), Private<Minute>> = store.Table(),
+
+  // By set and student, for the set's latest sending.
+  pub deliveries: store.Table<(Text, Text), Delivery> = store.Table(),
 
   // By problem and student. Each row's owner is the student.
   pub attempts: store.Table<(Text, Text), Private<Attempt>> = store.Table(),
@@ -205,7 +212,7 @@ pub State is saved_state.Stored {
 
   // This runs after every change. If a rule is broken, nothing is saved.
   fn rules(before: State, after: State, edit tx: saved_state.Tx) {
-    State { names, invited_at, problems, sets, extensions, attempts, events } = after
+    State { names, invited_at, problems, sets, extensions, deliveries, attempts, events } = after
     is_lecturer = tx.role >= Role.lecturer.rank()
 
     only_own_name = names.all_changes(before.names, (member_id, _, _) => member_id == tx.user_id)
@@ -272,6 +279,13 @@ pub State is saved_state.Stored {
     kept_sets =
       tx.keeps_rule("only a lecturer can change a set or an extension", only_lecturers_set)
     proved require kept_sets
+
+    // A job has no user. It may say what became of a reminder, but can't make one be forgotten.
+    keeps_sendings = deliveries.all_changes(before.deliveries, (_, old_row, new_row) => {
+      is_lecturer or (tx.user_id == "" and new_row?.sending_id == old_row?.sending_id)
+    })
+
+    tx.guard_rule("only a lecturer can replace or remove a set's latest sending", keeps_sendings)
 
     kept_places = tx.keeps_rule(
       "a started problem isn't put in a set or taken out of one",

@@ -297,6 +297,20 @@ test "only a lecturer can change a set or an extension" {
   expect is_allowed_from(before, "ann", role, db => extend(edit db, 5)) == may
 }
 
+test "only a lecturer can replace or remove a set's latest sending" {
+  (user_id, role) = each(("lee", Role.lecturer), ("", Role.student), ("ann", Role.student))
+  key: (Text, Text) = ("fresh", "ann")
+  is_lecturer = role is :lecturer
+  var before = state_with_sets()
+  before.deliveries.put(key, Delivery { sending_id: "latest", fate: :waiting })
+  (gone, other) =
+    (Delivery { sending_id: "latest", fate: :sent }, Delivery { sending_id: "other", fate: :sent })
+  expect is_allowed_from(before, user_id, role, db => db.deliveries.put(key, gone))
+    == (user_id != "ann")
+  expect is_allowed_from(before, user_id, role, db => db.deliveries.put(key, other)) == is_lecturer
+  expect is_allowed_from(before, user_id, role, db => db.deliveries.remove(key)) == is_lecturer
+}
+
 test "a started problem isn't put in a set or taken out of one" {
   id = each("fresh", "started")
   var before = each(sample_state(), state_with_sets())

@@ -45,7 +45,11 @@ view PersonRow(person: Person, is_admin: Bool) {
       "{person.name} ({person.email})"
       <small>
         {person.role.name}
-        if person.is_invitation_expired { ", invitation expired" } else if person.is_invited { ", invited" }
+        if person.is_invitation_expired {
+          ", invitation expired"
+        } else if person.is_invited {
+          ", invited"
+        }
       </small>
     </div>
     if person.may_change {

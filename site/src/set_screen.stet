@@ -9,10 +9,12 @@ import ../../src/reminders
 import ../../src/sets { ManagedSet }
 import ./book_table { BookTable }
 import ./layout { BackLink, Shell }
+import ./unsent_list { UnsentList }
 
 view SetScreen(id: Text) at "/sets/{id}" in Shell {
   live set = await Server.sets.one(id)
   live book = await Server.mark_book.one(id)
+  live unsent = await Server.reminders.unsent(id)
   live plan = @set.plan
   var reminded: Int? = none
 
@@ -46,6 +48,7 @@ view SetScreen(id: Text) at "/sets/{id}" in Shell {
       </p>
     }
   </div>
+  <UnsentList unsent={@unsent}/>
   <p class="muted">"Press a mark to replay that attempt, or a calendar to give an extension."</p>
   <BookTable set_id={id} due={@plan.due} book={@book}/>
 }

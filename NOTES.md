@@ -1,7 +1,7 @@
 # Notes
 
 ## Open questions
-There are none.
+- **Should a mark book name reminders that were given up before sendings were recorded?** Here it doesn't, since nothing that was saved says whether a later sending reached those students. One that was still waiting then is named from its next try.
 
 ## Rules that always hold
 Who may do what:

@@ -6,6 +6,7 @@ import smtp
 import server/jobs
 import server/mail
 import server/members { Member }
+import server/rules
 import server/saved_state { Tx }
 import ./access
 import ./account_mail
@@ -20,7 +21,7 @@ pub data Reminder {
   set_title: Text,
   deadline: Moment,
   titles_left: List<Text>,
-  sending_id: Text = "",
+  sending_id: Text = "",  // It's empty in a job from before sendings were recorded.
 }
 
 pub Reminder is Json { is_saved = true }
@@ -49,6 +50,10 @@ fn send(mailer: Mailer, site_url: Href, job: jobs.Job<Reminder>) -> Fate {
 
   reminder = job.value
   student = reminder.recipient() else return :dropped
+  if reminder.sending_id == "" {
+    database.change(rules.no_caller(), (db, _) => record_old_job(edit db, reminder))
+  }
+
   address = smtp.Address.parse_international(student.name)
     else return given_up(error.other("a student's address can't be mailed"))
 
@@ -94,6 +99,17 @@ fn save_fate(edit db: State, edit _tx: Tx, reminder: Reminder, fate: Fate) {
   key = (reminder.set_id, reminder.student_id)
   if db.deliveries.get(key)?.sending_id == reminder.sending_id {
     db.deliveries.put(key, Delivery { sending_id: reminder.sending_id, fate })
+  }
+}
+
+// Lets the mark book name one that has no sending, unless its set has had a sending since.
+fn record_old_job(edit db: State, reminder: Reminder) {
+  first = db.deliveries.all().under(reminder.set_id).limit(1).values()
+  if db.sets.has(reminder.set_id) and first.all(it => it.sending_id == "") {
+    db.deliveries.put((reminder.set_id, reminder.student_id), Delivery {
+      sending_id: "",
+      fate: :waiting,
+    })
   }
 }
 

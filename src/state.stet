@@ -282,7 +282,7 @@ pub State is saved_state.Stored {
 
     // A job has no user. It may say what became of a reminder, but can't make one be forgotten.
     keeps_sendings = deliveries.all_changes(before.deliveries, (_, old_row, new_row) => {
-      is_lecturer or (tx.user_id == "" and new_row?.sending_id == old_row?.sending_id)
+      is_lecturer or (tx.user_id == "" and new_row?.sending_id == (old_row?.sending_id else ""))
     })
 
     tx.guard_rule("only a lecturer can replace or remove a set's latest sending", keeps_sendings)

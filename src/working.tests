@@ -52,13 +52,15 @@ pub fn Solver.ask(self) -> ShownHint {
   @progress().hint else panic("she has asked")
 }
 
+pub fn Solver.follow_hint(self) {
+  (move, now) = (@ask().move, @progress())
+  rows = typed.move(move).applied_to(typed.table(now.rows)).texts()
+  expect @client.send(Server.working.submit(@id, Seen.of(now.turn), move, rows)) is none
+}
+
 // Follows the hints to the end.
 pub fn Solver.finish(self) {
-  while @progress().solution is none {
-    (move, now) = (@ask().move, @progress())
-    rows = typed.move(move).applied_to(typed.table(now.rows)).texts()
-    expect @client.send(Server.working.submit(@id, Seen.of(now.turn), move, rows)) is none
-  }
+  while @progress().solution is none { @follow_hint() }
 }
 
 pub fn ann_on(table: Str) -> Solver {

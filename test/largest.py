@@ -10,69 +10,14 @@ them, and her lecturer to replay them.
 All three are in a full set. Its mark book has a large class, and Python reads its file. The whole
 class is then reminded.
 """
-import contextlib, csv, datetime, io, json, os, random, re, subprocess, sys, tempfile, time, uuid
-import urllib.error, urllib.request
+import csv, datetime, io, random, sys, tempfile
+import urllib.request
 from fractions import Fraction
+from harness import PASSWORD, URL, Person, Refused, Work, applied, join, server, texts, wait_for, wording_of
 
 sys.set_int_max_str_digits(0)
 rng = random.Random(1)
-URL = os.environ["URL"]
-PASSWORD = "a-long-password"
 CLASS_SIZE = 200
-
-
-class Refused(Exception):
-    pass
-
-
-class Person:
-    cookie = ""
-    slowest = 0.0
-
-    def call(self, path, **arguments):
-        headers = {"Content-Type": "application/json", "Idempotency-Key": str(uuid.uuid4()),
-                   "Origin": URL, "Cookie": self.cookie}
-        request = urllib.request.Request(f"{URL}/_calls/{path}", json.dumps(arguments).encode(), headers)
-        began = time.monotonic()
-        try:
-            reply = urllib.request.urlopen(request, timeout=60)
-        except urllib.error.HTTPError as error:
-            raise Refused(f"{path}: {error.code} {error.read().decode()}") from None
-        self.slowest = max(self.slowest, time.monotonic() - began)
-        if cookies := reply.headers.get_all("Set-Cookie"):
-            self.cookie = "; ".join(cookie.split(";")[0] for cookie in cookies)
-        return json.loads(reply.read() or "null")
-
-
-def wait_for(find):
-    for _ in range(300):
-        with contextlib.suppress(OSError):
-            if found := find():
-                return found
-        time.sleep(0.1)
-    raise TimeoutError
-
-
-@contextlib.contextmanager
-def server(folder):
-    settings = dict(os.environ, DATA=f"{folder}/data", SMTP="log",
-                    ADMIN_EMAIL="lee@example.com", ADMIN_PASSWORD=PASSWORD)
-    with open(f"{folder}/log", "a") as log:
-        process = subprocess.Popen([os.environ["PROGRAM"]], env=settings, cwd=folder, stdout=log, stderr=log)
-    try:
-        wait_for(lambda: urllib.request.urlopen(f"{URL}/healthz"))
-        yield
-    finally:
-        process.terminate()
-        process.wait()
-
-
-def join(folder):
-    student, details = Person(), dict(name="Ann", email="ann@example.com", password=PASSWORD)
-    student.call("account/join", **details)
-    code = wait_for(lambda: re.search(r"mail: +(\w{4}-\w{4}-\w{4})", open(f"{folder}/log").read()))
-    student.call("account/join", code=code[1], **details)
-    return student
 
 
 def any_fraction(digits):
@@ -80,27 +25,8 @@ def any_fraction(digits):
     return Fraction(rng.choice([-top, top]), bottom)
 
 
-def texts(table):
-    return [[str(number) for number in row] for row in table]
-
-
 def longest(table):
     return max(len(part) for row in table for number in row for part in str(abs(number)).split("/"))
-
-
-def applied(table, move):
-    rows, row, other = list(table), move["row"], move.get("other", 0)
-    if move["kind"] == "swap":
-        rows[row], rows[other] = rows[other], rows[row]
-    elif move["kind"] == "scale":
-        rows[row] = [Fraction(move["factor"]) * number for number in rows[row]]
-    else:
-        rows[row] = [a + Fraction(move["factor"]) * b for a, b in zip(rows[row], rows[other])]
-    return rows
-
-
-def wording_of(table):
-    return dict(title="=" + "é" * 79, instructions="", rows=texts(table))
 
 
 def add_full_set(lecturer, table):
@@ -109,30 +35,6 @@ def add_full_set(lecturer, table):
     now = datetime.datetime.now(datetime.timezone.utc)
     opens, due = (f"{now + datetime.timedelta(days):%Y-%m-%dT%H:%M}:00Z" for days in (-1, 1))
     return lecturer.call("sets/add", plan=dict(title="é" * 80, opens=opens, due=due, problem_ids=ids)), ids
-
-
-class Work:
-    """A student's attempt at a problem, and the table that she should be on."""
-
-    def __init__(self, student, problem_id, table):
-        student.call("problems/start", id=problem_id, seen=wording_of(table))
-        self.id, self.student, self.table, self.turn = problem_id, student, table, 0
-
-    def progress(self):
-        return self.student.call("working/sheet", id=self.id)["progress"]
-
-    def submit(self, move, rows):
-        return self.student.call("working/submit", id=self.id, turn=self.turn, move=move, rows=rows)
-
-    def take_step(self, move):
-        after = applied(self.table, move)
-        assert self.submit(move, texts(after)) is None
-        self.table, self.turn = after, self.turn + 1
-
-    def follow_hints(self):
-        while not self.progress().get("solution"):
-            self.student.call("working/ask_for_hint", id=self.id, turn=self.turn)
-            self.take_step(self.progress()["hint"]["move"])
 
 
 SWAP = dict(kind="swap", row=0, other=1)

@@ -16,6 +16,7 @@ The mathematics:
 - A move is refused if it would leave a number of over 300 digits in the table, even a swap, unless it gives the hint's table. A hinted move is never refused.
 - Fully simplified is the reduced row echelon form of the whole table, with its last column. So a system with no solution ends with a row that says 0 = 1, with zeros above that 1.
 - Arithmetic is exact. 2/4, 1/2 and 0.5 are the same number, and 0.333 isn't 1/3.
+- A number of up to 20 digits is never drawn so that it reads as another. It stays in one piece with its sign, on screens from 320 pixels up.
 - A table is accepted only if every cell is right. Otherwise every wrong cell is pointed to, and no right one is.
 - Following the hints from any accepted step reaches the fully simplified table.
 - No move changes a system's solutions, and the answer that's shown is the system's own.
@@ -50,6 +51,7 @@ Sets:
 - A student starts a problem by pressing Start. If it has changed since she read it, she's asked to read it again.
 - She types the rows that her move changes. The page copies the others, and the server checks them all.
 - A number is a whole number, a fraction or a decimal with a point. A mixed number such as 1 1/2 is refused.
+- A table that doesn't fit scrolls sideways by itself, with a shadow at each edge that hides more, and says so below it if the browser can. The page doesn't scroll sideways.
 - A slip gives her the sum to work out again, but not its answer. The lecturer's replay shows both numbers.
 - A move that changes nothing, such as scaling by 1, is valid. Swapping a row with itself, or adding it to itself, isn't.
 - An invalid move or an unreadable number is explained, and isn't recorded as a slip.

@@ -10,8 +10,10 @@
 }
 
 .math { font-family: var(--font-math); font-variant-numeric: lining-nums }
+.unbroken { white-space: nowrap }
 .back-link { display: inline-flex; align-items: center; gap: .125rem; width: fit-content; text-decoration: none }
 main > .back-link + header { margin-top: .25rem }
+h1, .back-link { overflow-wrap: anywhere }
 .instructions { white-space: pre-line; overflow-wrap: anywhere }
 .wide-form { max-width: none }
 .short-form { max-width: 28rem }

@@ -7,11 +7,12 @@ import ./main { play }
 import ./working { add, ann_on, take_step }
 import ./results
 
-// One line of a table is at most 26 pixels high on a phone, and one of a fraction is at most 16.
+// One line of a table is at most 26 pixels high on a phone, and one of a fraction is 17 with its
+// bar.
 fn expect_whole_numbers(tab: BrowserTab) {
   for (selector, line_height) in [
     (".matrix .signed:not(:has(.fraction))", 26.0),
-    (".fraction > :not(.sr-only)", 16.0),
+    (".fraction > :not(.sr-only)", 17.0),
     (".answer li", 28.0),
   ] {
     if tab.count(css(selector)) == 0 { continue }

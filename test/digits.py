@@ -13,7 +13,7 @@ rng = random.Random(1)
 MISDRAWN = pathlib.Path(__file__).with_name("misdrawn.js").read_text()
 
 # Each has the digits of her multiplier, those of the problem's numbers, and its equations and unknowns.
-CASES = [(20, 1, 2, 2), (19, 1, 2, 4), (12, 4, 3, 5), (6, 6, 4, 4), (3, 2, 5, 5), (21, 1, 1, 1)]
+CASES = [(20, 1, 2, 2), (19, 1, 2, 4), (12, 4, 3, 5), (6, 5, 4, 5), (3, 2, 5, 5), (21, 1, 1, 1)]
 
 # The width, and styles that stand for another device: one with wide fonts, and an older browser.
 WIDE_FONTS = ':root { --font-math: "DejaVu Serif" !important; --font-sans: "DejaVu Sans" !important }'

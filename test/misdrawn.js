@@ -18,7 +18,7 @@ async () => {
   }
 
   for (const [block, letters] of blocks) {
-    for (const { 0: number, 1: digits, index } of letters.map(it => it.letter).join("").matchAll(/(?:− ?\(?)?(\d+)/g)) {
+    for (const { 0: number, 1: digits, index } of letters.map(it => it.letter).join("").matchAll(/(?:[−+] ?\(?)?(\d+)/g)) {
       if (digits.length > 20) continue;
       const first = letters[index], last = letters[index + number.length - 1], range = new Range();
       range.setStart(first.node, first.at);

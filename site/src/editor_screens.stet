@@ -111,6 +111,7 @@ view TableFields(edit wording: Draft<Wording>) {
       view cell(row, column) {
         <NumberInput
           aria-label={cell_name(row, column, @width)}
+          length={@wording.rows[row][column].text().size}
           value={edit @wording.rows[row][column]}
         />
       }

@@ -1,8 +1,9 @@
-.signed { display: inline-flex; align-items: center; gap: .1em; max-width: 14rem; overflow-wrap: anywhere; vertical-align: middle }
+.signed { display: inline-flex; align-items: center; gap: .1em; overflow-wrap: anywhere; vertical-align: middle }
+.signed:not(.unbroken) { max-width: 16rem }
 .fraction { position: relative; display: inline-grid; font-size: .82em; line-height: 1.15; text-align: center }
 .fraction > :last-child { border-top: 1px solid; padding-inline: .15em }
 
-.matrix { --bracket: 2px solid var(--foreground); max-width: 100%; overflow-x: auto; font-size: 1.2rem }
+.matrix { --bracket: 2px solid var(--foreground); display: grid; justify-items: start; max-width: 100%; overflow-x: auto; font-size: 1.2rem }
 .matrix table { display: table; width: auto; border: 0; border-collapse: separate; border-spacing: 0; font-size: inherit }
 .matrix tr { background: none }
 .matrix :is(th, td) { padding: 0 .4em; border: 0; background: none; text-align: center; vertical-align: middle }
@@ -13,6 +14,25 @@
 .matrix .marked td { background: color-mix(in oklab, var(--primary) 11%, transparent) }
 .matrix .marked th { color: var(--primary-text); font-weight: 700 }
 
+/* A table that's too wide has a shadow at each edge that hides more. The first two layers scroll
+   with it, and cover the shadows at its ends. */
+.matrix {
+  --behind: var(--background);
+  --shadow: color-mix(in oklab, var(--foreground) 35%, transparent);
+  background:
+    linear-gradient(to right, var(--behind) 50%, transparent) left / 2rem 100% no-repeat local,
+    linear-gradient(to left, var(--behind) 50%, transparent) right / 2rem 100% no-repeat local,
+    linear-gradient(to right, var(--shadow), transparent) left / 1rem 100% no-repeat,
+    linear-gradient(to left, var(--shadow), transparent) right / 1rem 100% no-repeat;
+}
+
+:global(.card) .matrix { --behind: var(--card) }
+
+/* It says so too, since this animation is in effect only while there's something to scroll. */
+.matrix { animation: too-wide linear; animation-timeline: scroll(self x) }
+@keyframes too-wide { from, to { --more: "← Scroll sideways for more →" } }
+.matrix::after { content: var(--more, none); position: sticky; left: 0; padding: .25rem 0; color: var(--primary-text); font: 600 .8rem var(--font-sans) }
+
 /* The brackets are the borders of the outer cells, with a short stroke in each corner. */
 .matrix tbody td:first-of-type { border-left: var(--bracket) }
 .matrix tbody td:last-child { border-left: 1px solid var(--muted-foreground); border-right: var(--bracket) }
@@ -22,8 +42,7 @@
 .matrix tbody tr:first-child td::before { border-top: var(--bracket) }
 .matrix tbody tr:last-child td::before { border-bottom: var(--bracket) }
 
-.number-input { width: auto; min-width: 3.2em; max-width: 12em; padding-inline: .3em; field-sizing: content; font-size: .95em; text-align: center }
-@supports not (field-sizing: content) { .number-input { width: 4em } }
+.number-input { min-width: 3.2em; max-width: 30em; padding-inline: .3em; font-size: .95em; text-align: center }
 
 .equations { display: grid; gap: .2em; margin: 0; padding: 0; list-style: none; font-size: 1.15rem }
 .equations li { margin: 0 }
@@ -43,9 +62,10 @@
 .route .matrix { font-size: 1rem }
 
 @media (max-width: 40rem) {
-  .matrix { font-size: 1.05rem }
+  .matrix, .answer ul { font-size: 1.05rem }
   .matrix :is(th, td) { padding-inline: .2em }
+  .matrix .signed { margin-inline: .15em }
   .number-input { min-width: 2.4em }
-  .move-arrow { display: flex; flex-direction: row-reverse; flex-basis: 100%; justify-content: start; gap: .5rem; max-width: none; padding: 0 0 0 2rem }
+  .move-arrow { display: flex; flex-direction: row-reverse; flex-basis: 100%; justify-content: start; gap: .5rem; max-width: none; padding: 0; font-size: .95rem }
   .move-arrow :global(svg) { rotate: 90deg }
 }

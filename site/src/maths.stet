@@ -5,6 +5,7 @@ import ../../share/notation { NamedMove }
 import ../../src/algebra/matrix { Cell }
 import ../../src/algebra/solution { Solution }
 import ../../src/coaching { ShownStep }
+import ./digits { is_unbroken, WithNumbers }
 
 // A fraction is stacked, but it's still read out and copied as 1/2.
 pub view Number(text: Str) {
@@ -14,13 +15,13 @@ pub view Number(text: Str) {
     <span class="signed">
       if top.starts_with("-") { "−" }
       <span class="fraction">
-        <span>{top.strip_prefix("-") else top}</span>
+        <span class.unbroken={is_unbroken(top)}>{top.strip_prefix("-") else top}</span>
         <span class="sr-only">"/"</span>
-        <span>{bottom}</span>
+        <span class.unbroken={is_unbroken(bottom)}>{bottom}</span>
       </span>
     </span>
   } else {
-    <span class="signed">{typeset(text)}</span>
+    <span class="signed" class.unbroken={is_unbroken(text)}>{typeset(text)}</span>
   }
 }
 
@@ -62,14 +63,22 @@ pub view Matrix(label: Str, rows: Grid, marked: [Size] = [], target: Cell? = non
   </MatrixFrame>
 }
 
-// A phone's numeric keypad has no minus sign or slash, so this asks for the whole keyboard.
-pub view NumberInput(...input) {
-  <input class="number-input math" autocomplete="off" autocapitalize="off" spellcheck="false" .../>
+// A phone's numeric keypad has no minus sign or slash, so this asks for the whole keyboard. It's
+// made to fit text of that `length`, which not every browser can do by itself.
+pub view NumberInput(length: Size, ...input) {
+  <input
+    class="number-input math"
+    style.width="calc({length}ch + 1em)"
+    autocomplete="off"
+    autocapitalize="off"
+    spellcheck="false"
+    ...
+  />
 }
 
 pub view Equations(rows: Grid) {
   <ul class="equations math" aria-label="Equations">
-    for i, row in rows key i { <li>{equations.equation(row)}</li> }
+    for i, row in rows key i { <li><WithNumbers text={equations.equation(row)}/></li> }
   </ul>
 }
 
@@ -77,14 +86,14 @@ pub view Answer(solution: Solution) {
   <div class="answer">
     <strong>{solution.outcome.summary}</strong>
     <ul class="math">
-      for i, line in solution.lines key i { <li>{line}</li> }
+      for i, line in solution.lines key i { <li><WithNumbers text={line}/></li> }
     </ul>
   </div>
 }
 
 pub view MoveArrow(move: NamedMove) {
   <div class="move-arrow math">
-    <span>{move.symbols()}</span>
+    <span><WithNumbers text={move.symbols()}/></span>
     <Icon name={icons.move_right}/>
   </div>
 }
@@ -98,7 +107,10 @@ pub view Route(start: Grid, steps: [ShownStep]) {
     </li>
     for i, step in steps key i {
       <li>
-        <p><span class="badge">"{i + 1}"</span><span class="math">{step.move.symbols()}</span></p>
+        <p>
+          <span class="badge">"{i + 1}"</span>
+          <span class="math"><WithNumbers text={step.move.symbols()}/></span>
+        </p>
         <Matrix
           label="Table after step {i + 1}"
           rows={step.rows}

@@ -22,11 +22,21 @@ pub view MovePicker(edit move: NamedMove, height: Size) {
         "Multiply"
         <RowSelect label="Row to change" row={edit @move.row} height={height}/>
         "by"
-        <NumberInput aria-label="Multiplier" placeholder="k" value={edit @move.factor}/>
+        <NumberInput
+          aria-label="Multiplier"
+          placeholder="k"
+          length={@move.factor.size}
+          value={edit @move.factor}
+        />
       }
       :add => {
         "Add"
-        <NumberInput aria-label="Multiplier" placeholder="k" value={edit @move.factor}/>
+        <NumberInput
+          aria-label="Multiplier"
+          placeholder="k"
+          length={@move.factor.size}
+          value={edit @move.factor}
+        />
         "times"
         <RowSelect label="Other row" row={edit @move.other} height={height}/>
         "to"

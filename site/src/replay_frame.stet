@@ -4,6 +4,7 @@ import ../../share/equations { cell_name, Grid, typeset }
 import ../../src/algebra/matrix { Cell }
 import ../../src/coaching { ShownSlip }
 import ../../src/replay { Frame }
+import ./digits { WithNumbers }
 import ./maths { Matrix, MatrixFrame, MoveArrow, Number }
 
 pub view FrameView(frame: Frame, is_finish: Bool) {
@@ -13,7 +14,7 @@ pub view FrameView(frame: Frame, is_finish: Bool) {
       <Matrix label="Before" rows={frame.before}/>
     }
     :moved(step) => {
-      <h2>{step.move.sentence()}</h2>
+      <h2><WithNumbers text={step.move.sentence()}/></h2>
       <div class="before-and-after">
         <Matrix label="Before" rows={frame.before}/>
         <MoveArrow move={step.move}/>
@@ -26,7 +27,10 @@ pub view FrameView(frame: Frame, is_finish: Bool) {
       <Matrix label="Before" rows={frame.before} target={hint.target}/>
       <div class="note hint">
         <Icon name={icons.lightbulb}/>
-        <div><strong>"{hint.move.sentence()}."</strong><p>{hint.reason}</p></div>
+        <div>
+          <strong><WithNumbers text="{hint.move.sentence()}."/></strong>
+          <p><WithNumbers text={hint.reason}/></p>
+        </div>
       </div>
     }
     :undid(back_to) => {
@@ -49,7 +53,7 @@ pub view FrameView(frame: Frame, is_finish: Bool) {
 view Slip(before: Grid, slip: ShownSlip, right: Grid) {
   live width = before[0].size
 
-  <h2>{slip.move.sentence()}</h2>
+  <h2><WithNumbers text={slip.move.sentence()}/></h2>
   <div class="before-and-after">
     <Matrix label="Before" rows={before}/>
     <MoveArrow move={slip.move}/>
@@ -74,7 +78,9 @@ view Slip(before: Grid, slip: ShownSlip, right: Grid) {
         for i, wrong in slip.wrong key i {
           Cell { row, column } = wrong.cell
           (typed, expected) = (typeset(slip.typed[row][column]), typeset(right[row][column]))
-          <li>"In {cell_name(row, column, @width)}: typed {typed} instead of {expected}."</li>
+          <li>
+            <WithNumbers text="In {cell_name(row, column, @width)}: typed {typed} instead of {expected}."/>
+          </li>
         }
       </ul>
     </div>

@@ -11,6 +11,7 @@
 .timeline button[aria-current] { background: color-mix(in oklab, var(--primary) 13%, transparent) }
 .timeline .badge { flex: none; justify-content: center; width: 3.2rem }
 .timeline .math { overflow: hidden; font-size: 1rem; text-overflow: ellipsis; white-space: nowrap }
+.timeline :global(.unbroken) { display: inline-block; white-space: pre }  /* The ellipsis then hides all of a number, or none. */
 .timeline small { flex: none; margin-inline-start: auto }
 
 /* The stage stays in view beside a long timeline. */

@@ -2,6 +2,7 @@
 import icons { Icon }
 import locale
 import ../../src/replay { Frame, Happening }
+import ./digits { WithNumbers }
 import ./layout { BackLink, Shell, StatusBadge }
 import ./replay_frame { FrameView }
 
@@ -86,15 +87,15 @@ view Headline(happening: Happening) {
     :started => <span class="badge">"Start"</span>
     :moved(step) => {
       <span class="badge success">"Move"</span>
-      <span class="math">{step.move.symbols()}</span>
+      <span class="math"><WithNumbers text={step.move.symbols()}/></span>
     }
     :slipped(slip, _) => {
       <span class="badge danger">"Slip"</span>
-      <span class="math">{slip.move.symbols()}</span>
+      <span class="math"><WithNumbers text={slip.move.symbols()}/></span>
     }
     :hinted(hint) => {
       <span class="badge warning">"Hint"</span>
-      <span class="math">{hint.move.symbols()}</span>
+      <span class="math"><WithNumbers text={hint.move.symbols()}/></span>
     }
     :undid(_) => <span class="badge">"Undo"</span>
   }

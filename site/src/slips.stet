@@ -2,6 +2,7 @@
 import icons { Icon }
 import ../../share/equations { cell_name }
 import ../../src/coaching { ShownSlip }
+import ./digits { WithNumbers }
 
 pub view SlipList(slip: ShownSlip) {
   <div class="note slip">
@@ -11,7 +12,7 @@ pub view SlipList(slip: ShownSlip) {
       <ul>
         for i, wrong in slip.wrong key i {
           place = cell_name(wrong.cell.row, wrong.cell.column, slip.typed[0].size)
-          <li>"In {place}: {wrong.advice}"</li>
+          <li><WithNumbers text="In {place}: {wrong.advice}"/></li>
         }
       </ul>
     </div>

@@ -6,6 +6,7 @@ import ../../share/notation { NamedMove }
 import ../../src/algebra/matrix { Cell }
 import ../../src/coaching { ShownHint, ShownSlip }
 import ../../src/working { Progress }
+import ./digits { WithNumbers }
 import ./maths { Matrix, MatrixFrame, MoveArrow, Number, NumberInput }
 import ./move_picker { MovePicker }
 import ./slips { SlipList }
@@ -64,6 +65,7 @@ pub view StepForm(id: Str, progress: Progress) {
               id="entry-{row}-{column}"
               aria-label={cell_name(row, column, @width)}
               aria-invalid={is_wrong(row, column)}
+              length={@entries[row][column].size}
               value={edit @entries[row][column]}
             />
           } else {
@@ -108,8 +110,8 @@ view HintNote(hint: ShownHint, on.use) {
   <div class="note hint" role="status">
     <Icon name={icons.lightbulb}/>
     <div>
-      <strong>"{hint.move.sentence()}."</strong>
-      <p>{hint.reason}</p>
+      <strong><WithNumbers text="{hint.move.sentence()}."/></strong>
+      <p><WithNumbers text={hint.reason}/></p>
     </div>
     <button type="button" autofocus on.click={on.use()}>"Use this move"</button>
   </div>

@@ -51,7 +51,7 @@ Sets:
 - A student starts a problem by pressing Start. If it has changed since she read it, she's asked to read it again.
 - She types the rows that her move changes. The page copies the others, and the server checks them all.
 - A number is a whole number, a fraction or a decimal with a point. A mixed number such as 1 1/2 is refused.
-- A table that doesn't fit scrolls sideways by itself, with a shadow at each edge that hides more, and says so below it if the browser can. The page doesn't scroll sideways.
+- A table that doesn't fit scrolls sideways by itself, with a shadow at each edge that hides more, and says so below it. The page doesn't scroll sideways.
 - A slip gives her the sum to work out again, but not its answer. The lecturer's replay shows both numbers.
 - A move that changes nothing, such as scaling by 1, is valid. Swapping a row with itself, or adding it to itself, isn't.
 - An invalid move or an unreadable number is explained, and isn't recorded as a slip.

@@ -22,6 +22,12 @@ fn expect_whole_numbers(tab: BrowserTab) {
   expect not tab.overflows_horizontally(css("html"))
 }
 
+// Whether the frame of her table has a line of words below it.
+fn says_there_is_more(tab: BrowserTab) -> Bool {
+  table = `table[aria-label="Current table"]`
+  tab.bounding_box(css(".matrix:has({table})")).height > tab.bounding_box(css(table)).height + 20.0
+}
+
 test "a six-digit number stays on one line, and she can reach every box" with scenarios, test_tabs {
   play(() => {
     ann = ann_on(
@@ -31,9 +37,12 @@ test "a six-digit number stays on one line, and she can reach every box" with sc
     tab.resize(each(390, 320), 800)
     expect tab.texts(css("tbody tr:first-child td:last-child")) == ["−155000", "−155000"]
     expect_whole_numbers(tab)
+    expect says_there_is_more(tab)
     take_step(tab, add("-1/2", 1, to: 2), "; 0 3/2 1/2 1/2 1/2 217500")
     expect shown_table(tab, "Current table").contains("; 0 3/2 1/2 1/2 1/2 217500;")
     expect_whole_numbers(tab)
+    tab.resize(1_280, 800)
+    expect not says_there_is_more(tab)
   })
 }
 

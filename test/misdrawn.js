@@ -41,7 +41,8 @@ async () => {
   }
 
   for (const table of document.querySelectorAll("main table:has(th[scope=row]):not(:has(a, button))")) {
-    const frame = table.parentElement, saysMore = style(frame, "::after").content.includes("Scroll");
+    const frame = table.parentElement, words = style(frame, "::after");
+    const saysMore = words.content.includes("Scroll") && parseFloat(words.height) > 0;
     if (!isWithin(frame.getBoundingClientRect(), page.getBoundingClientRect())) faults.push(`${table.ariaLabel} is off the screen`);
     if (frame.scrollWidth == frame.clientWidth ? saysMore : overflows(frame) && !saysMore) {
       faults.push(`${table.ariaLabel} is wrong about whether there's more to see`);

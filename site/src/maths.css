@@ -3,7 +3,7 @@
 .fraction { position: relative; display: inline-grid; font-size: .82em; line-height: 1.15; text-align: center }
 .fraction > :last-child { border-top: 1px solid; padding-inline: .15em }
 
-.matrix { --bracket: 2px solid var(--foreground); display: grid; justify-items: start; max-width: 100%; overflow-x: auto; font-size: 1.2rem }
+.matrix { --bracket: 2px solid var(--foreground); max-width: 100%; overflow-x: auto; font-size: 1.2rem }
 .matrix table { display: table; width: auto; border: 0; border-collapse: separate; border-spacing: 0; font-size: inherit }
 .matrix tr { background: none }
 .matrix :is(th, td) { padding: 0 .4em; border: 0; background: none; text-align: center; vertical-align: middle }
@@ -18,20 +18,30 @@
    with it, and cover the shadows at its ends. */
 .matrix {
   --behind: var(--background);
-  --shadow: color-mix(in oklab, var(--foreground) 35%, transparent);
+  --shadow: color-mix(in oklab, var(--foreground) 45%, transparent);
   background:
-    linear-gradient(to right, var(--behind) 50%, transparent) left / 2rem 100% no-repeat local,
-    linear-gradient(to left, var(--behind) 50%, transparent) right / 2rem 100% no-repeat local,
-    linear-gradient(to right, var(--shadow), transparent) left / 1rem 100% no-repeat,
-    linear-gradient(to left, var(--shadow), transparent) right / 1rem 100% no-repeat;
+    linear-gradient(var(--behind), var(--behind)) left / .5rem 100% no-repeat local,
+    linear-gradient(var(--behind), var(--behind)) right / .5rem 100% no-repeat local,
+    linear-gradient(to right, var(--shadow), transparent) left / .5rem 100% no-repeat,
+    linear-gradient(to left, var(--shadow), transparent) right / .5rem 100% no-repeat;
 }
-
 :global(.card) .matrix { --behind: var(--card) }
 
-/* It says so too, since this animation is in effect only while there's something to scroll. */
-.matrix { animation: too-wide linear; animation-timeline: scroll(self x) }
-@keyframes too-wide { from, to { --more: "← Scroll sideways for more →" } }
-.matrix::after { content: var(--more, none); position: sticky; left: 0; padding: .25rem 0; color: var(--primary-text); font: 600 .8rem var(--font-sans) }
+/* It says so too. The grid's second column is as wide as the part that doesn't fit, and a padding's
+   percentage is of that width. So the words' row has no height unless there's something to scroll. */
+.matrix { display: grid; grid-template-columns: 100% min-content; justify-items: start }
+.matrix table { grid-area: 1 / 1 / 2 / 3 }
+.matrix::before { content: ""; grid-area: 2 / 2; padding-top: clamp(0px, (100% - 1px) * 1000, 1.75rem) }
+.matrix::after {
+  content: "← Scroll sideways for more →" / "";
+  grid-area: 2 / 1 / 3 / 3;
+  position: sticky;
+  left: .5rem;
+  width: min(14rem, 100%);
+  contain: strict;
+  color: var(--primary-text);
+  font: 600 .8rem / 1.75rem var(--font-sans);
+}
 
 /* The brackets are the borders of the outer cells, with a short stroke in each corner. */
 .matrix tbody td:first-of-type { border-left: var(--bracket) }

@@ -1,12 +1,16 @@
 # Row Reduction Coach
 
-A homework coach for systems of linear equations. A student names a row operation and types the table that it gives. The coach accepts any valid route, marks each cell that has a slip, and offers a next move from wherever she stands. A lecturer writes the problems, sees who has finished, and replays each attempt. Problems can be put in homework sets, which open by themselves and have deadlines, extensions and a mark book, from which a lecturer can email reminders to those who have work left. NOTES.md has the rules.
+A homework coach for systems of linear equations. A student names a row operation and types the table that it gives. The coach accepts any valid route, marks each cell that has a slip, and offers a next move from wherever she stands. A lecturer writes the problems, sees who has finished, and replays each attempt. Problems can be put in homework sets, which open by themselves and have deadlines, extensions and a mark book, from which a lecturer can email reminders to those who have work left, and see whose haven't gone. NOTES.md has the rules.
 
     ADMIN_EMAIL=you@example.com ADMIN_PASSWORD=a-long-password stet run --watch
 
 Open http://127.0.0.1:8081 and sign in as that admin, who is the first lecturer. Write a problem or add the examples, and publish one, or put some in a set on the Sets screen. Then create a student's account in a private window, with the code that `stet run` prints in place of mail. This needs Node 22.15 or later.
 
 Admins make others lecturers on the People screen, and can demote or disable each other. Lecturers can invite and disable students. To let in only those who are invited, change share/joining.stet.
+
+## Limits
+- A run of up to 20 digits stays in one piece on screens from 320 pixels up. A longer one may wrap, and so may one in a title or in instructions. A multiplier that's too long for its box is cut short there, and is written out beside the tables.
+- A student with a script can take about half of the server's memory by repeating one huge slip. Her classmates can still work, but disabling her and restarting doesn't give it back.
 
 ## What's proved, and what's tested
 `stet prove --thorough` proves the four groups of rules below for every input, except where a part is said to be only tested. The proofs share these limits:
@@ -46,11 +50,13 @@ Reminders:
 - **Sending them changes no mark, deadline or record,** and no problem or set.
 - **A reminder is written for each student who has work left and isn't disabled, and for nobody else.** None is written before the set opens.
 - **It has her own deadline, and just the problems that the mark book shows she has left.**
+- **No try at sending one begins unless its set exists and is open, and she's still a student.** That this is asked again just before the mail's last line is only tested.
+- **Sending records just those students as waiting, and the mark book lists just those who are recorded as waiting or given up,** as long as they have an account. A try counts as sent only if the relay took the mail, and an earlier sending's reminder can't change what's recorded of a later one. That each try's result is then saved, and when a reminder is dropped or given up, are only tested.
 
-That a reminder then reaches her isn't proved. Fetching the list of accounts, the count that the lecturer is shown, and queuing, wording, addressing and delivering each mail are only tested. A mail that the relay refuses may be given up at once, and only the server's log says so. If the server dies just as the relay takes one, it may arrive twice.
+That a reminder then reaches her isn't proved. Fetching the list of accounts, the count that the lecturer is shown, and queuing, wording, addressing and delivering each mail are only tested. A mail that the relay refuses may be given up at once. One that it takes and later bounces counts as gone. If the server dies just as the relay takes one, it may arrive twice.
 
 These are checked, and not proved:
-- On every save, that only a lecturer sets someone else's name, and that a problem's set exists and has at most 20 problems. The proved rules about what may be saved are checked again then too.
+- On every save, that only a lecturer sets someone else's name, dates an invitation or replaces a set's latest sending, and that a problem's set exists and has at most 20 problems. The proved rules about what may be saved are checked again then too.
 - When a new build starts, that each saved attempt agrees with its record, and that each fraction is in lowest terms. Old steps aren't judged again.
 - By the compiler, that a saved attempt or extension can be opened only through its owner, a lecturer, or the store's own checks.
 
@@ -60,7 +66,9 @@ The rest is only tested, by `stet test --thorough --scripts`, which also needs P
 - The steps that are listed as her working, who is on a class list, the totals for each problem, the limits on a new problem, and the coach's wording.
 - The limits on a new set, time zones, and that no name or title in the file starts like a formula. The file was read back by two CSV parsers, but not opened in a spreadsheet.
 - That a double click or a retried request sends reminders once, that they outlast an outage of the relay and a restart, and that a waiting one is dropped if she has left or the set is no longer open. The tests use a simulated relay.
-- Stale screens, races, lost replies, crashes and restarts. src/replay.tests and set_model.tests compare the server with plain models, week.tests plays a week's homework, and chasing.tests its reminders. test/largest.py takes the largest problem through the built server, compares it with Python's fractions, replays attempts that are full, downloads a full set's mark book, and reminds its class.
+- What People and a reminder say to or of someone who is only invited, and that Enter in "Add a problem" never saves.
+- That numbers are drawn in one piece. test/digits.py measures them in Chromium, at four widths and in two fonts. No other browser or real phone was tried.
+- Stale screens, races, lost replies, crashes and restarts. src/replay.tests and set_model.tests compare the server with plain models, week.tests plays a week's homework, and chasing.tests its reminders. deliveries.tests accounts for each reminder through outages and refusals. test/largest.py takes the largest problem through the built server, compares it with Python's fractions, replays attempts that are full, downloads a full set's mark book, and reminds its class.
 
 ## Finding your way
 - src/algebra/ is the mathematics. Start with hints.stet. systems.stet says what a solution is.
@@ -68,10 +76,10 @@ The rest is only tested, by `stet test --thorough --scripts`, which also needs P
 - src/state.stet has what's saved and its rules, and src/access.stet says who may do what. After changing a saved type, run `stet accept`.
 - src/record.stet says what may be added to a record, src/capacity.stet how much it may hold, and src/validity.stet what it means to agree with one. src/privacy.stet is the proof that students stay apart. Lemmas are in the proofs/ folders under src/.
 - src/marks.stet marks a student's work on a set, and src/set_rules.stet says how a set may change.
-- The page calls src/homework.stet, problems.stet and working.stet for students. For lecturers it calls authoring.stet, results.stet, replay.stet, sets.stet, extensions.stet, mark_book.stet and reminders.stet, and links to mark_file.stet. src/reminder_mail.stet words and delivers the reminders.
+- The page calls src/homework.stet, problems.stet and working.stet for students. For lecturers it calls authoring.stet, results.stet, replay.stet, sets.stet, extensions.stet, mark_book.stet and reminders.stet, and links to mark_file.stet. src/reminder_mail.stet words and delivers the reminders, and saves what became of each.
 - site/ is the page, and share/ is the notation that both sides use.
 
-The lists of problems, sets and students use extra/data_table, as does the mark book. A set's problems are picked with widgets/combobox and ordered with extra/sortable, and not with MultiSelect, whose chips can't be reordered. The matrices don't use it or its grid, which sort and filter rows of records, where a matrix has to keep its order and its brackets. The replay has the browser's slider, since widgets/range_slider is for two thumbs, and not extra/diff_view, which compares text. The kind of move is a row of toggles and not widgets/tabs, since it's part of what the form sends. widgets/toasts isn't used, as a toast would cover the Check button.
+The lists of problems, sets and students use extra/data_table, as does the mark book. A set's problems are picked with widgets/combobox and ordered with extra/sortable, and not with MultiSelect, whose chips can't be reordered. The names of those whose reminders haven't gone are plain lists, since they have no columns. The matrices don't use it or its grid, which sort and filter rows of records, where a matrix has to keep its order and its brackets. The replay has the browser's slider, since widgets/range_slider is for two thumbs, and not extra/diff_view, which compares text. The kind of move is a row of toggles and not widgets/tabs, since it's part of what the form sends. widgets/toasts isn't used, as a toast would cover the Check button.
 
 ## Putting it online
 Stet's pages are experimental, and `stet doc KNOWN.pages` lists their known bugs.

@@ -110,6 +110,7 @@ def check_reminders(lecturer, folder, set_id):
     wait_for(lambda: count("Open the coach at") >= CLASS_SIZE)
     assert count("Reminder: " + "é" * 80) == CLASS_SIZE
     assert count("- =" + "é" * 79) == 20 * CLASS_SIZE - 3
+    wait_for(lambda: lecturer.call("reminders/unsent", set_id=set_id) == [])
 
 
 with tempfile.TemporaryDirectory() as folder:

@@ -50,7 +50,7 @@ Reminders:
 - **Sending them changes no mark, deadline or record,** and no problem or set.
 - **A reminder is written for each student who has work left and isn't disabled, and for nobody else.** None is written before the set opens.
 - **It has her own deadline, and just the problems that the mark book shows she has left.**
-- **No try at sending one begins unless its set exists and is open, and she's still a student.** That this is asked again just before the mail's last line is only tested.
+- **No try at sending one begins unless its set exists and is open, and she's still a student.** Looking up her account and the set, and asking again just before the mail's last line, are only tested.
 - **Sending records just those students as waiting, and the mark book lists just those who are recorded as waiting or given up,** as long as they have an account. A try counts as sent only if the relay took the mail, and an earlier sending's reminder can't change what's recorded of a later one. That each try's result is then saved, and when a reminder is dropped or given up, are only tested.
 
 That a reminder then reaches her isn't proved. Fetching the list of accounts, the count that the lecturer is shown, and queuing, wording, addressing and delivering each mail are only tested. A mail that the relay refuses may be given up at once. One that it takes and later bounces counts as gone. If the server dies just as the relay takes one, it may arrive twice.

@@ -215,7 +215,7 @@ test "a request that arrives twice at once counts once, and another lecturer's c
     (senders, sending) = ([copy retrying, retrying, max], Server.reminders.send(id))
     replies = simulate(only: [], () => tasks.map_index(3, i => senders[i].post_call(sending)))
     expect replies.all(reply => reply.status() == 200 and reply.body == "1")
-    expect mails(since).size == 2
+    expect mails(since).size == 2 and lee.send(Server.reminders.unsent(id)).is_empty()
   })
 }
 

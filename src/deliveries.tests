@@ -6,6 +6,7 @@ import server/scenarios {
 }
 import ./account { joined, signed_in }
 import ./main { play }
+import ./mark_book { row_of }
 import ./people { invited }
 import ./reminders { mails, remind }
 import ./sets { change_set, delete_set, hidden, plan, plan_of }
@@ -93,6 +94,26 @@ test "in an outage they're named as waiting, until each has gone, been dropped o
       later = lee.open_tab("/sets/{id}")
       expect named(later, "given up") == ["ann"] and named(later, "waiting").is_empty()
     }
+  })
+}
+
+test "one that was given up is named even if she's disabled, but not if her invitation is deleted"
+    with scenarios, test_tabs {
+  play(() => {
+    (lee, _, (_, bo_id)) = (signed_in("admin"), joined("ann"), invited("bo"))
+    lee.send(Server.people.invite("di", "di@example.com", :student))
+    id = open_set(lee, "Week")
+    wait(20s)  // for Di's invitation to go
+    set_peer("smtp", :status(550))
+    expect remind(lee, id) == 3
+    tab = lee.open_tab("/sets/{id}")
+    expect becomes_true(1m, () => tab.is_visible("3 reminders were given up"))
+
+    lee.send(Server.people.set_disabled(bo_id, true))
+    lee.send(Server.people.withdraw(row_of(lee, id, "di").id))
+    expect becomes_true(15s, () => tab.is_visible("2 reminders were given up"))
+    expect named(tab, "given up") == ["ann", "bo"]
+    expect tab.texts(css(".mark-book .student span")) == ["ann"]
   })
 }
 

@@ -1,11 +1,13 @@
 import tasks
 import test_tabs { css }
-import server/scenarios { TestClient, stored_rows }
+import server/scenarios { TestClient, checkpoint, stored_rows }
 import ./account { joined, signed_in }
 import ./homework { own_list, tab_in }
 import ./main { play }
 import ./mark_book { row_of, shown_rows }
+import ./mark_file { file_rows }
 import ./people { invited }
+import ./reminders { mails, remind }
 import ./sets { change_set, delete_set, hidden, march, plan, refusal, set_clock }
 import ./working { Solver }
 
@@ -57,6 +59,40 @@ test "an extension that the due time has overtaken counts again if that's moved 
     expect row_of(lee, id, "ann").deadline == march("12 17:00")
     change_set(lee, id, it => it.due = march("09 17:00"))
     expect row_of(lee, id, "ann").deadline == march("10 17:00")
+  })
+}
+
+test "a problem that's added after the due time is chased, and is Late without an extension"
+    with scenarios {
+  play(() => {
+    (lee, ann) = (signed_in("admin"), joined("ann"))
+    (id, a) = week(lee)
+    Solver(ann, a).finish()
+    set_clock(march("09 10:00"))
+    b = hidden(lee, "B")
+    change_set(lee, id, it => it.problem_ids.push(b))
+    expect own_list(ann) == ["Week, 1 of 2: A On time, B Not started"]
+    since = checkpoint()
+    expect remind(lee, id) == 1 and mails(since) == ["ann; Reminder: Week; 2027-03-08 17:00 UTC; B"]
+
+    Solver(ann, b).finish()
+    expect own_list(ann) == ["Week, 2 of 2: A On time, B Late"]
+    extend(lee, id, "ann", march("09 12:00"))
+    expect own_list(ann) == ["Week, 2 of 2: A On time, B On time"]
+  })
+}
+
+test "someone whose invitation is deleted has no extension when she's invited again"
+    with scenarios {
+  play(() => {
+    lee = signed_in("admin")
+    (id, _) = week(lee)
+    lee.send(Server.people.invite("di", "di@example.com", :student))
+    extend(lee, id, "di", march("10 17:00"))
+    lee.send(Server.people.withdraw(row_of(lee, id, "di").id))
+    lee.send(Server.people.invite("di", "di@example.com", :student))
+    expect file_rows(lee, id)[1..].map(row => row.join("|"))
+      == ["di|di@example.com|Not started|2027-03-08 17:00|0|0|1|0|0"]
   })
 }
 

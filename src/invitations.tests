@@ -1,6 +1,8 @@
 // What someone who is only invited is told, and what her lecturer is told of her.
 import test_tabs { css }
-import server/scenarios { Checkpoint, TestClient, anonymous, checkpoint, move_clock, start, wait }
+import server/scenarios {
+  Checkpoint, TestClient, anonymous, checkpoint, move_clock, set_peer, start, wait,
+}
 import ./account { joined, mailed_code, signed_in }
 import ./extensions { extend }
 import ./main { play }
@@ -71,6 +73,25 @@ test "a student whose invitation has expired is told what to do, and so is her l
     expect standing_of_di(lee) == "student, invited"
     anonymous().send(Server.reset.set_password(code, "a-password"))
     expect signed_in("di").send(Server.homework.list())[0].deadline == march("15 12:00")
+  })
+}
+
+test "a waiting reminder says how to get a password only if she still has none when it goes"
+    with scenarios {
+  play(() => {
+    lee = signed_in("admin")
+    id = lee.send(Server.sets.add(plan("Week", "01 09:00", "08 17:00", [hidden(lee, "A")])))
+    lee.send(Server.people.invite("ed", "ed@example.com", :student))
+    code = invite_di(lee)
+    wait(20s)  // for Ed's invitation to go
+    set_peer("smtp", :down)
+    expect remind(lee, id) == 2
+    anonymous().send(Server.reset.set_password(code, "a-password"))
+    since = checkpoint()
+    set_peer("smtp", :ok)
+    wait(11m)
+    expect reminder_to("di", since).last() == "Open the coach at https://app.example"
+    expect reminder_to("ed", since) == reminder_to("di", since) + [Text("")] + how_to_get_a_password
   })
 }
 

@@ -6,6 +6,7 @@ import ./account { joined, signed_in }
 import ./authoring { as_seen, published, wording }
 import ./homework { tab_in }
 import ./main { play }
+import ./mark_book
 import ./people { invited }
 import ./problems { starting }
 import ./working { Solver, swap, warm_up }
@@ -315,6 +316,26 @@ test "hiding a problem in a set labels it Withdrawn for a lecturer too" with sce
     delete_set(lee, id)
     expect lee.send(Server.authoring.set_published(stale, true)) fails e
       and e.code == "changed_elsewhere"
+  })
+}
+
+test "a withdrawn problem isn't counted, but it uses up one of the 20 places"
+    with scenarios, test_tabs {
+  play(() => {
+    (lee, ann) = (signed_in("admin"), joined("ann"))
+    ids = List.filled_by(20, number => hidden(lee, "Number {number}"))
+    id = lee.send(Server.sets.add(plan("Week", "01 09:00", "08 17:00", ids)))
+    _ = Solver(ann, ids[0])
+    set_published(lee, ids[0], false)
+    copy_id = lee.send(Server.authoring.duplicate(ids[0]))
+    expect lee.send(Server.sets.list()).map(it => it.problems) == [19]
+    expect ann.send(Server.homework.list()).map(it => it.out_of) == [19]
+    expect lee.send(Server.mark_book.one(id)).rows.map(it => it.totals.out_of) == [19]
+
+    tab = lee.open_tab("/sets/{id}/edit")
+    expect chosen_titles(tab).size == 20 and not tab.is_visible("Add a problem")
+    expect refusal(() => change_set(lee, id, it => it.problem_ids.push(copy_id)))
+      == "A set can have up to 20 problems."
   })
 }
 

@@ -6,6 +6,8 @@ import ./account { joined, signed_in }
 import ./algebra/matrix { cells, matrix_of }
 import ./authoring { published, shown_table, type_table, wording }
 import ./main { play }
+import ./people { invited }
+import ./results
 import ./problems { starting }
 
 pub const warm_up = "2 4 10; 3 5 13"
@@ -161,6 +163,27 @@ test "the same slip counts once, however she spells it" with scenarios {
   })
 }
 
+test "while she's a lecturer her attempt is kept as it was, and she can finish it afterward"
+    with scenarios {
+  play(() => {
+    (lee, (client, ann_id)) = (signed_in("admin"), invited("ann"))
+    ann = Solver(client, published(lee, "Warm-up", warm_up))
+    ann.submit(scale(1, "1/2"), "1 2 5; 3 5 13")
+    lee.send(Server.people.set_role(ann_id, :lecturer))
+    expect Solver { ..ann, client: signed_in("ann") }.ask() fails e
+      and e.message == "Only students can work on a problem."
+    [line] = lee.send(Server.results.report(ann.id)).students else panic("she's still listed")
+    expect line.status.label == "In progress" and line.moves == 1
+
+    lee.send(Server.people.set_role(ann_id, :student))
+    again = Solver { ..ann, client: signed_in("ann") }
+    expect again.progress().rows == cells("1 2 5; 3 5 13")
+    again.finish()
+    expect again.progress().solution?.lines == ["x = 1", "y = 2"]
+    expect again.progress().tally == Tally { moves: 4, hints: 3 }
+  })
+}
+
 test "of two moves sent at once, one is taken and the other isn't marked wrong" with scenarios {
   play(() => {
     ann = ann_on(warm_up)
@@ -271,6 +294,28 @@ test "just the wrong cells are marked, until she changes them" with scenarios, t
     expect shown_table(phone, "Current table") == "2 4 10; 0 -1 -2"
     expect becomes_true(15s, () => tab.is_visible("Step 2"))
     expect tab.count(css(".slip")) == 0 and tab.value("row 2, column y") == ""
+  })
+}
+
+test "she comes back to the last slip that was counted, and not to a repeat of an earlier one"
+    with scenarios, test_tabs {
+  play(() => {
+    ann = ann_on(warm_up)
+    tab = ann.client.open_tab("/work/{ann.id}")
+    for (row, wrong) in [
+      ("1 2 6", "row 1, right side"),
+      ("1 3 5", "row 1, column y"),
+      ("1 2 6", "row 1, right side"),
+    ] {
+      take_step(tab, scale(1, "1/2"), row)
+      expect tab.is_visible("1 cell needs another look") and is_marked(tab, wrong)
+    }
+
+    expect ann.progress().tally == Tally { slips: 2 }
+    afresh = ann.client.open_tab("/work/{ann.id}", browser: "phone")
+    expect ["column x", "column y", "right side"].map(it => afresh.value("row 1, {it}"))
+      == ["1", "3", "5"]
+    expect afresh.texts(css(".slip li")) == ["In row 1, column y: Work out (1/2) × 4 again."]
   })
 }
 

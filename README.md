@@ -56,7 +56,7 @@ Reminders:
 That a reminder then reaches her isn't proved. Fetching the list of accounts, the count that the lecturer is shown, and queuing, wording, addressing and delivering each mail are only tested. A mail that the relay refuses may be given up at once. One that it takes and later bounces counts as gone. If the server dies just as the relay takes one, it may arrive twice.
 
 These are checked, and not proved:
-- On every save, that only a lecturer sets someone else's name, dates an invitation or replaces a set's latest sending, and that a problem's set exists and has at most 20 problems. The proved rules about what may be saved are checked again then too.
+- On every save, that only a lecturer replaces a set's latest sending, and that a problem's set exists and has at most 20 problems. The proved rules about what may be saved are checked again then too.
 - When a new build starts, that each saved attempt agrees with its record, and that each fraction is in lowest terms. Old steps aren't judged again.
 - By the compiler, that a saved attempt or extension can be opened only through its owner, a lecturer, or the store's own checks.
 
@@ -75,7 +75,7 @@ The rest is only tested, by `stet test --thorough --scripts`, which also needs P
 - src/attempt.stet judges a step, and src/coaching.stet puts that into words.
 - src/state.stet has what's saved and its rules, and src/access.stet says who may do what. After changing a saved type, run `stet accept`.
 - src/record.stet says what may be added to a record, src/capacity.stet how much it may hold, and src/validity.stet what it means to agree with one. src/privacy.stet is the proof that students stay apart. Lemmas are in the proofs/ folders under src/.
-- src/marks.stet marks a student's work on a set, and src/set_rules.stet says how a set may change.
+- src/marks.stet marks a student's work on a set, and src/rules/sets.stet says how a set may change.
 - The page calls src/homework.stet, problems.stet and working.stet for students. For lecturers it calls authoring.stet, results.stet, replay.stet, sets.stet, extensions.stet, mark_book.stet and reminders.stet, and links to mark_file.stet. src/reminder_mail.stet words and delivers the reminders, and saves what became of each.
 - site/ is the page, and share/ is the notation that both sides use.
 

@@ -1,13 +1,17 @@
 // What the server saves, and the rules that it follows. Rows are held in memory, and each change is
 // synced to a log on disk before the reply is sent.
-part set_rules
+part rules/people
+part rules/problems
+part rules/records
+part rules/reminders
+part rules/sets
 part validity
 part proofs/set_rules
 part proofs/state
 
 import server/members
 import server/private_rows { Private, Reader }
-import server/saved_state
+import server/saved_state { Checks, Tx }
 import server/store
 import ../share/homework_sets { max_set_problems }
 import ./algebra/matrix { Matrix }
@@ -210,110 +214,40 @@ pub State is saved_state.Stored {
   keeps_jobs = true
   staff_role = Role.lecturer.rank()  // The lowest rank for an export that takes `Staff`.
 
-  // This runs after every change. If a rule is broken, nothing is saved.
-  fn rules(before: State, after: State, edit tx: saved_state.Tx) {
-    State { names, invited_at, problems, sets, extensions, deliveries, attempts, events } = after
-    is_lecturer = tx.role >= Role.lecturer.rank()
+  // This runs after every change. If a rule is broken, nothing is saved. The mutations make their
+  // own tests and the rules don't share them, so that a mistake there can't also excuse itself.
+  //
+  // `keeps_rule` and `guard_rule` both check a rule on every save. With `keeps_rule`, the `proved
+  // require` after it also has the prover show that no route or job can break it. So use that,
+  // or else say why the rule can't be proved.
+  fn rules(before: State, after: State, edit tx: Tx) {
+    // A new table won't compile until it's listed here. Give it rules in src/rules/.
+    State {
+      names: _,
+      invited_at: _,
+      problems: _,
+      sets: _,
+      extensions: _,
+      deliveries: _,
+      attempts: _,
+      events: _,
+    } = after
 
-    only_own_name = names.all_changes(before.names, (member_id, _, _) => member_id == tx.user_id)
-    tx.guard_rule("only a lecturer can set someone else's name", only_own_name or is_lecturer)
+    people_rules(before, after, edit tx)
+    problem_rules(before, after, edit tx)
+    record_rules(before, after, edit tx)
+    reminder_rules(before, after, edit tx)
+    set_rules(before, after, edit tx)
 
-    only_lecturers_invite = invited_at.all_changes(before.invited_at, (_, _, _) => is_lecturer)
-    tx.guard_rule("only a lecturer can date an invitation", only_lecturers_invite)
-
-    only_lecturers = problems.all_changes(before.problems, (_, _, _) => is_lecturer)
-    kept_lecturers = tx.keeps_rule("only a lecturer can change the problems", only_lecturers)
-    proved require kept_lecturers
-
-    started_stay = problems.all_changes(before.problems, (id, old_problem, new_problem) => {
-      previous = old_problem else return true
-      attempts.count_under(id) == 0 or new_problem?.exercise == previous.exercise
-    })
-
-    kept_started = tx.keeps_rule("a started problem is never changed or deleted", started_stay)
-    proved require kept_started
-
-    only_own_attempts = attempts.all_changes(before.attempts, ((_, student_id), _, new_attempt) => {
-      student_id == tx.user_id and new_attempt?.owner == student_id
-    })
-
-    kept_attempts = tx.keeps_rule(
-      "only its student can change an attempt, and nobody can remove it",
-      only_own_attempts,
-    )
-    proved require kept_attempts
-
-    only_students = attempts.all_changes(before.attempts, (_, _, _) => not is_lecturer)
-    kept_students = tx.keeps_rule("a lecturer can't work on a problem", only_students)
-    proved require kept_students
-
-    only_added = events.all_changes(before.events, ((_, student_id, _), old_event, new_event) => {
-      old_event is none and student_id == tx.user_id and new_event?.owner == student_id
-    })
-
-    kept_record =
-      tx.keeps_rule("a student adds to her own record, and nobody rewrites it", only_added)
-    proved require kept_record
-
-    is_earned = attempts.all_changes(before.attempts, ((problem_id, student_id), _, _) => {
-      follows_record(before, after, private_rows.read_as(student_id), problem_id, tx.now)
-    })
-
-    kept_earned =
-      tx.keeps_rule("an attempt changes only by a step that's right, and is recorded", is_earned)
-    proved require kept_earned
-
-    // With the rule above, this makes each new event the one that was checked.
-    is_next = events.all_changes(before.events, ((problem_id, student_id, number), _, _) => {
-      key = (problem_id, student_id)
-      (number == 0 or (number > 0 and before.events.has((problem_id, student_id, number - 1))))
-        and before.attempts.has(key)
-        and attempts.get(key) != before.attempts.get(key)
-    })
-
-    kept_next = tx.keeps_rule("an event is added only with the step that it records", is_next)
-    proved require kept_next
-
-    only_lecturers_set = sets.all_changes(before.sets, (_, _, _) => is_lecturer)
-      and extensions.all_changes(before.extensions, (_, _, _) => is_lecturer)
-    kept_sets =
-      tx.keeps_rule("only a lecturer can change a set or an extension", only_lecturers_set)
-    proved require kept_sets
-
-    // A job has no user. It may say what became of a reminder, but can't make one be forgotten.
-    keeps_sendings = deliveries.all_changes(before.deliveries, (_, old_row, new_row) => {
-      is_lecturer or (tx.user_id == "" and new_row?.sending_id == (old_row?.sending_id else ""))
-    })
-
-    tx.guard_rule("only a lecturer can replace or remove a set's latest sending", keeps_sendings)
-
-    kept_places = tx.keeps_rule(
-      "a started problem isn't put in a set or taken out of one",
-      started_stay_put(before, after),
-    )
-    proved require kept_places
-
-    kept_hidden =
-      tx.keeps_rule("a problem that leaves its set is hidden", leavers_are_hidden(before, after))
-    proved require kept_hidden
-
-    kept_openings = tx.keeps_rule(
-      "a started set keeps its opening time, and isn't deleted",
-      started_sets_stay(before, after),
-    )
-    proved require kept_openings
-
-    kept_deadlines = tx.keeps_rule(
-      "no deadline is moved earlier to a time that has passed",
-      deadlines_move_fairly(before, after, tx.now),
-    )
-    proved require kept_deadlines
-
+    // The rules above keep work on time. Only because this function has a `proved require` of its
+    // own are theirs passed on to the routes to prove.
     proof fair_changes_keep_work_on_time(before, after, tx.now)
-    proved require if is_lecturer and not tx.skips_proof {
+    proved require if is_by_lecturer(tx) and not tx.skips_proof {
       keeps_work_on_time(before, after, tx.now)
     }
 
+    // This can't be proved in full, since an honest request can break it once the server's clock
+    // has been set back. So it has a message for the lecturer.
     tx.guard_rule(
       "work that's on time never becomes late",
       marks_hold(before, after),
@@ -323,8 +257,8 @@ pub State is saved_state.Stored {
 
   // Every mutation is proved to keep the state valid. So the rows only have to be tested when a new
   // build starts, which is given an empty `before`.
-  fn invariants(before: State, after: State, edit checks: saved_state.Checks) {
-    guard_places(before, after, edit checks)
+  fn invariants(before: State, after: State, edit checks: Checks) {
+    place_invariants(before, after, edit checks)
     is_sound = before.problems.size() > 0 or after.has_valid_rows()
     checks.guard_rule("each attempt is what its record adds up to", is_sound)
     proof sound_changes_stay_valid(before, after)
@@ -332,74 +266,5 @@ pub State is saved_state.Stored {
   }
 }
 
-// Whether the attempt begins now at the table of a problem that's on offer, or else moves on by the
-// next event in its record, which happens now, is true and has room.
-fn follows_record(
-  before: State,
-  after: State,
-  reader: Reader,
-  problem_id: Str,
-  now: Moment,
-) -> Bool {
-  claim if before.saved_attempt(problem_id, reader.owner) is none {
-    result == is_start(after, problem_id, reader.owner, now)
-  } else {
-    result == any earlier: List<Event> {
-      is_step(before, after, problem_id, reader.owner, now, earlier)
-    }
-  }
-
-  problem = after.problems.get(problem_id) else return false
-  start = problem.exercise.matrix
-  current = after.attempt_of(reader, problem_id) else return false
-  previous = before.attempt_of(reader, problem_id)
-    else return after.is_on_offer(problem, now) and current == Attempt(start, now)
-
-  earlier = before.record_of(reader, problem_id)
-  event = after.event_of(reader, problem_id, earlier.size) else return false
-  event.at == now
-    and record.may_follow(start, earlier, previous.matrix, event.action)
-    and capacity.has_room(start, earlier, previous.matrix, event.action)
-    and current == previous.after(event)
-}
-
-spec fn is_start(after: State, problem_id: Str, student_id: Str, now: Moment) -> Bool {
-  after.problems.row(problem_id) is some(problem)
-    and after.is_on_offer(problem, now)
-    and after.saved_attempt(problem_id, student_id) == Attempt(problem.exercise.matrix, now)
-}
-
-pub spec fn is_step(
-  before: State,
-  after: State,
-  problem_id: Str,
-  student_id: Str,
-  now: Moment,
-  earlier: [Event],
-) -> Bool {
-  before.has_record(problem_id, student_id, earlier)
-    and after.problems.row(problem_id) is some(problem)
-    and before.saved_attempt(problem_id, student_id) is some(previous)
-    and after.saved_event(problem_id, student_id, earlier.size) is some(event)
-    and event.at == now
-    and record.could_happen(problem.exercise.matrix, earlier, previous.matrix, event.action)
-    and not attempt.is_repeat(earlier, event.action)
-    and capacity.has_room(problem.exercise.matrix, earlier, previous.matrix, event.action)
-    and after.saved_attempt(problem_id, student_id) == previous.after(event)
-}
-
-pub spec fn State.adds_just_one_event(
-  self,
-  before: State,
-  problem_id: Str,
-  student_id: Str,
-  number: Int,
-) -> Bool {
-  before.events.row((problem_id, student_id, number)) is none
-    and @events.differs_only_at(before.events, (problem_id, student_id, number))
-    and @attempts.differs_only_at(before.attempts, (problem_id, student_id))
-    and identical(@problems, before.problems)
-    and identical(@sets, before.sets)
-    and identical(@extensions, before.extensions)
-    and identical(@names, before.names)
-}
+// The rules don't ask src/access.stet, since they're a check on it.
+fn is_by_lecturer(tx: Tx) -> Bool { tx.role >= Role.lecturer.rank() }

@@ -1,6 +1,40 @@
-// What the store asks of a change to the homework sets. The mutations make their own tests, so that
-// a mistake in one of those can't also excuse itself.
+// What the store asks of a change to the homework sets, their extensions and the problems' places.
 part of state
+
+fn set_rules(before: State, after: State, edit tx: Tx) {
+  kept_setters = tx.keeps_rule(
+    "only a lecturer can change a set or an extension",
+    may_change_sets(before, after, tx),
+  )
+  proved require kept_setters
+
+  kept_places = tx.keeps_rule(
+    "a started problem isn't put in a set or taken out of one",
+    started_stay_put(before, after),
+  )
+  proved require kept_places
+
+  kept_hidden =
+    tx.keeps_rule("a problem that leaves its set is hidden", leavers_are_hidden(before, after))
+  proved require kept_hidden
+
+  kept_openings = tx.keeps_rule(
+    "a started set keeps its opening time, and isn't deleted",
+    started_sets_stay(before, after),
+  )
+  proved require kept_openings
+
+  kept_deadlines = tx.keeps_rule(
+    "no deadline is moved earlier to a time that has passed",
+    deadlines_move_fairly(before, after, tx.now),
+  )
+  proved require kept_deadlines
+}
+
+fn may_change_sets(before: State, after: State, tx: Tx) -> Bool {
+  after.sets.all_changes(before.sets, (_, _, _) => is_by_lecturer(tx))
+    and after.extensions.all_changes(before.extensions, (_, _, _) => is_by_lecturer(tx))
+}
 
 fn started_stay_put(before: State, after: State) -> Bool {
   after.problems.all_changes(before.problems, (id, old_problem, new_problem) => {
@@ -82,7 +116,8 @@ fn stays_on_time(before: State, after: State, set_id: Str) -> Bool {
   })
 }
 
-fn guard_places(before: State, after: State, edit checks: saved_state.Checks) {
+// These are true of the rows themselves, so a new build checks them when it starts too.
+fn place_invariants(before: State, after: State, edit checks: Checks) {
   State { problems, sets, .. } = after
   have_places = problems.all_new_values(
     before.problems,

@@ -2,15 +2,16 @@ import calls { Edit, Seen }
 import server/access_test { Customer }
 import server/scenarios { TestClient, anonymous, checkpoint }
 import server/two_worlds
-import ./account { joined, mailed_code, signed_in }
-import ./authoring { as_seen, published, wording }
-import ./extensions { extend }
+import ./authoring
+import ./extensions
+import ./helpers/accounts { invited, joined, mailed_code, signed_in }
+import ./helpers/clock { march }
+import ./helpers/lecturer { as_seen, extend, hidden, plan, published, wording }
+import ./helpers/student { add, answers_about, scale, Solver, starting, swap, warm_up }
 import ./main { play }
-import ./people { invited }
-import ./problems { starting }
-import ./sets { answers_about, hidden, ManagedSet, march, plan }
-import ./working { add, scale, Solver, swap, warm_up }
+import ./people
 import ./reset
+import ./sets { ManagedSet }
 
 // This fails if a user can see or change what's another's, or use what's only for staff. It finds
 // each export by itself, so keep it when you replace the example. If the app is meant to share

@@ -1,25 +1,11 @@
-import test_tabs { BrowserTab, css }
-import server/scenarios { TestClient, anonymous }
-import ./account { joined, signed_in }
+import test_tabs { css }
+import server/scenarios { anonymous }
 import ./algebra/matrix { cells }
+import ./helpers/accounts { invited, joined, signed_in }
+import ./helpers/lecturer { as_seen, published, wording }
+import ./helpers/screens { shown_table, type_table }
 import ./main { play }
-import ./people { invited }
 import ./problems
-
-pub fn wording(title: state.Title, table: Str) -> Wording {
-  Wording { title, instructions: "", rows: cells(table) }
-}
-
-pub fn as_seen(lecturer: TestClient, id: Str) -> Seen<ManagedProblem> {
-  Seen.of(lecturer.send(Server.authoring.one(id)))
-}
-
-// Adds a problem and publishes it. Returns its id.
-pub fn published(lecturer: TestClient, title: state.Title, table: Str) -> Text {
-  id = lecturer.send(Server.authoring.add(wording(title, table)))
-  lecturer.send(Server.authoring.set_published(as_seen(lecturer, id), true))
-  id
-}
 
 test "students see a problem only while it's published" with scenarios {
   play(() => {
@@ -91,21 +77,6 @@ test "a student can't write problems, or have the preview solve one" with scenar
 }
 
 // ## Through the page
-
-// Types the rows of a table such as "1 2 3; ; 4 5 6", and skips any that's blank.
-pub fn type_table(tab: BrowserTab, table: Str) {
-  for row, texts in cells(table) {
-    for column, text in texts { tab.type(equations.cell_name(row, column, texts.size), text) }
-  }
-}
-
-// Reads back the table that has this label, as in "1 2 3; 4 5 6".
-pub fn shown_table(tab: BrowserTab, label: Str) -> Text {
-  body: Text = `table[aria-label="` + label + `"] tbody`
-  numbers = tab.texts(css("{body} td")).map(text => text.replace("−", "-").replace(" ", ""))
-  width = numbers.size / tab.count(css("{body} tr"))
-  numbers.chunks(width).map(row => row.join(" ")).join("; ")
-}
 
 test "a lecturer writes a problem, checks its answer and publishes it" with scenarios, test_tabs {
   play(() => {

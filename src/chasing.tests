@@ -4,15 +4,15 @@ import time
 import server/scenarios {
   TestClient, anonymous, becomes_true, checkpoint, kill, set_peer, start, wait,
 }
-import ./account { joined, mailed_code, signed_in }
-import ./extensions { extend }
+import ./helpers/accounts { invited, joined, signed_in }
+import ./helpers/clock { set_clock }
+import ./helpers/lecturer { extend, file_rows, hidden, row_of, set_published }
+import ./helpers/mailbox { mails, remind }
+import ./helpers/student { Solver }
 import ./main { play }
-import ./mark_book { row_of }
-import ./mark_file { file_rows }
-import ./people { invited }
-import ./reminders { mails, remind }
-import ./sets { hidden, Plan, set_clock, set_published }
-import ./working { Solver }
+import ./people
+import ./reminders
+import ./sets { Plan }
 
 data Class {
   lee: TestClient,

@@ -4,13 +4,14 @@ import server/scenarios {
   Behavior, Checkpoint, TestClient, becomes_true, checkpoint, kill, listen_at, set_peer,
   set_peer_behavior, start, stored_rows, wait,
 }
-import ./account { joined, signed_in }
+import ./helpers/accounts { invited, joined, signed_in }
+import ./helpers/lecturer { change_set, delete_set, hidden, plan, plan_of, row_of }
+import ./helpers/mailbox { mails, remind }
+import ./helpers/student { Solver }
 import ./main { play }
-import ./mark_book { row_of }
-import ./people { invited }
-import ./reminders { mails, remind }
-import ./sets { change_set, delete_set, hidden, plan, plan_of }
-import ./working { Solver }
+import ./people
+import ./reminders
+import ./sets
 import ./state
 
 fn open_set(lecturer: TestClient, title: state.Title) -> Text {

@@ -1,25 +1,19 @@
 import tasks
 import test_tabs { css }
 import server/scenarios { TestClient, checkpoint, stored_rows }
-import ./account { joined, signed_in }
-import ./homework { own_list, tab_in }
+import ./helpers/accounts { invited, joined, signed_in, tab_in }
+import ./helpers/clock { march, set_clock }
+import ./helpers/lecturer {
+  change_set, delete_set, end_extension, extend, file_rows, hidden, plan, row_of,
+}
+import ./helpers/mailbox { mails, remind }
+import ./helpers/refusals { refusal }
+import ./helpers/screens { shown_rows }
+import ./helpers/student { own_list, Solver }
+import ./homework
 import ./main { play }
-import ./mark_book { row_of, shown_rows }
-import ./mark_file { file_rows }
-import ./people { invited }
-import ./reminders { mails, remind }
-import ./sets { change_set, delete_set, hidden, march, plan, refusal, set_clock }
-import ./working { Solver }
-
-pub fn extend(lecturer: TestClient, set_id: Str, name: Str, until: Minute) {
-  row = row_of(lecturer, set_id, name)
-  _ = lecturer.send(Server.extensions.give(set_id, row.id, Edit.of(row.extension, some(until))))
-}
-
-pub fn end_extension(lecturer: TestClient, set_id: Str, name: Str) {
-  row = row_of(lecturer, set_id, name)
-  lecturer.send(Server.extensions.remove(set_id, row.id, Seen.of(row.extension)))
-}
+import ./people
+import ./sets
 
 // The ids of a set that's due on 8 March at 17:00, and of its one problem.
 fn week(lecturer: TestClient) -> (Text, Text) {

@@ -1,30 +1,12 @@
-import test_tabs { BrowserTab, css, open_blank_tab }
-import server/scenarios { TestClient, becomes_true }
-import ./account { joined, sign_in_by_form, signed_in }
-import ./authoring { published }
+import test_tabs { css }
+import server/scenarios { becomes_true }
+import ./helpers/accounts { joined, signed_in, tab_in }
+import ./helpers/clock { march, set_clock }
+import ./helpers/lecturer { hidden, plan, published, set_published }
+import ./helpers/student { own_list, Solver, warm_up }
 import ./main { play }
-import ./sets { hidden, march, plan, set_clock, set_published }
-import ./working { Solver, warm_up }
 import ./problems
-
-// Her list, with a line for each set, as in "Week, 1 of 2: A On time, B Not started".
-pub fn own_list(student: TestClient) -> List<Text> {
-  student.send(Server.homework.list()).map(set => {
-    marks = set.problems.map(it => {
-      "{it.wording.title} {it.score.mark.label}{if it.score.is_withdrawn { " (Withdrawn)" } else { "" }}"
-    })
-
-    "{set.title}, {set.finished} of {set.out_of}: {marks.join(", ")}"
-  })
-}
-
-pub fn tab_in(zone: Str, name: Str) -> BrowserTab {
-  tab = open_blank_tab(browser: "{name} in {zone}")
-  tab.set_time_zone(zone)
-  tab.visit("/")
-  sign_in_by_form(tab, name, "a-password")
-  tab
-}
+import ./sets
 
 test "a set comes onto her screen as it opens, ahead of the other problems"
     with scenarios, test_tabs {

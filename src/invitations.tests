@@ -3,15 +3,16 @@ import test_tabs { css }
 import server/scenarios {
   Checkpoint, TestClient, anonymous, checkpoint, move_clock, set_peer, start, wait,
 }
-import ./account { joined, mailed_code, signed_in }
-import ./extensions { extend }
+import ./account
+import ./helpers/accounts { joined, mailed_code, signed_in }
+import ./helpers/clock { march, set_clock }
+import ./helpers/lecturer { extend, hidden, plan, row_of }
+import ./helpers/mailbox { remind }
+import ./homework
 import ./main { play }
-import ./mark_book { row_of }
-import ./reminders { remind }
-import ./sets { hidden, march, plan, set_clock }
 import ./people
 import ./reset
-import ./homework
+import ./sets
 
 const how_to_get_a_password: List<Text> = [
   "You don't have a password yet. Choose one by the link in your invitation.",

@@ -1,24 +1,13 @@
-import test_tabs { BrowserTab, css }
-import server/scenarios { TestClient, becomes_true, wait }
-import ./account { joined, signed_in }
-import ./authoring { published }
-import ./extensions { extend }
+import test_tabs { css }
+import server/scenarios { becomes_true, wait }
+import ./helpers/accounts { invited, joined, signed_in }
+import ./helpers/clock { march, set_clock }
+import ./helpers/lecturer { change_set, extend, file_rows, hidden, plan, published, set_published }
+import ./helpers/screens { shown_rows }
+import ./helpers/student { Solver, swap, warm_up }
 import ./main { play }
-import ./mark_file { file_rows }
-import ./people { invited }
-import ./sets { change_set, hidden, march, plan, set_clock, set_published }
-import ./working { Solver, swap, warm_up }
-
-pub fn row_of(lecturer: TestClient, set_id: Str, name: Str) -> Row {
-  rows = lecturer.send(Server.mark_book.one(set_id)).rows
-  copy (rows.first_where(row => row.name == name) else panic("she has no row"))
-}
-
-// The screen's rows, each as its cells from the second on, with "; " between them.
-pub fn shown_rows(tab: BrowserTab) -> List<Text> {
-  cells = tab.texts(css(".mark-book tbody tr > :not(:first-child)"))
-  cells.chunks(cells.size / tab.count(css(".mark-book tbody tr"))).map(row => row.join("; "))
-}
+import ./people
+import ./sets
 
 test "the mark book has each student's marks and totals, and leads to her replays"
     with scenarios, test_tabs {

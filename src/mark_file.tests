@@ -1,17 +1,13 @@
 import test_tabs
-import server/scenarios { TestClient, anonymous }
-import ./account { joined, signed_in }
-import ./extensions { extend }
+import server/scenarios { anonymous }
+import ./helpers/accounts { joined, signed_in }
+import ./helpers/clock { march }
+import ./helpers/lecturer { extend, file_rows, hidden, plan, set_published }
+import ./helpers/student { Solver }
 import ./main { play }
 import ./mark_book { Column }
 import ./marks { Totals }
-import ./sets { hidden, march, plan, set_published }
-import ./working { Solver }
-
-pub fn file_rows(lecturer: TestClient, set_id: Str) -> List<List<Text>> {
-  body = lecturer.get("/sets/{set_id}/marks.csv").body
-  csv.rows(body.strip_prefix("\u{feff}") else panic("Excel needs that mark"), ',')
-}
+import ./sets
 
 test "the file has a heading row, and then each student by name" with scenarios, test_tabs {
   play(() => {

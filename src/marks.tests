@@ -1,5 +1,5 @@
 import ./algebra/matrix { matrix_of }
-import ./sets { march }
+import ./helpers/clock { march }
 
 test "the deadline's own second is on time, and the next is late" {
   (after, mark) =

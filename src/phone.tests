@@ -1,10 +1,10 @@
 // Two wide tables on a phone, with the figures that the owner gave.
 import test_tabs { BrowserTab, css }
 import server/scenarios
-import ./account { signed_in }
-import ./authoring { shown_table }
+import ./helpers/accounts { signed_in }
+import ./helpers/screens { shown_table, take_step }
+import ./helpers/student { add, ann_on }
 import ./main { play }
-import ./working { add, ann_on, take_step }
 import ./results
 
 // One line of a table is at most 26 pixels high on a phone, and one of a fraction is 17 with its

@@ -1,16 +1,11 @@
-import calls { Edit, ExportCall }
+import calls { Edit }
 import tasks
 import test_tabs { open_tab }
 import server/scenarios { TestClient }
-import ./account { join_by_form, joined, signed_in }
-import ./authoring { as_seen, published, wording }
+import ./helpers/accounts { join_by_form, joined, signed_in }
+import ./helpers/lecturer { as_seen, published, wording }
+import ./helpers/student { starting }
 import ./main { play }
-import ./working
-
-// The call that starts the problem as the student now sees it.
-pub fn starting(student: TestClient, id: Str) -> ExportCall<()> {
-  Server.problems.start(id, Seen.of(student.send(Server.working.sheet(id)).wording))
-}
 
 fn statuses(student: TestClient) -> List<Status> {
   student.send(Server.problems.list()).map(it => it.status)

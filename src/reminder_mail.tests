@@ -1,4 +1,4 @@
-import ./sets { march }
+import ./helpers/clock { march }
 import ./state { HomeworkSet }
 
 test "a job from before sendings were recorded is named, unless its set has had a sending since" {

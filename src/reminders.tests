@@ -1,34 +1,15 @@
 import tasks
 import test_tabs { css }
-import server/scenarios {
-  Checkpoint, TestClient, anonymous, checkpoint, kill, listen_at, set_peer, start, stored_rows,
-  wait, write,
-}
-import ./account { joined, signed_in }
-import ./extensions { extend }
+import server/scenarios { TestClient, checkpoint, kill, listen_at, set_peer, start, wait, write }
+import ./helpers/accounts { invited, joined, signed_in }
+import ./helpers/clock { march, set_clock }
+import ./helpers/lecturer { change_set, delete_set, extend, hidden, plan, row_of, set_published }
+import ./helpers/mailbox { mails, remind }
+import ./helpers/refusals { refusal, saved_rows }
+import ./helpers/student { Solver }
 import ./main { play }
-import ./mark_book { row_of }
-import ./people { invited }
-import ./sets { change_set, delete_set, hidden, march, plan, refusal, set_clock, set_published }
-import ./working { Solver }
-
-pub fn remind(lecturer: TestClient, set_id: Str) -> Int {
-  lecturer.send(Server.reminders.send(set_id))
-}
-
-// Each mail that has gone, in order of name, as in "bo; Reminder: Week; 2027-03-08 17:00 UTC; A,
-// B".
-pub fn mails(since: Checkpoint) -> List<Text> {
-  wait(5s)
-  since.outgoing_calls("MAIL")
-    .map(mail => {
-      lines = mail.body.lines()
-      titles = lines.filter_map(line => line.strip_prefix("- ")).join(", ")
-      deadline = lines[0].cut_text(": ").1 else panic("it starts with her deadline")
-      "{mail.header("to").cut('@').0}; {mail.header("subject")}; {deadline}; {titles}"
-    })
-    .sorted()
-}
+import ./people
+import ./sets
 
 // The id of a set that's open, is due on 8 March at 17:00, and has the one problem A.
 fn week(lecturer: TestClient) -> Text {
@@ -64,11 +45,6 @@ test "a reminder has her own deadline, what she has left in the set's order, and
     ]
     expect saved_rows() == saved
   })
-}
-
-fn saved_rows() -> List<Text> {
-  tables = ["names", "problems", "sets", "extensions", "attempts", "events"]
-  tables.flat_map(table => stored_rows(table).map(row => "{row.key} {row.value}"))
 }
 
 test "of those in the mark book, only current students are reminded" with scenarios {

@@ -1,16 +1,17 @@
 import tasks
 import test_tabs { css }
 import server/scenarios { becomes_true, kill, start, wait }
-import ./account { joined, signed_in }
-import ./algebra/fraction { Fraction, number }
+import ./algebra/fraction { number }
 import ./algebra/hints { AnyMove, AnyTable }
 import ./algebra/matrix { cells }
 import ./algebra/moves { Move }
-import ./authoring { published, shown_table }
 import ./capacity
+import ./helpers/accounts { invited, joined, signed_in }
+import ./helpers/lecturer { published }
+import ./helpers/screens { shown_table }
+import ./helpers/student { add, ann_on, scale, Solver, swap, warm_up }
 import ./main { play }
-import ./people { invited }
-import ./working { add, ann_on, scale, Solver, swap, warm_up }
+import ./people
 import ./results
 
 test "a replay has every move, slip, hint and undo, in order" with scenarios, test_tabs {

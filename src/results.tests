@@ -1,10 +1,11 @@
 import test_tabs { BrowserTab, css }
 import server/scenarios { becomes_true, wait }
-import ./account { joined, signed_in }
-import ./authoring { published, shown_table, wording }
+import ./helpers/accounts { invited, joined, signed_in }
+import ./helpers/lecturer { published, wording }
+import ./helpers/screens { shown_table }
+import ./helpers/student { scale, Solver, swap, warm_up }
 import ./main { play }
-import ./people { invited }
-import ./working { scale, Solver, swap, warm_up }
+import ./people
 
 test "a lecturer sees who has finished, and how each of them got on" with scenarios, test_tabs {
   play(() => {

@@ -1,16 +1,15 @@
 // Compares the server with a plain model of one set, written from the rules in NOTES.md.
 // Its times are whole hours from the start, and the clock always stands at half past one of them.
 import server/scenarios { TestClient, checkpoint }
-import ./account { joined, signed_in }
-import ./extensions { end_extension, extend }
-import ./homework { own_list }
+import ./helpers/accounts { joined, signed_in }
+import ./helpers/clock { march, set_clock }
+import ./helpers/lecturer { change_set, end_extension, extend, file_rows, hidden, set_published }
+import ./helpers/mailbox { mails, remind }
+import ./helpers/student { own_list, scale, Solver }
 import ./main { play }
-import ./mark_file { file_rows }
-import ./reminders { mails, remind }
-import ./sets { change_set, hidden, march, set_clock, set_published, Plan }
-import ./working { scale, Solver }
-import ./state
 import ./mark_book
+import ./sets { Plan }
+import ./state
 
 const names: List<Text> = ["ann", "bo"]
 const titles: List<state.Title> = ["A", "B", "C"]

@@ -1,74 +1,20 @@
 import tasks
 import test_tabs { BrowserTab, css, role }
 import time
-import server/scenarios { TestClient, checkpoint, move_clock, stored_rows, wait }
-import ./account { joined, signed_in }
-import ./authoring { as_seen, published, wording }
-import ./homework { tab_in }
+import server/scenarios { TestClient, stored_rows, wait }
+import ./authoring
+import ./helpers/accounts { invited, joined, signed_in, tab_in }
+import ./helpers/clock { march, set_clock }
+import ./helpers/lecturer {
+  as_seen, change_set, delete_set, hidden, plan, plan_of, published, set_published,
+}
+import ./helpers/refusals { refusal, saved_rows }
+import ./helpers/student { answers_about, Solver, starting, warm_up }
+import ./homework
 import ./main { play }
 import ./mark_book
-import ./people { invited }
-import ./problems { starting }
-import ./working { Solver, swap, warm_up }
-
-// A time in UTC, such as "08 17:00". A scene starts on 1 March 2027, just after 09:00.
-pub fn march(day_and_time: Str) -> Moment {
-  with_seconds: Text = if day_and_time.size == 8 { "{day_and_time}:00" } else { day_and_time }
-  time.parse("2027-03-{with_seconds.replace(" ", "T")}Z") else panic("that isn't a time")
-}
-
-pub fn set_clock(to: Moment) { move_clock(to - Moment.from_ms(checkpoint().at)) }
-
-pub fn hidden(lecturer: TestClient, title: state.Title, table: Str = "2 6") -> Text {
-  lecturer.send(Server.authoring.add(wording(title, table)))
-}
-
-pub fn plan(title: state.Title, opens: Str, due: Str, problem_ids: List<Text>) -> Plan {
-  Plan { title, opens: march(opens), due: march(due), problem_ids }
-}
-
-pub fn plan_of(lecturer: TestClient, id: Str) -> Plan { lecturer.send(Server.sets.one(id)).plan }
-
-pub fn change_set(lecturer: TestClient, id: Str, change: fn(edit Plan)) {
-  saved = plan_of(lecturer, id)
-  var changed = copy saved
-  change(edit changed)
-  _ = lecturer.send(Server.sets.update(id, Edit.of(saved, changed)))
-}
-
-pub fn delete_set(lecturer: TestClient, id: Str) {
-  lecturer.send(Server.sets.delete(Seen.of(lecturer.send(Server.sets.one(id)))))
-}
-
-pub fn set_published(lecturer: TestClient, id: Str, is_published: Bool) {
-  lecturer.send(Server.authoring.set_published(as_seen(lecturer, id), is_published))
-}
-
-// The reason that it's refused with, once that's known to have changed nothing.
-pub fn refusal(call: fn() fails calls.CallError) -> Text {
-  before = saved_sets()
-  call() catch e {
-    expect saved_sets() == before
-    return e.message
-  }
-
-  "It was accepted."
-}
-
-fn saved_sets() -> List<Text> {
-  ["sets", "problems", "extensions"].flat_map(table => stored_rows(table).map(row => row.value))
-}
-
-// How each of her calls about this problem is answered.
-pub fn answers_about(student: TestClient, id: Str) -> List<Text> {
-  [
-    student.post_call(Server.working.sheet(id)),
-    student.post_call(Server.problems.start(id, Seen.of(wording("A", warm_up)))),
-    student.post_call(Server.working.submit(id, Seen.of(0), swap(1, 2), [])),
-    student.post_call(Server.working.ask_for_hint(id, Seen.of(0))),
-    student.post_call(Server.working.undo(id, Seen.of(0))),
-  ].map(reply => "{reply.status()} {reply.text_at("message")}")
-}
+import ./problems
+import ./working
 
 fn can_open(student: TestClient, id: Str) -> Bool {
   student.post_call(Server.working.sheet(id)).status() == 200
@@ -387,7 +333,7 @@ test "no Enter in the box that adds a problem ever saves a set" with scenarios, 
     _ = (hidden(lee, "Apples"), hidden(lee, "Beans"), hidden(lee, "Corn"))
     id = lee.send(Server.sets.add(plan("Old", "02 09:00", "08 17:00", [])))
     tab = half_made_set(lee, each(Text("/new-set"), "/sets/{id}/edit"))
-    (enter, saved) = (each("enter", "shift+enter", "ctrl+enter", "alt+enter"), saved_sets())
+    (enter, saved) = (each("enter", "shift+enter", "ctrl+enter", "alt+enter"), saved_rows())
     for search in ["", "n", "Apples", "Baens"] {
       for first_key in ["end", "down", "escape", enter] {
         tab.type("Add a problem", search)
@@ -395,7 +341,7 @@ test "no Enter in the box that adds a problem ever saves a set" with scenarios, 
         (chosen, typed) = (chosen_titles(tab), tab.value("Add a problem"))
         highlighted = tab.texts(css("[role=option][aria-selected=true]"))
         tab.press(enter)
-        expect saved_sets() == saved and tab.value("Title") == "Week"
+        expect saved_rows() == saved and tab.value("Title") == "Week"
         if enter == "enter" or chosen_titles(tab) != chosen {
           expect chosen_titles(tab) == chosen + highlighted
         }
@@ -413,9 +359,9 @@ test "nor does a second Enter once the set is full, and the box has gone"
     lee = signed_in("admin")
     (ids, _) = (List.filled_by(19, number => hidden(lee, "Number {number}")), hidden(lee, "Last"))
     id = lee.send(Server.sets.add(plan("Old", "02 09:00", "08 17:00", ids)))
-    (tab, saved) = (half_made_set(lee, "/sets/{id}/edit"), saved_sets())
+    (tab, saved) = (half_made_set(lee, "/sets/{id}/edit"), saved_rows())
     tab.type("Add a problem", "Last")
     for _ in 0..2 { tab.press("enter") }
-    expect chosen_titles(tab).size == 20 and saved_sets() == saved
+    expect chosen_titles(tab).size == 20 and saved_rows() == saved
   })
 }

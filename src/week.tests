@@ -2,20 +2,26 @@
 import calls { Edit }
 import test_tabs
 import server/scenarios { TestClient, anonymous, checkpoint, kill, start }
-import ./account { joined, mailed_code, signed_in }
-import ./authoring { as_seen, wording }
-import ./extensions { end_extension, extend }
-import ./homework { own_list, tab_in }
-import ./main { play }
-import ./mark_book { row_of, shown_rows }
-import ./mark_file { file_rows }
-import ./sets {
-  answers_about, change_set, delete_set, hidden, march, plan, refusal, set_clock, set_published,
+import ./account
+import ./authoring
+import ./extensions
+import ./helpers/accounts { joined, mailed_code, signed_in, tab_in }
+import ./helpers/clock { march, set_clock }
+import ./helpers/lecturer {
+  as_seen, change_set, delete_set, end_extension, extend, file_rows, hidden, plan, row_of,
+  set_published, wording,
 }
-import ./working { add, scale, Solver, warm_up }
+import ./helpers/refusals { refusal }
+import ./helpers/screens { shown_rows }
+import ./helpers/student { add, answers_about, own_list, scale, Solver, warm_up }
+import ./homework
+import ./main { play }
+import ./mark_book
 import ./marks
 import ./problems
+import ./sets
 import ./state
+import ./working
 
 data Class {
   lee: TestClient,

@@ -1,73 +1,15 @@
-import calls { Edit, ExportCall }
+import calls { Edit }
 import tasks
 import test_tabs { BrowserTab, css }
-import server/scenarios { TestClient, becomes_true, kill, start, wait }
-import ./account { joined, signed_in }
+import server/scenarios { becomes_true, kill, start, wait }
 import ./algebra/matrix { cells, matrix_of }
-import ./authoring { published, shown_table, type_table, wording }
+import ./helpers/accounts { invited, joined, signed_in }
+import ./helpers/lecturer { published, wording }
+import ./helpers/screens { shown_table, take_step, type_table }
+import ./helpers/student { add, ann_on, scale, Solver, swap, warm_up }
 import ./main { play }
-import ./people { invited }
+import ./people
 import ./results
-import ./problems { starting }
-
-pub const warm_up = "2 4 10; 3 5 13"
-
-// These count rows from 1, as a student does.
-pub fn swap(row: Int, other: Int) -> NamedMove {
-  NamedMove { kind: :swap, row: row - 1, other: other - 1 }
-}
-
-pub fn scale(row: Int, factor: Str) -> NamedMove {
-  NamedMove { kind: :scale, row: row - 1, factor }
-}
-
-pub fn add(factor: Str, other: Int, to: Int) -> NamedMove {
-  NamedMove { kind: :add, row: to - 1, other: other - 1, factor }
-}
-
-// A student who has started a problem, and who calls the server as her page would.
-pub data Solver { client: TestClient, id: Text }
-
-pub fn Solver.new(client: TestClient, id: Str) -> Solver {
-  client.send(starting(client, id))
-  Solver { client, id }
-}
-
-pub fn Solver.progress(self) -> Progress {
-  @client.send(Server.working.sheet(@id)).progress else panic("she has started")
-}
-
-pub fn Solver.submitting(self, move: NamedMove, table: Str) -> ExportCall<ShownSlip?> {
-  Server.working.submit(@id, Seen.of(@progress().turn), move, cells(table))
-}
-
-pub fn Solver.submit(self, move: NamedMove, table: Str) {
-  _ = @client.send(@submitting(move, table))
-}
-
-pub fn Solver.undo(self) {
-  @client.send(Server.working.undo(@id, Seen.of(@progress().turn)))
-}
-
-pub fn Solver.ask(self) -> ShownHint {
-  @client.send(Server.working.ask_for_hint(@id, Seen.of(@progress().turn)))
-  @progress().hint else panic("she has asked")
-}
-
-pub fn Solver.follow_hint(self) {
-  (move, now) = (@ask().move, @progress())
-  rows = typed.move(move).applied_to(typed.table(now.rows)).texts()
-  expect @client.send(Server.working.submit(@id, Seen.of(now.turn), move, rows)) is none
-}
-
-// Follows the hints to the end.
-pub fn Solver.finish(self) {
-  while @progress().solution is none { @follow_hint() }
-}
-
-pub fn ann_on(table: Str) -> Solver {
-  Solver(joined("ann"), published(signed_in("admin"), "Warm-up", table))
-}
 
 test "hints finish a problem from wherever her own moves, slips and undos have left her"
     with scenarios {
@@ -226,19 +168,6 @@ test "a step is saved once, even if the server crashes or its disk fails" with s
 }
 
 // ## Through the page
-
-fn name_move(tab: BrowserTab, move: NamedMove) {
-  tab.click(move.kind.label)
-  tab.type("Row to change", "row {move.row + 1}")
-  if move.kind != :scale { tab.type("Other row", "row {move.other + 1}") }
-  if move.kind != :swap { tab.type("Multiplier", move.factor) }
-}
-
-pub fn take_step(tab: BrowserTab, move: NamedMove, table: Str) {
-  name_move(tab, move)
-  type_table(tab, table)
-  tab.click("Check my step")
-}
 
 fn is_marked(tab: BrowserTab, cell: Str) -> Bool { tab.attribute(cell, "aria-invalid") == "true" }
 

@@ -6,7 +6,7 @@ import ./authoring
 import ./extensions
 import ./helpers/accounts { invited, joined, mailed_code, signed_in }
 import ./helpers/clock { march }
-import ./helpers/lecturer { as_seen, extend, hidden, plan, published, wording }
+import ./helpers/lecturer { add_set, as_seen, extend, hidden, plan, published, week, wording }
 import ./helpers/student { add, answers_about, scale, Solver, starting, swap, warm_up }
 import ./main { play }
 import ./people
@@ -59,7 +59,7 @@ test "no student can tell of a set that hasn't opened, or of another's extension
   two_worlds.run(play, worlds => {
     (lee, ann, bo) = (signed_in("admin"), joined("ann"), joined("bo"))
     (open_id, coming_id) = (hidden(lee, "Open"), hidden(lee, "Coming", warm_up))
-    set_id = lee.send(Server.sets.add(plan("Week", "01 09:00", "08 17:00", [open_id])))
+    set_id = add_set(lee, week([open_id]))
     _ = worlds.secretly(owner: lee, outsiders: [bo, anonymous()], () => {
       Solver(ann, open_id).finish()
       extend(lee, set_id, "ann", march("09 17:00"))
@@ -103,11 +103,7 @@ fn try_everything(solver: Solver) {
 // The tests can't make up a table or a set by themselves.
 fn try_authoring(outsider: TestClient) {
   expect outsider.send(Server.authoring.add(wording("Mine", warm_up))) fails _
-  mine = ManagedSet {
-    id: "mine",
-    plan: plan("Mine", "01 09:00", "08 17:00", []),
-    is_started: false,
-  }
+  mine = ManagedSet { id: "mine", plan: week([], title: "Mine"), is_started: false }
 
   expect outsider.send(Server.sets.add(mine.plan)) fails _
   expect outsider.send(Server.sets.update(mine.id, Edit.of(mine.plan, mine.plan))) fails _
@@ -150,14 +146,13 @@ fn set_up_users(name: Str) -> Customer {
   expect signed_out.post("/_calls/sign_out", "").status() == 204
   ((clerk, _), (leaver, leaver_id)) =
     (invited("clerk-{name}", :lecturer), invited("left-{name}", :lecturer))
-  empty = clerk.send(Server.sets.add(plan("Empty", "01 09:00", "08 17:00", [])))
+  empty = add_set(clerk, week([], title: "Empty"))
   extend(clerk, empty, name, march("09 17:00"))
   try_everything(Solver(user, published(clerk, "Warm-up", warm_up)))
   clerk.send(
     Server.authoring.set_published(as_seen(clerk, published(clerk, "Spare", "2 4")), false)
   )
-  week = plan("Week", "01 09:00", "08 17:00", [hidden(clerk, "First"), hidden(clerk, "Second")])
-  _ = clerk.send(Server.sets.add(week))
+  _ = add_set(clerk, week([hidden(clerk, "First"), hidden(clerk, "Second")]))
   Customer {
     people: [user],
     staff: [copy admin, copy clerk],  // They may see every user's data.

@@ -1,18 +1,16 @@
 // One week's reminders from start to end, with the figures that the owner gave.
 import test_tabs { BrowserTab }
-import time
 import server/scenarios {
   TestClient, anonymous, becomes_true, checkpoint, kill, set_peer, start, wait,
 }
 import ./helpers/accounts { invited, joined, signed_in }
-import ./helpers/clock { set_clock }
-import ./helpers/lecturer { extend, file_rows, hidden, row_of, set_published }
+import ./helpers/clock { march, set_clock }
+import ./helpers/lecturer { add_set, extend, file_rows, hidden, plan, row_of, set_published }
 import ./helpers/mailbox { mails, remind }
 import ./helpers/student { Solver }
 import ./main { play }
 import ./people
 import ./reminders
-import ./sets { Plan }
 
 data Class {
   lee: TestClient,
@@ -23,10 +21,6 @@ data Class {
   set_id: Text,
   b: Text,
   c: Text,
-}
-
-fn april(day_and_time: Str) -> Moment {
-  time.parse("2027-04-{day_and_time.replace(" ", "T")}:00Z") else panic("that isn't a time")
 }
 
 test "a week's homework is chased, through a lost reply, an outage and a restart"
@@ -44,26 +38,19 @@ test "a week's homework is chased, through a lost reply, an outage and a restart
 }
 
 fn week_five() -> Class {
-  set_clock(april("05 09:00"))
+  set_clock(march("05 09:00"))
   (lee, ann, bo, cy, (ed, ed_id)) =
     (signed_in("admin"), joined("ann"), joined("bo"), joined("cy"), invited("ed"))
   lee.send(Server.people.invite("di", "di@example.com", :student))
   (a, b, c) = (hidden(lee, "A"), hidden(lee, "B"), hidden(lee, "C"))
-  plan = Plan {
-    title: "Week 5",
-    opens: april("05 09:00"),
-    due: april("12 17:00"),
-    problem_ids: [a, b, c],
-  }
-
-  set_id = lee.send(Server.sets.add(plan))
+  set_id = add_set(lee, plan("Week 5", "05 09:00", "12 17:00", [a, b, c]))
   for id in [a, b, c] { Solver(ann, id).finish() }
   Solver(bo, a).finish()
   _ = (Solver(bo, b), Solver(ed, a))
-  extend(lee, set_id, "cy", april("15 12:00"))
+  extend(lee, set_id, "cy", march("15 12:00"))
   lee.send(Server.people.set_disabled(ed_id, true))
   wait(20s)  // for Di's invitation to go
-  set_clock(april("10 12:00"))
+  set_clock(march("10 12:00"))
   Class { tab: lee.open_tab("/sets/{set_id}"), lee, ann, bo, cy, set_id, b, c }
 }
 
@@ -85,15 +72,15 @@ fn Class.is_reminded(self) {
   @press_and_confirm()
   expect @tab.is_visible("Reminded 3 students.")
   expect mails(since) == [
-    "bo; Reminder: Week 5; 2027-04-12 17:00 UTC; B, C",
-    "cy; Reminder: Week 5; 2027-04-15 12:00 UTC; A, B, C",
-    "di; Reminder: Week 5; 2027-04-12 17:00 UTC; A, B, C",
+    "bo; Reminder: Week 5; 2027-03-12 17:00 UTC; B, C",
+    "cy; Reminder: Week 5; 2027-03-15 12:00 UTC; A, B, C",
+    "di; Reminder: Week 5; 2027-03-12 17:00 UTC; A, B, C",
   ]
   expect file_rows(@lee, @set_id) == file
 }
 
 fn Class.is_reminded_once_by_a_retry(self) {
-  set_clock(april("13 12:00"))
+  set_clock(march("13 12:00"))
   Solver(@bo, @b).finish()
   expect row_of(@lee, @set_id, "bo").marks[1] is :late
   since = checkpoint()
@@ -102,9 +89,9 @@ fn Class.is_reminded_once_by_a_retry(self) {
   expect not @tab.is_visible("Reminded 3 students.")
   expect becomes_true(30s, () => @tab.is_visible("Reminded 3 students."))
   expect mails(since) == [
-    "bo; Reminder: Week 5; 2027-04-12 17:00 UTC; C",
-    "cy; Reminder: Week 5; 2027-04-15 12:00 UTC; A, B, C",
-    "di; Reminder: Week 5; 2027-04-12 17:00 UTC; A, B, C",
+    "bo; Reminder: Week 5; 2027-03-12 17:00 UTC; C",
+    "cy; Reminder: Week 5; 2027-03-15 12:00 UTC; A, B, C",
+    "di; Reminder: Week 5; 2027-03-12 17:00 UTC; A, B, C",
   ]
 }
 
@@ -119,8 +106,8 @@ fn Class.is_reminded_after_an_outage(self) {
   set_peer("smtp", :ok)
   wait(1m)
   expect mails(since) == [
-    "cy; Reminder: Week 5; 2027-04-15 12:00 UTC; A, B",
-    "di; Reminder: Week 5; 2027-04-12 17:00 UTC; A, B",
+    "cy; Reminder: Week 5; 2027-03-15 12:00 UTC; A, B",
+    "di; Reminder: Week 5; 2027-03-12 17:00 UTC; A, B",
   ]
 }
 
@@ -142,14 +129,7 @@ fn Class.gets_nothing_from_a_refusal(self) {
 fn Class.has_nothing_left(self) {
   (di, _) = invited("di")
   d = hidden(@lee, "D")
-  plan = Plan {
-    title: "Week 6",
-    opens: april("12 09:00"),
-    due: april("19 17:00"),
-    problem_ids: [d],
-  }
-
-  id = @lee.send(Server.sets.add(plan))
+  id = add_set(@lee, plan("Week 6", "12 09:00", "19 17:00", [d]))
   for student in [@ann, @bo, @cy, di] { Solver(student, d).finish() }
   since = checkpoint()
   @tab.visit("/sets/{id}")

@@ -5,18 +5,13 @@ import server/scenarios {
   set_peer_behavior, start, stored_rows, wait,
 }
 import ./helpers/accounts { invited, joined, signed_in }
-import ./helpers/lecturer { change_set, delete_set, hidden, plan, plan_of, row_of }
+import ./helpers/lecturer { add_set, change_set, delete_set, hidden, plan_of, row_of, week }
 import ./helpers/mailbox { mails, remind }
 import ./helpers/student { Solver }
 import ./main { play }
 import ./people
 import ./reminders
-import ./sets
 import ./state
-
-fn open_set(lecturer: TestClient, title: state.Title) -> Text {
-  lecturer.send(Server.sets.add(plan(title, "01 09:00", "08 17:00", [hidden(lecturer, "A")])))
-}
 
 // Returns their names, once their invitations have gone.
 fn invite_forty(lecturer: TestClient) -> List<Text> {
@@ -41,7 +36,9 @@ test "the mark book names those whose reminders the relay refused, until they're
   set_time_limit(2m)
   play(() => {
     lee = signed_in("admin")
-    (names, id, other_id) = (invite_forty(lee), open_set(lee, "Week"), open_set(lee, "Other"))
+    names = invite_forty(lee)
+    id = add_set(lee, week([hidden(lee, "A")]))
+    other_id = add_set(lee, week([hidden(lee, "A")], title: "Other"))
     for name in names[11..] {
       set_peer_behavior("smtp", Behavior { response: :status(550), path: "{name}@example.com" })
     }
@@ -78,7 +75,7 @@ test "in an outage they're named as waiting, until each has gone, been dropped o
     with scenarios, test_tabs {
   play(() => {
     (lee, ann, (_, bo_id)) = (signed_in("admin"), joined("ann"), invited("bo"))
-    id = open_set(lee, "Week")
+    id = add_set(lee, week([hidden(lee, "A")]))
     set_peer("smtp", :down)
     expect remind(lee, id) == 2
     (tab, since) = (lee.open_tab("/sets/{id}"), checkpoint())
@@ -103,7 +100,7 @@ test "one that was given up is named even if she's disabled, but not if her invi
   play(() => {
     (lee, _, (_, bo_id)) = (signed_in("admin"), joined("ann"), invited("bo"))
     lee.send(Server.people.invite("di", "di@example.com", :student))
-    id = open_set(lee, "Week")
+    id = add_set(lee, week([hidden(lee, "A")]))
     wait(20s)  // for Di's invitation to go
     set_peer("smtp", :status(550))
     expect remind(lee, id) == 3
@@ -125,7 +122,7 @@ test "a whole class is given up after three days, however the relay fails"
   set_time_limit(2m)
   play(() => {
     lee = signed_in("admin")
-    (names, id) = (invite_forty(lee), open_set(lee, "Week"))
+    (names, id) = (invite_forty(lee), add_set(lee, week([hidden(lee, "A")])))
     match each(Failure.down, :busy, :drops, :never_confirms, :never_greets) {
       :down => set_peer("smtp", :down)
       :busy => set_peer("smtp", :status(421))
@@ -149,7 +146,8 @@ test "a new sending forgets whoever has finished since, and deleting a set forge
     with scenarios {
   play(() => {
     (lee, ann, _) = (signed_in("admin"), joined("ann"), joined("bo"))
-    (id, other_id) = (open_set(lee, "Week"), open_set(lee, "Other"))
+    id = add_set(lee, week([hidden(lee, "A")]))
+    other_id = add_set(lee, week([hidden(lee, "A")], title: "Other"))
     set_peer("smtp", :down)
     expect remind(lee, id) == 2 and remind(lee, other_id) == 2
     Solver(ann, plan_of(lee, id).problem_ids[0]).finish()
@@ -165,7 +163,7 @@ test "a new sending forgets whoever has finished since, and deleting a set forge
 test "a crash or a failing disk never leaves a reminder neither sent nor named" with scenarios {
   play(() => {
     (lee, _) = (signed_in("admin"), joined("ann"))
-    (id, since) = (open_set(lee, "Week"), checkpoint())
+    (id, since) = (add_set(lee, week([hidden(lee, "A")])), checkpoint())
     same_call = lee.with_header("idempotency-key", "one-press")
     simulate(() => {
       _ = same_call.post_call(Server.reminders.send(id))
@@ -193,7 +191,7 @@ test "whatever happens, each of the latest reminders has gone, has been dropped 
   set_time_limit(2m)
   play(() => {
     (lee, _, (_, bo_id)) = (signed_in("admin"), joined("ann"), invited("bo"))
-    id = open_set(lee, "Week")
+    id = add_set(lee, week([hidden(lee, "A")]))
     var relay = Relay.working, is_bo_disabled = false, latest: Latest? = none
     var story: List<Step> = [:set_relay(first_relay), :send]
     story.extend(steps)

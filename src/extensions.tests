@@ -1,10 +1,10 @@
 import tasks
 import test_tabs { css }
-import server/scenarios { TestClient, checkpoint, stored_rows }
+import server/scenarios { checkpoint, stored_rows }
 import ./helpers/accounts { invited, joined, signed_in, tab_in }
 import ./helpers/clock { march, set_clock }
 import ./helpers/lecturer {
-  change_set, delete_set, end_extension, extend, file_rows, hidden, plan, row_of,
+  add_set, change_set, delete_set, end_extension, extend, file_rows, hidden, plan, row_of, week,
 }
 import ./helpers/mailbox { mails, remind }
 import ./helpers/refusals { refusal }
@@ -13,18 +13,11 @@ import ./helpers/student { own_list, Solver }
 import ./homework
 import ./main { play }
 import ./people
-import ./sets
-
-// The ids of a set that's due on 8 March at 17:00, and of its one problem.
-fn week(lecturer: TestClient) -> (Text, Text) {
-  a = hidden(lecturer, "A")
-  (lecturer.send(Server.sets.add(plan("Week", "01 09:00", "08 17:00", [a]))), a)
-}
 
 test "an extension is after the due time, is for a student, and goes with its set" with scenarios {
   play(() => {
     (lee, ann, (_, max_id)) = (signed_in("admin"), joined("ann"), invited("max", :lecturer))
-    (id, _) = week(lee)
+    id = add_set(lee, week([hidden(lee, "A")]))
     expect refusal(() => extend(lee, id, "ann", march("08 17:00")))
       == "An extension has to be after the set's due time."
     for other in [max_id, "missing"] {
@@ -34,7 +27,7 @@ test "an extension is after the due time, is for a student, and goes with its se
 
     extend(lee, id, "ann", march("08 17:01"))
     end_extension(lee, id, "ann")
-    _ = lee.send(Server.sets.add(plan("Next", "01 09:00", "09 17:00", [])))
+    _ = add_set(lee, plan("Next", "01 09:00", "09 17:00", []))
     extend(lee, id, "ann", march("10 17:00"))
     expect ann.send(Server.homework.list()).map(it => (it.title, it.deadline))
       == [("Week", march("10 17:00")), ("Next", march("09 17:00"))]
@@ -47,7 +40,7 @@ test "an extension that the due time has overtaken counts again if that's moved 
     with scenarios {
   play(() => {
     (lee, _) = (signed_in("admin"), joined("ann"))
-    (id, _) = week(lee)
+    id = add_set(lee, week([hidden(lee, "A")]))
     extend(lee, id, "ann", march("10 17:00"))
     change_set(lee, id, it => it.due = march("12 17:00"))
     expect row_of(lee, id, "ann").deadline == march("12 17:00")
@@ -60,7 +53,8 @@ test "a problem that's added after the due time is chased, and is Late without a
     with scenarios {
   play(() => {
     (lee, ann) = (signed_in("admin"), joined("ann"))
-    (id, a) = week(lee)
+    a = hidden(lee, "A")
+    id = add_set(lee, week([a]))
     Solver(ann, a).finish()
     set_clock(march("09 10:00"))
     b = hidden(lee, "B")
@@ -80,7 +74,7 @@ test "someone whose invitation is deleted has no extension when she's invited ag
     with scenarios {
   play(() => {
     lee = signed_in("admin")
-    (id, _) = week(lee)
+    id = add_set(lee, week([hidden(lee, "A")]))
     lee.send(Server.people.invite("di", "di@example.com", :student))
     extend(lee, id, "di", march("10 17:00"))
     lee.send(Server.people.withdraw(row_of(lee, id, "di").id))
@@ -93,7 +87,8 @@ test "someone whose invitation is deleted has no extension when she's invited ag
 test "work that's on time stays so, even if the server's clock is set back" with scenarios {
   play(() => {
     (lee, ann) = (signed_in("admin"), joined("ann"))
-    (id, a) = week(lee)
+    a = hidden(lee, "A")
+    id = add_set(lee, week([a]))
     is_extended = each(false, true)
     if is_extended { extend(lee, id, "ann", march("10 17:00")) }
     set_clock(march(if is_extended { "09 12:00" } else { "07 12:00" }))
@@ -115,7 +110,7 @@ test "work that's on time stays so, even if the server's clock is set back" with
 test "of two extensions given at once, the second doesn't replace the first" with scenarios {
   play(() => {
     (lecturers, (_, ann_id)) = ([signed_in("admin"), invited("max", :lecturer).0], invited("ann"))
-    (id, _) = week(lecturers[0])
+    id = add_set(lecturers[0], week([hidden(lecturers[0], "A")]))
     times: List<Minute> = [march("09 17:00"), march("10 17:00")]
     giving = times.map(until => Server.extensions.give(id, ann_id, Edit.of(none, some(until))))
     replies = simulate(only: [], () => tasks.map_index(2, i => lecturers[i].post_call(giving[i])))
@@ -131,7 +126,8 @@ test "a lecturer gives, changes and removes an extension from the mark book"
     with scenarios, test_tabs {
   play(() => {
     (lee, ann, _) = (signed_in("admin"), joined("ann"), joined("bo"))
-    (id, a) = week(lee)
+    a = hidden(lee, "A")
+    id = add_set(lee, week([a]))
     set_clock(march("08 17:30"))
     Solver(ann, a).finish()
     set_clock(march("09 10:00"))

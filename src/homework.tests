@@ -2,11 +2,10 @@ import test_tabs { css }
 import server/scenarios { becomes_true }
 import ./helpers/accounts { joined, signed_in, tab_in }
 import ./helpers/clock { march, set_clock }
-import ./helpers/lecturer { hidden, plan, published, set_published }
+import ./helpers/lecturer { add_set, hidden, plan, published, set_published, week }
 import ./helpers/student { own_list, Solver, warm_up }
 import ./main { play }
 import ./problems
-import ./sets
 
 test "a set comes onto her screen as it opens, ahead of the other problems"
     with scenarios, test_tabs {
@@ -14,7 +13,7 @@ test "a set comes onto her screen as it opens, ahead of the other problems"
     (lee, _) = (signed_in("admin"), joined("ann"))
     _ = published(lee, "Loose", "2 4")
     (b, a) = (hidden(lee, "B"), hidden(lee, "A"))
-    _ = lee.send(Server.sets.add(plan("Week", "01 09:02", "08 17:00", [a, b])))
+    _ = add_set(lee, week([a, b], opens: "01 09:02"))
     tab = tab_in("America/New_York", "ann")
     expect tab.texts(css("h2")) == ["Loose"] and not tab.received_text().contains("Week")
     expect becomes_true(125s, () => tab.is_visible("0 of 2 finished"))
@@ -37,9 +36,7 @@ test "sets with work left lead, earliest deadline first" with scenarios {
       ("Next", "08 17:00", [d]),
     ]
 
-    for (title, due, ids) in sets {
-      _ = lee.send(Server.sets.add(plan(title, "01 09:00", due, ids)))
-    }
+    for (title, due, ids) in sets { _ = add_set(lee, plan(title, "01 09:00", due, ids)) }
 
     Solver(ann, b).finish()
     _ = (Solver(ann, c), Solver(ann, d))
@@ -59,7 +56,7 @@ test "she can work after the deadline, and keeps a withdrawn problem that she ha
   play(() => {
     (lee, ann, bo) = (signed_in("admin"), joined("ann"), joined("bo"))
     (a, b) = (hidden(lee, "A", warm_up), hidden(lee, "B"))
-    _ = lee.send(Server.sets.add(plan("Week", "01 09:00", "08 17:00", [a, b])))
+    _ = add_set(lee, week([a, b]))
     Solver(ann, a).finish()
     set_clock(march("08 17:01"))
     Solver(ann, b).finish()
@@ -81,7 +78,7 @@ test "if the clock is set back before a set's opening, she keeps just what she h
   play(() => {
     (lee, ann) = (signed_in("admin"), joined("ann"))
     (a, b) = (hidden(lee, "A"), hidden(lee, "B"))
-    _ = lee.send(Server.sets.add(plan("Week", "01 09:00", "08 17:00", [a, b])))
+    _ = add_set(lee, week([a, b]))
     solver = Solver(ann, a)
     set_clock(march("01 08:00"))
     expect own_list(ann).is_empty() and ann.send(Server.problems.list()).map(it => it.id) == [a]

@@ -6,13 +6,12 @@ import server/scenarios {
 import ./account
 import ./helpers/accounts { joined, mailed_code, signed_in }
 import ./helpers/clock { march, set_clock }
-import ./helpers/lecturer { extend, hidden, plan, row_of }
+import ./helpers/lecturer { add_set, extend, hidden, plan, row_of, week }
 import ./helpers/mailbox { remind }
 import ./homework
 import ./main { play }
 import ./people
 import ./reset
-import ./sets
 
 const how_to_get_a_password: List<Text> = [
   "You don't have a password yet. Choose one by the link in your invitation.",
@@ -44,7 +43,7 @@ test "a student whose invitation has expired is told what to do, and so is her l
     with scenarios, test_tabs {
   play(() => {
     (lee, _) = (signed_in("admin"), joined("ann"))
-    id = lee.send(Server.sets.add(plan("Week", "01 09:00", "12 17:00", [hidden(lee, "A")])))
+    id = add_set(lee, plan("Week", "01 09:00", "12 17:00", [hidden(lee, "A")]))
     _ = invite_di(lee)
     extend(lee, id, "di", march("15 12:00"))
     set_clock(march("08 08:00"))
@@ -81,7 +80,7 @@ test "a waiting reminder says how to get a password only if she still has none w
     with scenarios {
   play(() => {
     lee = signed_in("admin")
-    id = lee.send(Server.sets.add(plan("Week", "01 09:00", "08 17:00", [hidden(lee, "A")])))
+    id = add_set(lee, week([hidden(lee, "A")]))
     lee.send(Server.people.invite("ed", "ed@example.com", :student))
     code = invite_di(lee)
     wait(20s)  // for Ed's invitation to go
@@ -105,7 +104,7 @@ test "People says whether her link still works, and a reminder helps her just wh
 ) with scenarios, test_tabs {
   play(() => {
     lee = signed_in("admin")
-    id = lee.send(Server.sets.add(plan("Week", "01 09:00", "12 17:00", [hidden(lee, "A")])))
+    id = add_set(lee, plan("Week", "01 09:00", "12 17:00", [hidden(lee, "A")]))
     var code = invite_di(lee)
     for step in steps {
       match step {

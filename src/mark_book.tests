@@ -2,19 +2,20 @@ import test_tabs { css }
 import server/scenarios { becomes_true, wait }
 import ./helpers/accounts { invited, joined, signed_in }
 import ./helpers/clock { march, set_clock }
-import ./helpers/lecturer { change_set, extend, file_rows, hidden, plan, published, set_published }
+import ./helpers/lecturer {
+  add_set, change_set, extend, file_rows, hidden, published, set_published, week,
+}
 import ./helpers/screens { shown_rows }
 import ./helpers/student { Solver, swap, warm_up }
 import ./main { play }
 import ./people
-import ./sets
 
 test "the mark book has each student's marks and totals, and leads to her replays"
     with scenarios, test_tabs {
   play(() => {
     (lee, bo, ann) = (signed_in("admin"), joined("bo"), joined("ann"))
     (b, a, c) = (hidden(lee, "B"), hidden(lee, "A", warm_up), hidden(lee, "C"))
-    id = lee.send(Server.sets.add(plan("Week", "01 09:00", "08 17:00", [a, b, c])))
+    id = add_set(lee, week([a, b, c]))
     anns = Solver(ann, a)
     anns.submit(swap(1, 2), warm_up)
     anns.finish()
@@ -50,7 +51,7 @@ test "a laptop shows each name, her totals and her deadline, beside 20 problems"
       Server.people.invite(longest, "{"w".repeat(64)}@{"w".repeat(63)}.example.com", :student)
     )
     ids = List.filled_by(20, number => hidden(lee, "Problem {number}"))
-    id = lee.send(Server.sets.add(plan("Week", "01 09:00", "08 17:00", ids)))
+    id = add_set(lee, week(ids))
     extend(lee, id, longest, march("28 22:00"))
     tab = lee.open_tab("/sets/{id}")
     tab.resize(1_280, 800)
@@ -77,7 +78,7 @@ test "someone who is no longer a student has a row only if they started one of i
     ((ann, ann_id), (bo, bo_id), (cy, cy_id)) = (invited("ann"), invited("bo"), invited("cy"))
     lee.send(Server.people.invite("di", "di@example.com", :student))
     (a, b) = (hidden(lee, "A"), hidden(lee, "B"))
-    id = lee.send(Server.sets.add(plan("Week", "01 09:00", "08 17:00", [a, b])))
+    id = add_set(lee, week([a, b]))
     _ = (Solver(ann, a), Solver(bo, published(lee, "Loose", "2 4")), Solver(cy, b))
     set_published(lee, b, false)
     for gone in [ann_id, bo_id] { lee.send(Server.people.set_disabled(gone, true)) }
@@ -89,7 +90,7 @@ test "someone who is no longer a student has a row only if they started one of i
 test "a mark book may have no students and no problems" with scenarios, test_tabs {
   play(() => {
     lee = signed_in("admin")
-    id = lee.send(Server.sets.add(plan("Week", "01 09:00", "08 17:00", [])))
+    id = add_set(lee, week([]))
     tab = lee.open_tab("/sets/{id}")
     expect tab.is_visible("No students have joined yet.")
     expect joined("ann").send(Server.mark_book.one(id)) fails e and e.kind is :forbidden

@@ -2,18 +2,17 @@ import test_tabs
 import server/scenarios { anonymous }
 import ./helpers/accounts { joined, signed_in }
 import ./helpers/clock { march }
-import ./helpers/lecturer { extend, file_rows, hidden, plan, set_published }
+import ./helpers/lecturer { add_set, extend, file_rows, hidden, set_published, week }
 import ./helpers/student { Solver }
 import ./main { play }
 import ./mark_book { Column }
 import ./marks { Totals }
-import ./sets
 
 test "the file has a heading row, and then each student by name" with scenarios, test_tabs {
   play(() => {
     (lee, _, ann) = (signed_in("admin"), joined("Bo"), joined("ann"))
     (a, b) = (hidden(lee, " =1+1"), hidden(lee, "3-4"))
-    id = lee.send(Server.sets.add(plan("Week 3/4", "01 09:00", "08 17:00", [a, b])))
+    id = add_set(lee, week([a, b], title: "Week 3/4"))
     Solver(ann, a).finish()
     Solver(ann, b).finish()
     set_published(lee, a, false)

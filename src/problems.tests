@@ -2,6 +2,7 @@ import calls { Edit }
 import tasks
 import test_tabs { open_tab }
 import server/scenarios { TestClient }
+import ./authoring
 import ./helpers/accounts { join_by_form, joined, signed_in }
 import ./helpers/lecturer { as_seen, published, wording }
 import ./helpers/student { starting }

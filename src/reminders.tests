@@ -1,28 +1,25 @@
 import tasks
 import test_tabs { css }
-import server/scenarios { TestClient, checkpoint, kill, listen_at, set_peer, start, wait, write }
+import server/scenarios { checkpoint, kill, listen_at, set_peer, start, wait, write }
 import ./helpers/accounts { invited, joined, signed_in }
 import ./helpers/clock { march, set_clock }
-import ./helpers/lecturer { change_set, delete_set, extend, hidden, plan, row_of, set_published }
+import ./helpers/lecturer {
+  add_set, change_set, delete_set, extend, hidden, row_of, set_published, week,
+}
 import ./helpers/mailbox { mails, remind }
 import ./helpers/refusals { refusal, saved_rows }
 import ./helpers/student { Solver }
 import ./main { play }
+import ./mark_book
 import ./people
-import ./sets
-
-// The id of a set that's open, is due on 8 March at 17:00, and has the one problem A.
-fn week(lecturer: TestClient) -> Text {
-  lecturer.send(Server.sets.add(plan("Week", "01 09:00", "08 17:00", [hidden(lecturer, "A")])))
-}
 
 test "a reminder has her own deadline, what she has left in the set's order, and a link"
     with scenarios {
   play(() => {
     (lee, ann, bo) = (signed_in("admin"), joined("ann"), joined("bo"))
     (a, b, c, d) = (hidden(lee, "A"), hidden(lee, "B"), hidden(lee, "C"), hidden(lee, "D"))
-    id = lee.send(Server.sets.add(plan("Week", "01 09:00", "08 17:00", [d, c, b, a])))
-    _ = week(lee)
+    id = add_set(lee, week([d, c, b, a]))
+    _ = add_set(lee, week([hidden(lee, "A")]))
     Solver(ann, c).finish()
     _ = (Solver(ann, a), Solver(bo, b))
     set_published(lee, b, false)
@@ -52,7 +49,7 @@ test "of those in the mark book, only current students are reminded" with scenar
     (lee, _) = (signed_in("admin"), joined("ann"))
     ((bo, bo_id), (cy, cy_id)) = (invited("bo"), invited("cy"))
     a = hidden(lee, "A")
-    id = lee.send(Server.sets.add(plan("Week", "01 09:00", "08 17:00", [a])))
+    id = add_set(lee, week([a]))
     _ = (Solver(bo, a), Solver(cy, a))
     lee.send(Server.people.set_disabled(bo_id, true))
     lee.send(Server.people.set_role(cy_id, :lecturer))
@@ -65,7 +62,7 @@ test "of those in the mark book, only current students are reminded" with scenar
 test "no reminder tells of a set before it opens" with scenarios {
   play(() => {
     (lee, _) = (signed_in("admin"), joined("ann"))
-    id = lee.send(Server.sets.add(plan("Week", "02 09:00", "08 17:00", [hidden(lee, "A")])))
+    id = add_set(lee, week([hidden(lee, "A")], opens: "02 09:00"))
     set_clock(march("02 08:59"))
     since = checkpoint()
     for call in [Server.reminders.count(id), Server.reminders.send(id)] {
@@ -82,7 +79,7 @@ test "a reminder that had to wait tells how things stood when it was confirmed" 
   play(() => {
     (lee, ann) = (signed_in("admin"), joined("ann"))
     a = hidden(lee, "A")
-    id = lee.send(Server.sets.add(plan("Week", "01 09:00", "08 17:00", [a])))
+    id = add_set(lee, week([a]))
     set_peer("smtp", :down)
     expect remind(lee, id) == 1
     change_set(lee, id, it => it.title = "Renamed")
@@ -102,8 +99,8 @@ test "a waiting reminder is dropped if she has left, or if its set is no longer 
   play(() => {
     (lee, _, (_, bo_id)) = (signed_in("admin"), joined("ann"), invited("bo"))
     lee.send(Server.people.invite("typo", "typo@example.com", :student))
-    put_off = lee.send(Server.sets.add(plan("Early", "01 09:00", "08 17:00", [hidden(lee, "B")])))
-    id = week(lee)
+    put_off = add_set(lee, week([hidden(lee, "B")], title: "Early"))
+    id = add_set(lee, week([hidden(lee, "A")]))
     wait(20s)
     set_peer("smtp", :down)
     expect remind(lee, id) == 3 and remind(lee, put_off) == 3
@@ -121,8 +118,8 @@ test "a waiting reminder is dropped if she has left, or if its set is no longer 
 test "deleting a set drops its waiting reminders, and no others" with scenarios {
   play(() => {
     (lee, _) = (signed_in("admin"), joined("ann"))
-    gone = lee.send(Server.sets.add(plan("Gone", "01 09:00", "08 17:00", [hidden(lee, "A")])))
-    kept = lee.send(Server.sets.add(plan("Kept", "01 09:00", "08 17:00", [hidden(lee, "B")])))
+    gone = add_set(lee, week([hidden(lee, "A")], title: "Gone"))
+    kept = add_set(lee, week([hidden(lee, "B")], title: "Kept"))
     set_peer("smtp", :down)
     expect remind(lee, gone) == 1 and remind(lee, kept) == 1
     (is_put_off, restarts) = (each(true, false), each(false, true))
@@ -140,7 +137,7 @@ test "a relay that's slow to greet isn't given the mail if the set has been dele
     with scenarios {
   play(() => {
     (lee, _) = (signed_in("admin"), joined("ann"))
-    (id, is_deleted) = (week(lee), each(true, false))
+    (id, is_deleted) = (add_set(lee, week([hidden(lee, "A")])), each(true, false))
     listen_at("relay", 2525)
     start(["SMTP=127.0.0.1:2525"])
     expect remind(lee, id) == 1
@@ -168,9 +165,7 @@ test "odd titles and addresses don't stop a reminder, or add to its headers" wit
       )
     )
     odd = hidden(lee, "Größe\u{0}\n.\n")
-    id = lee.send(Server.sets.add(plan("Übung\nBcc: eve@example.com", "01 09:00", "08 17:00", [
-      odd,
-    ])))
+    id = add_set(lee, week([odd], title: "Übung\nBcc: eve@example.com"))
     wait(20s)
     since = checkpoint()
     expect remind(lee, id) == 1
@@ -185,7 +180,7 @@ test "a request that arrives twice at once counts once, and another lecturer's c
     with scenarios {
   play(() => {
     (lee, (max, _), _) = (signed_in("admin"), invited("max", :lecturer), joined("ann"))
-    id = week(lee)
+    id = add_set(lee, week([hidden(lee, "A")]))
     (retrying, since) =
       (lee.with_header("idempotency-key", "the-same-press-of-the-button"), checkpoint())
     (senders, sending) = ([copy retrying, retrying, max], Server.reminders.send(id))
@@ -198,7 +193,8 @@ test "a request that arrives twice at once counts once, and another lecturer's c
 test "a double click counts once, and the button can then be used again" with scenarios, test_tabs {
   play(() => {
     (lee, _) = (signed_in("admin"), joined("ann"))
-    (tab, since) = (lee.open_tab("/sets/{week(lee)}"), checkpoint())
+    id = add_set(lee, week([hidden(lee, "A")]))
+    (tab, since) = (lee.open_tab("/sets/{id}"), checkpoint())
     for round in 1..=2 {
       tab.double_click("Send reminders")
       expect tab.is_visible("Remind 1 student?") and not tab.is_visible("Reminded 1 student.")
@@ -215,7 +211,7 @@ test "work that's finished while the lecturer is being asked isn't chased"
   play(() => {
     (lee, ann, bo) = (signed_in("admin"), joined("ann"), joined("bo"))
     a = hidden(lee, "A")
-    id = lee.send(Server.sets.add(plan("Week", "01 09:00", "08 17:00", [a])))
+    id = add_set(lee, week([a]))
     (tab, since) = (lee.open_tab("/sets/{id}"), checkpoint())
     for (student, question, answer) in [
       (ann, "Remind 2 students?", "Reminded 1 student."),
@@ -235,7 +231,7 @@ test "work that's finished while the lecturer is being asked isn't chased"
 test "the screen says why a set that hasn't opened gets no reminders" with scenarios, test_tabs {
   play(() => {
     (lee, _) = (signed_in("admin"), joined("ann"))
-    id = lee.send(Server.sets.add(plan("Week", "02 09:00", "08 17:00", [hidden(lee, "A")])))
+    id = add_set(lee, week([hidden(lee, "A")], opens: "02 09:00"))
     tab = lee.open_tab("/sets/{id}")
     tab.click("Send reminders")
     expect tab.is_visible("Reminders can't be sent until the set opens.")

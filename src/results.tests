@@ -1,5 +1,6 @@
 import test_tabs { BrowserTab, css }
 import server/scenarios { becomes_true, wait }
+import ./authoring
 import ./helpers/accounts { invited, joined, signed_in }
 import ./helpers/lecturer { published, wording }
 import ./helpers/screens { shown_table }

@@ -3,7 +3,9 @@
 import server/scenarios { TestClient, checkpoint }
 import ./helpers/accounts { joined, signed_in }
 import ./helpers/clock { march, set_clock }
-import ./helpers/lecturer { change_set, end_extension, extend, file_rows, hidden, set_published }
+import ./helpers/lecturer {
+  add_set, change_set, end_extension, extend, file_rows, hidden, set_published,
+}
 import ./helpers/mailbox { mails, remind }
 import ./helpers/student { own_list, scale, Solver }
 import ./main { play }
@@ -170,7 +172,7 @@ test "refusals, reminders, her list, the mark book and its file agree with a pla
     (lee, students) = (signed_in("admin"), names.map(name => joined(name)))
     ids = titles.map(title => hidden(lee, title))
     plan = Plan { title: "Week", opens: at(0), due: at(1), problem_ids: ids[..2] }
-    world = World { set_id: lee.send(Server.sets.add(plan)), lee, students, ids }
+    world = World { set_id: add_set(lee, plan), lee, students, ids }
     set_clock(at(0) + 30m)
     var model = Model {}
     for act in acts {

@@ -6,7 +6,7 @@ import ./authoring
 import ./helpers/accounts { invited, joined, signed_in, tab_in }
 import ./helpers/clock { march, set_clock }
 import ./helpers/lecturer {
-  as_seen, change_set, delete_set, hidden, plan, plan_of, published, set_published,
+  add_set, as_seen, change_set, delete_set, hidden, plan, plan_of, published, set_published, week,
 }
 import ./helpers/refusals { refusal, saved_rows }
 import ./helpers/student { answers_about, Solver, starting, warm_up }
@@ -24,7 +24,7 @@ test "a set publishes its problems, which don't exist for a student until it ope
   play(() => {
     (lee, ann) = (signed_in("admin"), joined("ann"))
     (a, b) = (hidden(lee, "A", warm_up), published(lee, "B", "2 4"))
-    _ = lee.send(Server.sets.add(plan("Week", "02 09:00", "08 17:00", [a, b])))
+    _ = add_set(lee, week([a, b], opens: "02 09:00"))
     expect as_seen(lee, a).value.is_published
     set_clock(march("02 08:59:59"))
     expect ann.send(Server.problems.list()).is_empty()
@@ -41,7 +41,7 @@ test "a new set is refused, with the reason" with scenarios {
   play(() => {
     (lee, ann) = (signed_in("admin"), joined("ann"))
     (taken, started) = (hidden(lee, "Taken"), Solver(ann, published(lee, "Started", "2 4")).id)
-    _ = lee.send(Server.sets.add(plan("Other", "02 09:00", "08 17:00", [taken])))
+    _ = add_set(lee, week([taken], title: "Other", opens: "02 09:00"))
     many = List.filled_by(21, number => hidden(lee, "Number {number}"))
     free = many[0]
     cases: List<(Str, Str, List<Text>, Str)> = [
@@ -61,7 +61,7 @@ test "a new set is refused, with the reason" with scenarios {
     ]
 
     for (opens, due, ids, reason) in cases {
-      expect refusal(() => _ = lee.send(Server.sets.add(plan("Bad", opens, due, ids)))) == reason
+      expect refusal(() => _ = add_set(lee, plan("Bad", opens, due, ids))) == reason
     }
 
     to_the_second = `{"plan": {"title": "Bad", "problem_ids": [],`
@@ -70,7 +70,7 @@ test "a new set is refused, with the reason" with scenarios {
     expect reply.contains("Enter a time to the minute.")
 
     full = plan("Full", "01 08:00", "08 17:00", many[1..].reversed())
-    expect plan_of(lee, lee.send(Server.sets.add(full))) == full
+    expect plan_of(lee, add_set(lee, full)) == full
   })
 }
 
@@ -78,7 +78,7 @@ test "a problem that leaves a set is hidden, and a copy is in no set" with scena
   play(() => {
     (lee, ann) = (signed_in("admin"), joined("ann"))
     (a, b, c, d) = (hidden(lee, "A"), hidden(lee, "B"), hidden(lee, "C"), hidden(lee, "D"))
-    id = lee.send(Server.sets.add(plan("Week", "01 09:00", "08 17:00", [a, b, c])))
+    id = add_set(lee, week([a, b, c]))
     change_set(lee, id, it => it.problem_ids = [d, c, a])
     expect plan_of(lee, id).problem_ids == [d, c, a]
     expect can_open(ann, d) and not can_open(ann, b)
@@ -100,7 +100,7 @@ test "a started set can be renamed, reordered and added to, within its limits" w
   play(() => {
     (lee, ann) = (signed_in("admin"), joined("ann"))
     (a, b, c) = (hidden(lee, "A"), hidden(lee, "B"), hidden(lee, "C"))
-    id = lee.send(Server.sets.add(plan("Week", "01 09:00", "08 17:00", [a, b])))
+    id = add_set(lee, week([a, b]))
     _ = Solver(ann, a)
     set_published(lee, a, false)
     expect refusal(() => change_set(lee, id, it => it.opens = march("01 08:00")))
@@ -125,7 +125,7 @@ test "a started set can be renamed, reordered and added to, within its limits" w
 test "a lecturer whose screen is behind can't undo or delete another's edit" with scenarios {
   play(() => {
     (lee, (max, _)) = (signed_in("admin"), invited("max", :lecturer))
-    id = lee.send(Server.sets.add(plan("Week", "02 09:00", "08 17:00", [])))
+    id = add_set(lee, week([], opens: "02 09:00"))
     stale = lee.send(Server.sets.one(id))
     change_set(max, id, it => it.problem_ids = [hidden(max, "A")])
     late_edit = Edit.of(stale.plan, Plan { ..stale.plan, title: "Lee's" })
@@ -138,7 +138,7 @@ test "when a start races with deleting its set, just one of them happens" with s
   play(() => {
     (lee, ann) = (signed_in("admin"), joined("ann"))
     a = hidden(lee, "A")
-    id = lee.send(Server.sets.add(plan("Week", "01 09:00", "08 17:00", [a])))
+    id = add_set(lee, week([a]))
     calls = [starting(ann, a), Server.sets.delete(Seen.of(lee.send(Server.sets.one(id))))]
     replies = simulate(only: [], () => tasks.map_index(2, i => [ann, lee][i].post_call(calls[i])))
     expect replies.count(reply => reply.status() == 200) == 1
@@ -149,7 +149,7 @@ test "when a start races with deleting its set, just one of them happens" with s
 test "of two sets that take a problem at once, just one is made" with scenarios {
   play(() => {
     lecturers = [signed_in("admin"), invited("max", :lecturer).0]
-    adding = Server.sets.add(plan("Week", "01 09:00", "08 17:00", [hidden(lecturers[0], "A")]))
+    adding = Server.sets.add(week([hidden(lecturers[0], "A")]))
     replies = simulate(only: [], () => tasks.map_index(2, i => lecturers[i].post_call(adding)))
     expect replies.count(reply => reply.contains("is already in another set")) == 1
     expect stored_rows("sets").size == 1
@@ -168,7 +168,7 @@ test "a lecturer in New York makes a set, reorders it and deletes it" with scena
     lee = signed_in("admin")
     (a, b, c) = (hidden(lee, "Apples"), hidden(lee, "Beans"), hidden(lee, "Corn"))
     _ = Solver(joined("ann"), published(lee, "Started", "2 4"))
-    _ = lee.send(Server.sets.add(plan("Other", "01 09:00", "02 17:00", [hidden(lee, "Taken")])))
+    _ = add_set(lee, plan("Other", "01 09:00", "02 17:00", [hidden(lee, "Taken")]))
     tab = tab_in("America/New_York", "admin")
     tab.click("Sets")
     tab.click("New set")
@@ -215,13 +215,13 @@ test "renaming a set keeps a time in the hour that the browser's clock repeats"
   play(() => {
     lee = signed_in("admin")
     due = time.parse(each("2027-11-07T05:30:00Z", "2027-11-07T06:30:00Z")) else panic("a time")
-    week = Plan { ..plan("Week", "01 09:00", "08 17:00", []), due }
-    id = lee.send(Server.sets.add(week))
+    saved = Plan { ..week([]), due }
+    id = add_set(lee, saved)
     tab = tab_in("America/New_York", "admin")
     tab.visit("/sets/{id}/edit")
     tab.type("Title", "Autumn")
     tab.click("Save")
-    expect plan_of(lee, id) == Plan { ..week, title: "Autumn" }
+    expect plan_of(lee, id) == Plan { ..saved, title: "Autumn" }
   })
 }
 
@@ -230,7 +230,7 @@ test "an editor that was open when someone started a problem says why it can't s
   play(() => {
     (lee, ann) = (signed_in("admin"), joined("ann"))
     (a, b) = (hidden(lee, "Apples"), published(lee, "Beans", "2 4"))
-    id = lee.send(Server.sets.add(plan("Week", "01 09:00", "08 17:00", [a])))
+    id = add_set(lee, week([a]))
     tab = lee.open_tab("/sets/{id}/edit")
     pick(tab, "Beans")
     _ = (Solver(ann, a), Solver(ann, b))
@@ -248,7 +248,7 @@ test "hiding a problem in a set labels it Withdrawn for a lecturer too" with sce
   play(() => {
     lee = signed_in("admin")
     (a, _) = (hidden(lee, "Apples"), hidden(lee, "Beans"))
-    id = lee.send(Server.sets.add(plan("Week", "02 09:00", "08 17:00", [a])))
+    id = add_set(lee, week([a], opens: "02 09:00"))
     tab = lee.open_tab("/problems/{a}")
     expect tab.is_visible("It's in Week, whose opening time is Mar 2, 2027, 9:00 AM.")
     tab.click("Hide")
@@ -270,7 +270,7 @@ test "a withdrawn problem isn't counted, but it uses up one of the 20 places"
   play(() => {
     (lee, ann) = (signed_in("admin"), joined("ann"))
     ids = List.filled_by(20, number => hidden(lee, "Number {number}"))
-    id = lee.send(Server.sets.add(plan("Week", "01 09:00", "08 17:00", ids)))
+    id = add_set(lee, week(ids))
     _ = Solver(ann, ids[0])
     set_published(lee, ids[0], false)
     copy_id = lee.send(Server.authoring.duplicate(ids[0]))
@@ -303,7 +303,7 @@ test "Enter on a mistyped title, or after adding a problem, doesn't save the set
     tab.press("enter")
     tab.click("Save")
     [saved] = lee.send(Server.sets.list()) else panic("there's one")
-    expect plan_of(lee, saved.id) == plan("Week", "01 08:00", "08 17:00", [apples, beans])
+    expect plan_of(lee, saved.id) == week([apples, beans], opens: "01 08:00")
 
     tab.click("Edit")
     tab.type("Title", "Renamed")
@@ -331,7 +331,7 @@ test "no Enter in the box that adds a problem ever saves a set" with scenarios, 
   play(() => {
     lee = signed_in("admin")
     _ = (hidden(lee, "Apples"), hidden(lee, "Beans"), hidden(lee, "Corn"))
-    id = lee.send(Server.sets.add(plan("Old", "02 09:00", "08 17:00", [])))
+    id = add_set(lee, week([], title: "Old", opens: "02 09:00"))
     tab = half_made_set(lee, each(Text("/new-set"), "/sets/{id}/edit"))
     (enter, saved) = (each("enter", "shift+enter", "ctrl+enter", "alt+enter"), saved_rows())
     for search in ["", "n", "Apples", "Baens"] {
@@ -358,7 +358,7 @@ test "nor does a second Enter once the set is full, and the box has gone"
   play(() => {
     lee = signed_in("admin")
     (ids, _) = (List.filled_by(19, number => hidden(lee, "Number {number}")), hidden(lee, "Last"))
-    id = lee.send(Server.sets.add(plan("Old", "02 09:00", "08 17:00", ids)))
+    id = add_set(lee, week(ids, title: "Old", opens: "02 09:00"))
     (tab, saved) = (half_made_set(lee, "/sets/{id}/edit"), saved_rows())
     tab.type("Add a problem", "Last")
     for _ in 0..2 { tab.press("enter") }

@@ -1,15 +1,14 @@
 // One week's homework from start to end, with the figures that the owner gave.
 import calls { Edit }
 import test_tabs
-import server/scenarios { TestClient, anonymous, checkpoint, kill, start }
-import ./account
+import server/scenarios { TestClient, kill, start }
 import ./authoring
 import ./extensions
-import ./helpers/accounts { joined, mailed_code, signed_in, tab_in }
+import ./helpers/accounts { joined, signed_in, tab_in }
 import ./helpers/clock { march, set_clock }
 import ./helpers/lecturer {
-  as_seen, change_set, delete_set, end_extension, extend, file_rows, hidden, plan, row_of,
-  set_published, wording,
+  add_set, as_seen, change_set, delete_set, end_extension, extend, file_rows, hidden, plan, row_of,
+  set_published, week, wording,
 }
 import ./helpers/refusals { refusal }
 import ./helpers/screens { shown_rows }
@@ -19,7 +18,6 @@ import ./main { play }
 import ./mark_book
 import ./marks
 import ./problems
-import ./sets
 import ./state
 import ./working
 
@@ -42,7 +40,7 @@ test "a week's homework is set, worked on, extended, corrected and marked"
     lee = signed_in("admin")
     (a, b, c) =
       (hidden(lee, "A", warm_up), hidden(lee, "B", "1 1 2; 2 2 5"), hidden(lee, "C", "2 6"))
-    set_id = lee.send(Server.sets.add(plan("Week 3", "01 09:00", "08 17:00", [a, b, c])))
+    set_id = add_set(lee, week([a, b, c], title: "Week 3"))
     class = Class { lee, ann: joined("Ann"), bo: joined("Bo"), cy: joined("Cy"), set_id, a, b, c }
     class.sees_it_open()
     class.works()
@@ -144,15 +142,9 @@ fn Class.has_a_problem_withdrawn(self) {
     .contains("can't be taken out")
 }
 
-fn join_as(name: state.UserName, mailbox: Str) {
-  (since, email) = (checkpoint(), Text("{mailbox}@example.com"))
-  _ = anonymous().post_call(Server.account.join(name, email, "a-password", none))
-  anonymous().send(Server.account.join(name, email, "a-password", mailed_code(mailbox, since)))
-}
-
 fn Class.is_downloaded(self) {
-  join_as("=SUM(1,2)", "sum")
-  join_as(`Zoë "Z" Ng, Jr`, "zoe")
+  _ = joined("sum", full_name: "=SUM(1,2)")
+  _ = joined("zoe", full_name: `Zoë "Z" Ng, Jr`)
   rows = file_rows(@lee, @set_id)
   expect rows.map(row => row[0]) == ["Name", "'=SUM(1,2)", "Ann", "Bo", "Cy", `Zoë "Z" Ng, Jr`]
   expect rows[2][1..].join("|")
@@ -174,7 +166,7 @@ fn Class.is_downloaded(self) {
 
 fn Class.has_a_set_deleted(self) {
   d = hidden(@lee, "D")
-  next_id = @lee.send(Server.sets.add(plan("Week 4", "22 09:00", "29 17:00", [d])))
+  next_id = add_set(@lee, plan("Week 4", "22 09:00", "29 17:00", [d]))
   expect refusal(() => change_set(@lee, @set_id, it => it.problem_ids.push(d)))
     == "“D” is already in another set."
   delete_set(@lee, next_id)
@@ -191,7 +183,7 @@ fn Class.has_a_set_deleted(self) {
     (plan("Bad", "22 09:00", "23 11:59", []), "A new set can't be due in the past."),
     (plan("Bad", "24 09:00", "29 17:00", too_many), "A set can have up to 20 problems."),
   ] {
-    expect refusal(() => _ = @lee.send(Server.sets.add(bad))) == reason
+    expect refusal(() => _ = add_set(@lee, bad)) == reason
   }
 }
 

@@ -3,6 +3,7 @@ import tasks
 import test_tabs { BrowserTab, css }
 import server/scenarios { becomes_true, kill, start, wait }
 import ./algebra/matrix { cells, matrix_of }
+import ./authoring
 import ./helpers/accounts { invited, joined, signed_in }
 import ./helpers/lecturer { published, wording }
 import ./helpers/screens { shown_table, take_step, type_table }

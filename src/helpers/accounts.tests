@@ -18,21 +18,23 @@ pub fn signed_in(name: Str) -> TestClient {
   as_user(name).with_login(anonymous().post_call(signing_in))
 }
 
-pub fn joined(name: Str) -> TestClient {
-  if not anyone_may_join { return invited(name).0 }
+// Her account's name is `name` too, unless she's given a `full_name`.
+pub fn joined(name: Str, full_name: Text? = none) -> TestClient {
+  if not anyone_may_join { return invited(name, full_name: full_name).0 }
   since = checkpoint()
-  _ = post_join(name, none)
-  as_user(name).with_login(post_join(name, mailed_code(name, since)))
+  _ = post_join(name, none, full_name: full_name)
+  as_user(name).with_login(post_join(name, mailed_code(name, since), full_name: full_name))
 }
 
-pub fn post_join(name: Str, code: Text?) -> Reply {
-  anonymous().post_call(Server.account.join(name, "{name}@example.com", "a-password", code))
+pub fn post_join(name: Str, code: Text?, full_name: Text? = none) -> Reply {
+  joining = Server.account.join(full_name else name, "{name}@example.com", "a-password", code)
+  anonymous().post_call(joining)
 }
 
 // Returns someone whom the admin has invited, and their account's id.
-pub fn invited(name: Str, role: Role = :student) -> (TestClient, Text) {
+pub fn invited(name: Str, role: Role = :student, full_name: Text? = none) -> (TestClient, Text) {
   (admin, since) = (signed_in("admin"), checkpoint())
-  admin.send(Server.people.invite(name, "{name}@example.com", role))
+  admin.send(Server.people.invite(full_name else name, "{name}@example.com", role))
   anonymous().send(Server.reset.set_password(mailed_code(name, since), "a-password"))
   (signed_in(name), id_of(admin, name))
 }

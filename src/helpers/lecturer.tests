@@ -41,6 +41,16 @@ pub fn plan(title: Title, opens: Str, due: Str, problem_ids: List<Text>) -> Plan
   Plan { title, opens: march(opens), due: march(due), problem_ids }
 }
 
+// The set that most scenes use. Unless `opens` is given, it's open from the scene's start.
+pub fn week(problem_ids: List<Text>, title: Title = "Week", opens: Str = "01 09:00") -> Plan {
+  plan(title, opens, "08 17:00", problem_ids)
+}
+
+// Returns its id.
+pub fn add_set(lecturer: TestClient, wanted: Plan) -> Text {
+  lecturer.send(Server.sets.add(wanted))
+}
+
 pub fn plan_of(lecturer: TestClient, id: Str) -> Plan { lecturer.send(Server.sets.one(id)).plan }
 
 pub fn change_set(lecturer: TestClient, id: Str, change: fn(edit Plan)) {

@@ -68,7 +68,7 @@ The rest is only tested, by `stet test --thorough --scripts`, which also needs P
 - That a double click or a retried request sends reminders once, that they outlast an outage of the relay and a restart, and that a waiting one is dropped if she has left or the set is no longer open. The tests use a simulated relay.
 - What People and a reminder say to or of someone who is only invited, and that Enter in "Add a problem" never saves.
 - That numbers are drawn in one piece. test/digits.py measures them in Chromium, at four widths and in two fonts. No other browser or real phone was tried.
-- Stale screens, races, lost replies, crashes and restarts. src/replay.tests and set_model.tests compare the server with plain models, week.tests plays a week's homework, and chasing.tests its reminders. deliveries.tests accounts for each reminder through outages and refusals. test/largest.py takes the largest problem through the built server, compares it with Python's fractions, replays attempts that are full, downloads a full set's mark book, and reminds its class.
+- Stale screens, races, lost replies, crashes and restarts. src/replay.tests and set_model.tests compare the server with plain models, sets_story.tests plays a week's homework, and reminders_story.tests its reminders. reminders_unsent.tests accounts for each reminder through outages and refusals. test/largest.py takes the largest problem through the built server, compares it with Python's fractions, replays attempts that are full, downloads a full set's mark book, and reminds its class.
 
 ## Finding your way
 - src/algebra/ is the mathematics. Start with hints.stet. systems.stet says what a solution is.

@@ -1,4 +1,4 @@
-// Two wide tables on a phone, with the figures that the owner gave.
+// Two tables that are too wide for a phone, whose numbers have to stay in one piece.
 import test_tabs { BrowserTab, css }
 import server/scenarios
 import ./helpers/accounts { signed_in }

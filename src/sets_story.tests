@@ -1,4 +1,5 @@
-// One week's homework from start to end, with the figures that the owner gave.
+// One homework set from start to end. Ann finishes its problems around the deadline, Bo starts one,
+// and Cy does nothing.
 import calls { Edit }
 import test_tabs
 import server/scenarios { TestClient, kill, start }

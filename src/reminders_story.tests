@@ -1,4 +1,5 @@
-// One week's reminders from start to end, with the figures that the owner gave.
+// One class's reminders from start to end. Ann has finished, Bo is partway, Cy has an extension, Di
+// is only invited, and Ed's account is disabled.
 import test_tabs { BrowserTab }
 import server/scenarios {
   TestClient, anonymous, becomes_true, checkpoint, kill, set_peer, start, wait,

@@ -1,4 +1,4 @@
-// What someone who is only invited is told, and what her lecturer is told of her.
+// What a reminder tells someone who is only invited, and what People tells her lecturer of her.
 import test_tabs { css }
 import server/scenarios {
   Checkpoint, TestClient, anonymous, checkpoint, move_clock, set_peer, start, wait,

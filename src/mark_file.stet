@@ -9,6 +9,7 @@ import server/sheets
 import server/verbs { Verbs }
 import ../share/homework_sets { column_heading }
 import ./mark_book { Book, Row }
+import ./utc
 
 pub fn add_route(edit router: backend.Router) { router.read("GET /sets/:id/marks.csv", download) }
 
@@ -43,9 +44,6 @@ fn cells_of(row: Row) -> List<Text> {
   numbers = [totals.on_time, totals.late, totals.out_of, totals.slips, totals.hints]
   var cells: List<Text> = [unicode.trim(row.name), row.email]
   cells += row.marks.map(mark => Text(mark.label))
-  cells.push(in_utc(row.deadline))
+  cells.push(utc.to_the_minute(row.deadline))
   cells + numbers.map(number => "{number}")
 }
-
-// As in 2027-03-08 17:00, which a spreadsheet reads as a time.
-pub fn in_utc(deadline: Moment) -> Text { "{deadline}".cut_last(':').0.replace("T", " ") }

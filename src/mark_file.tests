@@ -30,10 +30,6 @@ test "the file has a heading row, and then each student by name" with scenarios,
   })
 }
 
-test "a deadline whose year was mistyped is written as it was saved" {
-  expect in_utc(march("08 17:00") + 24h * 3_650_000) == "+012020-07-17 17:00"
-}
-
 // The characters that start a formula, or that may hide or split one.
 type Piece = Int where 0 <= it < 13
 

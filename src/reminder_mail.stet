@@ -9,10 +9,9 @@ import server/members { Member }
 import server/rules
 import server/saved_state { Tx }
 import ./access
-import ./account_mail
 import ./mail_settings { Mailer }
-import ./mark_file
 import ./state { database, Delivery, Fate, State }
+import ./utc
 
 // How things stood when the lecturer confirmed, however much later the mail goes.
 pub data Reminder {
@@ -35,12 +34,12 @@ pub Outbox is jobs.Queue {
 
 // Sends them until the server stops. `account_mail.send_links` logs what's wrong with the settings.
 pub fn send_waiting() {
-  (mailer, site_url) = account_mail.read_settings() catch _ { return }
-  Outbox {}.run(database, :one_peer, job => send(mailer, site_url, job), save_fate)
+  mailer = mail_settings.mailer() catch _ { return }
+  Outbox {}.run(database, :one_peer, job => send(mailer, job), save_fate)
 }
 
 // If this fails, it's called again later.
-fn send(mailer: Mailer, site_url: Href, job: jobs.Job<Reminder>) -> Fate {
+fn send(mailer: Mailer, job: jobs.Job<Reminder>) -> Fate {
   claim before mail.try_send_smtp_if(_, _, _) { last access.may_get_reminder returned true }
   claim mail.try_send_smtp never called
 
@@ -57,12 +56,8 @@ fn send(mailer: Mailer, site_url: Href, job: jobs.Job<Reminder>) -> Fate {
   address = smtp.Address.parse_international(student.name)
     else return given_up(error.other("a student's address can't be mailed"))
 
-  message = smtp.Mail {
-    sender: smtp.Mailbox { name: "", address: mailer.sender },
-    to: [smtp.Mailbox { name: "", address }],
-    subject: "Reminder: {reminder.set_title}",
-    text: reminder.text(site_url) + (if student.invited { how_to_get_a_password } else { "" }),
-  }
+  text = reminder.text(mailer.site_url) + (if student.invited { how_to_get_a_password } else { "" })
+  message = mailer.mail_to(address, "Reminder: {reminder.set_title}", text)
 
   // A slow relay may take up to a minute to get as far as the mail's last line.
   verdict = mail.try_send_smtp_if(
@@ -126,7 +121,7 @@ fn Reminder.recipient(self) -> Member? {
 // It's worded to suit a deadline that has passed too.
 fn Reminder.text(self, site_url: Href) -> Text {
   """
-    Your deadline for {@set_title}: {mark_file.in_utc(@deadline)} UTC
+    Your deadline for {@set_title}: {utc.to_the_minute(@deadline)} UTC
 
     You have left to finish:
     {@titles_left.map(title => "- {title}").join("\n")}

@@ -7,7 +7,7 @@ import server/jobs { Queue }
 import server/members { Member }
 import ./access
 import ./account
-import ./account_mail
+import ./mail_settings
 import ./mark_book { Book, Row }
 import ./reminder_mail { Outbox, Reminder }
 import ./roles { Role }
@@ -15,14 +15,14 @@ import ./state { database, Delivery, Fate, State }
 
 // How many students would be reminded now. It's refused whenever sending would be.
 export query count(lecturer: Staff, now: Now, set_id: Text) -> Int {
-  account_mail.check_can_send()
+  mail_settings.check_can_send()
   reminders_for(database.state(), lecturer, access.everyone(lecturer), set_id, now).size
 }
 
 // Returns how many students were reminded. As for an invitation, checking the mail settings needs a
 // port, so Mailing's `save` is the transaction.
 export mutation send(_: Staff, set_id: Text) -> After<Mailing, Int> {
-  account_mail.check_can_send()
+  mail_settings.check_can_send()
   After(Mailing { set_id })
 }
 

@@ -10,7 +10,7 @@ import server/rules
 import server/saved_state { Tx }
 import ./access
 import ./mail_settings { Mailer }
-import ./state { database, Delivery, Fate, State }
+import ./state { database, Delivery, Fate, State, unrecorded_sending }
 import ./utc
 
 // How things stood when the lecturer confirmed, however much later the mail goes.
@@ -20,7 +20,7 @@ pub data Reminder {
   set_title: Text,
   deadline: Moment,
   titles_left: List<Text>,
-  sending_id: Text = "",  // It's empty in a job from before sendings were recorded.
+  sending_id: Text = unrecorded_sending,  // Only an old job is without one.
 }
 
 pub Reminder is Json { is_saved = true }
@@ -49,15 +49,9 @@ fn send(mailer: Mailer, job: jobs.Job<Reminder>) -> Fate {
 
   reminder = job.value
   student = reminder.recipient() else return :dropped
-  if reminder.sending_id == "" {
-    database.change(rules.no_caller(), (db, _) => record_old_job(edit db, reminder))
-  }
-
-  address = smtp.Address.parse_international(student.name)
+  adopt_if_old(reminder)
+  message = reminder.mail_to(student, mailer)
     else return given_up(error.other("a student's address can't be mailed"))
-
-  text = reminder.text(mailer.site_url) + (if student.invited { how_to_get_a_password } else { "" })
-  message = mailer.mail_to(address, "Reminder: {reminder.set_title}", text)
 
   // A slow relay may take up to a minute to get as far as the mail's last line.
   verdict = mail.try_send_smtp_if(
@@ -67,8 +61,25 @@ fn send(mailer: Mailer, job: jobs.Job<Reminder>) -> Fate {
     () => reminder.recipient() is not none,
   )
 
+  fate_after(verdict, job.is_last_try)
+}
+
+// It's none if the reminder has to be dropped.
+fn Reminder.recipient(self) -> Member? {
+  student = try database.members().get(@student_id)
+  if access.may_get_reminder(database.state(), student, @set_id, Clock.now()) {
+    student
+  } else {
+    none
+  }
+}
+
+// ## What became of it
+
+// It fails if the reminder is to be tried again.
+fn fate_after(verdict: error.Verdict<Text>, is_last_try: Bool) -> Fate {
   jobs.require_sent(verdict) catch e {
-    if verdict is :give_up(_, _) or job.is_last_try { return given_up(e) }
+    if verdict is :give_up(_, _) or is_last_try { return given_up(e) }
     fail e
   }
 
@@ -97,25 +108,13 @@ fn save_fate(edit db: State, edit _tx: Tx, reminder: Reminder, fate: Fate) {
   }
 }
 
-// Lets the mark book name one that has no sending, unless its set has had a sending since.
-fn record_old_job(edit db: State, reminder: Reminder) {
-  first = db.deliveries.all().under(reminder.set_id).limit(1).values()
-  if db.sets.has(reminder.set_id) and first.all(it => it.sending_id == "") {
-    db.deliveries.put((reminder.set_id, reminder.student_id), Delivery {
-      sending_id: "",
-      fate: :waiting,
-    })
-  }
-}
+// ## Its wording
 
-// It's none if the reminder has to be dropped.
-fn Reminder.recipient(self) -> Member? {
-  student = try database.members().get(@student_id)
-  if access.may_get_reminder(database.state(), student, @set_id, Clock.now()) {
-    student
-  } else {
-    none
-  }
+// It's none if her address can't be mailed.
+fn Reminder.mail_to(self, student: Member, mailer: Mailer) -> smtp.Mail? {
+  address = try smtp.Address.parse_international(student.name)
+  text = @text(mailer.site_url) + (if student.invited { how_to_get_a_password } else { "" })
+  mailer.mail_to(address, "Reminder: {@set_title}", text)
 }
 
 // It's worded to suit a deadline that has passed too.
@@ -137,3 +136,22 @@ const how_to_get_a_password = """
   If that's lost or over a week old, ask your lecturer to invite you again.
 
   """
+
+// ## Old jobs
+// A release from before sendings were recorded may have left reminders in the outbox. They have no
+// row in `deliveries`, so each gets one at its next try, and the mark book can then name it.
+
+fn adopt_if_old(reminder: Reminder) {
+  if reminder.sending_id == unrecorded_sending {
+    database.change(rules.no_caller(), (db, _) => record_old_job(edit db, reminder))
+  }
+}
+
+// It's left out if its set has had a sending since.
+fn record_old_job(edit db: State, reminder: Reminder) {
+  first = db.deliveries.all().under(reminder.set_id).limit(1).values()
+  if db.sets.has(reminder.set_id) and first.all(it => it.sending_id == unrecorded_sending) {
+    waiting = Delivery { sending_id: unrecorded_sending, fate: :waiting }
+    db.deliveries.put((reminder.set_id, reminder.student_id), waiting)
+  }
+}

@@ -156,7 +156,7 @@ test "a job from before sendings were recorded is named, unless its set has had 
     due: march("08 17:00"),
   })
 
-  (bos_sending, is_named) = each(("", true), ("newer", false))
+  (bos_sending, is_named) = each((unrecorded_sending, true), ("newer", false))
   before.deliveries.put(("week", "bo"), Delivery { sending_id: bos_sending, fate: :sent })
 
   var db = copy before

@@ -8,7 +8,7 @@ import server/members { Member }
 import ./access
 import ./account
 import ./mail_settings
-import ./mark_book { Book, Row }
+import ./mark_book { Book, Column, Row }
 import ./reminder_mail { Outbox, Reminder }
 import ./roles { Role }
 import ./state { database, Delivery, Fate, State }
@@ -16,7 +16,7 @@ import ./state { database, Delivery, Fate, State }
 // How many students would be reminded now. It's refused whenever sending would be.
 export query count(lecturer: Staff, now: Now, set_id: Text) -> Int {
   mail_settings.check_can_send()
-  reminders_for(database.state(), lecturer, access.everyone(lecturer), set_id, now).size
+  book_to_remind(database.state(), lecturer, access.everyone(lecturer), set_id, now).rows.size
 }
 
 // Returns how many students were reminded. As for an invitation, checking the mail settings needs a
@@ -39,12 +39,11 @@ Mailing is backend.Change {
       are_waiting(db, @set_id, students.filter(id => has_work_left(id, old db, @set_id)))
     }
 
-    reminders = reminders_for(db, lecturer, tx.members.list().items, @set_id, tx.now)
-    (student_ids, sending_id) = (reminders.map(it => it.student_id), tx.new_id())
+    sending_id = tx.new_id()
+    reminders = reminders_for(db, lecturer, tx.members.list().items, @set_id, tx.now, sending_id)
+    student_ids = reminders.map(it => it.student_id)
     record_sending(edit db, @set_id, sending_id, student_ids)
-    for reminder in take reminders {
-      Outbox {}.add(edit tx, @set_id, Reminder { ..reminder, sending_id })
-    }
+    for reminder in take reminders { Outbox {}.add(edit tx, @set_id, reminder) }
 
     student_ids.size
   }
@@ -106,10 +105,13 @@ fn reminders_for(
   everyone: [Member],
   set_id: Str,
   now: Moment,
+  sending_id: Str,
 ) -> List<Reminder> {
   claim succeeds == (db.sets.row(set_id) is some(set) and set.opens <= now)
   claim if succeeds {
-    every reminder in result { is_right(reminder, db, set_id) }
+    every reminder in result {
+      is_right(reminder, db, set_id) and reminder.sending_id == sending_id
+    }
   }
 
   claim if succeeds {
@@ -117,31 +119,59 @@ fn reminders_for(
       == current_students(everyone).filter(id => has_work_left(id, db, set_id))
   }
 
-  access.check_may_remind(db, lecturer, set_id, now)
-  book = mark_book.book_of(db, lecturer, everyone.filter(access.is_enrolled), set_id)
-  prove book.rows.map(row => row.id) == current_students(everyone)
-  prove every row in book.rows {
-    shown_as_left(book, row, book.columns.size) == left_among(db.problems_in(set_id), db, row.id)
-  } by {
-    book_shows_what_is_left(book, row, db, set_id, book.columns.size)
-  }
-
+  book = book_to_remind(db, lecturer, everyone, set_id, now)
   reminders = book.rows.map(row => Reminder {
     student_id: row.id,
     set_id,
     set_title: book.title,
     deadline: row.deadline,
     titles_left: titles_left(book, row),
+    sending_id,
   })
 
   prove reminders.map(it => it.student_id) == book.rows.map(row => row.id)
-  prove every it in reminders { is_right(it, db, set_id) }
-  reminders.filter(reminder => not reminder.titles_left.is_empty())
+  reminders
+}
+
+// The set's mark book, with rows for just the current students who have work left.
+fn book_to_remind(
+  db: State,
+  lecturer: Staff,
+  everyone: [Member],
+  set_id: Str,
+  now: Moment,
+) -> Book {
+  claim if succeeds {
+    db.sets.row(set_id)?.title == result.title and every row in result.rows {
+      db.saved_deadline(set_id, row.id) == row.deadline
+        and row.marks.size == result.columns.size
+        and shown_as_left(result.columns, row, row.marks.size)
+          == left_among(db.problems_in(set_id), db, row.id)
+    }
+  }
+
+  claim if succeeds {
+    result.rows.map(row => row.id)
+      == current_students(everyone).filter(id => has_work_left(id, db, set_id))
+  }
+
+  access.check_may_remind(db, lecturer, set_id, now)
+  book = mark_book.book_of(db, lecturer, everyone.filter(access.is_enrolled), set_id)
+  prove book.rows.map(row => row.id) == current_students(everyone)
+  prove every row in book.rows {
+    shown_as_left(book.columns, row, book.columns.size)
+      == left_among(db.problems_in(set_id), db, row.id)
+  } by {
+    book_shows_what_is_left(book, row, db, set_id, book.columns.size)
+  }
+
+  rows = book.rows.filter(row => not titles_left(book, row).is_empty())
+  Book { ..book, rows }
 }
 
 fn titles_left(book: Book, row: Row) -> List<Text> {
   proved require row.marks.size == book.columns.size
-  claim result == shown_as_left(book, row, book.columns.size)
+  claim result == shown_as_left(book.columns, row, book.columns.size)
 
   var titles = List<Text>()
   for at, column in book.columns {

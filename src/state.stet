@@ -61,6 +61,9 @@ pub fn HomeworkSet.is_open(self, now: Moment) -> Bool { @opens <= now }
 pub data Delivery { sending_id: Text, fate: Fate }
 pub type Fate = waiting | sent | dropped | given_up
 
+// The `sending_id` of an old job, which a release from before sendings were recorded has queued.
+pub const unrecorded_sending = ""
+
 pub type State {
   // By user id. Show these to others, and not email addresses.
   pub names: store.Table<Text, UserName> = store.Table(),

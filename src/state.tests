@@ -311,6 +311,13 @@ test "only a lecturer can replace or remove a set's latest sending" {
   expect is_allowed_from(before, user_id, role, db => db.deliveries.remove(key)) == is_lecturer
 }
 
+test "a job can add a delivery only for a reminder from before sendings were recorded" {
+  (user_id, sending_id) = (each("", "ann"), each(unrecorded_sending, "latest"))
+  row = Delivery { sending_id, fate: :waiting }
+  expect is_allowed(user_id, :student, db => db.deliveries.put(("fresh", "ann"), row))
+    == (user_id == "" and sending_id == unrecorded_sending)
+}
+
 test "a started problem isn't put in a set or taken out of one" {
   id = each("fresh", "started")
   var before = each(sample_state(), state_with_sets())

@@ -10,10 +10,15 @@ fn reminder_rules(before: State, after: State, edit tx: Tx) {
   )
 }
 
-// A job has no user. It may say what became of a reminder, but can't make one be forgotten.
+// A job has no user. It may say what became of a reminder, but can't make one be forgotten. Only an
+// old job may add a row, since no sending added one for it.
 fn may_change_deliveries(before: State, after: State, tx: Tx) -> Bool {
   after.deliveries.all_changes(before.deliveries, (_, old_row, new_row) => {
-    is_by_lecturer(tx)
-      or (tx.user_id == "" and new_row?.sending_id == (old_row?.sending_id else ""))
+    if is_by_lecturer(tx) { return true }
+    tx.user_id == "" and match (old_row, new_row) {
+      (some(previous), some(next)) => next.sending_id == previous.sending_id
+      (none, some(added)) => added.sending_id == unrecorded_sending
+      (_, none) => false
+    }
   })
 }

@@ -4,8 +4,9 @@ import server/backend { Staff }
 import server/members { Member }
 import ./access
 import ./account
-import ./marks { Mark, Score, Totals }
+import ./marks { Score, Totals }
 import ./state { database, Minute, State }
+import ./status { Mark, mark_of }
 
 pub data Column { key id: Text, title: Text, is_withdrawn: Bool }
 
@@ -70,7 +71,7 @@ fn row_for(db: State, lecturer: Staff, member: Member, set_id: Str, columns: [Co
   claim result.is_right(db, set_id, columns)
   claim result.id == member.id
   claim result.marks
-    == columns.map(it => Mark.of(db.saved_attempt(it.id, member.id), result.deadline))
+    == columns.map(it => mark_of(db.saved_attempt(it.id, member.id), result.deadline))
 
   reader = access.for_lecturer(lecturer, member.id)
   deadline = db.deadline_of(reader, set_id) else panic("the set exists")
@@ -105,6 +106,6 @@ pub spec fn Book.shows(self, row: Row, db: State, set_id: Str) -> Bool {
     db.problems.row(id) is some(problem)
       and @columns[at].title == problem.exercise.title
       and @columns[at].is_withdrawn == not problem.is_published
-      and row.marks[at] == Mark.of(db.saved_attempt(id, row.id), row.deadline)
+      and row.marks[at] == mark_of(db.saved_attempt(id, row.id), row.deadline)
   }
 }

@@ -1,22 +1,8 @@
-// How a student's work on a set is marked and added up, for her own list and for the mark book.
+// How a student's work on a set is scored and added up, for her own list and for the mark book.
 import ./algebra/hints
 import ./attempt { Attempt, Event, Tally }
 import ./state { State }
-
-pub table Mark | label: Str {
-  not_started  | "Not started"
-  working      | "In progress"
-  on_time      | "On time"
-  late         | "Late"
-}
-
-// Nothing is added to a finished attempt, so its last event is when she finished. The clock is
-// read to the second, so all of 17:00:00 is in time for 17:00.
-pub fn Mark.of(attempt: Attempt?, deadline: Moment) -> Mark {
-  started = attempt else return :not_started
-  if not started.is_finished() { return :working }
-  if started.last_at.seconds() <= deadline.seconds() { :on_time } else { :late }
-}
+import ./status { Mark, mark_of }
 
 // How she did on one problem.
 pub data Score { mark: Mark, slips: Int, hints: Int, is_withdrawn: Bool }
@@ -70,7 +56,7 @@ pub fn Score.new(attempt: Attempt?, deadline: Moment, is_withdrawn: Bool) -> Sco
   }
 
   tally = attempt?.tally else Tally {}
-  Score { mark: Mark.of(attempt, deadline), slips: tally.slips, hints: tally.hints, is_withdrawn }
+  Score { mark: mark_of(attempt, deadline), slips: tally.slips, hints: tally.hints, is_withdrawn }
 }
 
 pub data Totals { on_time: Int, late: Int, out_of: Int, slips: Int, hints: Int }

@@ -3,26 +3,11 @@ import calls { Seen }
 import server/backend { Now, Tx, User }
 import server/private_rows { Private }
 import ./access
-import ./algebra/hints
 import ./attempt { Attempt }
 import ./authoring { Wording }
 import ./roles { Role }
 import ./state { State }
-
-pub table Status | label: Str {
-  not_started    | "Not started"
-  working        | "In progress"
-  finished       | "Finished"
-}
-
-pub fn Status.of(attempt: Attempt?) -> Status {
-  claim (result is :not_started) == (attempt is none)
-  claim (result is :finished)
-    == (attempt is some(it) and hints.is_simplified_before(it.matrix, it.matrix.width()))
-
-  started = attempt else return :not_started
-  if started.is_finished() { :finished } else { :working }
-}
+import ./status { Status }
 
 pub data ListedProblem { key id: Text, wording: Wording, status: Status }
 

@@ -8,8 +8,8 @@ import ./algebra/hints { Step }
 import ./algebra/matrix { Matrix }
 import ./attempt { Action, Attempt, Event, Tally }
 import ./coaching { ShownHint, ShownSlip, ShownStep }
-import ./problems { Status }
 import ./state { State }
+import ./status { Status }
 import ./typed { is_named }
 
 // A slip comes with the table that she should have typed.

@@ -9,8 +9,8 @@ import ./algebra/solution { Solution }
 import ./attempt { Event }
 import ./authoring { ItsSet }
 import ./coaching { ShownStep }
-import ./problems { Status }
 import ./state { database, State }
+import ./status { Status }
 
 pub data ProblemSummary {
   id: Text,

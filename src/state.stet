@@ -17,9 +17,9 @@ import ../share/homework_sets { max_set_problems }
 import ./algebra/matrix { Matrix }
 import ./attempt { Attempt, Event }
 import ./capacity
-import ./marks { Mark }
 import ./record
 import ./roles { Role }
+import ./status { mark_of }
 
 // A form shows the message that follows each `where`.
 pub type UserName = Text

@@ -4,9 +4,9 @@ import locale
 import extra/data_table { column, DataTable }
 import ../../share/homework_sets { column_heading }
 import ../../src/mark_book { Book, Column, Row }
-import ../../src/marks { Mark }
+import ../../src/status { Mark }
 import ./extension_dialog { ExtensionDialog }
-import ./layout { MarkBadge }
+import ./layout { StatusBadge }
 
 pub view BookTable(set_id: Str, due: Moment, book: Book) {
   var extending: Text? = none
@@ -66,13 +66,13 @@ view DeadlineCell(row: Row, due: Moment, on.extend) {
 
 view MarkCell(row: Row, problem: Column, mark: Mark) {
   if mark is :not_started {
-    <span><MarkBadge mark={mark}/></span>  // The table indents a bare badge differently.
+    <span><StatusBadge status={mark}/></span>  // The table indents a bare badge differently.
   } else {
     <a
       href="/problems/{problem.id}/attempts/{row.id}"
       aria-label="{mark.label}. Replay {row.name}'s attempt at {problem.title}"
     >
-      <MarkBadge mark={mark}/>
+      <StatusBadge status={mark}/>
     </a>
   }
 }

@@ -2,15 +2,18 @@
 import icons { Icon }
 import extra/data_table { column, DataTable, FilterOption }
 import widgets/relative_time { RelativeTime }
-import ../../src/problems { Status }
 import ../../src/results { StudentLine }
+import ../../src/status { Status }
 import ./layout { StatusBadge }
 
+// A class list has no deadline, so nobody on it is on time or late.
+const statuses: List<Status> = [:not_started, :working, :finished]
+
 pub view ClassList(problem_id: Str, students: List<StudentLine>) {
-  live statuses = Status.all.map(it => FilterOption { value: it.name, label: it.label })
+  live filters = statuses.map(it => FilterOption { value: it.name, label: it.label })
   live columns = [
     column("name", "Student", also_shows: ["email"]),
-    column("status", "Status", options: @statuses),
+    column("status", "Status", options: @filters),
     column("moves", "Moves"),
     column("slips", "Slips"),
     column("hints", "Hints"),
@@ -20,7 +23,7 @@ pub view ClassList(problem_id: Str, students: List<StudentLine>) {
   live table = data_table.table(students, line => line.id, @columns, default_sort: "name")
 
   <dl class="stats">
-    for status in Status.all.reversed() {
+    for status in statuses.reversed() {
       <div><dt>{status.label}</dt><dd>"{students.count(line => line.status == status)}"</dd></div>
     }
   </dl>

@@ -3,7 +3,7 @@ import ../../src/account
 import ../../src/authoring { Wording }
 import ../../src/homework { ListedSet }
 import ../../src/problems { ListedProblem }
-import ./layout { Deadline, MarkBadge, Shell, StatusBadge, WithdrawnBadge }
+import ./layout { Deadline, Shell, StatusBadge, WithdrawnBadge }
 import ./lecturer_home { LecturerHome }
 import ./maths { Equations }
 
@@ -46,7 +46,7 @@ view SetSection(set: ListedSet) {
     <ul class="problems">
       for problem in set.problems {
         <ProblemCard id={problem.id} wording={problem.wording}>
-          <MarkBadge mark={problem.score.mark}/>
+          <StatusBadge status={problem.score.mark}/>
           if problem.score.is_withdrawn { <WithdrawnBadge/> }
         </ProblemCard>
       }

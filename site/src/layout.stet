@@ -5,8 +5,7 @@ import locale
 import router
 import widgets/dialog
 import ../../src/account
-import ../../src/marks { Mark }
-import ../../src/problems { Status }
+import ../../src/status { Status }
 import ./sign_in { SignInAgain }
 
 // Goes around every screen.
@@ -77,19 +76,13 @@ pub view BackLink(children: view(), ...a) {
 }
 
 pub view StatusBadge(status: Status) {
-  <span class="badge" class.success={status is :finished} class.primary={status is :working}>
-    {status.label}
-  </span>
-}
-
-pub view MarkBadge(mark: Mark) {
   <span
     class="badge"
-    class.primary={mark is :working}
-    class.success={mark is :on_time}
-    class.danger={mark is :late}
+    class.primary={status is :working}
+    class.success={status is :finished | :on_time}
+    class.danger={status is :late}
   >
-    {mark.label}
+    {status.label}
   </span>
 }
 

@@ -111,7 +111,7 @@ fn stays_on_time(before: State, after: State, set_id: Str) -> Bool {
       (previous, next) = (before.deadline_of(reader, set_id), after.deadline_of(reader, set_id))
       (some(from), some(to)) = (previous, next) else return true
       work = after.attempt_of(reader, problem_id)
-      Mark.of(work, from) is not :on_time or Mark.of(work, to) is :on_time
+      mark_of(work, from) is not :on_time or mark_of(work, to) is :on_time
     })
   })
 }

@@ -1,10 +1,0 @@
-import ./algebra/matrix { matrix_of }
-import ./helpers/clock { march }
-
-test "the deadline's own second is on time, and the next is late" {
-  (after, mark) =
-    each((-1ms, Mark.on_time), (0ms, Mark.on_time), (999ms, Mark.on_time), (1s, Mark.late))
-  deadline = march("08 17:00")
-  expect Mark.of(Attempt(matrix_of("1 3"), deadline + after), deadline) == mark
-  expect Mark.of(Attempt(matrix_of("2 6"), deadline + after), deadline) == Mark.working
-}

@@ -9,13 +9,29 @@ import ./attempt { Attempt, Event }
 import ./roles { Role }
 import ./state { database, HomeworkSet, Minute, Problem, State }
 
-// ## Students
+// ## Roles
+
+// Everyone else is a lecturer, which includes the admins.
+pub fn is_student(rank: Int) -> Bool { rank < Role.lecturer.rank() }
+
+pub fn is_admin(rank: Int) -> Bool { rank >= Role.admin.rank() }
+pub fn is_enrolled(member: Member) -> Bool { is_student(member.role) and not member.disabled }
 
 pub fn check_is_student(user: User) {
-  if user.role >= Role.lecturer.rank() {
-    fail calls.forbidden("Only students can work on a problem.")
-  }
+  if not is_student(user.role) { fail calls.forbidden("Only students can work on a problem.") }
 }
+
+pub fn check_may_give_roles(lecturer: Staff) {
+  if not is_admin(lecturer.role) { fail calls.forbidden("You aren't allowed to do that.") }
+}
+
+// Whether People offers buttons for this account. server/members refuses the rest by itself.
+pub fn may_change(lecturer: Staff, member: Member) -> Bool {
+  member.role < lecturer.role
+    or (member.role == lecturer.role and is_admin(lecturer.role) and member.id != lecturer.id)
+}
+
+// ## Students
 
 // This opens her own rows, and nobody else's.
 pub fn own(user: User) -> Reader {
@@ -167,10 +183,6 @@ pub fn managed_sets(db: State, _lecturer: Staff) -> List<(Text, HomeworkSet)> {
 }
 
 pub fn everyone(_lecturer: Staff) -> List<Member> { database.members().list().items }
-
-pub fn is_enrolled(member: Member) -> Bool {
-  roles.with_rank(member.role) is :student and not member.disabled
-}
 
 // Every lecturer may read every attempt and extension. The server gives a Staff only to an export
 // that one called.

@@ -5,7 +5,7 @@
 // Nothing here sets a password or an address, since whoever can do that can sign in as anyone, and
 // read what's private to them. People choose their own passwords, by a link that's mailed to them.
 import server/backend { After, Now, Staff, Tx }
-import server/members
+import server/members { Member }
 import server/password_reset
 import ./access
 import ./account { UserName }
@@ -26,13 +26,14 @@ pub fn add_first_admin() {
   )
 }
 
+pub type Standing = has_password | invited | invitation_expired
+
 pub data Person {
   key id: Text,
   name: Text,
   email: Text,
   role: Role,
-  is_invited: Bool,
-  is_invitation_expired: Bool,
+  standing: Standing,
   is_disabled: Bool,
   may_change: Bool,
 }
@@ -43,13 +44,17 @@ export query list(staff: Staff, now: Now) -> List<Person> {
     name: account.name_of(database.state(), member.id),
     email: member.name,
     role: roles.with_rank(member.role),
-    is_invited: member.invited,
-    is_invitation_expired: member.invited
-      and database.state().invited_at.get(member.id) is some(at)
-      and now >= at + account_mail.invitation_lifetime,
+    standing: standing_of(database.state(), member, now),
     is_disabled: member.disabled,
     may_change: access.may_change(staff, member),
   })
+}
+
+// An invitation from before their dates were kept is never said to have expired.
+fn standing_of(db: State, member: Member, now: Moment) -> Standing {
+  if not member.invited { return :has_password }
+  invited_at = db.invited_at.get(member.id) else return :invited
+  if now < invited_at + account_mail.invitation_lifetime { :invited } else { :invitation_expired }
 }
 
 // Adds a member, and mails them a link. Until they've used it, inviting them again sends a new one.

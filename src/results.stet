@@ -18,6 +18,7 @@ pub data ProblemSummary {
   equations: Int,
   unknowns: Int,
   is_published: Bool,
+  is_withdrawn: Bool,
   set_title: Text?,
   started: Int,
   finished: Int,
@@ -37,6 +38,7 @@ export query overview(lecturer: Staff) -> List<ProblemSummary> {
       equations: problem.exercise.matrix.height(),
       unknowns: problem.exercise.matrix.width() - 1,
       is_published: problem.is_published,
+      is_withdrawn: problem.is_withdrawn(),
       set_title: ItsSet.of(db, problem)?.title,
       started: lines.count(line => line.status != :not_started),
       finished: lines.count(line => line.status == :finished),

@@ -49,7 +49,7 @@ view ProblemTable(summaries: List<ProblemSummary>?) {
         "is_published" => {
           if problem.is_published {
             <span class="badge primary">"Published"</span>
-          } else if problem.set_title is not none {
+          } else if problem.is_withdrawn {
             <WithdrawnBadge/>
           } else {
             <span class="badge">"Hidden"</span>

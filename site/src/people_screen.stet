@@ -45,10 +45,10 @@ view PersonRow(person: Person, is_admin: Bool) {
       "{person.name} ({person.email})"
       <small>
         {person.role.name}
-        if person.is_invitation_expired {
-          ", invitation expired"
-        } else if person.is_invited {
-          ", invited"
+        match person.standing {
+          :has_password => {}
+          :invited => ", invited"
+          :invitation_expired => ", invitation expired"
         }
       </small>
     </div>
@@ -68,7 +68,7 @@ view PersonRow(person: Person, is_admin: Bool) {
       >
         {verb}
       </button>
-      if person.is_invited {
+      if person.standing is not :has_password {
         <button
           aria-label="Delete {person.email}"
           on.click={await Server.people.withdraw(person.id)}

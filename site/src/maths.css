@@ -3,20 +3,17 @@
 .fraction { position: relative; display: inline-grid; font-size: .82em; line-height: 1.15; text-align: center }
 .fraction > :last-child { border-top: 1px solid; padding-inline: .15em }
 
-.matrix { --bracket: 2px solid var(--foreground); max-width: 100%; overflow-x: auto; font-size: 1.2rem }
-.matrix table { display: table; width: auto; border: 0; border-collapse: separate; border-spacing: 0; font-size: inherit }
-.matrix tr { background: none }
-.matrix :is(th, td) { padding: 0 .4em; border: 0; background: none; text-align: center; vertical-align: middle }
-.matrix th { height: auto; color: var(--muted-foreground); font-size: .8em; font-weight: 400 }
-.matrix thead th { font-size: .9em; font-style: italic }
-.matrix tbody th { padding-inline: 0 .6em }
-.matrix tbody td { position: relative; min-width: 2.8em; height: 2.5em }
-.matrix .marked td { background: color-mix(in oklab, var(--primary) 11%, transparent) }
-.matrix .marked th { color: var(--primary-text); font-weight: 700 }
-
-/* A table that's too wide has a shadow at each edge that hides more. The first two layers scroll
-   with it, and cover the shadows at its ends. */
 .matrix {
+  --bracket: 2px solid var(--foreground);
+  display: grid;
+  grid-template-columns: 100% min-content;  /* .matrix::before says why there are two. */
+  justify-items: start;
+  max-width: 100%;
+  overflow-x: auto;
+  font-size: 1.2rem;
+
+  /* There's a shadow at each edge that hides more. The first two layers scroll with the table, and
+     cover the shadows at its ends. */
   --behind: var(--background);
   --shadow: color-mix(in oklab, var(--foreground) 45%, transparent);
   background:
@@ -27,10 +24,19 @@
 }
 :global(.card) .matrix { --behind: var(--card) }
 
-/* It says so too. The grid's second column is as wide as the part that doesn't fit, and a padding's
-   percentage is of that width. So the words' row has no height unless there's something to scroll. */
-.matrix { display: grid; grid-template-columns: 100% min-content; justify-items: start }
-.matrix table { grid-area: 1 / 1 / 2 / 3 }
+.matrix table { display: table; grid-area: 1 / 1 / 2 / 3; width: auto; border: 0; border-collapse: separate; border-spacing: 0; font-size: inherit }
+.matrix tr { background: none }
+.matrix :is(th, td) { padding: 0 .4em; border: 0; background: none; text-align: center; vertical-align: middle }
+.matrix th { height: auto; color: var(--muted-foreground); font-size: .8em; font-weight: 400 }
+.matrix thead th { font-size: .9em; font-style: italic }
+.matrix tbody th { padding-inline: 0 .6em }
+.matrix tbody td { position: relative; min-width: 2.8em; height: 2.5em }
+.matrix .marked td { background: color-mix(in oklab, var(--primary) 11%, transparent) }
+.matrix .marked th { color: var(--primary-text); font-weight: 700 }
+
+/* A table that's too wide says so below it. The grid's second column is as wide as the part that
+   doesn't fit, and a padding's percentage is of that width. So the words' row has no height unless
+   there's something to scroll. */
 .matrix::before { content: ""; grid-area: 2 / 2; padding-top: clamp(0px, (100% - 1px) * 1000, 1.75rem) }
 .matrix::after {
   content: "← Scroll sideways for more →" / "";

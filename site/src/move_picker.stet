@@ -22,21 +22,11 @@ pub view MovePicker(edit move: NamedMove, height: Size) {
         "Multiply"
         <RowSelect label="Row to change" row={edit @move.row} height={height}/>
         "by"
-        <NumberInput
-          aria-label="Multiplier"
-          placeholder="k"
-          length={@move.factor.size}
-          value={edit @move.factor}
-        />
+        <Multiplier factor={edit @move.factor}/>
       }
       :add => {
         "Add"
-        <NumberInput
-          aria-label="Multiplier"
-          placeholder="k"
-          length={@move.factor.size}
-          value={edit @move.factor}
-        />
+        <Multiplier factor={edit @move.factor}/>
         "times"
         <RowSelect label="Other row" row={edit @move.other} height={height}/>
         "to"
@@ -44,6 +34,10 @@ pub view MovePicker(edit move: NamedMove, height: Size) {
       }
     }
   </div>
+}
+
+view Multiplier(edit factor: Text) {
+  <NumberInput aria-label="Multiplier" placeholder="k" length={@factor.size} value={edit @factor}/>
 }
 
 view RowSelect(label: Str, edit row: Size, height: Size) {

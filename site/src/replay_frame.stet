@@ -4,6 +4,7 @@ import ../../share/equations { cell_name, Grid, typeset }
 import ../../src/algebra/matrix { Cell }
 import ../../src/coaching { ShownSlip }
 import ../../src/replay { Frame }
+import ./coach_notes { FinishNote, HintNote, SlipNote }
 import ./digits { WithNumbers }
 import ./maths { Matrix, MatrixFrame, MoveArrow, Number }
 
@@ -25,13 +26,7 @@ pub view FrameView(frame: Frame, is_finish: Bool) {
     :hinted(hint) => {
       <h2>"Asked for a hint"</h2>
       <Matrix label="Before" rows={frame.before} target={hint.target}/>
-      <div class="note hint">
-        <Icon name={icons.lightbulb}/>
-        <div>
-          <strong><WithNumbers text="{hint.move.sentence()}."/></strong>
-          <p><WithNumbers text={hint.reason}/></p>
-        </div>
-      </div>
+      <HintNote hint={hint}/>
     }
     :undid(back_to) => {
       <h2>"Undid the last step"</h2>
@@ -42,17 +37,10 @@ pub view FrameView(frame: Frame, is_finish: Bool) {
       </div>
     }
   }
-  if is_finish {
-    <div class="note done">
-      <Icon name={icons.circle_check}/>
-      <div><strong>"The table is now fully simplified."</strong></div>
-    </div>
-  }
+  if is_finish { <FinishNote heading="The table is now fully simplified."/> }
 }
 
 view Slip(before: Grid, slip: ShownSlip, right: Grid) {
-  live width = before[0].size
-
   <h2><WithNumbers text={slip.move.sentence()}/></h2>
   <div class="before-and-after">
     <Matrix label="Before" rows={before}/>
@@ -60,7 +48,7 @@ view Slip(before: Grid, slip: ShownSlip, right: Grid) {
     <MatrixFrame
       label="After"
       height={before.size}
-      width={@width}
+      width={before[0].size}
       marked={slip.move.changed_rows()}
     >
       view cell(row, column) {
@@ -70,19 +58,16 @@ view Slip(before: Grid, slip: ShownSlip, right: Grid) {
       }
     </MatrixFrame>
   </div>
-  <div class="note slip">
-    <Icon name={icons.circle_alert}/>
-    <div>
-      <strong>"{slip.wrong.size.with_noun("cell was", "cells were")} wrong"</strong>
-      <ul>
-        for i, wrong in slip.wrong key i {
-          Cell { row, column } = wrong.cell
-          (typed, expected) = (typeset(slip.typed[row][column]), typeset(right[row][column]))
-          <li>
-            <WithNumbers text="In {cell_name(row, column, @width)}: typed {typed} instead of {expected}."/>
-          </li>
-        }
-      </ul>
-    </div>
-  </div>
+  <SlipNote
+    heading="{slip.wrong.size.with_noun("cell was", "cells were")} wrong"
+    lines={corrections(slip, right)}
+  />
+}
+
+fn corrections(slip: ShownSlip, right: Grid) -> List<Text> {
+  slip.wrong.map(wrong => {
+    Cell { row, column } = wrong.cell
+    (typed, expected) = (typeset(slip.typed[row][column]), typeset(right[row][column]))
+    "In {cell_name(row, column, right[0].size)}: typed {typed} instead of {expected}."
+  })
 }

@@ -6,10 +6,9 @@ import ../../share/notation { NamedMove }
 import ../../src/algebra/matrix { Cell }
 import ../../src/coaching { ShownHint, ShownSlip }
 import ../../src/working { Progress }
-import ./digits { WithNumbers }
+import ./coach_notes { HintNote, SlipNote }
 import ./maths { Matrix, MatrixFrame, MoveArrow, Number, NumberInput }
 import ./move_picker { MovePicker }
-import ./slips { SlipList }
 
 // Draw this with the turn as its key, so that each step starts afresh.
 pub view StepForm(id: Str, progress: Progress) {
@@ -51,7 +50,11 @@ pub view StepForm(id: Str, progress: Progress) {
   }
 
   <form class="wide-form" key={progress.turn} on.submit={await check_step()}>
-    if progress.hint is some(hint) { <HintNote hint={hint} on.use={use_hint(hint)}/> }
+    if progress.hint is some(hint) {
+      <HintNote hint={hint} role="status">
+        <button type="button" autofocus on.click={use_hint(hint)}>"Use this move"</button>
+      </HintNote>
+    }
     <h3>"Name your move"</h3>
     <MovePicker move={edit @move} height={@height}/>
     <h3>"Type the new table"</h3>
@@ -75,7 +78,12 @@ pub view StepForm(id: Str, progress: Progress) {
       </MatrixFrame>
     </div>
     <div role="alert">
-      if @slip is some(last) and last.move == @move { <SlipList slip={last}/> }
+      if @slip is some(last) and last.move == @move {
+        <SlipNote
+          heading="{last.wrong.size.with_noun("cell needs", "cells need")} another look"
+          lines={advice_on(last)}
+        />
+      }
     </div>
     <footer>
       <button class="primary">"Check my step"</button>
@@ -106,13 +114,7 @@ fn entries_at_first(progress: Progress) -> Grid {
   entries
 }
 
-view HintNote(hint: ShownHint, on.use) {
-  <div class="note hint" role="status">
-    <Icon name={icons.lightbulb}/>
-    <div>
-      <strong><WithNumbers text="{hint.move.sentence()}."/></strong>
-      <p><WithNumbers text={hint.reason}/></p>
-    </div>
-    <button type="button" autofocus on.click={on.use()}>"Use this move"</button>
-  </div>
+fn advice_on(slip: ShownSlip) -> List<Text> {
+  width = slip.typed[0].size
+  slip.wrong.map(it => "In {cell_name(it.cell.row, it.cell.column, width)}: {it.advice}")
 }

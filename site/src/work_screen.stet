@@ -6,6 +6,7 @@ import ../../src/attempt { Tally }
 import ../../src/authoring { Wording }
 import ../../src/problems
 import ../../src/working { Progress }
+import ./coach_notes { FinishNote }
 import ./layout { BackLink, Deadline, Shell, WithdrawnBadge }
 import ./maths { Answer, Equations, Matrix, Route }
 import ./step_form { StepForm }
@@ -101,13 +102,9 @@ view NextStep(id: Str, progress: Progress) {
 }
 
 view Finish(progress: Progress, found: Solution) {
-  <div class="note done" role="status">
-    <Icon name={icons.circle_check}/>
-    <div>
-      <strong>"Fully simplified. Well done!"</strong>
-      <p>"You made {counted(progress.tally)}."</p>
-    </div>
-  </div>
+  <FinishNote heading="Fully simplified. Well done!" role="status">
+    <p>"You made {counted(progress.tally)}."</p>
+  </FinishNote>
   <div class="row statement">
     <Matrix label="Final table" rows={progress.rows}/>
     <Answer solution={found}/>

@@ -4,9 +4,9 @@ import calls { CallError }
 import site
 import ./layout { Layout }
 import ./account_screen
-import ./editor_screens
 import ./home_screen
 import ./people_screen
+import ./problem_editor
 import ./problem_screen
 import ./replay_screen
 import ./reset_screens

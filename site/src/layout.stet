@@ -93,6 +93,14 @@ pub view TimeZoneNote() {
   <small class="muted">"Times are in your time zone, {locale.zone_name() else "UTC"}."</small>
 }
 
+// The end of an editor's form. Cancel isn't a link, which would keep what has been typed.
+pub view SaveOrCancel(back_to: Href) {
+  <footer>
+    <button class="primary">"Save"</button>
+    <button type="button" on.click={router.push(back_to)}>"Cancel"</button>
+  </footer>
+}
+
 // An input and its label. If what's typed is refused, Stet puts the reason after the label, inside
 // the div.
 pub view Field(label: Str, ...input) {<div><label>{label} <input .../></label></div>}

@@ -6,12 +6,11 @@ import text_search
 import extra/sortable { Sortable }
 import widgets/combobox { Combobox }
 import ../../share/homework_sets { max_set_problems }
-import ../../src/sets { Choice, Plan }
-import ./layout { BackLink, Field, Shell, TimeZoneNote, WithdrawnBadge }
+import ../../src/sets { Choice, ManagedSet }
+import ./layout { BackLink, Field, SaveOrCancel, Shell, TimeZoneNote, WithdrawnBadge }
 
 view NewSet() at "/new-set" in Shell {
   live choices = await Server.sets.choices(none)
-  var draft = Draft<Plan>.blank()
 
   <title>"New set"</title>
   <BackLink href="/sets">"Sets"</BackLink>
@@ -21,26 +20,12 @@ view NewSet() at "/new-set" in Shell {
       <p>"Students won't see it or its problems until it opens."</p>
     </hgroup>
   </header>
-  <form
-    edits={edit @draft}
-    key={1}
-    on.submit={
-      id = await Server.sets.add(form)
-      router.push("/sets/{id}")
-    }
-  >
-    <PlanFields plan={edit @draft} choices={@choices}/>
-    <footer>
-      <button class="primary">"Save"</button>
-      <button type="button" on.click={router.push("/sets")}>"Cancel"</button>
-    </footer>
-  </form>
+  <SetForm set={none} choices={@choices}/>
 }
 
 view EditSet(id: Text) at "/sets/{id}/edit" in Shell {
   live set = await Server.sets.one(id)
   live choices = await Server.sets.choices(id)
-  var draft = Draft.of(@set.plan)
 
   <title>"Edit {@set.plan.title}"</title>
   <BackLink href="/sets/{id}">{@set.plan.title}</BackLink>
@@ -48,38 +33,47 @@ view EditSet(id: Text) at "/sets/{id}/edit" in Shell {
   if @set.is_started {
     <p class="alert warning">"Someone has started this set, so its opening time is fixed."</p>
   }
+  <SetForm set={@set} choices={@choices}/>
+}
+
+// With no set, it adds one.
+view SetForm(set: ManagedSet?, choices: [Choice]) {
+  var draft = Draft.of(set?.plan)
+
   <form
     edits={edit @draft}
-    key={id}
+    key={set?.id else ""}
     on.submit={
-      await Server.sets.update(id, form)
-      router.push("/sets/{id}")
+      if set is some(saved) {
+        await Server.sets.update(saved.id, form)
+        router.push("/sets/{saved.id}")
+      } else {
+        id = await Server.sets.add(form)
+        router.push("/sets/{id}")
+      }
     }
   >
-    <PlanFields plan={edit @draft} choices={@choices}/>
-    <footer>
-      <button class="primary">"Save"</button>
-      <button type="button" on.click={router.push("/sets/{id}")}>"Cancel"</button>
-    </footer>
+    <Field label="Title" value={edit @draft.title} required autocomplete="off"/>
+    <div class="columns times">
+      <Field label="Opens" type="datetime-local" value={edit @draft.opens} required/>
+      <Field label="Due" type="datetime-local" value={edit @draft.due} required/>
+    </div>
+    <TimeZoneNote/>
+    <ProblemList problem_ids={edit @draft.problem_ids} choices={choices}/>
+    <SaveOrCancel back_to={if set is some(saved) { "/sets/{saved.id}" } else { "/sets" }}/>
   </form>
 }
 
-view PlanFields(edit plan: Draft<Plan>, choices: [Choice]) {
-  live ids = @plan.problem_ids.map(id => Text(id.text()))
+view ProblemList(edit problem_ids: Draft<List<Text>>, choices: [Choice]) {
+  live ids = @problem_ids.map(id => Text(id.text()))
   live chosen = @ids.map(id => choices.first_where(it => it.id == id) else no_longer_free(id))
 
   fn reorder(move: sortable.Move<Text>) {
     var moved = copy @ids
     move.apply(edit moved, id => copy id)
-    @plan.problem_ids.set(moved)
+    @problem_ids.set(moved)
   }
 
-  <Field label="Title" value={edit @plan.title} required autocomplete="off"/>
-  <div class="columns times">
-    <Field label="Opens" type="datetime-local" value={edit @plan.opens} required/>
-    <Field label="Due" type="datetime-local" value={edit @plan.due} required/>
-  </div>
-  <TimeZoneNote/>
   <div class="card stack">
     <h2>"Problems"</h2>
     if @chosen.is_empty() {
@@ -95,7 +89,7 @@ view PlanFields(edit plan: Draft<Plan>, choices: [Choice]) {
         view row(choice) {
           <ChosenProblem
             choice={choice}
-            on.remove={@plan.problem_ids.set(@ids.filter(id => id != choice.id))}
+            on.remove={@problem_ids.set(@ids.filter(id => id != choice.id))}
           />
         }
       </Sortable>
@@ -103,7 +97,7 @@ view PlanFields(edit plan: Draft<Plan>, choices: [Choice]) {
     if @ids.size < max_set_problems {
       <ProblemPicker
         free={choices.filter(it => not @ids.has(it.id))}
-        on.pick={@plan.problem_ids.push(Draft.of(value))}
+        on.pick={@problem_ids.push(Draft.of(value))}
       />
     }
     <small class="muted">

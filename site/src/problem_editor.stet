@@ -4,39 +4,21 @@ import editing { Draft }
 import icons { Icon }
 import router
 import ../../share/equations { cell_name, Grid, max_equations, max_unknowns }
-import ../../src/authoring { Wording }
-import ./layout { BackLink, Field, Shell }
+import ../../src/authoring { ManagedProblem }
+import ./layout { BackLink, Field, SaveOrCancel, Shell }
 import ./maths { Answer, Equations, MatrixFrame, NumberInput }
 
 view NewProblem() at "/new-problem" in Shell {
-  var draft =
-    Draft<Wording>.blank().preset((edit new) => { new.rows.set(List.filled(2, blank_row(3))) })
-
   <title>"New problem"</title>
   <BackLink href="/">"Problems"</BackLink>
   <header>
     <hgroup><h1>"New problem"</h1><p>"Students won't see it until you publish it."</p></hgroup>
   </header>
-  <form
-    class="wide-form"
-    edits={edit @draft}
-    key={1}
-    on.submit={
-      id = await Server.authoring.add(form)
-      router.push("/problems/{id}")
-    }
-  >
-    <WordingFields wording={edit @draft}/>
-    <footer>
-      <button class="primary">"Save"</button>
-      <button type="button" on.click={router.push("/")}>"Cancel"</button>
-    </footer>
-  </form>
+  <ProblemForm problem={none}/>
 }
 
 view EditProblem(id: Text) at "/problems/{id}/edit" in Shell {
   live problem = await Server.authoring.one(id)
-  var draft = Draft.of(@problem.wording)
 
   <title>"Edit {@problem.wording.title}"</title>
   <BackLink href="/problems/{id}">{@problem.wording.title}</BackLink>
@@ -44,50 +26,57 @@ view EditProblem(id: Text) at "/problems/{id}/edit" in Shell {
   if @problem.is_started {
     <p class="alert warning">"Someone has started this problem, so it's locked."</p>
   }
+  <ProblemForm problem={@problem}/>
+}
+
+// With no problem, it adds one.
+view ProblemForm(problem: ManagedProblem?) {
+  var draft = Draft.of(problem?.wording).preset((edit new) => {
+    if problem is none { new.rows.set(List.filled(2, blank_row(3))) }
+  })
+
   <form
     class="wide-form"
     edits={edit @draft}
-    key={id}
+    key={problem?.id else ""}
     on.submit={
-      await Server.authoring.update(id, form)
-      router.push("/problems/{id}")
+      if problem is some(saved) {
+        await Server.authoring.update(saved.id, form)
+        router.push("/problems/{saved.id}")
+      } else {
+        id = await Server.authoring.add(form)
+        router.push("/problems/{id}")
+      }
     }
   >
-    <WordingFields wording={edit @draft}/>
-    <footer>
-      <button class="primary">"Save"</button>
-      <button type="button" on.click={router.push("/problems/{id}")}>"Cancel"</button>
-    </footer>
-  </form>
-}
-
-view WordingFields(edit wording: Draft<Wording>) {
-  <div class="columns">
-    <div class="wide stack">
-      <Field label="Title" value={edit @wording.title} required autocomplete="off"/>
-      <label>
-        "Instructions (optional)"
-        <textarea value={edit @wording.instructions}></textarea>
-      </label>
-      <TableFields wording={edit @wording}/>
+    <div class="columns">
+      <div class="wide stack">
+        <Field label="Title" value={edit @draft.title} required autocomplete="off"/>
+        <label>
+          "Instructions (optional)"
+          <textarea value={edit @draft.instructions}></textarea>
+        </label>
+        <TableFields rows={edit @draft.rows}/>
+      </div>
+      <Preview rows={@draft.rows.map(row => row.map(cell => Text(cell.text())))}/>
     </div>
-    <Preview rows={@wording.rows.map(row => row.map(cell => Text(cell.text())))}/>
-  </div>
+    <SaveOrCancel back_to={if problem is some(saved) { "/problems/{saved.id}" } else { "/" }}/>
+  </form>
 }
 
 fn blank_row(width: Size) -> List<Text> { List.filled(width, Text("")) }
 
-view TableFields(edit wording: Draft<Wording>) {
-  live height = @wording.rows.size
-  live width = @wording.rows[0].size
+view TableFields(edit rows: Draft<Grid>) {
+  live height = @rows.size
+  live width = @rows[0].size
 
   // The right-hand sides stay in the last column as unknowns come and go.
   fn add_unknown() {
-    for edit row in @wording.rows { row.insert(row.size - 1, Draft.of(Text(""))) }
+    for edit row in @rows { row.insert(row.size - 1, Draft.of(Text(""))) }
   }
 
   fn remove_unknown() {
-    for edit row in @wording.rows { _ = row.remove(row.size - 2) }
+    for edit row in @rows { _ = row.remove(row.size - 2) }
   }
 
   <div class="card stack">
@@ -96,8 +85,8 @@ view TableFields(edit wording: Draft<Wording>) {
         noun="equation"
         count={@height}
         most={max_equations}
-        on.add={@wording.rows.push(Draft.of(blank_row(@width)))}
-        on.remove={_ = @wording.rows.pop()}
+        on.add={@rows.push(Draft.of(blank_row(@width)))}
+        on.remove={_ = @rows.pop()}
       />
       <Stepper
         noun="unknown"
@@ -111,8 +100,8 @@ view TableFields(edit wording: Draft<Wording>) {
       view cell(row, column) {
         <NumberInput
           aria-label={cell_name(row, column, @width)}
-          length={@wording.rows[row][column].text().size}
-          value={edit @wording.rows[row][column]}
+          length={@rows[row][column].text().size}
+          value={edit @rows[row][column]}
         />
       }
     </MatrixFrame>

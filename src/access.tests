@@ -13,9 +13,8 @@ import ./people
 import ./reset
 import ./sets { ManagedSet }
 
-// This fails if a user can see or change what's another's, or use what's only for staff. It finds
-// each export by itself, so keep it when you replace the example. If the app is meant to share
-// something, list that here.
+// This fails if a user can see or change what's another's, or use what's only for lecturers. It
+// finds each export by itself. The list has what's meant to be shared.
 test "each route keeps users apart" with scenarios {
   set_time_limit(5m)
   access_test.run(play, set_up_users, [
@@ -133,7 +132,7 @@ const only_for_lecturers: List<Text> = [
   "/sets/:id/marks.csv",
 ]
 
-// List what a lower role may use after `except`, so that a route that's added later is refused too.
+// What a lecturer may use follows `except`, so that a route that's added later is refused too.
 const only_for_admins = """
   /_calls/people/* except /_calls/people/list /_calls/people/invite /_calls/people/withdraw
   /_calls/people/set_disabled

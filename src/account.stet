@@ -16,9 +16,8 @@ export query is_lecturer(user: User) -> Bool { not access.is_student(user.role) 
 export query is_admin(user: User) -> Bool { access.is_admin(user.role) }
 
 // The page calls this twice: the first call mails a code, and the second brings it. Without that, a
-// stranger could take someone's address, and be given their records by staff who go by it. The
-// function that's passed last runs in the transaction that adds the user. It can refuse them or
-// save rows.
+// stranger could take someone's address, and a lecturer would mistake his marks for hers. The name
+// is saved in the transaction that adds the user.
 export mutation join(
   edit session: Session,
   name: UserName,

@@ -178,7 +178,8 @@ pub fn repeats(events: [Event], action: Action) -> Bool {
 
 // ## Judging a move
 
-pub const max_digits = 300
+// For a numerator or a denominator that a move leaves in her table.
+pub const max_step_digits = 300
 
 pub type Refusal = invalid(Flaw) | wrong_shape | too_long
 
@@ -190,19 +191,9 @@ pub fn judge(matrix: Matrix, move: Move, typed: Matrix) -> Action fails Refusal 
     == (move.is_valid_for(matrix)
       and typed.has_shape_of(matrix)
       and (hints.lead_to(matrix, move.applied_to(matrix))
-        or not move.applied_to(matrix).has_number_over(max_digits)))
+        or not move.applied_to(matrix).has_number_over(max_step_digits)))
 
-  // It's accepted exactly when every cell is right, and what's kept is then the right table.
-  claim if succeeds {
-    right = move.applied_to(matrix)
-    is_right = every row in 0..matrix.height() {
-      every column in 0..matrix.width() { right.rows[row][column].equals(typed.rows[row][column]) }
-    }
-
-    result == if is_right { Action.moved(move, right) } else { Action.slipped(move, typed) }
-  }
-
-  // The same, by the textbook's definition alone.
+  // It's accepted exactly when every cell is what the textbook's definition gives.
   claim if succeeds {
     result
       == if move.leads(matrix, typed) {
@@ -212,21 +203,11 @@ pub fn judge(matrix: Matrix, move: Move, typed: Matrix) -> Action fails Refusal 
       }
   }
 
-  // A student who follows a hint is never turned away.
-  claim if hints.next_hint(matrix)?.move == move and typed.has_shape_of(matrix) { succeeds }
-
-  // Nor is one who gets to the hint's table by naming her move in another way.
-  claim if hints.next_hint(matrix) is some(hint)
-      and hint.move.leads(matrix, typed)
-      and move.leads(matrix, typed) {
-    succeeds
-  }
-
   if move.flaw(matrix) is some(flaw) { fail Refusal.invalid(flaw) }
   if not typed.has_shape_of(matrix) { fail Refusal.wrong_shape }
   right = move.applied_to(matrix)
   proof move.leads_to_one_table(matrix, right, typed)
-  if right.has_number_over(max_digits) and not hints.lead_to(matrix, right) {
+  if right.has_number_over(max_step_digits) and not hints.lead_to(matrix, right) {
     fail Refusal.too_long
   }
 
@@ -236,4 +217,37 @@ pub fn judge(matrix: Matrix, move: Move, typed: Matrix) -> Action fails Refusal 
   // Naming one wrong cell keeps the proof short.
   prove wrong.has(Cell { row: wrong[0].row, column: wrong[0].column })
   :slipped(move, typed)
+}
+
+// Those two claims settle when `judge` gives a verdict, and which. These lemmas follow from them.
+
+// She's never turned away for following a hint, however long its numbers are.
+pub proof fn hinted_move_is_judged(matrix: Matrix, move: Move, typed: Matrix) {
+  claim if hints.next_hint(matrix)?.move == move and typed.has_shape_of(matrix) {
+    judge(matrix, move, typed) succeeds
+  }
+
+  // Nor for getting to the hint's table by naming her move in another way.
+  claim if hints.next_hint(matrix) is some(hint)
+      and hint.move.leads(matrix, typed)
+      and move.leads(matrix, typed) {
+    judge(matrix, move, typed) succeeds
+  }
+
+  if move.leads(matrix, typed) {
+    move.leads_to_one_table(matrix, move.applied_to(matrix), typed)
+  }
+}
+
+// A step is a slip just when her table differs from the one that the coach works out, and otherwise
+// that one is kept. Fractions are in lowest terms, so `==` compares the cells' values.
+pub proof fn verdict_agrees_with_worked_table(matrix: Matrix, move: Move, typed: Matrix) {
+  claim if judge(matrix, move, typed) returns verdict {
+    right = move.applied_to(matrix)
+    verdict == if typed == right { Action.moved(move, right) } else { Action.slipped(move, typed) }
+  }
+
+  if move.is_valid_for(matrix) and typed.has_shape_of(matrix) {
+    move.leads_to_one_table(matrix, move.applied_to(matrix), typed)
+  }
 }

@@ -27,13 +27,13 @@ test "one wrong cell is caught, wherever it is" (table: AnyTable, chosen: AnyMov
 }
 
 test "only a hinted move may go past the limit on digits" {
-  longest = "9".repeat(max_digits)
+  longest = "9".repeat(max_step_digits)
   matrix = matrix_of("1/{longest} 2; 0 1")
   expect judge(matrix, Move.swap(0, 1), matrix_of("0 1; 1/{longest} 2")) is :moved(_, _)
   expect judge(matrix, Move.scale(0, number("1/10")), matrix) fails :too_long
 
   hinted = Move.scale(0, number(longest))
-  expect hinted.applied_to(matrix).has_number_over(max_digits)
+  expect hinted.applied_to(matrix).has_number_over(max_step_digits)
   expect judge(matrix, hinted, hinted.applied_to(matrix)) is :moved(_, _)
 }
 
@@ -101,6 +101,6 @@ test "hints from the longest numbers that she can reach never outgrow what can b
 
 fn long_number(edit rng: random.Rng) -> Text {
   var digits = "9"
-  for _ in 1..max_digits { digits.add("{rng.below(10)}") }
+  for _ in 1..max_step_digits { digits.add("{rng.below(10)}") }
   digits
 }

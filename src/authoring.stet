@@ -4,10 +4,10 @@ import server/backend { Staff, Tx }
 import ../share/equations { Grid }
 import ./access
 import ./algebra/hints
+import ./algebra/matrix { Matrix }
 import ./algebra/solution { Solution }
 import ./state { Exercise, Problem, State }
 import ./typed
-import ./algebra/matrix { Matrix }
 
 // A problem as it's written and shown.
 pub data Wording { title: state.Title, instructions: state.Instructions, rows: Grid }
@@ -116,12 +116,12 @@ fn exercise_from(wording: Wording) -> Exercise {
 }
 
 // Students work these by hand.
-const max_digits = 6
+const max_problem_digits = 6
 
 fn system(rows: Grid) -> Matrix {
   matrix = typed.table(rows)
-  if matrix.has_number_over(max_digits) {
-    fail calls.invalid("Keep each numerator and denominator to {max_digits} digits.")
+  if matrix.has_number_over(max_problem_digits) {
+    fail calls.invalid("Keep each numerator and denominator to {max_problem_digits} digits.")
   }
 
   if hints.is_simplified(matrix) {

@@ -5,7 +5,7 @@ import ./algebra/fraction { Fraction }
 import ./algebra/hints { Hint, Step }
 import ./algebra/matrix { Cell, Matrix }
 import ./algebra/moves { Move }
-import ./attempt { max_digits, Refusal }
+import ./attempt { max_step_digits, Refusal }
 import ./typed { is_named }
 
 pub fn named(move: Move) -> NamedMove {
@@ -119,6 +119,6 @@ pub fn explain_refusal(refusal: Refusal) -> Text {
     :invalid(:adds_to_itself) => "Choose two different rows. To multiply a row, scale it instead."
     :wrong_shape => "The new table has to be the same size as the old one."
     :too_long =>
-      "That would leave a number of over {max_digits} digits. Undo a step, or take a hint."
+      "That would leave a number of over {max_step_digits} digits. Undo a step, or take a hint."
   }
 }

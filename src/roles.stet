@@ -3,7 +3,7 @@
 
 pub type Role = student | lecturer | admin
 
-// The gap is for roles that you add later, since a saved rank can't change its meaning.
+// Ranks are saved, so none can change its meaning. The gap leaves room for another role.
 pub table Role.rank(self) -> Int {
   :student  => 0
   :lecturer => 1

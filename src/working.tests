@@ -73,7 +73,7 @@ test "the same hint or slip counts once at a step, and again at the next" with s
 }
 
 test "a hint is known past the limit on digits, however she spells its multiplier" {
-  longest = "9".repeat(attempt.max_digits)
+  longest = "9".repeat(attempt.max_step_digits)
   matrix = matrix_of("1/{longest} 2")
   rows = cells("1 1{longest[1..]}8")
   factor = each(longest, "+{longest}.0", "-{longest}/-1", "{longest}00/100")
@@ -85,7 +85,7 @@ test "a hint is known past the limit on digits, however she spells its multiplie
 test "a hinted swap is taken past the limit on digits, whichever row she names first"
     with scenarios {
   play(() => {
-    longest = "9".repeat(attempt.max_digits)
+    longest = "9".repeat(attempt.max_step_digits)
     ann = ann_on("1 0 0 0; 0 0 1 2; 0 1 0 3")
     ann.submit(scale(1, "1/{longest}"), "1/{longest} 0 0 0; 0 0 1 2; 0 1 0 3")
     ann.submit(add("1", 2, to: 1), "1/{longest} 0 1 2; 0 0 1 2; 0 1 0 3")

@@ -31,7 +31,7 @@ view EditProblem(id: Text) at "/problems/{id}/edit" in Shell {
 
 // With no problem, it adds one.
 view ProblemForm(problem: ManagedProblem?) {
-  var draft = Draft.of(problem?.wording).preset((edit new) => {
+  var draft = Draft.of(copy problem?.wording).preset((edit new) => {
     if problem is none { new.rows.set(List.filled(2, blank_row(3))) }
   })
 

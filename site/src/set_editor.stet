@@ -38,7 +38,7 @@ view EditSet(id: Text) at "/sets/{id}/edit" in Shell {
 
 // With no set, it adds one.
 view SetForm(set: ManagedSet?, choices: [Choice]) {
-  var draft = Draft.of(set?.plan)
+  var draft = Draft.of(copy set?.plan)
 
   <form
     edits={edit @draft}

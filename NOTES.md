@@ -1,5 +1,7 @@
 # Notes
 
+README.md gives the limits that these rules speak of.
+
 ## Rules that always hold
 Who may do what:
 - A server holds one class. Its lecturers share its problems and sets, and see every attempt. Only they can change a problem, a set or an extension, see a mark book or send reminders. They can't start a problem or act in anyone's attempt. An admin is a lecturer who can also give out roles.
@@ -8,7 +10,7 @@ Who may do what:
 - A student works only on her own attempts. She can't learn of another's attempt, marks or extension, except that a lecturer's change to a problem or a set may show her that nobody had started it.
 
 The mathematics:
-- Every valid move is accepted, whether or not it's hinted or useful: swapping two different rows, scaling a row by anything but 0, or adding any multiple of one row to another. There are two exceptions. One is a full record. The other is a move, even a swap, that would leave a number of over 300 digits and doesn't give the hint's table.
+- Every valid move is accepted, whether or not it's hinted or useful: swapping two different rows, scaling a row by anything but 0, or adding any multiple of one row to another. The only exceptions are the limits on digits and on a record.
 - Arithmetic is exact, so 2/4, 1/2 and 0.5 are the same number, and 0.333 isn't 1/3.
 - A table is accepted only if every cell is right. Otherwise every wrong cell is pointed to, and no right one is.
 - A hinted move is never refused, and following the hints from any accepted step reaches the fully simplified table. That's the reduced row echelon form of the whole table, with its last column, so a system with no solution ends with a row that says 0 = 1, with zeros above that 1.
@@ -17,8 +19,8 @@ The mathematics:
 
 The record:
 - Once someone has started a problem, nobody can change its title, its instructions or its numbers, delete it, or put it in a set or take it out. It can be hidden, and those who have started it keep it as it was.
-- Every accepted move, slip, hint and undo is recorded, in order, and nothing is recorded that didn't happen. The record is never changed or removed. Her table, her counts and the replay are what it adds up to.
-- A record is full at 1,000 events, or once its replay has nearly 5 million digits. It then takes only hints and their moves, so every attempt can still be finished and replayed. Her slips are still marked, but aren't recorded or counted.
+- Every accepted move, slip, hint and undo is recorded, in order, until the record is full, and nothing is recorded that didn't happen. The record is never changed or removed. Her table, her counts and the replay are what it adds up to.
+- A full record takes only hints and their moves, so every attempt can still be finished and replayed. Her slips are still marked, but aren't recorded or counted.
 - An undo goes back to the table that she was on when she made her last step that still stands.
 - An attempt is finished exactly when its table is fully simplified, and then nothing more is added to it.
 
@@ -36,8 +38,7 @@ Reminders:
 
 ## Other rules
 Problems:
-- A problem has 1 to 5 equations in 1 to 5 unknowns, with numerators and denominators of up to 6 digits. One that's already fully simplified is refused.
-- A new or copied problem is hidden until it's published. The examples can be added only while there are no problems.
+- A problem that's already fully simplified is refused. A new or copied problem is hidden until it's published. The examples can be added only while there are no problems.
 - A problem's class list has every student whose account isn't disabled, including those who are only invited, and anyone else who has made an attempt at it.
 
 Working:
@@ -50,7 +51,7 @@ Working:
 - A table that doesn't fit scrolls sideways by itself, with a shadow at each edge that hides more, and says so below it. The page doesn't scroll sideways.
 
 Sets:
-- A set has a title of up to 80 characters, an opening time, a later due time, and 0 to 20 problems in a chosen order. A new one can't be due in the past. Each refusal says why and changes nothing.
+- A set has a title of up to 80 characters, an opening time, a later due time, and its problems in a chosen order, of which there may be none. A new one can't be due in the past. Each refusal says why and changes nothing.
 - Times are typed and shown to the minute, in the browser's time zone. If the server's clock is set back to before a set's opening, the set is hidden again, and a problem that she had started is listed by itself.
 - Enter in a set's "Add a problem" box never saves the set. It adds the highlighted problem, and if there's none, the form stays as it was typed.
 - Putting a problem in a set publishes it. One that's taken out, or whose set is deleted, becomes hidden. A deleted problem leaves its set, and a copy is in no set.

@@ -19,7 +19,7 @@ The mathematics:
 
 The record:
 - Once someone has started a problem, nobody can change its title, its instructions or its numbers, delete it, or put it in a set or take it out. It can be hidden, and those who have started it keep it as it was.
-- Every accepted move, slip, hint and undo is recorded, in order, until the record is full, and nothing is recorded that didn't happen. The record is never changed or removed. Her table, her counts and the replay are what it adds up to.
+- Every accepted move, slip, hint and undo is recorded, in order, apart from repeats and the slips that a full record leaves out. Nothing is recorded that didn't happen, and the record is never changed or removed. Her table, her counts and the replay are what it adds up to.
 - A full record takes only hints and their moves, so every attempt can still be finished and replayed. Her slips are still marked, but aren't recorded or counted.
 - An undo goes back to the table that she was on when she made her last step that still stands.
 - An attempt is finished exactly when its table is fully simplified, and then nothing more is added to it.

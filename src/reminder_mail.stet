@@ -20,7 +20,7 @@ pub data Reminder {
   set_title: Text,
   deadline: Moment,
   titles_left: List<Text>,
-  sending_id: Text = unrecorded_sending,  // Only an old job is without one.
+  sending_id: Text = unrecorded_sending,  // See Old jobs, below.
 }
 
 pub Reminder is Json { is_saved = true }

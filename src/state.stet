@@ -217,7 +217,7 @@ pub State is saved_state.Stored {
   staff_role = Role.lecturer.rank()  // The lowest rank for an export that takes `Staff`.
 
   // This runs after every change. If a rule is broken, nothing is saved. The mutations make their
-  // own tests and the rules don't share them, so that a mistake there can't also excuse itself.
+  // own tests, so that a mistake in one of those can't also excuse itself.
   //
   // `keeps_rule` and `guard_rule` both check a rule on every save. With `keeps_rule`, the `proved
   // require` after it also has the prover show that no route or job can break it. So use that,

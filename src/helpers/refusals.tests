@@ -13,6 +13,7 @@ pub fn refusal(call: fn() fails calls.CallError) -> Text {
   "It was accepted."
 }
 
+// It leaves out the deliveries, which sending reminders does change.
 pub fn saved_rows() -> List<Text> {
   tables = ["names", "problems", "sets", "extensions", "attempts", "events"]
   tables.flat_map(table => stored_rows(table).map(row => "{row.key} {row.value}"))

@@ -172,12 +172,11 @@ pub fn submit(
   second = outcome(() => working.submit(user, edit b, edit tx, id, turn, move, rows))
   prove identical(first, second)
   prove are_alike_for(user, a, b) by {
-    recording_keeps_them_alike(user, old a, old b, a, b, id)
     if first is :replied(_) {
       spec table = access.open_attempt(old a, user, id, tx.now).matrix
       prove access.open_attempt(old b, user, id, tx.now).matrix == table
       spec event = Event { at: tx.now, action: working.judge_typed(table, move, rows) }
-      prove is_recorded(old a, a, id, user.id, event) and is_recorded(old b, b, id, user.id, event)
+      one_event_keeps_them_alike(user, old a, old b, a, b, id, event)
     } else {
       prove identical(a, old a) and identical(b, old b)
     }
@@ -252,12 +251,29 @@ proof fn recording_keeps_them_alike(
       are_alike_for(user, next_a, next_b)
     }
   } by {
-    prove every first: List<Event> {
-      every second: List<Event> {
-        if a.has_record(id, user.id, first) and b.has_record(id, user.id, second) {
-          first == second
-        }
-      }
+    if is_recorded(a, next_a, id, user.id, event) and is_recorded(b, next_b, id, user.id, event) {
+      one_event_keeps_them_alike(user, a, b, next_a, next_b, id, event)
+    }
+  }
+}
+
+// The same for an event that's known, which spares the prover from searching for it.
+proof fn one_event_keeps_them_alike(
+  user: User,
+  a: State,
+  b: State,
+  next_a: State,
+  next_b: State,
+  id: Text,
+  event: Event,
+) {
+  require are_alike_for(user, a, b)
+  require is_recorded(a, next_a, id, user.id, event), is_recorded(b, next_b, id, user.id, event)
+  claim are_alike_for(user, next_a, next_b)
+
+  prove every first: List<Event> {
+    every second: List<Event> {
+      if a.has_record(id, user.id, first) and b.has_record(id, user.id, second) { first == second }
     }
   }
 }
